@@ -1,0 +1,25 @@
+# Notes
+
+## Open questions about the spec
+- **Do finished subassemblies on the shelf change when their breakdown does?** If a brake rotor is
+  moved into Wheel, the wheels already built have no rotor. The editor can't know whether the owner
+  will fit one, so it leaves the count alone, counts them as complete, and says which ones to check.
+- **Is there more than one kind of bicycle?** A file has one finished product. Another model needs a
+  file of its own, and the two don't share stock.
+- **Do finished bicycles on the shelf count toward an order?** They do, as "whatever is already
+  built". To build a number on top of those, order that many more.
+
+## Rules that must always hold
+1. Stock is counted once, however many branches use the part.
+2. A finished subassembly on the shelf is used before its parts: I never assemble or buy for one
+   that I already have.
+3. If I follow the lists I never run short, and I buy the fewest whole packs that cover the shortage.
+   The cost is what those packs cost.
+4. Regrouping never changes how many of each part go into one bicycle. If that would take a
+   fraction, it's refused and nothing changes.
+5. No assembly contains itself, at any depth.
+6. My work is never lost without my being told, and a file that can't be read is never overwritten.
+
+## Other rules
+- Quantities, stock counts and pack sizes are whole numbers. Count cable or tape in a small unit.
+- An assembly is always built and a part is always bought. One can't be turned into the other.
