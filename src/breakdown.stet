@@ -1,0 +1,86 @@
+// Which parts go into which assemblies. An item is listed once, with one stock count, however many
+// assemblies use it.
+import unicode
+import ./levels { Id, Line, Quantity, find_levels, lead_down }
+
+// The finished product is the first item.
+pub const product: Id = 0
+
+pub type Count = Int where it >= 0
+pub type Money = Decimal(2)
+pub type Price = Money where it >= 0
+
+pub type Name = Text where is_name(it), "must be one line of text, with no space at either end"
+
+// How a part is sold. The price is for a whole pack, and is none until the owner enters it.
+pub data Pack { size: Quantity = 1, price: Price? = none }
+
+pub type Kind = assembly | part(Pack)
+pub data Item { name: Name, kind: Kind, stock: Count = 0 }
+
+// Why a breakdown, or a change to one, isn't allowed.
+pub type Refusal = no_product | name_taken(Text) | not_an_assembly(Text) | contains_itself(Text)
+
+pub Refusal is Shown {
+  fn text(self) -> Text {
+    match self {
+      :no_product => "The first item has to be the finished product, which is an assembly."
+      :name_taken(name) => "There's already an item called {name}."
+      :not_an_assembly(name) => "{name} is a bought part, so nothing can go into it."
+      :contains_itself(name) => "{name} would contain itself."
+    }
+  }
+}
+
+pub type Breakdown {
+  pub readonly items: List<Item>,
+  pub readonly lines: List<Line>,
+  pub readonly levels: List<Size>,
+}
+  claim @items.size > 0 and @levels.size == @items.size
+  // No assembly contains itself.
+  claim lead_down(@lines, @levels)
+
+// This is the only way to make a Breakdown, so an edit builds a new one from the changed lists.
+pub fn Breakdown.new(take items: List<Item>, take lines: List<Line>) -> Breakdown fails Refusal {
+  require every line in lines { line.parent < items.size and line.child < items.size }
+  claim if succeeds { result.items == items and result.lines == lines }
+
+  if items.is_empty() or items[product].kind is not :assembly { fail Refusal.no_product }
+  if repeated_name(items) is some(name) { fail Refusal.name_taken(name) }
+  if lines.first_where(line => items[line.parent].kind is not :assembly) is some(line) {
+    fail Refusal.not_an_assembly(items[line.parent].name)
+  }
+
+  levels = find_levels(items.size, lines) catch e {
+    fail Refusal.contains_itself(items[e.item].name)
+  }
+
+  Breakdown { items, lines, levels }
+}
+
+// Two spellings of one name would split that part's stock, so case doesn't count.
+fn repeated_name(items: [Item]) -> Text? {
+  var seen = Map<Text, Id>()
+  for id, item in items {
+    key = unicode.name_key(item.name)
+    if seen.get(key) is some(first) { return items[first].name }
+    seen[key] = id
+  }
+
+  none
+}
+
+fn is_name(text: Str) -> Bool {
+  if text.is_empty() or unicode.trim(text) != text { return false }
+  for char in text.chars {
+    if char.is_unsafe_to_print() or char is '\n' | '\r' | '\t' { return false }
+  }
+
+  true
+}
+
+pub fn Breakdown.find(self, name: Str) -> Id? {
+  key = unicode.name_key(name)
+  @items.find_where(item => unicode.name_key(item.name) == key)
+}
