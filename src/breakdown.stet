@@ -1,12 +1,9 @@
 // Which parts go into which assemblies. An item is listed once, with one stock count, however many
 // assemblies use it.
 import unicode
+import ./demand { Count, product, used, work_down }
 import ./levels { Id, Line, Quantity, find_levels, lead_down }
 
-// The finished product is the first item.
-pub const product: Id = 0
-
-pub type Count = Int where it >= 0
 pub type Money = Decimal(2)
 pub type Price = Money where it >= 0
 
@@ -19,7 +16,12 @@ pub type Kind = assembly | part(Pack)
 pub data Item { name: Name, kind: Kind, stock: Count = 0 }
 
 // Why a breakdown, or a change to one, isn't allowed.
-pub type Refusal = no_product | name_taken(Text) | not_an_assembly(Text) | contains_itself(Text)
+pub type Refusal =
+  | no_product
+  | name_taken(Text)
+  | not_an_assembly(Text)
+  | contains_itself(Text)
+  | too_many(Text)
 
 pub Refusal is Shown {
   fn text(self) -> Text {
@@ -28,6 +30,7 @@ pub Refusal is Shown {
       :name_taken(name) => "There's already an item called {name}."
       :not_an_assembly(name) => "{name} is a bought part, so nothing can go into it."
       :contains_itself(name) => "{name} would contain itself."
+      :too_many(name) => "That's more of {name} than can be counted."
     }
   }
 }
@@ -36,10 +39,18 @@ pub type Breakdown {
   pub readonly items: List<Item>,
   pub readonly lines: List<Line>,
   pub readonly levels: List<Size>,
+  // How many of each item go into one finished product. It's 0 for an item that isn't used.
+  pub readonly per_product: List<Count>,
 }
   claim @items.size > 0 and @levels.size == @items.size
   // No assembly contains itself.
   claim lead_down(@lines, @levels)
+  claim @per_product.size == @items.size and are_per_product(@lines, @per_product)
+
+// Each count is what one product, and all of the assemblies in it, use of that item.
+pub spec fn are_per_product(lines: [Line], counts: [Int]) -> Bool {
+  every item in 0..counts.size { counts[item] == used(lines, 1, counts, item) }
+}
 
 // This is the only way to make a Breakdown, so an edit builds a new one from the changed lists.
 pub fn Breakdown.new(take items: List<Item>, take lines: List<Line>) -> Breakdown fails Refusal {
@@ -56,7 +67,13 @@ pub fn Breakdown.new(take items: List<Item>, take lines: List<Line>) -> Breakdow
     fail Refusal.contains_itself(items[e.item].name)
   }
 
-  Breakdown { items, lines, levels }
+  empty_shelf = List<Count>.filled(items.size, 0)
+  for_one = work_down(lines, levels, 1, empty_shelf) catch e {
+    fail Refusal.too_many(items[e.item].name)
+  }
+
+  prove every item in 0..items.size { used(lines, 1, for_one.short, item) == for_one.needed[item] }
+  Breakdown { items, lines, levels, per_product: for_one.short }
 }
 
 // Two spellings of one name would split that part's stock, so case doesn't count.

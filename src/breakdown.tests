@@ -25,3 +25,21 @@ test "a name is one visible line" {
   expect Name.of(each("", " ", "Bolt ", "a\nb", "a\tb", "\x1b[2J")) is none
   expect Name.of("Écrou M5 × 20") is not none
 }
+
+test "the number per product multiplies down each branch and adds across them" {
+  expect small_bike().per_product == [1, 2, 2, 72, 10, 2, 1]
+  expect small_bike([(bolt, 99), (1, 99)]).per_product == [1, 2, 2, 72, 10, 2, 1]
+}
+
+test "an assembly that isn't in the product calls for nothing" {
+  items: List<Item> = [assembly("Bike"), assembly("Trailer"), bought("Bolt")]
+  expect Breakdown(items, [line(0, 2, 3), line(1, 2, 8)]).per_product == [1, 0, 3]
+}
+
+test "a number too large to count is refused, and the largest isn't" {
+  items: List<Item> = [assembly("Bike"), assembly("Wheel"), bought("Bolt")]
+  most = Int.max_value()
+  expect Breakdown(items, [line(0, 1, 1), line(1, 2, most)]).per_product[2] == most
+  expect Breakdown(items, [line(0, 1, 2), line(1, 2, most)]) fails :too_many("Bolt")
+  expect Breakdown(items, [line(0, 1, 1), line(1, 2, most), line(0, 2, 1)]) fails :too_many("Bolt")
+}

@@ -1,5 +1,6 @@
 // Breakdowns for the other tests.
-import ./breakdown { Breakdown, Count, Item, Name, Pack, Price }
+import ./breakdown { Breakdown, Item, Name, Pack, Price }
+import ./demand { Count }
 import ./levels { Id, Line, Quantity }
 
 pub const bike = 0

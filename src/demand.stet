@@ -1,0 +1,108 @@
+// Works an order down the levels of a breakdown.
+import ./levels { Id, Line, lead_down }
+
+// The finished product is the first item.
+pub const product: Id = 0
+
+pub type Count = Int where it >= 0
+
+// For each item, how many are called for in all, and how many of those the shelf can't supply.
+pub data Demand { needed: List<Count>, short: List<Count> }
+
+// The number of this item that's needed doesn't fit in an Int.
+pub data TooMany { item: Id }
+
+// How many of `item` one line uses up, when `made` says how many of each assembly are built.
+pub spec fn used_by(line: Line, made: [Int], item: Int) -> Int {
+  if line.child == item and line.parent < made.size { line.quantity * made[line.parent] } else { 0 }
+}
+
+// How many of `item` the order and all of those assemblies use up together.
+pub spec fn used(lines: [Line], order: Int, made: [Int], item: Int) -> Int {
+  (if item == product { order } else { 0 }) + lines.sum(line => used_by(line, made, item))
+}
+
+// Each item's stock is taken once from its use in every branch, and only the assemblies that are
+// still short use anything.
+pub spec fn is_shortage(lines: [Line], order: Int, stock: [Int], short: [Int]) -> Bool {
+  short.size == stock.size and every item in 0..stock.size {
+    short[item] == max(used(lines, order, short, item) - stock[item], 0)
+  }
+}
+
+pub fn work_down(lines: [Line], levels: [Size], order: Count, stock: [Count]) -> Demand {
+  proved require lead_down(lines, levels) and stock.size == levels.size and levels.size > 0
+  claim if succeeds { is_shortage(lines, order, stock, result.short) }
+  claim if succeeds {
+    result.needed.size == stock.size and every item in 0..stock.size {
+      result.needed[item] == used(lines, order, result.short, item)
+    }
+  }
+
+  var needed = List<Count>.filled(stock.size, 0), short = List<Count>.filled(stock.size, 0)
+  needed[product] = order
+  short[product] = max(order - stock[product], 0)
+
+  // In this order, an assembly's shortage is final before any of its own lines is reached.
+  var top_down = copy lines
+  top_down.sort_by_int(line => levels[line.parent])
+  for at, line in top_down {
+    invariant needed.size == stock.size and short.size == stock.size
+    invariant every item in 0..stock.size { short[item] == max(needed[item] - stock[item], 0) }
+    invariant every item in 0..stock.size {
+      needed[item] == used(top_down[..at], order, short, item)
+    }
+
+    spec before = short
+    total = line.quantity.checked_mul(short[line.parent])?.checked_add(needed[line.child])
+      else fail TooMany { item: line.child }
+    needed[line.child] = total
+    short[line.child] = max(total - stock[line.child], 0)
+    prove every done in top_down[..at] { done.parent != line.child }
+    prove every item in 0..stock.size {
+      used(top_down[..at], order, short, item) == used(top_down[..at], order, before, item)
+    } by {
+      sum_same(
+        top_down[..at],
+        done => used_by(done, short, item),
+        done => used_by(done, before, item),
+      )
+    }
+  }
+
+  prove every item in 0..stock.size {
+    used(top_down, order, short, item) == used(lines, order, short, item)
+  } by {
+    permutation_sum(top_down, lines, line => used_by(line, short, item))
+  }
+
+  Demand { needed, short }
+}
+
+// No way of filling the order gets by with making or buying fewer of any item than is short.
+pub proof fn nothing_less_will_do(
+  lines: [Line],
+  levels: [Size],
+  order: Int,
+  stock: [Int],
+  short: [Int],
+  other: [Int],
+  item: Int,
+) {
+  require lead_down(lines, levels) and stock.size == levels.size and 0 <= item < stock.size
+  require is_shortage(lines, order, stock, short)
+  require other.size == stock.size and every each in 0..stock.size {
+    other[each] >= 0 and stock[each] + other[each] >= used(lines, order, other, each)
+  }
+
+  decreases levels[item]
+  claim short[item] <= other[item]
+
+  prove every line in lines { used_by(line, short, item) <= used_by(line, other, item) } by {
+    if line.child == item {
+      nothing_less_will_do(lines, levels, order, stock, short, other, line.parent)
+    }
+  }
+
+  sum_le(lines, line => used_by(line, short, item), line => used_by(line, other, item))
+}
