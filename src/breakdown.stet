@@ -22,6 +22,7 @@ pub type Refusal =
   | not_an_assembly(Text)
   | contains_itself(Text)
   | too_many(Text)
+  | too_costly
 
 pub Refusal is Shown {
   fn text(self) -> Text {
@@ -31,6 +32,7 @@ pub Refusal is Shown {
       :not_an_assembly(name) => "{name} is a bought part, so nothing can go into it."
       :contains_itself(name) => "{name} would contain itself."
       :too_many(name) => "That's more of {name} than can be counted."
+      :too_costly => "The cost is more than can be counted."
     }
   }
 }
@@ -100,4 +102,13 @@ fn is_name(text: Str) -> Bool {
 pub fn Breakdown.find(self, name: Str) -> Id? {
   key = unicode.name_key(name)
   @items.find_where(item => unicode.name_key(item.name) == key)
+}
+
+pub fn Breakdown.is_assembly(self, id: Id) -> Bool { @items[id].kind is :assembly }
+
+// Returns every item, in alphabetical order.
+pub fn Breakdown.by_name(self) -> List<Id> {
+  var ids = List<Id>.filled_by(@items.size, id => id)
+  ids.sort_by(id => unicode.name_key(@items[id].name))
+  ids
 }

@@ -1,5 +1,5 @@
 // Breakdowns for the other tests.
-import ./breakdown { Breakdown, Item, Name, Pack, Price }
+import ./breakdown { Breakdown, Item, Money, Name, Pack, Price }
 import ./demand { Count }
 import ./levels { Id, Line, Quantity }
 
@@ -41,5 +41,40 @@ pub fn small_bike(stock: [(Id, Count)] = []) -> Breakdown {
     line(hub, axle, 1),
     line(hub, bolt, 2),
   ]
+  Breakdown(items, lines) catch e { panic("{e}") }
+}
+
+// Generated tests take a Sketch. Its numbers are small, so that branches often share an item.
+pub type Small = Int where 0 <= it <= 7
+pub data SketchItem { stock: Small, pack_size: Small, cents: u16? }
+pub data Sketch { items: [SketchItem; 8], lines: List<(Small, Small, Small)> }
+
+// Assemblies are listed out of their order from top to bottom, so that nothing can rely on it.
+const top_down: [Id; 8] = [0, 4, 2, 3, 1, 5, 6, 7]
+const assembly_count = 5
+
+pub fn Sketch.breakdown(self) -> Breakdown {
+  var items = List<Item>()
+  for id, item in @items {
+    price: Price? = if item.cents is some(cents) { Money.units(Int(cents)) } else { none }
+    items.push(
+      if id < assembly_count {
+        assembly("assembly {id}", item.stock / 2)
+      } else {
+        bought("part {id}", item.pack_size + 1, price, item.stock * 3)
+      }
+    )
+  }
+
+  var lines = List<Line>()
+  for (first, second, count) in @lines {
+    parent = top_down[min(first, second)]
+    child = top_down[max(first, second)]
+    is_new = not lines.any(each => each.parent == parent and each.child == child)
+    if parent != child and parent < assembly_count and is_new {
+      lines.push(line(parent, child, count % 4 + 1))
+    }
+  }
+
   Breakdown(items, lines) catch e { panic("{e}") }
 }
