@@ -21,6 +21,8 @@ pub type Refusal =
   | name_taken(Text)
   | not_an_assembly(Text)
   | contains_itself(Text)
+  | listed_twice(item: Text, assembly: Text)
+  | still_used(item: Text, assembly: Text)
   | too_many(Text)
   | too_costly
 
@@ -31,6 +33,8 @@ pub Refusal is Shown {
       :name_taken(name) => "There's already an item called {name}."
       :not_an_assembly(name) => "{name} is a bought part, so nothing can go into it."
       :contains_itself(name) => "{name} would contain itself."
+      :listed_twice(item, assembly) => "{item} is already in {assembly}."
+      :still_used(item, assembly) => "{item} is still used in {assembly}."
       :too_many(name) => "That's more of {name} than can be counted."
       :too_costly => "The cost is more than can be counted."
     }
@@ -65,6 +69,10 @@ pub fn Breakdown.new(take items: List<Item>, take lines: List<Line>) -> Breakdow
     fail Refusal.not_an_assembly(items[line.parent].name)
   }
 
+  if repeated_line(lines) is some(line) {
+    fail Refusal.listed_twice(items[line.child].name, items[line.parent].name)
+  }
+
   levels = find_levels(items.size, lines) catch e {
     fail Refusal.contains_itself(items[e.item].name)
   }
@@ -90,6 +98,15 @@ fn repeated_name(items: [Item]) -> Text? {
   none
 }
 
+fn repeated_line(lines: [Line]) -> Line? {
+  var seen = Set<(Id, Id)>()
+  for line in lines {
+    if not seen.add((line.parent, line.child)) { return line }
+  }
+
+  none
+}
+
 fn is_name(text: Str) -> Bool {
   if text.is_empty() or unicode.trim(text) != text { return false }
   for char in text.chars {
@@ -102,6 +119,11 @@ fn is_name(text: Str) -> Bool {
 pub fn Breakdown.find(self, name: Str) -> Id? {
   key = unicode.name_key(name)
   @items.find_where(item => unicode.name_key(item.name) == key)
+}
+
+// Returns the position in `lines` of the one that puts `child` into `parent`.
+pub fn Breakdown.find_line(self, parent: Id, child: Id) -> Size? {
+  @lines.find_where(line => line.parent == parent and line.child == child)
 }
 
 pub fn Breakdown.is_assembly(self, id: Id) -> Bool { @items[id].kind is :assembly }

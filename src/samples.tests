@@ -44,6 +44,17 @@ pub fn small_bike(stock: [(Id, Count)] = []) -> Breakdown {
   Breakdown(items, lines) catch e { panic("{e}") }
 }
 
+pub fn line_at(parts: Breakdown, parent: Id, child: Id) -> Size {
+  parts.find_line(parent, child) else panic("there's no such line")
+}
+
+// Lists an assembly's contents, as in "1 Axle, 2 Bolt".
+pub fn contents(parts: Breakdown, name: Str) -> Text {
+  var lines = parts.lines.filter(each => parts.items[each.parent].name == name)
+  lines.sort_by(each => parts.items[each.child].name[..])
+  lines.map(each => "{each.quantity} {parts.items[each.child].name}").join(", ")
+}
+
 // Generated tests take a Sketch. Its numbers are small, so that branches often share an item.
 pub type Small = Int where 0 <= it <= 7
 pub data SketchItem { stock: Small, pack_size: Small, cents: u16? }

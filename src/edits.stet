@@ -1,0 +1,72 @@
+// Changes to the design, and to what's known about an item. Each returns a new breakdown, so one
+// that's refused leaves the old one as it was.
+import ./breakdown { Breakdown, Item, Refusal }
+import ./demand { product }
+import ./levels { Id, Line, Quantity }
+
+// Puts an item that's already listed into an assembly, which mustn't have it yet.
+pub fn add_line(parts: Breakdown, line: Line) -> Breakdown {
+  Breakdown(parts.items, parts.lines + [line])
+}
+
+// Lists a new item, which is the last, and puts it into an assembly.
+pub fn add_item(parts: Breakdown, parent: Id, item: Item, quantity: Quantity) -> Breakdown {
+  line = Line { parent, child: parts.items.size, quantity }
+  Breakdown(parts.items + [item], parts.lines + [line])
+}
+
+pub fn set_quantity(parts: Breakdown, at: Size, quantity: Quantity) -> Breakdown {
+  var lines = parts.lines
+  lines[at].quantity = quantity
+  Breakdown(parts.items, lines)
+}
+
+// The item stays listed with its stock, since that's still on the shelf.
+pub fn remove_line(parts: Breakdown, at: Size) -> Breakdown {
+  var lines = parts.lines
+  _ = lines.remove(at)
+  Breakdown(parts.items, lines)
+}
+
+pub fn replace_item(parts: Breakdown, id: Id, item: Item) -> Breakdown {
+  var items = parts.items
+  items[id] = item
+  Breakdown(items, parts.lines)
+}
+
+// Forgets an item that no assembly uses. The items after it each move up one place.
+pub fn delete_item(parts: Breakdown, id: Id) -> Breakdown {
+  if id == product { fail Refusal.no_product }
+  if parts.lines.first_where(line => line.child == id) is some(use) {
+    fail Refusal.still_used(parts.items[id].name, parts.items[use.parent].name)
+  }
+
+  var items = parts.items, lines = parts.lines.filter(line => line.parent != id)
+  _ = items.remove(id)
+  for edit line in lines {
+    if line.parent > id { line.parent -= 1 }
+    if line.child > id { line.child -= 1 }
+  }
+
+  Breakdown(items, lines)
+}
+
+// Returns the assemblies with finished ones on the shelf that hold a different number of `item`
+// after a change than before it. Those were built to the old design.
+pub fn outdated_stock(before: Breakdown, after: Breakdown, item: Id) -> List<Id> {
+  held = holdings(before, item)
+  holds = holdings(after, item)
+  before.by_name().filter(id => before.items[id].stock > 0 and held[id] != holds[id] and id != item)
+}
+
+// Returns how many of `item` are in one of each item, at any depth.
+fn holdings(parts: Breakdown, item: Id) -> List<Int> {
+  var held = List.filled(parts.items.size, 0)
+  if item < held.size { held[item] = 1 }
+
+  // Leaving out what the product doesn't use keeps every count within the number per product.
+  var bottom_up = parts.lines.filter(line => parts.per_product[line.parent] > 0)
+  bottom_up.sort_by_int(line => -parts.levels[line.parent])
+  for line in bottom_up { held[line.parent] += line.quantity * held[line.child] }
+  held
+}

@@ -1,0 +1,52 @@
+import ./samples {
+  axle, bike, bolt, bought, contents, frame, hub, line, line_at, small_bike, spoke, wheel,
+}
+
+test "a part is added to an assembly, and counted in each copy of it" {
+  with_rim = add_item(small_bike(), wheel, bought("Rim"), 1)
+  expect contents(with_rim, "Wheel") == "1 Hub, 1 Rim, 36 Spoke" and with_rim.per_product[7] == 2
+  expect add_line(small_bike(), line(wheel, bolt, 3)).per_product[bolt] == 16
+}
+
+test "an addition that makes no sense is refused" {
+  expect add_item(small_bike(), wheel, bought("spoke"), 1) fails :name_taken("Spoke")
+  expect add_line(small_bike(), line(wheel, spoke, 1)) fails :listed_twice("Spoke", "Wheel")
+  expect add_line(small_bike(), line(hub, each(bike, wheel, hub), 1)) fails :contains_itself(_)
+}
+
+test "a quantity is changed in one assembly only" {
+  parts = set_quantity(small_bike(), line_at(small_bike(), hub, bolt), 5)
+  expect contents(parts, "Hub") == "1 Axle, 5 Bolt" and parts.per_product[bolt] == 16
+}
+
+test "what's removed from the tree keeps its stock until it's deleted" {
+  before = small_bike([(hub, 3)])
+  expect delete_item(before, hub) fails :still_used("Hub", "Wheel")
+  expect delete_item(before, bike) fails :no_product
+
+  removed = remove_line(before, line_at(before, wheel, hub))
+  expect removed.items == before.items and removed.per_product == [1, 2, 0, 72, 6, 0, 1]
+  expect delete_item(removed, axle) fails :still_used("Axle", "Hub")
+
+  deleted = delete_item(removed, hub)
+  expect deleted.find("Hub") is none and deleted.per_product == [1, 2, 72, 6, 0, 1]
+  expect contents(deleted, "Bike") == "6 Bolt, 1 Frame, 2 Wheel"
+  expect contents(deleted, "Wheel") == "36 Spoke"
+}
+
+test "an item is renamed and restocked everywhere at once" {
+  parts = replace_item(small_bike(), bolt, bought("M5 bolt", stock: 40))
+  expect contents(parts, "Hub") == "1 Axle, 2 M5 bolt" and parts.items[bolt].stock == 40
+  expect replace_item(parts, frame, bought("m5 Bolt")) fails :name_taken("M5 bolt")
+}
+
+test "a change of design names the finished assemblies that it leaves out of date" {
+  before = small_bike([(wheel, 1), (hub, 2), (bolt, 9)])
+  more_bolts = set_quantity(before, line_at(before, hub, bolt), 3)
+  expect outdated_stock(before, more_bolts, bolt) == [hub, wheel]
+  expect outdated_stock(before, add_item(before, wheel, bought("Rim"), 1), 7) == [wheel]
+  expect outdated_stock(before, remove_line(before, line_at(before, bike, bolt)), bolt).is_empty()
+
+  // The hubs themselves are as they were, though nothing uses them now.
+  expect outdated_stock(before, remove_line(before, line_at(before, wheel, hub)), hub) == [wheel]
+}
