@@ -23,6 +23,8 @@ pub type Refusal =
   | contains_itself(Text)
   | listed_twice(item: Text, assembly: Text)
   | still_used(item: Text, assembly: Text)
+  | not_in_product(Text)
+  | fraction(count: Int, item: Text, copies: Int, assembly: Text)
   | too_many(Text)
   | too_costly
 
@@ -35,6 +37,9 @@ pub Refusal is Shown {
       :contains_itself(name) => "{name} would contain itself."
       :listed_twice(item, assembly) => "{item} is already in {assembly}."
       :still_used(item, assembly) => "{item} is still used in {assembly}."
+      :not_in_product(name) => "{name} isn't used in the product."
+      :fraction(count, item, copies, assembly) =>
+        "That needs a fraction: {count} × {item} won't divide among {copies} × {assembly}."
       :too_many(name) => "That's more of {name} than can be counted."
       :too_costly => "The cost is more than can be counted."
     }

@@ -1,0 +1,26 @@
+// Why regrouping leaves the counts alone. Each proof shows that the old counts still add up under
+// the new lines, and then that only one set of counts can.
+part of regroup
+
+// The two lists come to the same, apart from `extra` more of `child` in each `parent`.
+spec fn differs_by(after: [Line], before: [Line], parent: Int, child: Int, extra: Int) -> Bool {
+  quantity_in(after, parent, child) == quantity_in(before, parent, child) + extra
+    and every made: List<Int>, item: Int {
+      if 0 <= parent < made.size {
+        used(after, 1, made, item)
+          == used(before, 1, made, item) + if item == child { extra * made[parent] } else { 0 }
+      }
+    }
+}
+
+proof fn counts_are_unique(parts: Breakdown, counts: [Int]) {
+  require counts.size == parts.items.size and are_per_product(parts.lines, counts)
+  require every count in counts { count >= 0 }
+  claim parts.per_product == counts
+
+  spec empty = counts.map(_ => 0)
+  prove every item in 0..counts.size { parts.per_product[item] == counts[item] } by {
+    nothing_less_will_do(parts.lines, parts.levels, 1, empty, parts.per_product, counts, item)
+    nothing_less_will_do(parts.lines, parts.levels, 1, empty, counts, parts.per_product, item)
+  }
+}
