@@ -1,5 +1,5 @@
 // Changes to how the parts are grouped, which leave the number of each per product as it was.
-import ./breakdown { Breakdown, Refusal, are_per_product }
+import ./breakdown { Breakdown, Item, Name, Refusal, are_per_product }
 import ./demand { nothing_less_will_do, used, used_by }
 import ./levels { Id, Line, Quantity }
 
@@ -38,8 +38,81 @@ pub fn move(parts: Breakdown, at: Size, amount: Quantity, target: Id) -> Breakdo
   take_from(edit lines, at, amount)
   add_to(edit lines, Line { parent: target, child: line.child, quantity: share })
   prove are_per_product(lines, parts.per_product)
-  regrouped = Breakdown(parts.items, lines)
+  regrouped = Breakdown(copy parts.items, lines)
   proof counts_are_unique(regrouped, parts.per_product)
+  regrouped
+}
+
+// Pulls these children of `parent` out into a new subassembly, which is the last item. Each
+// `parent` gets `copies` of it.
+pub fn extract(
+  parts: Breakdown,
+  parent: Id,
+  children: [Id],
+  name: Name,
+  copies: Quantity,
+) -> Breakdown fails Refusal {
+  require parent < parts.items.size
+  claim if succeeds {
+    result.per_product.size == parts.per_product.size + 1
+      and parts.per_product.is_prefix_of(result.per_product)
+      and parts.items.is_prefix_of(result.items)
+  }
+
+  group = parts.items.size
+  var regrouped = Breakdown(
+    parts.items + [Item { name, kind: :assembly }],
+    parts.lines + [Line { parent, child: group, quantity: copies }],
+  )
+  proof an_empty_assembly_changes_nothing(parts, regrouped, parent, copies)
+  spec with_group = regrouped
+  for child in children {
+    invariant regrouped.per_product == with_group.per_product
+      and regrouped.items == with_group.items
+
+    at = regrouped.find_line(parent, child) else panic("each child is in the parent, once")
+    regrouped = move(regrouped, at, regrouped.lines[at].quantity, group)
+  }
+
+  regrouped
+}
+
+// Replaces the subassembly on the line at `at` with its contents. Its other uses are left alone.
+pub fn dissolve(parts: Breakdown, at: Size) -> Breakdown fails Refusal {
+  require at < parts.lines.size
+  claim if succeeds {
+    result.items == parts.items and every id, count in parts.per_product {
+      result.per_product[id] == count or (id == parts.lines[at].child and parts.is_assembly(id))
+    }
+  }
+
+  Line { parent, child: group, quantity: copies } = parts.lines[at]
+  if not parts.is_assembly(group) { fail Refusal.not_an_assembly(parts.items[group].name) }
+  if parts.per_product[parent] == 0 { fail Refusal.not_in_product(parts.items[parent].name) }
+
+  spec gone = copies * parts.per_product[parent]
+  proof a_line_is_within_the_count(parts, at)
+  spec counts = parts.per_product.with_item_at(group, parts.per_product[group] - gone)
+  var lines = copy parts.lines
+  take_from(edit lines, at, copies)
+  spec without = lines
+  for done, line in parts.lines {
+    invariant every item in 0..counts.size {
+      used(lines, 1, counts, item)
+        == used(without, 1, counts, item) + gone * quantity_in(parts.lines[..done], group, item)
+    }
+
+    if line.parent == group {
+      add_to(edit lines, Line { parent, child: line.child, quantity: copies * line.quantity })
+    }
+  }
+
+  prove are_per_product(lines, counts) by {
+    fewer_use_less(parts.lines, parts.per_product, group, gone)
+  }
+
+  regrouped = Breakdown(copy parts.items, lines)
+  proof counts_are_unique(regrouped, counts)
   regrouped
 }
 

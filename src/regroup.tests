@@ -43,6 +43,37 @@ test "nothing moves into itself, a bought part, or an assembly that isn't used" 
   expect moved(no_hubs, hub, axle, 1, bike) fails :not_in_product("Hub")
 }
 
+test "a new subassembly shares out the parts that are pulled into it" {
+  parts = extract(small_bike(), wheel, [spoke], "Spoke bundle", 4)
+  expect contents(parts, "Wheel") == "1 Hub, 4 Spoke bundle"
+  expect contents(parts, "Spoke bundle") == "9 Spoke"
+  expect parts.per_product == [1, 2, 2, 72, 10, 2, 1, 8]
+
+  corners = extract(small_bike(), bike, [wheel, bolt], "Corner", 2)
+  expect contents(corners, "Bike") == "2 Corner, 1 Frame"
+  expect contents(corners, "Corner") == "3 Bolt, 1 Wheel"
+}
+
+test "a new subassembly is refused if any of its parts needs a fraction, or its name is taken" {
+  expect extract(small_bike(), bike, [bolt, wheel], "Kit", 3) fails :fraction(2, "Wheel", 3, "Kit")
+  expect extract(small_bike(), bike, [bolt], "hub", 1) fails :name_taken("Hub")
+}
+
+test "dissolving a subassembly leaves its contents in its place" {
+  no_wheels = dissolve(small_bike(), line_at(small_bike(), bike, wheel))
+  expect contents(no_wheels, "Bike") == "6 Bolt, 1 Frame, 2 Hub, 72 Spoke"
+  no_hubs = dissolve(no_wheels, line_at(no_wheels, bike, hub))
+  expect contents(no_hubs, "Bike") == "2 Axle, 10 Bolt, 1 Frame, 72 Spoke"
+  expect dissolve(no_hubs, line_at(no_hubs, bike, bolt)) fails :not_an_assembly("Bolt")
+}
+
+test "dissolving one use of a subassembly leaves the others" {
+  parts = edits.add_line(small_bike(), line(bike, hub, 1))
+  after = dissolve(parts, line_at(parts, bike, hub))
+  expect contents(after, "Bike") == "1 Axle, 8 Bolt, 1 Frame, 2 Wheel"
+  expect contents(after, "Hub") == "1 Axle, 2 Bolt" and after.per_product[hub] == 2
+}
+
 // The model: counts `item` in one `whole` by walking every branch.
 fn count_in(parts: Breakdown, whole: Id, item: Id) -> Int {
   if whole == item { return 1 }
@@ -77,5 +108,38 @@ test "a move is allowed just when whole numbers can keep every count" (
 
       expect is_allowed and counts(after) == before
     }
+  }
+}
+
+test "a subassembly is pulled out just when its parts divide, and dissolves back" (
+  sketch: Sketch,
+  less: Small,
+) {
+  parts = sketch.breakdown()
+  copies = less % 3 + 1
+  for parent, count in counts(parts) {
+    if count == 0 or not parts.is_assembly(parent) { continue }
+    pulled = parts.lines.filter(each => each.parent == parent).first_items(2).map(each => each)
+    divides = pulled.all(each => each.quantity % copies == 0)
+    after = extract(parts, parent, pulled.map(each => each.child), "new", copies) catch _ {
+      expect not divides
+      continue
+    }
+
+    expect divides and counts(after) == counts(parts) + [count * copies]
+    back = dissolve(after, line_at(after, parent, parts.items.size))
+    for item in parts.items {
+      expect contents(back, item.name) == contents(parts, item.name)
+    }
+  }
+}
+
+test "any subassembly in the product can be dissolved" (sketch: Sketch) {
+  parts = sketch.breakdown()
+  for at, each in parts.lines {
+    var expected = counts(parts)
+    if expected[each.parent] == 0 or not parts.is_assembly(each.child) { continue }
+    expected[each.child] -= each.quantity * expected[each.parent]
+    expect counts(dissolve(parts, at)) == expected
   }
 }

@@ -24,3 +24,47 @@ proof fn counts_are_unique(parts: Breakdown, counts: [Int]) {
     nothing_less_will_do(parts.lines, parts.levels, 1, empty, counts, parts.per_product, item)
   }
 }
+
+proof fn an_empty_assembly_changes_nothing(
+  before: Breakdown,
+  after: Breakdown,
+  parent: Id,
+  copies: Quantity,
+) {
+  require parent < before.items.size and after.items.size == before.items.size + 1
+  require after.lines
+    == before.lines + [Line { parent, child: before.items.size, quantity: copies }]
+  claim before.per_product.is_prefix_of(after.per_product)
+
+  spec kept = after.per_product[..before.items.size]
+  prove every item in 0..kept.size { kept[item] == used(before.lines, 1, kept, item) } by {
+    sum_same(
+      before.lines,
+      line => used_by(line, kept, item),
+      line => used_by(line, after.per_product, item),
+    )
+  }
+
+  counts_are_unique(before, kept)
+}
+
+proof fn a_line_is_within_the_count(parts: Breakdown, at: Size) {
+  require at < parts.lines.size
+
+  spec line = parts.lines[at]
+  claim line.quantity * parts.per_product[line.parent] <= parts.per_product[line.child]
+
+  sum_without(parts.lines, at, each => used_by(each, parts.per_product, line.child))
+  prove parts.lines.without(at).sum(each => used_by(each, parts.per_product, line.child)) >= 0
+}
+
+// Building `gone` fewer of one assembly uses that many fewer sets of its contents.
+proof fn fewer_use_less(lines: [Line], made: [Int], group: Id, gone: Int) {
+  require group < made.size
+  claim every item in 0..made.size {
+    used(lines, 1, made.with_item_at(group, made[group] - gone), item)
+      == used(lines, 1, made, item) - gone * quantity_in(lines, group, item)
+  }
+
+  if lines.size > 0 { fewer_use_less(lines[..lines.size - 1], made, group, gone) }
+}
