@@ -1,0 +1,55 @@
+import ./samples { Sketch, contents }
+
+fn with_items(items: Str) -> Job { Job.from_json(`{"items":[` + items + "]}") }
+
+// Returns why a file with these items is refused.
+fn problem(items: Str) -> Text {
+  _ = with_items(items) catch e { return e.reason }
+  panic("it was accepted")
+}
+
+const one_bolt = `{"name":"Bike","contains":{"Bolt":1}},`
+
+test "a file that's written by hand needs only names and quantities" {
+  read = with_items(`{"name":"Bike","contains":{"Bolt":4}},{"name":"Bolt"}`)
+  expect read.order == 1 and contents(read.parts.value, "Bike") == "4 Bolt"
+  expect read.parts.items[1]
+    == Item { name: "Bolt", stock: 0, kind: :part(Pack { size: 1, price: none }) }
+}
+
+test "a job reads back as it was saved" (sketch: Sketch, order: Count) {
+  parts = sketch.breakdown()
+  read = Job.from_json(Job { parts: Frozen.of(parts), order }.to_json())
+  expect read.order == order and read.parts.items == parts.items
+  for item in parts.items {
+    expect contents(read.parts.value, item.name) == contents(parts, item.name)
+  }
+}
+
+test "a file that breaks a rule is refused, with the reason" {
+  expect problem(`{"name":"Bike","contains":{"Bolt":1}}`)
+    == `Bike contains "Bolt", which isn't listed.`
+  expect problem(`{"name":"Bike","contains":{"Bike":1}}`) == "Bike would contain itself."
+  expect problem(one_bolt + `{"name":"Bolt"},{"name":"Bolt"}`)
+    == "There's already an item called Bolt."
+  expect problem(`{"name":"Bike","contains":{},"pack_size":2}`).contains("can't be bought")
+  expect problem("").contains("finished product")
+}
+
+test "a number that's out of range, or a field that a save would drop, is refused" {
+  field = each(
+    `"stock":-1`,
+    `"stock":1.5`,
+    `"pack_size":0`,
+    `"pack_price":-1`,
+    `"pack_price":0.125`,
+    `"stok":3`,
+  )
+  expect problem(one_bolt + `{"name":"Bolt",` + field + "}").contains("items[1]")
+}
+
+test "a quantity is a whole number from 1, given once" {
+  quantity = each("0", "0.5", `1,"Bolt":2`)
+  expect problem(`{"name":"Bike","contains":{"Bolt":` + quantity + `}},{"name":"Bolt"}`)
+    .contains("items[0]")
+}
