@@ -1,12 +1,14 @@
-// A breakdown and the number to build, and the JSON that they're saved as. The file refers to items
-// by name, so that people can read and edit it.
+// A breakdown, the number to build and the plan for them, and how they're saved. The file refers to
+// items by name, so that people can read and edit it.
 import json { Json }
-import ./breakdown { Breakdown, Item, Name, Pack, Price }
+import ./breakdown { Breakdown, Item, Name, Pack, Price, Refusal }
 import ./demand { Count }
 import ./levels { Id, Line, Quantity }
+import ./plan { Plan }
 
-// The breakdown is Frozen, since the editor copies its state at every key.
-pub data Job { parts: Frozen<Breakdown>, order: Count }
+pub type Job { pub readonly parts: Breakdown, pub readonly order: Count, pub readonly plan: Plan }
+  // The plan is never left over from another breakdown or order.
+  claim @plan == Plan(@parts, @order)
 
 // Why a file doesn't hold a job.
 pub data Invalid { reason: Text }
@@ -25,9 +27,13 @@ data SavedItem {
 
 SavedJob is Json { is_saved = true }
 
+pub fn Job.new(take parts: Breakdown, order: Count) -> Job fails Refusal {
+  plan = Plan(parts, order)
+  Job { parts, order, plan }
+}
+
 pub fn Job.blank() -> Job {
-  parts = Breakdown([Item { name: "Cargo bicycle", kind: :assembly }], []) catch e { panic("{e}") }
-  Job { parts: Frozen.of(parts), order: 1 }
+  Job(Breakdown([Item { name: "Cargo bicycle", kind: :assembly }], []), 1) catch e { panic("{e}") }
 }
 
 pub fn Job.to_json(self) -> Text {
@@ -73,8 +79,7 @@ pub fn Job.from_json(source: [u8]) -> Job fails Invalid {
     }
   }
 
-  parts = Breakdown(items, lines) catch e { fail Invalid { reason: "{e}" } }
-  Job { parts: Frozen.of(parts), order: saved.order }
+  Job(Breakdown(items, lines), saved.order) catch e { fail Invalid { reason: "{e}" } }
 }
 
 fn SavedItem.to_item(self) -> Item fails Invalid {

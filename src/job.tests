@@ -12,17 +12,17 @@ const one_bolt = `{"name":"Bike","contains":{"Bolt":1}},`
 
 test "a file that's written by hand needs only names and quantities" {
   read = with_items(`{"name":"Bike","contains":{"Bolt":4}},{"name":"Bolt"}`)
-  expect read.order == 1 and contents(read.parts.value, "Bike") == "4 Bolt"
+  expect read.order == 1 and contents(read.parts, "Bike") == "4 Bolt"
   expect read.parts.items[1]
     == Item { name: "Bolt", stock: 0, kind: :part(Pack { size: 1, price: none }) }
 }
 
-test "a job reads back as it was saved" (sketch: Sketch, order: Count) {
+test "a job reads back as it was saved" (sketch: Sketch, order: u32) {
   parts = sketch.breakdown()
-  read = Job.from_json(Job { parts: Frozen.of(parts), order }.to_json())
+  read = Job.from_json(Job(parts, order).to_json())
   expect read.order == order and read.parts.items == parts.items
   for item in parts.items {
-    expect contents(read.parts.value, item.name) == contents(parts, item.name)
+    expect contents(read.parts, item.name) == contents(parts, item.name)
   }
 }
 
@@ -52,4 +52,10 @@ test "a quantity is a whole number from 1, given once" {
   quantity = each("0", "0.5", `1,"Bolt":2`)
   expect problem(`{"name":"Bike","contains":{"Bolt":` + quantity + `}},{"name":"Bolt"}`)
     .contains("items[0]")
+}
+
+test "a file whose order is too large to count is refused" {
+  source =
+    `{"order":9223372036854775807,"items":[{"name":"Bike","contains":{"Bolt":2}},{"name":"Bolt"}]}`
+  expect Job.from_json(source) fails Invalid { reason: "That's more of Bolt than can be counted." }
 }

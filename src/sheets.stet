@@ -1,0 +1,82 @@
+// The lists that have a row for each item, as text for the screen or for printing.
+import unicode
+import ./breakdown { Money }
+import ./demand { product }
+import ./job { Job }
+import ./levels { Id }
+
+pub type Sheet = stock | assemble | buy
+
+// The first column holds names, and the others hold numbers.
+pub fn Sheet.headings(self) -> List<Text> {
+  match self {
+    :stock => ["Item", "Per product", "On shelf", "Pack size", "Pack price"]
+    :assemble => ["Assembly", "Needed", "From shelf", "To build"]
+    :buy => ["Part", "Needed", "From shelf", "Short", "Packs", "Of", "Cost"]
+  }
+}
+
+pub fn Sheet.items(self, job: Job) -> List<Id> {
+  match self {
+    :stock => job.parts.by_name()
+    :assemble => job.plan.to_assemble(job.parts)
+    :buy => job.plan.to_buy(job.parts)
+  }
+}
+
+pub fn Sheet.cells(self, job: Job, id: Id) -> List<Text> {
+  item = job.parts.items[id]
+  supply = job.plan.supplies[id]
+  var size = "", price = "", cost = ""
+  if item.kind is :part(pack) {
+    size = pack.size.with_commas()
+    price = if pack.price is some(each) { money(each) } else { "no price" }
+    cost = if pack.price is none { "no price" } else { money(supply.cost) }
+  }
+
+  count = job.parts.per_product[id]
+  per_product: Text = if count == 0 { "unused" } else { count.with_commas() }
+  needed = supply.needed.with_commas()
+  from_shelf = supply.from_shelf.with_commas()
+  short = supply.short.with_commas()
+  match self {
+    :stock => [item.name, per_product, item.stock.with_commas(), size, price]
+    :assemble => [item.name, needed, from_shelf, short]
+    :buy => [item.name, needed, from_shelf, short, supply.packs.with_commas(), size, cost]
+  }
+}
+
+pub table Sheet.when_empty(self) -> Str {
+  :stock    => "There are no items."
+  :assemble => "Nothing to assemble."
+  :buy      => "Nothing to buy."
+}
+
+fn money(amount: Money) -> Text { amount.text().with_commas() }
+
+pub fn order_line(job: Job) -> Text {
+  "Order: {job.order.with_commas()} × {job.parts.items[product].name}"
+}
+
+// A total that leaves something out always says so.
+pub fn total_line(job: Job) -> Text {
+  total = "Total cost: {money(job.plan.total)}"
+  unpriced = job.plan.unpriced_count(job.parts)
+  if unpriced == 0 { total } else { "{total} + {unpriced.with_noun("unpriced part")}" }
+}
+
+pub fn printout(job: Job) -> Text {
+  to_assemble = "To assemble, in this order\n" + Sheet.assemble.printed(job)
+  to_buy = "To buy\n" + Sheet.buy.printed(job)
+  "{order_line(job)}\n\n{to_assemble}\n\n{to_buy}\n\n{total_line(job)}\n"
+}
+
+fn Sheet.printed(self, job: Job) -> Text {
+  rows = @items(job).map(id => @cells(job, id))
+  if rows.is_empty() { return @when_empty() }
+
+  headings = @headings()
+  var alignments = List<unicode.Align>.filled(headings.size, :right)
+  alignments[0] = :left
+  unicode.format_table([headings] + rows, alignments).trim_end()
+}
