@@ -8,8 +8,8 @@ import system
 import terminal
 import extra/term_ui as ui
 import ./app { App }
-import ./job { Job }
 import ./sheets
+import ./storage
 import ./view
 
 // Edits a breakdown of assemblies and parts, and lists what to assemble and buy for an order.
@@ -39,8 +39,8 @@ fn run_on_screen(edit app: App) -> ui.Ending {
 fn complain(message: Str) -> u8 { io.report(1, "breakdown: {system.unquoted_line(message)}") }
 
 fn print_lists(path: Path) -> u8 {
-  source = io.read(path) catch e { return complain(e.unquoted()) }
-  saved = Job.from_json(source) catch e { return complain("can't use that file: {e.reason}") }
+  (_, found) = storage.open(path) catch e { return complain(e.message) }
+  saved = found else return complain("{path.display()}: no such file")
   io.write_stdout(sheets.printout(saved)) catch e { return complain("output was lost: {e}") }
   0
 }

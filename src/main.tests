@@ -2,6 +2,7 @@
 import sockets { FakeSignals }
 import system { FakeDisk, FakeEnv, FakeLog, FakeStdin, FakeStdout }
 import unix { FakeTerminal }
+import ./job { Job }
 import ./samples { small_bike }
 
 with Env = FakeEnv { vars: Map(), arguments: ["bike.json"] },
