@@ -8,6 +8,7 @@ import system
 import terminal
 import extra/term_ui as ui
 import ./app { App }
+import ./job { Job }
 import ./sheets
 import ./storage
 import ./view
@@ -23,10 +24,13 @@ Options is cli.Cli { file as "FILE" }
 // How long the program has to finish after a signal such as SIGTERM.
 const time_to_stop = 5s
 
+// With the mouse off, the terminal can select a list for copying.
+const screen_options = ui.Options { uses_mouse: false, uses_alt: false }
+
 // Takes over the terminal, runs the view until it ends, and then puts the terminal back.
 fn run_on_screen(edit app: App) -> ui.Ending {
   (ending, received) = terminal.full_screen(time_to_stop, screen => with ScreenIo = screen.io() {
-    ui.run(edit app, (edit draft, edit provider) => with ui.View = edit provider {
+    ui.run(edit app, screen_options, (edit draft, edit provider) => with ui.View = edit provider {
       view.show(edit draft)
     })
   })
@@ -45,18 +49,17 @@ fn print_lists(path: Path) -> u8 {
   0
 }
 
-fn main() -> u8 {
-  options = cli.read<Options>("breakdown") catch e { return cli.report(e) }
-  if options.print { return print_lists(options.file.path()) }
-
-  var app = App.new()
-  ending = run_on_screen(edit app) catch e {
-    return io.report(1, "program: can't use the terminal: {e}")
-  }
-
-  // Save the user's work however it ended, but act on what they chose only after a quit.
+fn run_editor(path: Path) -> u8 {
+  (_, found) = storage.open(path) catch e { return complain(e.message) }
+  var app = App(found else Job.blank())
+  ending = run_on_screen(edit app) catch e { return complain("can't use the terminal: {e}") }
   match ending {
     :quit => 0
     :interrupted => 130  // as a shell reports Ctrl-C
   }
+}
+
+fn main() -> u8 {
+  options = cli.read<Options>("breakdown") catch e { return cli.report(e) }
+  if options.print { print_lists(options.file.path()) } else { run_editor(options.file.path()) }
 }

@@ -2,7 +2,6 @@
 import sockets { FakeSignals }
 import system { FakeDisk, FakeEnv, FakeLog, FakeStdin, FakeStdout }
 import unix { FakeTerminal }
-import ./job { Job }
 import ./samples { small_bike }
 
 with Env = FakeEnv { vars: Map(), arguments: ["bike.json"] },
@@ -16,10 +15,9 @@ with Env = FakeEnv { vars: Map(), arguments: ["bike.json"] },
 test "q quits, and the terminal is put back" {
   // If the q were lost, the program would rightly keep running.
   run_as_written()
-  Stdin.after(1s, "+")
   Stdin.after(2s, "q")
   expect main() == 0 and Terminal.mode is :normal
-  expect Stdout.out.contains("Count")
+  expect Stdout.out.contains("Cargo bicycle")
 }
 
 test "Ctrl-C isn't a success" {
