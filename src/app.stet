@@ -1,4 +1,7 @@
 // The state of the editor, and what the user can do to it. It knows nothing about keys or widgets.
+import ./breakdown { Refusal }
+import ./commands { Command, Outcome }
+import ./form { Form, Mistyped }
 import ./job { Job }
 import ./levels { Id }
 import ./sheets { Sheet }
@@ -9,6 +12,12 @@ pub table Tab | title: Str | sheet: Sheet {
   buy         | "Buy"      | :buy
 }
 
+// A command that's waiting for answers. `problem` says why the last ones were refused.
+pub data Dialog { command: Command, form: Form, problem: Text = "" }
+
+// What the last key did, or why it did nothing.
+pub type Notice = done(Text) | refused(Text)
+
 // This is copied at every key, so whatever may be large is Frozen.
 pub data App {
   job: Frozen<Job>,
@@ -16,6 +25,8 @@ pub data App {
   // The items on the tab's sheet, and the position of the selected one.
   listed: Frozen<List<Id>> = Frozen.of([]),
   selected: Size = 0,
+  dialog: Dialog? = none,
+  notice: Notice? = none,
 }
 
 pub fn App.new(take job: Job) -> App {
@@ -30,6 +41,33 @@ pub fn App.selected_item(self) -> Id? { @listed.get(@selected) }
 pub fn App.switch_to(edit self, tab: Tab) {
   item = @selected_item()
   (@tab, @selected) = (tab, 0)
+  @refresh(item)
+}
+
+pub fn App.ask(edit self, command: Command) {
+  @dialog = Dialog { command, form: command.form(@job.value) }
+}
+
+// A dialog that's refused stays open, so that its answers can be corrected.
+pub fn App.submit(edit self) {
+  edit dialog = @dialog else return
+  outcome = dialog.command.run(@job.value, dialog.form) catch e {
+    dialog.problem = match e {
+      Refusal(refusal) => "{refusal}"
+      Mistyped(mistake) => mistake.message
+    }
+
+    return
+  }
+
+  @dialog = none
+  @accept(outcome)
+}
+
+fn App.accept(edit self, take outcome: Outcome) {
+  item = @selected_item()
+  @job = Frozen.of(outcome.job)
+  @notice = :done(outcome.summary)
   @refresh(item)
 }
 

@@ -6,21 +6,73 @@ import ./sheets { Sheet }
 
 const strong = Style { bold: true }
 const faint = Style { dim: true }
+const good = Style { color: :green }
+const bad = Style { color: :red, bold: true }
 const current_tab = Style { color: :cyan, bold: true, underline: true }
 
 // This runs again after every key or timer, so change the state only inside a handler, such as
 // `if ui.is_pressed(…)`.
 pub fn show(edit app: App) {
+  ui.intercept_keys(_ => {
+    app.notice = none
+    false
+  })
+
   ui.column(padding: (1, 0), () => {
     header(app)
     ui.separator()
     sheet_table(edit app, app.tab.sheet)
     ui.separator()
-    ui.label("1-3 tabs  q quit", style: faint)
+    status_line(app)
+    ui.label("o order  s stock  e edit  1-3 tabs  q quit", style: faint)
   })
 
   tab_keys(edit app)
+  if ui.is_pressed(:char('o')) { app.ask(:set_order) }
+  if app.selected_item() is some(item) {
+    if ui.is_pressed(:char('s')) { app.ask(:count_stock(item)) }
+    if ui.is_pressed(:char('e')) or ui.is_pressed(:enter) { app.ask(:edit_item(item)) }
+  }
+
   if ui.is_pressed(:char('q')) { ui.quit() }
+  form_dialog(edit app)
+}
+
+fn status_line(app: App) {
+  match app.notice {
+    some(:done(text)) => ui.text(text, style: good)
+    some(:refused(text)) => ui.text(text, style: bad)
+    none => ui.label("")
+  }
+}
+
+fn form_dialog(edit app: App) {
+  edit dialog = app.dialog else return
+  var is_submitted = false, is_canceled = false
+  ui.dialog(
+    "form",
+    copy dialog.form.title,
+    width: :fixed(60),
+    () => ui.column(padding: (1, 0), () => {
+      for edit field in dialog.form.fields {
+        ui.row(() => {
+          ui.label(field.question.label, width: :fixed(16))
+          if ui.text_input(field.question.name, edit field.typed, placeholder: field.usual) {
+            is_submitted = true
+          }
+        })
+      }
+
+      ui.label("")
+      if not dialog.form.hint.is_empty() { ui.text(dialog.form.hint) }
+      if not dialog.problem.is_empty() { ui.text(dialog.problem, style: bad) }
+      ui.label("Enter confirm  Tab next field  Esc cancel", style: faint)
+      if ui.is_pressed(:escape) { is_canceled = true }
+    }),
+  )
+
+  if is_submitted { app.submit() }
+  if is_canceled { app.dialog = none }
 }
 
 fn header(app: App) {

@@ -4,6 +4,8 @@ import ./samples { bolt, hub, small_bike, wheel }
 
 const up = "\x1b[A"
 const down = "\x1b[B"
+const escape = "\x1b"
+const clear = "\x15"
 
 type Editor { app: App, session: ui.Session, screen: Text = "", cursor: Text = "" }
 
@@ -42,4 +44,32 @@ test "the selected item stays selected on another tab" {
   var editor = Editor()
   editor.press("3{down}{down}{up}1")
   expect editor.cursor == "Bolt 10 0 10 2.00"
+}
+
+test "the order and the stock counts change the lists at once" {
+  var editor = Editor()
+  editor.press("o10\r3{down}")
+  expect editor.shows("Order: 10 × Bike") and editor.cursor == "Bolt 100 0 100 10 10 20.00"
+  editor.press("s45\r")
+  expect editor.shows("Counted 45 × Bolt.") and editor.cursor == "Bolt 100 45 55 6 10 12.00"
+  editor.press("s100\r")
+  expect editor.cursor.starts_with("Frame")
+}
+
+test "an item's name, pack size and price are edited together" {
+  var editor = Editor()
+  editor.press("3{down}e{clear}Screw\t\t25\t4.2\r")
+  expect editor.cursor == "Screw 30 0 30 2 25 8.40"
+  editor.press("e\t\t\t-\r")
+  expect editor.cursor == "Screw 30 0 30 2 25 no price" and editor.shows("+ 1 unpriced part")
+}
+
+test "a refused answer stays to be corrected, and Esc changes nothing" {
+  var editor = Editor()
+  editor.press("o2q\r")
+  expect editor.shows("How many has to be a whole number") and not editor.session.has_quit()
+  editor.press("{clear}9223372036854775807\r")
+  expect editor.shows("more of Wheel than can be counted")
+  editor.press(escape)
+  expect editor.app.dialog is none and editor.app.job.order == 3
 }

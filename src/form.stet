@@ -1,0 +1,54 @@
+// A few labeled fields for the user to fill in, and how what's typed in them is read.
+import unicode
+import ./breakdown { Money, Name, Price }
+import ./demand { Count }
+import ./levels { Quantity }
+
+pub table Question | label: Str {
+  item_name        | "Name"
+  order            | "How many"
+  stock            | "On the shelf"
+  pack_size        | "Pack size"
+  pack_price       | "Pack price"
+}
+
+// A field that's left blank means `usual`, so that a number can be replaced by just typing.
+pub data Field { question: Question, usual: Text = "", typed: Text = "" }
+
+pub data Form { title: Text, fields: List<Field>, hint: Text = "" }
+
+pub data Mistyped { message: Text }
+
+pub const no_price = "-"
+
+pub fn Form.text(self, question: Question) -> Text {
+  field = @fields.first_where(each => each.question == question) else panic("the form asks that")
+  typed = unicode.trim(field.typed)
+  if typed.is_empty() { field.usual } else { typed }
+}
+
+pub fn Form.name(self) -> Name {
+  Name.of(@text(:item_name)) else fail Mistyped { message: "Type a name, on one line." }
+}
+
+pub fn Form.count(self, question: Question) -> Count { @number(question, 0) }
+pub fn Form.quantity(self, question: Question) -> Quantity { @number(question, 1) }
+
+fn Form.number(self, question: Question, least: Int) -> Int {
+  claim if succeeds { result >= least }
+
+  text = @text(question)
+  if text.to_int() is some(number) and number >= least { return number }
+  if text.size > 1 and text.to_int() is none and text.bytes.all(byte => byte.is_digit()) {
+    fail Mistyped { message: "{question.label} is more than can be counted." }
+  }
+
+  fail Mistyped { message: "{question.label} has to be a whole number, {least} or more." }
+}
+
+pub fn Form.price(self) -> Price? {
+  text = @text(:pack_price)
+  if text == no_price { return none }
+  if Money.read(text) is some(amount) and amount >= 0 { return amount }
+  fail Mistyped { message: "Type a price such as 12.50, or {no_price} for none." }
+}

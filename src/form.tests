@@ -1,0 +1,25 @@
+fn answered(question: Question, typed: Str) -> Form {
+  Form { title: "", fields: [Field { question, usual: "7", typed }] }
+}
+
+test "a blank field keeps its usual value" {
+  expect answered(:stock, each("", "  ")).count(:stock) == 7
+  expect answered(:stock, " 0 ").count(:stock) == 0
+}
+
+test "a number is whole and in range" {
+  expect answered(:stock, each("-1", "1.5", "1,5", "ten", "1e3")).count(:stock) fails Mistyped {
+    message: "On the shelf has to be a whole number, 0 or more.",
+  }
+
+  expect answered(:pack_size, "0").quantity(:pack_size) fails Mistyped { .. }
+  expect answered(:stock, "9223372036854775808").count(:stock) fails Mistyped {
+    message: "On the shelf is more than can be counted.",
+  }
+}
+
+test "a price is never rounded or guessed at" {
+  expect answered(:pack_price, "12.5").price() == 12.50
+  expect answered(:pack_price, "-").price() is none
+  expect answered(:pack_price, each("0.125", "12,50", "-3", "$4")).price() fails Mistyped { .. }
+}
