@@ -27,6 +27,9 @@ pub data App {
   selected: Size = 0,
   dialog: Dialog? = none,
   notice: Notice? = none,
+  // Whether the job has changed since it was saved, and why the last try at saving it failed.
+  is_unsaved: Bool = false,
+  save_problem: Text? = none,
 }
 
 pub fn App.new(take job: Job) -> App {
@@ -66,7 +69,7 @@ pub fn App.submit(edit self) {
 
 fn App.accept(edit self, take outcome: Outcome) {
   item = @selected_item()
-  @job = Frozen.of(outcome.job)
+  (@job, @is_unsaved) = (Frozen.of(outcome.job), true)
   @notice = :done(outcome.summary)
   @refresh(item)
 }

@@ -10,7 +10,7 @@ import extra/term_ui as ui
 import ./app { App }
 import ./job { Job }
 import ./sheets
-import ./storage
+import ./storage { Storage }
 import ./view
 
 // Edits a breakdown of assemblies and parts, and lists what to assemble and buy for an order.
@@ -27,11 +27,32 @@ const time_to_stop = 5s
 // With the mouse off, the terminal can select a list for copying.
 const screen_options = ui.Options { uses_mouse: false, uses_alt: false }
 
+const save_delay = 100ms
+const retry_delay = 3s
+
+type State { app: App, storage: Storage }
+
+fn save_changes(path: Path, edit state: State) {
+  if not state.app.is_unsaved { return }
+  state.storage.save(path, state.app.job.value) catch e {
+    state.app.save_problem = e.message
+    return
+  }
+
+  (state.app.is_unsaved, state.app.save_problem) = (false, none)
+}
+
+fn autosave(path: Path, edit state: State) {
+  delay = if state.app.save_problem is none { save_delay } else { retry_delay }
+  if state.app.is_unsaved and ui.every("save", delay) { save_changes(path, edit state) }
+}
+
 // Takes over the terminal, runs the view until it ends, and then puts the terminal back.
-fn run_on_screen(edit app: App) -> ui.Ending {
+fn run_on_screen(path: Path, edit state: State) -> ui.Ending {
   (ending, received) = terminal.full_screen(time_to_stop, screen => with ScreenIo = screen.io() {
-    ui.run(edit app, screen_options, (edit draft, edit provider) => with ui.View = edit provider {
-      view.show(edit draft)
+    ui.run(edit state, screen_options, (edit draft, edit provider) => with ui.View = edit provider {
+      view.show(edit draft.app)
+      autosave(path, edit draft)
     })
   })
 
@@ -50,9 +71,23 @@ fn print_lists(path: Path) -> u8 {
 }
 
 fn run_editor(path: Path) -> u8 {
-  (_, found) = storage.open(path) catch e { return complain(e.message) }
-  var app = App(found else Job.blank())
-  ending = run_on_screen(edit app) catch e { return complain("can't use the terminal: {e}") }
+  (opened, found) = storage.open(path) catch e { return complain(e.message) }
+  is_new = found is none
+  var state = State { app: App(found else Job.blank()), storage: opened }
+  if is_new {
+    state.app.notice = :done("This is a new file. It's saved at your first change.")
+  }
+
+  ending = run_on_screen(path, edit state) catch e {
+    return complain("can't use the terminal: {e}")
+  }
+
+  save_changes(path, edit state)
+  if state.app.save_problem is some(problem) {
+    Console.print(state.app.job.to_json())
+    return complain("your work is printed above, since it couldn't be saved: {problem}")
+  }
+
   match ending {
     :quit => 0
     :interrupted => 130  // as a shell reports Ctrl-C

@@ -39,6 +39,7 @@ pub fn show(edit app: App) {
 }
 
 fn status_line(app: App) {
+  if app.save_problem is some(problem) { ui.text("NOT SAVED: {problem}", style: bad) }
   match app.notice {
     some(:done(text)) => ui.text(text, style: good)
     some(:refused(text)) => ui.text(text, style: bad)
