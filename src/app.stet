@@ -4,12 +4,14 @@ import ./commands { Command, Outcome }
 import ./form { Form, Mistyped }
 import ./job { Job }
 import ./levels { Id }
+import ./outline { Outline, Place, Row }
 import ./sheets { Sheet }
 
-pub table Tab | title: Str | sheet: Sheet {
-  stock       | "Stock"    | :stock
-  assemble    | "Assemble" | :assemble
-  buy         | "Buy"      | :buy
+pub table Tab | title: Str  | sheet: Sheet? {
+  tree        | "Breakdown" | none
+  stock       | "Stock"     | :stock
+  assemble    | "Assemble"  | :assemble
+  buy         | "Buy"       | :buy
 }
 
 // A command that's waiting for answers. `problem` says why the last ones were refused.
@@ -21,8 +23,12 @@ pub type Notice = done(Text) | refused(Text)
 // This is copied at every key, so whatever may be large is Frozen.
 pub data App {
   job: Frozen<Job>,
-  tab: Tab = :stock,
-  // The items on the tab's sheet, and the position of the selected one.
+  tab: Tab = :tree,
+  // The tree's rows, and the position of the cursor in them.
+  outline: Frozen<Outline> = Frozen.of(Outline()),
+  rows: Frozen<List<Row>> = Frozen.of([]),
+  cursor: Size = 0,
+  // On the other tabs, the items of the sheet and the position of the selected one.
   listed: Frozen<List<Id>> = Frozen.of([]),
   selected: Size = 0,
   dialog: Dialog? = none,
@@ -34,17 +40,42 @@ pub data App {
 
 pub fn App.new(take job: Job) -> App {
   var app = App { job: Frozen.of(job) }
-  app.refresh(none)
+  app.lay_out_tree(none)
   app
 }
 
-pub fn App.selected_item(self) -> Id? { @listed.get(@selected) }
+pub fn App.row(self) -> Row { @rows[@cursor] }
 
-// The same item stays selected, if the new tab has it.
+pub fn App.selected_item(self) -> Id? {
+  if @tab is :tree { @row().place.item } else { @listed.get(@selected) }
+}
+
+// The same item stays selected if the new tab's sheet has it. The tree keeps its own cursor.
 pub fn App.switch_to(edit self, tab: Tab) {
   item = @selected_item()
   (@tab, @selected) = (tab, 0)
-  @refresh(item)
+  @list_sheet(item)
+}
+
+// Opens the assembly at the cursor, or steps into one that's open.
+pub fn App.unfold(edit self) {
+  row = @row()
+  if row.shape is :open { @cursor += 1 }
+  if row.shape is :closed {
+    @outline.edit_value(tree => tree.open(row.place))
+    @lay_out_tree(row.place)
+  }
+}
+
+// Closes the assembly at the cursor, or else steps out to its parent.
+pub fn App.fold(edit self) {
+  row = @row()
+  if row.shape is :open {
+    @outline.edit_value(tree => tree.close(row.place.item))
+    @lay_out_tree(row.place)
+  } else if @rows[..@cursor].find_last_where(above => above.depth < row.depth) is some(parent) {
+    @cursor = parent
+  }
 }
 
 pub fn App.ask(edit self, command: Command) {
@@ -71,12 +102,21 @@ fn App.accept(edit self, take outcome: Outcome) {
   item = @selected_item()
   (@job, @is_unsaved) = (Frozen.of(outcome.job), true)
   @notice = :done(outcome.summary)
-  @refresh(item)
+  @lay_out_tree(@row().place)
+  @list_sheet(item)
 }
 
-// Works out the rows again, and selects `item` if it's among them.
-fn App.refresh(edit self, item: Id?) {
-  listed = @tab.sheet.items(@job.value)
+// Works out the tree's rows again, and puts the cursor on `place` if it's among them.
+fn App.lay_out_tree(edit self, place: Place?) {
+  rows = @outline.rows(@job.parts)
+  @cursor = rows.find_where(row => row.place == place) else min(@cursor, rows.size - 1)
+  @rows = Frozen.of(rows)
+}
+
+// Works out the sheet's items again, and selects `item` if it's among them.
+fn App.list_sheet(edit self, item: Id?) {
+  sheet = @tab.sheet else return
+  listed = sheet.items(@job.value)
   @selected = listed.find_where(id => id == item) else min(@selected, max(listed.size - 1, 0))
   @listed = Frozen.of(listed)
 }

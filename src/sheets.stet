@@ -65,6 +65,17 @@ pub fn total_line(job: Job) -> Text {
   if unpriced == 0 { total } else { "{total} + {unpriced.with_noun("unpriced part")}" }
 }
 
+// Says which assemblies an item goes into.
+pub fn uses_line(job: Job, id: Id) -> Text {
+  name = job.parts.items[id].name
+  if id == product { return "{name} is the finished product." }
+  uses = job.parts.lines.filter(line => line.child == id)
+  if uses.is_empty() { return "{name} isn't in any assembly." }
+
+  places = uses.map(line => "{line.quantity} in each {job.parts.items[line.parent].name}")
+  "{name}: {places.join(", ")}."
+}
+
 pub fn printout(job: Job) -> Text {
   to_assemble = "To assemble, in this order\n" + Sheet.assemble.printed(job)
   to_buy = "To buy\n" + Sheet.buy.printed(job)

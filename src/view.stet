@@ -1,8 +1,12 @@
 // What the screen shows, and what each key does.
 import extra/term_ui as ui
-import extra/tui { Style }
+import extra/tui { Run, Style }
 import ./app { App, Tab }
+import ./job { Job }
+import ./outline { Row, Shape }
 import ./sheets { Sheet }
+
+part tree_view
 
 const strong = Style { bold: true }
 const faint = Style { dim: true }
@@ -21,13 +25,14 @@ pub fn show(edit app: App) {
   ui.column(padding: (1, 0), () => {
     header(app)
     ui.separator()
-    sheet_table(edit app, app.tab.sheet)
+    if app.tab.sheet is some(sheet) { sheet_table(edit app, sheet) } else { tree_table(edit app) }
     ui.separator()
     status_line(app)
-    ui.label("o order  s stock  e edit  1-3 tabs  q quit", style: faint)
+    ui.label("o order  s stock  e edit  1-4 tabs  q quit", style: faint)
   })
 
   tab_keys(edit app)
+  if app.tab is :tree { tree_keys(edit app) }
   if ui.is_pressed(:char('o')) { app.ask(:set_order) }
   if app.selected_item() is some(item) {
     if ui.is_pressed(:char('s')) { app.ask(:count_stock(item)) }
@@ -43,7 +48,9 @@ fn status_line(app: App) {
   match app.notice {
     some(:done(text)) => ui.text(text, style: good)
     some(:refused(text)) => ui.text(text, style: bad)
-    none => ui.label("")
+    none => ui.label(
+      if app.selected_item() is some(item) { sheets.uses_line(app.job.value, item) } else { "" }
+    )
   }
 }
 

@@ -4,6 +4,8 @@ import ./samples { bolt, hub, small_bike, wheel }
 
 const up = "\x1b[A"
 const down = "\x1b[B"
+const right = "\x1b[C"
+const left = "\x1b[D"
 const escape = "\x1b"
 const clear = "\x15"
 
@@ -32,23 +34,23 @@ fn Editor.shows(self, text: Str) -> Bool { @screen.contains(text) }
 test "the tabs show the stock, what to assemble and what to buy" {
   var editor = Editor([(wheel, 1), (hub, 2), (bolt, 3)])
   expect editor.shows("Order: 3 × Bike Total cost: 977.75")
-  editor.press("1")
+  editor.press("2")
   expect editor.shows("Bolt 10 3 10 2.00")
   editor.press("\t")
   expect editor.shows("Hub 5 2 3\nWheel 6 1 5\nBike 3 0 3")
-  editor.press("3")
+  editor.press("4")
   expect editor.shows("Bolt 24 3 21 3 10 6.00")
 }
 
 test "the selected item stays selected on another tab" {
   var editor = Editor()
-  editor.press("3{down}{down}{up}1")
+  editor.press("4{down}{down}{up}2")
   expect editor.cursor == "Bolt 10 0 10 2.00"
 }
 
 test "the order and the stock counts change the lists at once" {
   var editor = Editor()
-  editor.press("o10\r3{down}")
+  editor.press("o10\r4{down}")
   expect editor.shows("Order: 10 × Bike") and editor.cursor == "Bolt 100 0 100 10 10 20.00"
   editor.press("s45\r")
   expect editor.shows("Counted 45 × Bolt.") and editor.cursor == "Bolt 100 45 55 6 10 12.00"
@@ -58,7 +60,7 @@ test "the order and the stock counts change the lists at once" {
 
 test "an item's name, pack size and price are edited together" {
   var editor = Editor()
-  editor.press("3{down}e{clear}Screw\t\t25\t4.2\r")
+  editor.press("4{down}e{clear}Screw\t\t25\t4.2\r")
   expect editor.cursor == "Screw 30 0 30 2 25 8.40"
   editor.press("e\t\t\t-\r")
   expect editor.cursor == "Screw 30 0 30 2 25 no price" and editor.shows("+ 1 unpriced part")
@@ -72,4 +74,22 @@ test "a refused answer stays to be corrected, and Esc changes nothing" {
   expect editor.shows("more of Wheel than can be counted")
   editor.press(escape)
   expect editor.app.dialog is none and editor.app.job.order == 3
+}
+
+test "the tree shows each line, and a shared part's totals in both of its branches" {
+  var editor = Editor([(wheel, 1), (bolt, 3)])
+  expect editor.shows("▾ Wheel 2 2 1 6 5\n│ │ ▾ Hub 1 2 0 5 5")
+  expect editor.shows("Bolt * 6 10 3 28 25") and editor.shows("Bolt * 2 10 3 28 25")
+  editor.press(down)
+  expect editor.shows("Bolt: 6 in each Bike, 2 in each Hub.")
+}
+
+test "the arrows fold the tree and step through it" {
+  var editor = Editor()
+  editor.press("{down}{down}{down}{right}{right}")
+  expect editor.cursor.contains("Axle")
+  editor.press("{left}{left}")
+  expect editor.cursor.contains("▸ Hub") and not editor.shows("Axle")
+  editor.press(right)
+  expect editor.cursor.contains("▾ Hub") and editor.shows("Axle")
 }

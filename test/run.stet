@@ -29,7 +29,7 @@ fn main() {
   terminal = Exec.stream(child, :input) else panic("it has no terminal")
   var screen = tui.Pane.new(80, 24, 0)
   wait_for(terminal, edit screen, "Cargo bicycle")
-  terminal.add("3".bytes)
+  terminal.add("4".bytes)
   wait_for(terminal, edit screen, "Nothing to buy")
   terminal.add("q".bytes)
 
