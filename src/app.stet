@@ -20,6 +20,16 @@ pub data Dialog { command: Command, form: Form, problem: Text = "" }
 // What the last key did, or why it did nothing.
 pub type Notice = done(Text) | refused(Text)
 
+// The job and the view of it on one side of a change, which `summary` describes.
+pub type Version {
+  job: Frozen<Job>,
+  outline: Frozen<Outline>,
+  tab: Tab,
+  place: Place,
+  item: Id?,
+  summary: Text,
+}
+
 // This is copied at every key, so whatever may be large is Frozen.
 pub data App {
   job: Frozen<Job>,
@@ -33,6 +43,9 @@ pub data App {
   selected: Size = 0,
   dialog: Dialog? = none,
   notice: Notice? = none,
+  // What undo and redo go back to, with the next one last.
+  past: Frozen<List<Version>> = Frozen.of([]),
+  future: Frozen<List<Version>> = Frozen.of([]),
   // Whether the job has changed since it was saved, and why the last try at saving it failed.
   is_unsaved: Bool = false,
   save_problem: Text? = none,
@@ -99,12 +112,52 @@ pub fn App.submit(edit self) {
 }
 
 fn App.accept(edit self, take outcome: Outcome) {
+  before = @version(outcome.summary)
+  @past.edit_value(versions => versions.push(before))
+  @future = Frozen.of([])
+
   item = @selected_item()
   (@job, @is_unsaved) = (Frozen.of(outcome.job), true)
   @notice = :done(outcome.summary)
   @lay_out_tree(@row().place)
   @list_sheet(item)
 }
+
+pub fn App.undo(edit self) {
+  target =
+    @past.edit_value(versions => versions.pop()) else return @refuse("There's nothing to undo.")
+  current = @version(target.summary)
+  @future.edit_value(versions => versions.push(current))
+  @restore(target, "Undone")
+}
+
+pub fn App.redo(edit self) {
+  target =
+    @future.edit_value(versions => versions.pop()) else return @refuse("There's nothing to redo.")
+  current = @version(target.summary)
+  @past.edit_value(versions => versions.push(current))
+  @restore(target, "Redone")
+}
+
+fn App.version(self, summary: Str) -> Version {
+  Version {
+    job: @job,
+    outline: @outline,
+    tab: @tab,
+    place: @row().place,
+    item: @selected_item(),
+    summary,
+  }
+}
+
+fn App.restore(edit self, version: Version, verb: Str) {
+  (@job, @outline, @tab, @is_unsaved) = (version.job, version.outline, version.tab, true)
+  @notice = :done("{verb}: {version.summary}")
+  @lay_out_tree(version.place)
+  @list_sheet(version.item)
+}
+
+fn App.refuse(edit self, reason: Str) { @notice = :refused(reason) }
 
 // Works out the tree's rows again, and puts the cursor on `place` if it's among them.
 fn App.lay_out_tree(edit self, place: Place?) {

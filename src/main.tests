@@ -88,3 +88,10 @@ test "a file that isn't a breakdown is left alone" {
   Stdin.after(1s, "o2\rq")
   expect main() == 1 and Fs.files["bike.json"] == "shopping list"
 }
+
+test "an undo is saved too" {
+  run_as_written()
+  Stdin.after(1s, "o12\r")
+  Stdin.after(2s, "uq")
+  expect main() == 0 and saved_order() == 1
+}

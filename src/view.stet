@@ -28,7 +28,7 @@ pub fn show(edit app: App) {
     if app.tab.sheet is some(sheet) { sheet_table(edit app, sheet) } else { tree_table(edit app) }
     ui.separator()
     status_line(app)
-    ui.label("o order  s stock  e edit  1-4 tabs  q quit", style: faint)
+    ui.label("o order  s stock  e edit  u undo  r redo  1-4 tabs  q quit", style: faint)
   })
 
   tab_keys(edit app)
@@ -39,6 +39,8 @@ pub fn show(edit app: App) {
     if ui.is_pressed(:char('e')) or ui.is_pressed(:enter) { app.ask(:edit_item(item)) }
   }
 
+  if ui.is_pressed(:char('u')) { app.undo() }
+  if ui.is_pressed(:char('r')) { app.redo() }
   if ui.is_pressed(:char('q')) { ui.quit() }
   form_dialog(edit app)
 }

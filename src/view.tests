@@ -93,3 +93,19 @@ test "the arrows fold the tree and step through it" {
   editor.press(right)
   expect editor.cursor.contains("▾ Hub") and editor.shows("Axle")
 }
+
+test "undo goes back a change at a time, to where it was made, and redo returns" {
+  var editor = Editor()
+  editor.press("{down}s7\r4o5\ruu")
+  expect editor.shows("Undone: Counted 7 × Bolt.") and editor.cursor.contains("Bolt * 6 10 0 30 30")
+  editor.press("u")
+  expect editor.shows("nothing to undo")
+  editor.press("rr")
+  expect editor.app.job.order == 5 and editor.app.job.parts.items[bolt].stock == 7
+}
+
+test "a new change drops what could have been redone" {
+  var editor = Editor()
+  editor.press("o5\ruo6\rr")
+  expect editor.shows("nothing to redo") and editor.app.job.order == 6
+}
