@@ -1,6 +1,6 @@
 // The state of the editor, and what the user can do to it. It knows nothing about keys or widgets.
 import ./breakdown { Refusal }
-import ./commands { Command, Outcome }
+import ./commands { Command }
 import ./form { Form, Mistyped }
 import ./job { Job }
 import ./levels { Id }
@@ -18,7 +18,7 @@ pub table Tab | title: Str  | sheet: Sheet? {
 pub data Dialog { command: Command, form: Form, problem: Text = "" }
 
 // What the last key did, or why it did nothing.
-pub type Notice = done(Text) | refused(Text)
+pub type Notice = done(Text) | warned(done: Text, warning: Text) | refused(Text)
 
 // The job and the view of it on one side of a change, which `summary` describes.
 pub type Version {
@@ -91,36 +91,82 @@ pub fn App.fold(edit self) {
   }
 }
 
-pub fn App.ask(edit self, command: Command) {
-  @dialog = Dialog { command, form: command.form(@job.value) }
+// The assembly at the cursor, or else the one that the part at the cursor is in.
+pub fn App.nearest_assembly(self) -> Id {
+  place = @row().place
+  if @job.parts.is_assembly(place.item) {
+    place.item
+  } else {
+    place.parent else panic("a part has a parent")
+  }
+}
+
+// Returns the position of the line at the cursor. The product isn't on one, so this says so there.
+pub fn App.line_at_cursor(edit self) -> Size? {
+  place = @row().place
+  parent = place.parent else {
+    @refuse("That's the finished product. Choose something inside it.")
+    return none
+  }
+
+  @job.parts.find_line(parent, place.item) else panic("each row below the product is a line")
+}
+
+// Opens the command's dialog, or runs it if it has nothing to ask.
+pub fn App.start(edit self, command: Command) {
+  form = command.form(@job.value)
+  if not form.fields.is_empty() {
+    @dialog = Dialog { command, form }
+  } else if @attempt(command, form) is some(problem) {
+    @refuse(problem)
+  }
 }
 
 // A dialog that's refused stays open, so that its answers can be corrected.
 pub fn App.submit(edit self) {
-  edit dialog = @dialog else return
-  outcome = dialog.command.run(@job.value, dialog.form) catch e {
-    dialog.problem = match e {
+  dialog = @dialog.take() else return
+  if @attempt(dialog.command, dialog.form) is some(problem) {
+    @dialog = Dialog { ..dialog, problem }
+  }
+}
+
+// Returns the reason if the command is refused, and then nothing has changed.
+fn App.attempt(edit self, command: Command, answers: Form) -> Text? {
+  claim if result is not none { identical(self, old self) }
+
+  outcome = command.run(@job.value, answers) catch e {
+    return match e {
       Refusal(refusal) => "{refusal}"
       Mistyped(mistake) => mistake.message
     }
-
-    return
   }
 
-  @dialog = none
-  @accept(outcome)
-}
-
-fn App.accept(edit self, take outcome: Outcome) {
   before = @version(outcome.summary)
   @past.edit_value(versions => versions.push(before))
   @future = Frozen.of([])
+  @notice = if outcome.warning is some(warning) {
+    :warned(outcome.summary, warning)
+  } else {
+    :done(outcome.summary)
+  }
 
-  item = @selected_item()
   (@job, @is_unsaved) = (Frozen.of(outcome.job), true)
-  @notice = :done(outcome.summary)
-  @lay_out_tree(@row().place)
-  @list_sheet(item)
+  if command is :delete_item(_) { @start_view_afresh() } else { @follow(before, outcome.place) }
+  none
+}
+
+// Shows `place` after a change, or else keeps to what was selected before it.
+fn App.follow(edit self, before: Version, place: Place?) {
+  if place?.parent == before.place.item { @outline.edit_value(tree => tree.open(before.place)) }
+  @lay_out_tree(place else before.place)
+  @list_sheet(before.item)
+}
+
+// Deleting an item renumbers the others, so whatever refers to one by its number is dropped.
+fn App.start_view_afresh(edit self) {
+  @outline = Frozen.of(Outline())
+  @lay_out_tree(none)
+  @list_sheet(none)
 }
 
 pub fn App.undo(edit self) {

@@ -1,26 +1,75 @@
 // The changes that the user can ask for: what each one asks, and what it does with the answers.
-import ./breakdown { Item, Pack }
+import text_search
+import ./breakdown { Breakdown, Item, Kind, Pack, Refusal }
 import ./demand { product }
 import ./edits
 import ./form { Field, Form, no_price }
 import ./job { Job }
-import ./levels { Id }
+import ./levels { Id, Line }
+import ./outline { Place }
 
-pub type Command = set_order | count_stock(Id) | edit_item(Id)
+// An `at` is a position in the breakdown's lines.
+pub type Command =
+  | set_order
+  | count_stock(Id)
+  | edit_item(Id)
+  | delete_item(Id)
+  | add(parent: Id, kind: Kind)
+  | set_quantity(at: Size)
+  | remove(at: Size)
 
-// A job after a command, and what to tell the user about it.
-pub data Outcome { job: Job, summary: Text }
+// A job after a command, what to tell the user about it, and where the cursor should go.
+pub data Outcome { job: Job, summary: Text, warning: Text? = none, place: Place? = none }
 
+// A command whose form has no fields runs without asking.
 pub fn Command.form(self, job: Job) -> Form {
   items = job.parts.items
   match self {
     :set_order => Form {
       title: "Order for {items[product].name}",
       fields: [Field { question: :order, usual: "{job.order}" }],
-      hint: "Finished ones on the shelf count toward it.",
     }
     :count_stock(id) => Form { title: "Count {items[id].name}", fields: [stock_field(items[id])] }
     :edit_item(id) => item_form(items[id])
+    :add(parent, kind) => Form {
+      title: "Add {if kind is :assembly { "an assembly" } else { "a part" }} to {items[parent].name}",
+      fields: [Field { question: :item_name }, Field { question: :quantity, usual: "1" }],
+    }
+    :set_quantity(at) => {
+      line = job.parts.lines[at]
+      Form {
+        title: "{items[line.child].name} in each {items[line.parent].name}",
+        fields: [Field { question: :quantity, usual: "{line.quantity}" }],
+      }
+    }
+    :delete_item(_) | :remove(_) => Form { title: "", fields: [] }
+  }
+}
+
+// Returns what to show below the fields, as they're being filled in.
+pub fn Command.hint(self, parts: Breakdown, answers: Form) -> Text {
+  match self {
+    :set_order => "Finished ones on the shelf count toward it."
+    :edit_item(id) if not parts.is_assembly(id) =>
+      "The price is for a whole pack. Type {no_price} for none."
+    :add(_, _) => name_hint(parts, answers.text(:item_name))
+    else => ""
+  }
+}
+
+// A second spelling of a part would have stock of its own, so this shows the names that are close.
+fn name_hint(parts: Breakdown, typed: Str) -> Text {
+  if typed.is_empty() { return "Type a new name, or one that's already listed." }
+  if parts.find(typed) is some(id) {
+    return "{parts.items[id].name} is already listed, and shares its stock."
+  }
+
+  similar =
+    parts.items.filter(item => text_search.contains(item.name, typed)).map(item => item.name)
+  if similar.is_empty() {
+    "A new item."
+  } else {
+    "A new item. Similar: {similar.first_items(4).join(", ")}"
   }
 }
 
@@ -33,7 +82,6 @@ fn item_form(item: Item) -> Form {
     price: Text = if pack.price is some(amount) { amount.text() } else { no_price }
     form.fields.push(Field { question: :pack_size, usual: "{pack.size}" })
     form.fields.push(Field { question: :pack_price, usual: price })
-    form.hint = "The price is for a whole pack. Type {no_price} for none."
   }
 
   form
@@ -41,25 +89,88 @@ fn item_form(item: Item) -> Form {
 
 // Fails with a Refusal, or with Mistyped.
 pub fn Command.run(self, job: Job, answers: Form) -> Outcome {
-  parts = job.parts
   match self {
     :set_order => {
       order = answers.count(:order)
-      Outcome { job: Job(parts, order), summary: "Set the order to {order}." }
+      Outcome { job: Job(job.parts, order), summary: "Set the order to {order}." }
     }
     :count_stock(id) => {
-      item = Item { ..parts.items[id], stock: answers.count(:stock) }
-      counted = edits.replace_item(parts, id, item)
-      Outcome { job: Job(counted, job.order), summary: "Counted {item.stock} × {item.name}." }
+      item = Item { ..job.parts.items[id], stock: answers.count(:stock) }
+      changed(job, edits.replace_item(job.parts, id, item), "Counted {item.stock} × {item.name}.")
     }
-    :edit_item(id) => {
-      var item = Item { ..parts.items[id], name: answers.name(), stock: answers.count(:stock) }
-      if item.kind is :part(_) {
-        item.kind = :part(Pack { size: answers.quantity(:pack_size), price: answers.price() })
-      }
-
-      edited = edits.replace_item(parts, id, item)
-      Outcome { job: Job(edited, job.order), summary: "Edited {item.name}." }
+    :edit_item(id) => edit_item(job, id, answers)
+    :delete_item(id) =>
+      changed(job, edits.delete_item(job.parts, id), "Deleted {job.parts.items[id].name}.")
+    :add(parent, kind) => add(job, parent, kind, answers)
+    :set_quantity(at) => {
+      line = Line { ..job.parts.lines[at], quantity: answers.quantity(:quantity) }
+      after = edits.set_quantity(job.parts, at, line.quantity)
+      redesigned(
+        job,
+        after,
+        line,
+        "Each {name(after, line.parent)} now has {counted(after, line)}.",
+      )
+    }
+    :remove(at) => {
+      line = job.parts.lines[at]
+      after = edits.remove_line(job.parts, at)
+      redesigned(
+        job,
+        after,
+        line,
+        "Removed {counted(after, line)} from {name(after, line.parent)}.",
+      )
     }
   }
 }
+
+fn edit_item(job: Job, id: Id, answers: Form) -> Outcome {
+  var item = Item { ..job.parts.items[id], name: answers.name(), stock: answers.count(:stock) }
+  if item.kind is :part(_) {
+    item.kind = :part(Pack { size: answers.quantity(:pack_size), price: answers.price() })
+  }
+
+  changed(job, edits.replace_item(job.parts, id, item), "Edited {item.name}.")
+}
+
+// A name that's already listed means that item, whichever kind it is.
+fn add(job: Job, parent: Id, kind: Kind, answers: Form) -> Outcome {
+  item = Item { name: answers.name(), kind }
+  listed = job.parts.find(item.name)
+  line = Line {
+    parent,
+    child: listed else job.parts.items.size,
+    quantity: answers.quantity(:quantity),
+  }
+
+  after = if listed is none {
+    edits.add_item(job.parts, parent, item, line.quantity)
+  } else {
+    edits.add_line(job.parts, line)
+  }
+
+  redesigned(job, after, line, "Added {counted(after, line)} to {name(after, parent)}.")
+}
+
+fn changed(before: Job, take after: Breakdown, summary: Str) -> Outcome fails Refusal {
+  Outcome { job: Job(after, before.order), summary }
+}
+
+// The outcome of a change to where the item on `line` is used, or how many of it.
+fn redesigned(before: Job, take after: Breakdown, line: Line, summary: Str) -> Outcome
+    fails Refusal {
+  outdated = edits.outdated_stock(before.parts, after, line.child)
+    .map(id => "{after.items[id].stock} × {name(after, id)}")
+  var outcome = changed(before, after, summary)
+  outcome.place = Place { parent: line.parent, item: line.child }
+  if not outdated.is_empty() {
+    outcome.warning =
+      "Check the shelf: {outdated.join(", ")} built the old way will count as complete."
+  }
+
+  outcome
+}
+
+fn name(parts: Breakdown, id: Id) -> Str { parts.items[id].name }
+fn counted(parts: Breakdown, line: Line) -> Text { "{line.quantity} × {name(parts, line.child)}" }

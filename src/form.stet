@@ -6,6 +6,7 @@ import ./levels { Quantity }
 
 pub table Question | label: Str {
   item_name        | "Name"
+  quantity         | "Quantity"
   order            | "How many"
   stock            | "On the shelf"
   pack_size        | "Pack size"
@@ -15,7 +16,7 @@ pub table Question | label: Str {
 // A field that's left blank means `usual`, so that a number can be replaced by just typing.
 pub data Field { question: Question, usual: Text = "", typed: Text = "" }
 
-pub data Form { title: Text, fields: List<Field>, hint: Text = "" }
+pub data Form { title: Text, fields: List<Field> }
 
 pub data Mistyped { message: Text }
 

@@ -7,8 +7,6 @@ const tree_headings: List<Text> = ["Item", "Each", "Per product", "On shelf", "N
 // Rows that are deeper than this show their depth as a number, to leave room for the name.
 const deepest_indent = 8
 
-const shortage = Style { color: :yellow }
-
 table glyph(shape: Shape) -> Str {
   :part             => " "
   :open             => "▾"
@@ -44,7 +42,7 @@ fn name_cell(app: App, row: Row) {
     Run { text: name, style: Style { bold: row.shape is not :part } },
   ]
   if row.is_shared { runs.push(Run { text: " *", style: faint }) }
-  if row.shape is :empty { runs.push(Run { text: " (empty)", style: shortage }) }
+  if row.shape is :empty { runs.push(Run { text: " (empty)", style: caution }) }
   ui.styled_text(runs, wraps: false)
 }
 
@@ -59,10 +57,14 @@ fn number_cell(job: Job, row: Row, column: Size) {
     supply.short,
   ]
   is_short = column == numbers.size and supply.short > 0
-  cell(numbers[column - 1].with_commas(), column, if is_short { shortage } else { Style {} })
+  cell(numbers[column - 1].with_commas(), column, if is_short { caution } else { Style {} })
 }
 
 fn tree_keys(edit app: App) {
   if ui.is_pressed(:right) { app.unfold() }
   if ui.is_pressed(:left) { app.fold() }
+  if ui.is_pressed(:char('a')) { app.start(:add(app.nearest_assembly(), :part(Pack {}))) }
+  if ui.is_pressed(:char('A')) { app.start(:add(app.nearest_assembly(), :assembly)) }
+  if ui.is_pressed(:char('n')) and app.line_at_cursor() is some(at) { app.start(:set_quantity(at)) }
+  if ui.is_pressed(:char('d')) and app.line_at_cursor() is some(at) { app.start(:remove(at)) }
 }

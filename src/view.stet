@@ -2,6 +2,7 @@
 import extra/term_ui as ui
 import extra/tui { Run, Style }
 import ./app { App, Tab }
+import ./breakdown { Pack }
 import ./job { Job }
 import ./outline { Row, Shape }
 import ./sheets { Sheet }
@@ -11,6 +12,7 @@ part tree_view
 const strong = Style { bold: true }
 const faint = Style { dim: true }
 const good = Style { color: :green }
+const caution = Style { color: :yellow }
 const bad = Style { color: :red, bold: true }
 const current_tab = Style { color: :cyan, bold: true, underline: true }
 
@@ -28,15 +30,17 @@ pub fn show(edit app: App) {
     if app.tab.sheet is some(sheet) { sheet_table(edit app, sheet) } else { tree_table(edit app) }
     ui.separator()
     status_line(app)
-    ui.label("o order  s stock  e edit  u undo  r redo  1-4 tabs  q quit", style: faint)
+    ui.text(tab_help(app.tab), style: faint)
+    ui.text("1-4 tabs  o order  s stock  e edit  u undo  r redo  q quit", style: faint)
   })
 
   tab_keys(edit app)
   if app.tab is :tree { tree_keys(edit app) }
-  if ui.is_pressed(:char('o')) { app.ask(:set_order) }
+  if ui.is_pressed(:char('o')) { app.start(:set_order) }
   if app.selected_item() is some(item) {
-    if ui.is_pressed(:char('s')) { app.ask(:count_stock(item)) }
-    if ui.is_pressed(:char('e')) or ui.is_pressed(:enter) { app.ask(:edit_item(item)) }
+    if app.tab is :stock and ui.is_pressed(:char('d')) { app.start(:delete_item(item)) }
+    if ui.is_pressed(:char('s')) { app.start(:count_stock(item)) }
+    if ui.is_pressed(:char('e')) or ui.is_pressed(:enter) { app.start(:edit_item(item)) }
   }
 
   if ui.is_pressed(:char('u')) { app.undo() }
@@ -45,10 +49,21 @@ pub fn show(edit app: App) {
   form_dialog(edit app)
 }
 
+table tab_help(tab: Tab) -> Str {
+  :tree     => "a add part  A add assembly  n number  d remove"
+  :stock    => "d delete an unused item"
+  :assemble => "Build from the top of this list down."
+  :buy      => "Packs are the fewest that cover what's short."
+}
+
 fn status_line(app: App) {
   if app.save_problem is some(problem) { ui.text("NOT SAVED: {problem}", style: bad) }
   match app.notice {
     some(:done(text)) => ui.text(text, style: good)
+    some(:warned(text, warning)) => {
+      ui.text(text, style: good)
+      ui.text(warning, style: caution)
+    }
     some(:refused(text)) => ui.text(text, style: bad)
     none => ui.label(
       if app.selected_item() is some(item) { sheets.uses_line(app.job.value, item) } else { "" }
@@ -58,6 +73,7 @@ fn status_line(app: App) {
 
 fn form_dialog(edit app: App) {
   edit dialog = app.dialog else return
+  hint = dialog.command.hint(app.job.parts, dialog.form)
   var is_submitted = false, is_canceled = false
   ui.dialog(
     "form",
@@ -74,7 +90,7 @@ fn form_dialog(edit app: App) {
       }
 
       ui.label("")
-      if not dialog.form.hint.is_empty() { ui.text(dialog.form.hint) }
+      if not hint.is_empty() { ui.text(hint) }
       if not dialog.problem.is_empty() { ui.text(dialog.problem, style: bad) }
       ui.label("Enter confirm  Tab next field  Esc cancel", style: faint)
       if ui.is_pressed(:escape) { is_canceled = true }

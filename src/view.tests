@@ -1,6 +1,6 @@
 // A Session runs the view with no terminal.
-import ./job { Job }
-import ./samples { bolt, hub, small_bike, wheel }
+import ./demand { Count }
+import ./samples { bolt, contents, hub, small_bike, wheel }
 
 const up = "\x1b[A"
 const down = "\x1b[B"
@@ -12,8 +12,8 @@ const clear = "\x15"
 type Editor { app: App, session: ui.Session, screen: Text = "", cursor: Text = "" }
 
 // Opens the editor on an order for three bicycles.
-fn Editor.new(stock: [(Size, Size)] = []) -> Editor {
-  job = Job(small_bike(stock.map(((id, count)) => (id, count))), 3) catch e { panic("{e}") }
+fn Editor.new(stock: [(Size, Count)] = []) -> Editor {
+  job = Job(small_bike(stock), 3) catch e { panic("{e}") }
   var editor = Editor { app: App(job), session: ui.Session.new((80, 24)) }
   editor.press("")
   editor
@@ -108,4 +108,44 @@ test "a new change drops what could have been redone" {
   var editor = Editor()
   editor.press("o5\ruo6\rr")
   expect editor.shows("nothing to redo") and editor.app.job.order == 6
+}
+
+fn Editor.contents(self, name: Str) -> Text { contents(@app.job.parts, name) }
+
+test "a subassembly is added, filled and changed" {
+  var editor = Editor()
+  editor.press("ALamp\t2\r")
+  expect editor.cursor.contains("Lamp (empty) 2 2 0 6 6")
+  editor.press("aLens\raBol")
+  expect editor.shows("A new item. Similar: Bolt")
+  editor.press("t\t3")
+  expect editor.shows("Bolt is already listed")
+  editor.press("\rn4\r")
+  expect editor.contents("Lamp") == "4 Bolt, 1 Lens" and editor.cursor.contains("Bolt * 4 18")
+}
+
+test "adding to a closed assembly opens it" {
+  var editor = Editor()
+  editor.press("{down}{down}{down}{left}aRim\r")
+  expect editor.contents("Wheel") == "1 Hub, 1 Rim, 36 Spoke" and editor.cursor.contains("Rim")
+}
+
+test "a change to an assembly that's on the shelf comes with a warning" {
+  var editor = Editor([(wheel, 4)])
+  editor.press("{down}{down}{down}aRim\r")
+  expect editor.shows("Check the shelf: 4 × Wheel built the old way")
+}
+
+test "a part is deleted only once it's been removed from the tree" {
+  var editor = Editor()
+  editor.press("d")
+  expect editor.shows("That's the finished product.")
+  editor.press("{down}{down}2d")
+  expect editor.shows("Frame is still used in Bike.")
+  editor.press("1d2{up}{up}{up}{up}{up}{up}{down}{down}{down}")
+  expect editor.cursor == "Frame unused 0 1 300.00"
+  editor.press("d")
+  expect editor.app.job.parts.find("Frame") is none
+  editor.press("uu")
+  expect editor.contents("Bike") == "6 Bolt, 1 Frame, 2 Wheel" and editor.cursor.contains("Frame")
 }
