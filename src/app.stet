@@ -20,6 +20,9 @@ pub data Dialog { command: Command, form: Form, problem: Text = "" }
 // What the last key did, or why it did nothing.
 pub type Notice = done(Text) | warned(done: Text, warning: Text) | refused(Text)
 
+// A regrouping that the user has begun in the tree. It's dropped when the job changes.
+pub type Picked = nothing | to_group(parent: Id, children: List<Id>) | to_move(at: Size)
+
 // The job and the view of it on one side of a change, which `summary` describes.
 pub type Version {
   job: Frozen<Job>,
@@ -41,6 +44,7 @@ pub data App {
   // On the other tabs, the items of the sheet and the position of the selected one.
   listed: Frozen<List<Id>> = Frozen.of([]),
   selected: Size = 0,
+  picked: Picked = :nothing,
   dialog: Dialog? = none,
   notice: Notice? = none,
   // What undo and redo go back to, with the next one last.
@@ -112,6 +116,47 @@ pub fn App.line_at_cursor(edit self) -> Size? {
   @job.parts.find_line(parent, place.item) else panic("each row below the product is a line")
 }
 
+pub fn App.is_picked(self, place: Place) -> Bool {
+  match @picked {
+    :nothing => false
+    :to_group(parent, children) => place.parent == parent and children.has(place.item)
+    :to_move(at) => place
+      == Place { parent: @job.parts.lines[at].parent, item: @job.parts.lines[at].child }
+  }
+}
+
+// Marks the line at the cursor for a new subassembly, or unmarks it.
+pub fn App.toggle_mark(edit self) {
+  at = @line_at_cursor() else return
+  line = @job.parts.lines[at]
+  var marked = List<Id>()
+  if @picked is :to_group(parent, children) {
+    if parent != line.parent {
+      return @refuse(
+        "What's marked is in {@job.parts.items[parent].name}. Mark more there, or press Esc."
+      )
+    }
+
+    marked = children
+  }
+
+  if marked.has(line.child) {
+    marked.retain(child => child != line.child)
+  } else {
+    marked.push(line.child)
+  }
+
+  @picked = if marked.is_empty() { :nothing } else { :to_group(line.parent, marked) }
+}
+
+// Starts a new subassembly from what's marked, or else from the line at the cursor.
+pub fn App.group(edit self) {
+  if @picked is :to_group(parent, children) { return @start(:extract(parent, children)) }
+  at = @line_at_cursor() else return
+  line = @job.parts.lines[at]
+  @start(:extract(line.parent, [line.child]))
+}
+
 // Opens the command's dialog, or runs it if it has nothing to ask.
 pub fn App.start(edit self, command: Command) {
   form = command.form(@job.value)
@@ -150,7 +195,7 @@ fn App.attempt(edit self, command: Command, answers: Form) -> Text? {
     :done(outcome.summary)
   }
 
-  (@job, @is_unsaved) = (Frozen.of(outcome.job), true)
+  @replace_job(Frozen.of(outcome.job))
   if command is :delete_item(_) { @start_view_afresh() } else { @follow(before, outcome.place) }
   none
 }
@@ -197,10 +242,15 @@ fn App.version(self, summary: Str) -> Version {
 }
 
 fn App.restore(edit self, version: Version, verb: Str) {
-  (@job, @outline, @tab, @is_unsaved) = (version.job, version.outline, version.tab, true)
+  @replace_job(version.job)
+  (@outline, @tab) = (version.outline, version.tab)
   @notice = :done("{verb}: {version.summary}")
   @lay_out_tree(version.place)
   @list_sheet(version.item)
+}
+
+fn App.replace_job(edit self, take job: Frozen<Job>) {
+  (@job, @is_unsaved, @picked) = (job, true, :nothing)
 }
 
 fn App.refuse(edit self, reason: Str) { @notice = :refused(reason) }

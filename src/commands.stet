@@ -7,6 +7,7 @@ import ./form { Field, Form, no_price }
 import ./job { Job }
 import ./levels { Id, Line }
 import ./outline { Place }
+import ./regroup
 
 // An `at` is a position in the breakdown's lines.
 pub type Command =
@@ -17,6 +18,9 @@ pub type Command =
   | add(parent: Id, kind: Kind)
   | set_quantity(at: Size)
   | remove(at: Size)
+  | move(at: Size, target: Id)
+  | extract(parent: Id, children: List<Id>)
+  | dissolve(at: Size)
 
 // A job after a command, what to tell the user about it, and where the cursor should go.
 pub data Outcome { job: Job, summary: Text, warning: Text? = none, place: Place? = none }
@@ -42,7 +46,18 @@ pub fn Command.form(self, job: Job) -> Form {
         fields: [Field { question: :quantity, usual: "{line.quantity}" }],
       }
     }
-    :delete_item(_) | :remove(_) => Form { title: "", fields: [] }
+    :move(at, target) => {
+      line = job.parts.lines[at]
+      Form {
+        title: "Move {items[line.child].name} into {items[target].name}",
+        fields: [Field { question: :quantity, usual: "{line.quantity}" }],
+      }
+    }
+    :extract(parent, _) => Form {
+      title: "New subassembly of {items[parent].name}",
+      fields: [Field { question: :item_name }, Field { question: :quantity, usual: "1" }],
+    }
+    :delete_item(_) | :remove(_) | :dissolve(_) => Form { title: "", fields: [] }
   }
 }
 
@@ -53,8 +68,20 @@ pub fn Command.hint(self, parts: Breakdown, answers: Form) -> Text {
     :edit_item(id) if not parts.is_assembly(id) =>
       "The price is for a whole pack. Type {no_price} for none."
     :add(_, _) => name_hint(parts, answers.text(:item_name))
+    :move(at, target) => move_hint(parts, parts.lines[at], target, answers)
+    :extract(parent, children) => {
+      lines =
+        children.filter_map(child => parts.find_line(parent, child)).map(at => parts.lines[at])
+      "These are shared out equally: {lines.map(line => counted(parts, line)).join(", ")}."
+    }
     else => ""
   }
+}
+
+fn move_hint(parts: Breakdown, line: Line, target: Id, answers: Form) -> Text {
+  amount = answers.amount(line.quantity) catch e { return e.message }
+  share = regroup.share_of(parts, line, amount, target) catch e { return "{e}" }
+  "{amount} fewer in each {name(parts, line.parent)}, and {share} more in each {name(parts, target)}."
 }
 
 // A second spelling of a part would have stock of its own, so this shows the names that are close.
@@ -122,7 +149,34 @@ pub fn Command.run(self, job: Job, answers: Form) -> Outcome {
         "Removed {counted(after, line)} from {name(after, line.parent)}.",
       )
     }
+    :move(at, target) => {
+      line = job.parts.lines[at]
+      after = regroup.move(job.parts, at, answers.amount(line.quantity), target)
+      summary = "Moved {name(after, line.child)} into {name(after, target)}."
+      redesigned(job, after, Line { ..line, parent: target }, summary)
+    }
+    :extract(parent, children) => {
+      after =
+        regroup.extract(job.parts, parent, children, answers.name(), answers.quantity(:quantity))
+      group = job.parts.items.size
+      outcome = changed(job, after, "Pulled out {name(after, group)}.")
+      Outcome { ..outcome, place: Place { parent, item: group } }
+    }
+    :dissolve(at) => dissolve(job, at)
   }
+}
+
+fn dissolve(job: Job, at: Size) -> Outcome {
+  line = job.parts.lines[at]
+  group = job.parts.items[line.child]
+  after = regroup.dissolve(job.parts, at)
+  var outcome = changed(job, after, "Dissolved {group.name} into {name(after, line.parent)}.")
+  if group.stock > 0 and outcome.job.parts.per_product[line.child] == 0 {
+    outcome.warning =
+      "Check the shelf: {group.stock} × {group.name} won't be used now, nor the parts inside."
+  }
+
+  outcome
 }
 
 fn edit_item(job: Job, id: Id, answers: Form) -> Outcome {

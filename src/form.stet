@@ -47,6 +47,13 @@ fn Form.number(self, question: Question, least: Int) -> Int {
   fail Mistyped { message: "{question.label} has to be a whole number, {least} or more." }
 }
 
+// Reads how many to take, out of `most`.
+pub fn Form.amount(self, most: Quantity) -> Quantity {
+  amount = @quantity(:quantity)
+  if amount > most { fail Mistyped { message: "There are only {most} there." } }
+  amount
+}
+
 pub fn Form.price(self) -> Price? {
   text = @text(:pack_price)
   if text == no_price { return none }

@@ -29,10 +29,6 @@ pub fn move(parts: Breakdown, at: Size, amount: Quantity, target: Id) -> Breakdo
   claim if parts.per_product[target] > 0 and in_all % parts.per_product[target] != 0 { fails }
 
   line = parts.lines[at]
-  if target == line.parent {
-    fail Refusal.listed_twice(parts.items[line.child].name, parts.items[target].name)
-  }
-
   share = share_of(parts, line, amount, target)
   var lines = copy parts.lines
   take_from(edit lines, at, amount)
@@ -117,9 +113,14 @@ pub fn dissolve(parts: Breakdown, at: Size) -> Breakdown fails Refusal {
 }
 
 // Returns how many go into each `target`, to make up for `amount` of this line.
-fn share_of(parts: Breakdown, line: Line, amount: Quantity, target: Id) -> Quantity fails Refusal {
+pub fn share_of(parts: Breakdown, line: Line, amount: Quantity, target: Id) -> Quantity
+    fails Refusal {
   claim if succeeds {
     result * parts.per_product[target] == amount * parts.per_product[line.parent]
+  }
+
+  if target == line.parent {
+    fail Refusal.listed_twice(parts.items[line.child].name, parts.items[target].name)
   }
 
   if not parts.is_assembly(target) { fail Refusal.not_an_assembly(parts.items[target].name) }
@@ -146,6 +147,10 @@ fn take_from(edit lines: List<Line>, at: Size, amount: Quantity) {
 // If the assembly already has that item, this adds to its quantity.
 fn add_to(edit lines: List<Line>, added: Line) {
   claim differs_by(lines, old lines, added.parent, added.child, added.quantity)
+  claim every parent: Int {
+    parent == added.parent
+      or quantity_in(lines, parent, added.child) == quantity_in(old lines, parent, added.child)
+  }
 
   at = lines.find_where(line => line.parent == added.parent and line.child == added.child)
     else return lines.push(added)

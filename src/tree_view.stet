@@ -7,6 +7,8 @@ const tree_headings: List<Text> = ["Item", "Each", "Per product", "On shelf", "N
 // Rows that are deeper than this show their depth as a number, to leave room for the name.
 const deepest_indent = 8
 
+const picked = Style { color: :magenta, bold: true }
+
 table glyph(shape: Shape) -> Str {
   :part             => " "
   :open             => "▾"
@@ -37,10 +39,15 @@ fn name_cell(app: App, row: Row) {
   }
 
   name = "{glyph(row.shape)} {app.job.parts.items[row.place.item].name}"
+  is_picked = app.is_picked(row.place)
   var runs: List<Run> = [
     Run { text: indent, style: faint },
-    Run { text: name, style: Style { bold: row.shape is not :part } },
+    Run {
+      text: name,
+      style: if is_picked { picked } else { Style { bold: row.shape is not :part } },
+    },
   ]
+  if is_picked { runs.push(Run { text: " ✓", style: picked }) }
   if row.is_shared { runs.push(Run { text: " *", style: faint }) }
   if row.shape is :empty { runs.push(Run { text: " (empty)", style: caution }) }
   ui.styled_text(runs, wraps: false)
@@ -60,9 +67,35 @@ fn number_cell(job: Job, row: Row, column: Size) {
   cell(numbers[column - 1].with_commas(), column, if is_short { caution } else { Style {} })
 }
 
-fn tree_keys(edit app: App) {
+// While a line is being moved, the cursor chooses where to, and the keys that edit are off.
+fn moving_keys(edit app: App, at: Size) {
+  fold_keys(edit app)
+  if ui.is_pressed(:enter) or ui.is_pressed(:char('m')) {
+    app.start(:move(at, app.nearest_assembly()))
+  }
+
+  if ui.is_pressed(:escape) { app.picked = :nothing }
+}
+
+fn moving_line(app: App, at: Size) -> Text {
+  items = app.job.parts.items
+  line = app.job.parts.lines[at]
+  target = items[app.nearest_assembly()].name
+  "Moving {items[line.child].name} from {items[line.parent].name} into {target}."
+}
+
+fn fold_keys(edit app: App) {
   if ui.is_pressed(:right) { app.unfold() }
   if ui.is_pressed(:left) { app.fold() }
+}
+
+fn tree_keys(edit app: App) {
+  fold_keys(edit app)
+  if ui.is_pressed(:char(' ')) { app.toggle_mark() }
+  if ui.is_pressed(:escape) { app.picked = :nothing }
+  if ui.is_pressed(:char('g')) { app.group() }
+  if ui.is_pressed(:char('m')) and app.line_at_cursor() is some(at) { app.picked = :to_move(at) }
+  if ui.is_pressed(:char('x')) and app.line_at_cursor() is some(at) { app.start(:dissolve(at)) }
   if ui.is_pressed(:char('a')) { app.start(:add(app.nearest_assembly(), :part(Pack {}))) }
   if ui.is_pressed(:char('A')) { app.start(:add(app.nearest_assembly(), :assembly)) }
   if ui.is_pressed(:char('n')) and app.line_at_cursor() is some(at) { app.start(:set_quantity(at)) }

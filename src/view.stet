@@ -29,11 +29,15 @@ pub fn show(edit app: App) {
     ui.separator()
     if app.tab.sheet is some(sheet) { sheet_table(edit app, sheet) } else { tree_table(edit app) }
     ui.separator()
-    status_line(app)
-    ui.text(tab_help(app.tab), style: faint)
-    ui.text("1-4 tabs  o order  s stock  e edit  u undo  r redo  q quit", style: faint)
+    footer(app)
   })
 
+  if app.picked is :to_move(at) { moving_keys(edit app, at) } else { editing_keys(edit app) }
+  if ui.is_pressed(:char('q')) { ui.quit() }
+  form_dialog(edit app)
+}
+
+fn editing_keys(edit app: App) {
   tab_keys(edit app)
   if app.tab is :tree { tree_keys(edit app) }
   if ui.is_pressed(:char('o')) { app.start(:set_order) }
@@ -45,19 +49,29 @@ pub fn show(edit app: App) {
 
   if ui.is_pressed(:char('u')) { app.undo() }
   if ui.is_pressed(:char('r')) { app.redo() }
-  if ui.is_pressed(:char('q')) { ui.quit() }
-  form_dialog(edit app)
+}
+
+fn footer(app: App) {
+  if app.save_problem is some(problem) { ui.text("NOT SAVED: {problem}", style: bad) }
+  if app.picked is :to_move(at) {
+    ui.text(moving_line(app, at), style: picked)
+    ui.text("Put the cursor on the assembly that it should go into.", style: faint)
+    ui.text("Enter move here  Esc cancel", style: faint)
+  } else {
+    status_line(app)
+    ui.text(tab_help(app.tab), style: faint)
+    ui.text("1-4 tabs  o order  s stock  e edit  u undo  r redo  q quit", style: faint)
+  }
 }
 
 table tab_help(tab: Tab) -> Str {
-  :tree     => "a add part  A add assembly  n number  d remove"
+  :tree     => "a/A add  n number  d remove  m move  Space mark  g group  x dissolve"
   :stock    => "d delete an unused item"
   :assemble => "Build from the top of this list down."
   :buy      => "Packs are the fewest that cover what's short."
 }
 
 fn status_line(app: App) {
-  if app.save_problem is some(problem) { ui.text("NOT SAVED: {problem}", style: bad) }
   match app.notice {
     some(:done(text)) => ui.text(text, style: good)
     some(:warned(text, warning)) => {
@@ -90,7 +104,7 @@ fn form_dialog(edit app: App) {
       }
 
       ui.label("")
-      if not hint.is_empty() { ui.text(hint) }
+      if not hint.is_empty() and hint != dialog.problem { ui.text(hint) }
       if not dialog.problem.is_empty() { ui.text(dialog.problem, style: bad) }
       ui.label("Enter confirm  Tab next field  Esc cancel", style: faint)
       if ui.is_pressed(:escape) { is_canceled = true }
