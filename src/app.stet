@@ -46,6 +46,7 @@ pub data App {
   selected: Size = 0,
   picked: Picked = :nothing,
   dialog: Dialog? = none,
+  shows_help: Bool = false,
   notice: Notice? = none,
   // What undo and redo go back to, with the next one last.
   past: Frozen<List<Version>> = Frozen.of([]),

@@ -1,6 +1,6 @@
 // What the screen shows, and what each key does.
 import extra/term_ui as ui
-import extra/tui { Run, Style }
+import extra/tui { Key, Run, Style }
 import ./app { App, Tab }
 import ./breakdown { Pack }
 import ./job { Job }
@@ -19,8 +19,9 @@ const current_tab = Style { color: :cyan, bold: true, underline: true }
 // This runs again after every key or timer, so change the state only inside a handler, such as
 // `if ui.is_pressed(…)`.
 pub fn show(edit app: App) {
-  ui.intercept_keys(_ => {
-    app.notice = none
+  // A warning stays until Esc or the next notice, so that quick typing can't make it flash past.
+  ui.intercept_keys(event => {
+    if app.notice is not some(:warned(_, _)) or event is :key(:escape, _) { app.notice = none }
     false
   })
 
@@ -34,6 +35,8 @@ pub fn show(edit app: App) {
 
   if app.picked is :to_move(at) { moving_keys(edit app, at) } else { editing_keys(edit app) }
   if ui.is_pressed(:char('q')) { ui.quit() }
+  if ui.is_pressed(:char('?')) { app.shows_help = true }
+  if app.shows_help { help_dialog(edit app) }
   form_dialog(edit app)
 }
 
@@ -60,7 +63,7 @@ fn footer(app: App) {
   } else {
     status_line(app)
     ui.text(tab_help(app.tab), style: faint)
-    ui.text("1-4 tabs  o order  s stock  e edit  u undo  r redo  q quit", style: faint)
+    ui.text("1-4 tabs  o order  s stock  e edit  u undo  r redo  ? help  q quit", style: faint)
   }
 }
 
@@ -85,6 +88,35 @@ fn status_line(app: App) {
   }
 }
 
+const help = """
+  Anywhere
+    1-4, Tab  Choose a tab            o     Set the number to build
+    s         Count the item's stock  e     Edit its name, pack and price
+    u, r      Undo and redo           q     Quit (changes are saved)
+
+  Change the design, in the tree
+    a, A      Add a part, or an assembly, at the cursor
+    n, d      Change the number on this line, or remove the line
+    ←, →      Close and open an assembly
+
+  Regroup, which keeps the number of each part per product
+    m         Move some or all of this line into another assembly
+    Space, g  Mark lines, and pull them out into a new subassembly
+    x         Dissolve this subassembly into its parent
+
+  * marks an item that's in several assemblies. It has one stock count,
+  and every column but Each covers all of its uses together.
+  """
+
+fn help_dialog(edit app: App) {
+  ui.dialog("help", "Keys (Esc closes)", width: :fixed(78), () => ui.column(padding: (1, 0), () => {
+    for line in help.lines() { ui.label(line) }
+    for key in [Key.escape, :enter, :char('?'), :char('q')] {
+      if ui.is_pressed(key) { app.shows_help = false }
+    }
+  }))
+}
+
 fn form_dialog(edit app: App) {
   edit dialog = app.dialog else return
   hint = dialog.command.hint(app.job.parts, dialog.form)
@@ -101,6 +133,11 @@ fn form_dialog(edit app: App) {
             is_submitted = true
           }
         })
+      }
+
+      // A refusal is about the answers as they were.
+      if ui.has_changed("answers", dialog.form.fields.map(field => field.typed).join("\n")) {
+        dialog.problem = ""
       }
 
       ui.label("")

@@ -70,7 +70,9 @@ test "a refused answer stays to be corrected, and Esc changes nothing" {
   var editor = Editor()
   editor.press("o2q\r")
   expect editor.shows("How many has to be a whole number") and not editor.session.has_quit()
-  editor.press("{clear}9223372036854775807\r")
+  editor.press(clear)
+  expect not editor.shows("has to be")
+  editor.press("9223372036854775807\r")
   expect editor.shows("more of Wheel than can be counted")
   editor.press(escape)
   expect editor.app.dialog is none and editor.app.job.order == 3
@@ -134,6 +136,10 @@ test "a change to an assembly that's on the shelf comes with a warning" {
   var editor = Editor([(wheel, 4)])
   editor.press("{down}{down}{down}aRim\r")
   expect editor.shows("Check the shelf: 4 × Wheel built the old way")
+  editor.press("{down}4")
+  expect editor.shows("Check the shelf")
+  editor.press(escape)
+  expect not editor.shows("Check the shelf")
 }
 
 test "a part is deleted only once it's been removed from the tree" {
@@ -189,4 +195,76 @@ test "dissolving a subassembly that's on the shelf comes with a warning" {
   var editor = Editor([(wheel, 4)])
   editor.press("{down}{down}{down}x")
   expect editor.shows("Check the shelf: 4 × Wheel won't be used now")
+}
+
+test "the help fits an ordinary terminal, and takes the keys while it's open" {
+  var editor = Editor()
+  editor.press("{down}?d")
+  expect editor.shows("Quit (changes are saved)") and editor.shows("all of its uses together.")
+  editor.press("q")
+  expect not editor.shows("Anywhere")
+    and not editor.session.has_quit()
+    and editor.app.past.is_empty()
+}
+
+// These tests type at random, on a breakdown in which Hub and Bolt are both shared.
+fn Editor.with_spare_hub() -> Editor {
+  var editor = Editor([(wheel, 1), (hub, 2), (bolt, 3)])
+  editor.press("aHub\r")
+  editor
+}
+
+// The keys that regroup, or that change nothing in the design.
+// A move ends with m, since Enter would edit the item if there had been nothing to pick up.
+const regrouping_keys: List<Text> = [
+  down,
+  "{down}{down}{down}",
+  up,
+  "{up}{up}{up}",
+  left,
+  right,
+  " ",
+  "x",
+  escape,
+  "gKit\r{escape}",
+  "gPair\t2\r{escape}",
+  "m{up}m\r{escape}{escape}",
+  "m{down}{down}m2\r{escape}{escape}",
+  "m{left}{left}m1\r{escape}{escape}",
+  "m{down}m\r{escape}{escape}",
+]
+
+const other_keys: List<Text> = [
+  "a", "A", "n", "d", "m", "g", "s", "e", "o", "u", "r", "?", "\t", "\r", "1", "2", "4", "0", "Hub",
+  "Ä 車", "9223372036854775807", "d2d", "aNut\r", "ALamp\t3\r", "n5\r", "\x1b[F",
+  "\x1b[200~a\nb\x1b[201~",
+]
+
+test "no regrouping changes the parts in a bicycle, or their stock" (choices: List<u8>) {
+  var editor = Editor.with_spare_hub()
+  before = editor.app.job
+  for choice in choices.first_items(30) {
+    editor.press(regrouping_keys[choice % regrouping_keys.size])
+    after = editor.app.job.parts
+    for id, item in before.parts.items {
+      expect after.items[id] == item
+      expect item.kind is :assembly or after.per_product[id] == before.parts.per_product[id]
+    }
+  }
+}
+
+test "whatever is typed, the job can be read back and everything can be undone" (
+  choices: List<u8>,
+  columns: u8,
+  rows: u8,
+) {
+  var editor = Editor.with_spare_hub()
+  editor.session.resize((columns % 100, rows % 30))
+  keys = regrouping_keys + other_keys
+  for choice in choices.first_items(40) { editor.press(keys[choice % keys.size]) }
+
+  saved = editor.app.job.to_json()
+  expect Job.from_json(saved).plan == editor.app.job.plan
+  editor.press(escape.repeat(3) + "u".repeat(editor.app.past.size))
+  expect editor.app.job.to_json() == Editor([(wheel, 1), (hub, 2), (bolt, 3)]).app.job.to_json()
 }
