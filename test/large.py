@@ -1,0 +1,77 @@
+#!/usr/bin/env python3
+"""Runs the built program on very wide and very deep breakdowns, and types each command into it."""
+import fcntl
+import json
+import os
+import pty
+import select
+import struct
+import subprocess
+import termios
+import time
+
+PROGRAM = os.environ["PROGRAM"]
+SIZE = int(os.environ.get("SIZE", 20_000))
+DOWN, END, LEFT, RIGHT = "\x1b[B", "\x1b[F", "\x1b[D", "\x1b[C"
+
+
+def wide():
+    """One kit with SIZE different parts, in each of two boxes."""
+    parts = [{"name": f"part {n}", "stock": 1, "pack_size": 4, "pack_price": 1} for n in range(SIZE)]
+    kit = {"name": "kit", "contains": {part["name"]: 1 for part in parts}}
+    box = {"name": "box", "contains": {"kit": 1}}
+    # Three bikes need 6 of each part. With 1 on the shelf, that's 2 packs.
+    return [{"name": "bike", "contains": {"box": 2}}, box, kit] + parts, SIZE * 2
+
+
+def deep():
+    """A chain of SIZE assemblies, which each take a bolt."""
+    chain = [{"name": f"a {n}", "contains": {f"a {n + 1}": 1, "bolt": 1}} for n in range(SIZE)]
+    chain[-1]["contains"] = {"bolt": 1}
+    return chain + [{"name": "bolt", "pack_size": 3, "pack_price": 1}], SIZE
+
+
+def check_cost(expected):
+    printed = subprocess.run([PROGRAM, "job.json", "--print"], capture_output=True, check=True)
+    last = printed.stdout.decode().splitlines()[-1]
+    assert last == f"Total cost: {expected:,}.00", last
+
+
+def type_keys(keys):
+    """Types the keys once the screen is up, and waits for the program to end."""
+    ours, theirs = pty.openpty()
+    fcntl.ioctl(theirs, termios.TIOCSWINSZ, struct.pack("HHHH", 24, 80, 0, 0))
+    child = subprocess.Popen([PROGRAM, "job.json"], stdin=theirs, stdout=theirs, stderr=theirs)
+    os.close(theirs)
+    shown = b""
+    try:
+        while select.select([ours], [], [], 50)[0]:
+            try:
+                shown += os.read(ours, 1 << 16)
+            except OSError:  # The program has closed the terminal.
+                break
+            if keys and b"Total cost" in shown:
+                os.write(ours, keys.encode())
+                keys = ""
+        assert child.wait(5) == 0 and b"panic" not in shown, shown[-2000:]
+    finally:
+        child.kill()
+        os.close(ours)
+
+
+for shape in wide, deep:
+    items, cost = shape()
+    with open("job.json", "w") as file:
+        json.dump({"order": 3, "items": items}, file)
+    started = time.monotonic()
+    check_cost(cost)
+
+    # Each edit of the design is undone, so only the regrouping is left, which can't change the cost.
+    edits = "aNut\rn2\rd" + "uuu" + "s9\ru" + "e!\ru" + "o9\ru" + "2341"
+    regrouping = f"{DOWN * 2}x{LEFT}{RIGHT}{END}gBag\r{DOWN}m{LEFT * 3}m\r"
+    type_keys(edits + regrouping + "urq")
+    with open("job.json") as file:
+        saved = json.load(file)["items"]
+    assert saved[-1] == {"name": "Bag", "stock": 0, "contains": {}}, saved[-1]
+    check_cost(cost)
+    print(f"{shape.__name__}: {time.monotonic() - started:.1f} s")
