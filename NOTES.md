@@ -23,3 +23,19 @@
 ## Other rules
 - Quantities, stock counts and pack sizes are whole numbers. Count cable or tape in a small unit.
 - An assembly is always built and a part is always bought. One can't be turned into the other.
+- Names that differ only in case are the same name. Lists are in order of name, except that each
+  assembly to build comes after those that go into it.
+- A price is for a whole pack, with at most two decimals and no currency. A part with no price is
+  still on the shopping list, and the total says how many such parts it leaves out.
+- An assembly is the same wherever it's used, so a change inside it applies to every use. A move
+  divides by the number of the target in the whole product. Dissolving affects only the one use.
+- An assembly that's used in several branches is shown open in one of them at a time.
+- An assembly that's left with no contents stays, marked "(empty)", and is built from nothing.
+- An item that's removed from the tree, or dissolved, stays on the Stock tab until it's deleted.
+  Its stock isn't used, and finished assemblies are never taken apart for their parts.
+- A change, or a file, is refused if a count or a cost in cents wouldn't fit in 63 bits.
+- A file with a field that the editor doesn't know is refused, since a save would drop it.
+- If something else changes the file while it's open, the editor doesn't overwrite it. While a save
+  is failing, the screen says NOT SAVED and it's tried again. If it still fails at the end, the work
+  is printed as JSON and the exit code is 1.
+- Undo goes back as far as when the file was opened.
