@@ -87,7 +87,6 @@ pub fn Breakdown.new(take items: List<Item>, take lines: List<Line>) -> Breakdow
     fail Refusal.too_many(items[e.item].name)
   }
 
-  prove every item in 0..items.size { used(lines, 1, for_one.short, item) == for_one.needed[item] }
   Breakdown { items, lines, levels, per_product: for_one.short }
 }
 

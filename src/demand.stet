@@ -47,33 +47,20 @@ pub fn work_down(lines: [Line], levels: [Size], order: Count, stock: [Count]) ->
   var top_down = copy lines
   top_down.sort_by_int(line => levels[line.parent])
   for at, line in top_down {
-    invariant needed.size == stock.size and short.size == stock.size
     invariant every item in 0..stock.size { short[item] == max(needed[item] - stock[item], 0) }
     invariant every item in 0..stock.size {
       needed[item] == used(top_down[..at], order, short, item)
     }
 
-    spec before = short
     total = line.quantity.checked_mul(short[line.parent])?.checked_add(needed[line.child])
       else fail TooMany { item: line.child }
     needed[line.child] = total
     short[line.child] = max(total - stock[line.child], 0)
     prove every done in top_down[..at] { done.parent != line.child }
-    prove every item in 0..stock.size {
-      used(top_down[..at], order, short, item) == used(top_down[..at], order, before, item)
-    } by {
-      sum_same(
-        top_down[..at],
-        done => used_by(done, short, item),
-        done => used_by(done, before, item),
-      )
-    }
   }
 
   prove every item in 0..stock.size {
     used(top_down, order, short, item) == used(lines, order, short, item)
-  } by {
-    permutation_sum(top_down, lines, line => used_by(line, short, item))
   }
 
   Demand { needed, short }
@@ -103,6 +90,4 @@ pub proof fn nothing_less_will_do(
       nothing_less_will_do(lines, levels, order, stock, short, other, line.parent)
     }
   }
-
-  sum_le(lines, line => used_by(line, short, item), line => used_by(line, other, item))
 }

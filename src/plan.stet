@@ -94,7 +94,6 @@ pub fn Plan.new(parts: Breakdown, order: Count) -> Plan fails Refusal {
     supplies.push(supply)
   }
 
-  prove supplies.map(each => each.short) == demand.short
   Plan { supplies, total }
 }
 

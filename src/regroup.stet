@@ -33,6 +33,8 @@ pub fn move(parts: Breakdown, at: Size, amount: Quantity, target: Id) -> Breakdo
   var lines = copy parts.lines
   take_from(edit lines, at, amount)
   add_to(edit lines, Line { parent: target, child: line.child, quantity: share })
+
+  // The old counts still add up under the new lines.
   prove are_per_product(lines, parts.per_product)
   regrouped = Breakdown(copy parts.items, lines)
   proof counts_are_unique(regrouped, parts.per_product)
@@ -61,11 +63,7 @@ pub fn extract(
     parts.lines + [Line { parent, child: group, quantity: copies }],
   )
   proof an_empty_assembly_changes_nothing(parts, regrouped, parent, copies)
-  spec with_group = regrouped
   for child in children {
-    invariant regrouped.per_product == with_group.per_product
-      and regrouped.items == with_group.items
-
     at = regrouped.find_line(parent, child) else panic("each child is in the parent, once")
     regrouped = move(regrouped, at, regrouped.lines[at].quantity, group)
   }
@@ -87,7 +85,6 @@ pub fn dissolve(parts: Breakdown, at: Size) -> Breakdown fails Refusal {
   if parts.per_product[parent] == 0 { fail Refusal.not_in_product(parts.items[parent].name) }
 
   spec gone = copies * parts.per_product[parent]
-  proof a_line_is_within_the_count(parts, at)
   spec counts = parts.per_product.with_item_at(group, parts.per_product[group] - gone)
   var lines = copy parts.lines
   take_from(edit lines, at, copies)

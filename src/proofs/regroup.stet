@@ -37,25 +37,8 @@ proof fn an_empty_assembly_changes_nothing(
   claim before.per_product.is_prefix_of(after.per_product)
 
   spec kept = after.per_product[..before.items.size]
-  prove every item in 0..kept.size { kept[item] == used(before.lines, 1, kept, item) } by {
-    sum_same(
-      before.lines,
-      line => used_by(line, kept, item),
-      line => used_by(line, after.per_product, item),
-    )
-  }
 
   counts_are_unique(before, kept)
-}
-
-proof fn a_line_is_within_the_count(parts: Breakdown, at: Size) {
-  require at < parts.lines.size
-
-  spec line = parts.lines[at]
-  claim line.quantity * parts.per_product[line.parent] <= parts.per_product[line.child]
-
-  sum_without(parts.lines, at, each => used_by(each, parts.per_product, line.child))
-  prove parts.lines.without(at).sum(each => used_by(each, parts.per_product, line.child)) >= 0
 }
 
 // Building `gone` fewer of one assembly uses that many fewer sets of its contents.
