@@ -1,21 +1,35 @@
 // Changes to the design, and to what's known about an item. Each returns a new breakdown, so one
-// that's refused leaves the old one as it was.
+// that's refused leaves the old one as it was. The claims say that nothing else in it changes.
 import ./breakdown { Breakdown, Item, Refusal }
 import ./demand { product }
 import ./levels { Id, Line, Quantity }
 
 // Puts an item that's already listed into an assembly, which mustn't have it yet.
 pub fn add_line(parts: Breakdown, line: Line) -> Breakdown {
+  claim if succeeds {
+    result.items == parts.items and result.lines == parts.lines + [line]
+  }
+
   Breakdown(parts.items, parts.lines + [line])
 }
 
 // Lists a new item, which is the last, and puts it into an assembly.
 pub fn add_item(parts: Breakdown, parent: Id, item: Item, quantity: Quantity) -> Breakdown {
+  claim if succeeds {
+    result.items == parts.items + [item]
+      and result.lines == parts.lines + [Line { parent, child: parts.items.size, quantity }]
+  }
+
   line = Line { parent, child: parts.items.size, quantity }
   Breakdown(parts.items + [item], parts.lines + [line])
 }
 
 pub fn set_quantity(parts: Breakdown, at: Size, quantity: Quantity) -> Breakdown {
+  claim if succeeds {
+    result.items == parts.items
+      and result.lines == parts.lines.with_item_at(at, Line { ..parts.lines[at], quantity })
+  }
+
   var lines = parts.lines
   lines[at].quantity = quantity
   Breakdown(parts.items, lines)
@@ -23,19 +37,43 @@ pub fn set_quantity(parts: Breakdown, at: Size, quantity: Quantity) -> Breakdown
 
 // The item stays listed with its stock, since that's still on the shelf.
 pub fn remove_line(parts: Breakdown, at: Size) -> Breakdown {
+  claim if succeeds {
+    result.items == parts.items and result.lines == parts.lines.without(at)
+  }
+
   var lines = parts.lines
   _ = lines.remove(at)
   Breakdown(parts.items, lines)
 }
 
 pub fn replace_item(parts: Breakdown, id: Id, item: Item) -> Breakdown {
+  claim if succeeds {
+    result.items == parts.items.with_item_at(id, item) and result.lines == parts.lines
+  }
+
   var items = parts.items
   items[id] = item
   Breakdown(items, parts.lines)
 }
 
+// Every line but the deleted item's own is still there, and joins the same two items as it did.
+pub spec fn is_deleted(before: Breakdown, after: Breakdown, id: Id) -> Bool {
+  kept = before.lines.filter(line => line.parent != id)
+  id < before.items.size
+    and after.items == before.items.without(id)
+    and after.lines.size == kept.size
+    and every at, line in after.lines {
+      after.items[line.parent] == before.items[kept[at].parent]
+        and after.items[line.child] == before.items[kept[at].child]
+        and line.quantity == kept[at].quantity
+    }
+}
+
 // Forgets an item that no assembly uses. The items after it each move up one place.
 pub fn delete_item(parts: Breakdown, id: Id) -> Breakdown {
+  claim if succeeds { is_deleted(parts, result, id) }
+  claim if id == product or parts.lines.any(line => line.child == id) { fails }
+
   if id == product { fail Refusal.no_product }
   if parts.lines.first_where(line => line.child == id) is some(use) {
     fail Refusal.still_used(parts.items[id].name, parts.items[use.parent].name)

@@ -1,5 +1,6 @@
 import ./samples {
-  axle, bike, bolt, bought, contents, frame, hub, line, line_at, small_bike, spoke, wheel,
+  Sketch, assembly, axle, bike, bolt, bought, contents, frame, hub, line, line_at, small_bike,
+  spoke, wheel,
 }
 
 test "a part is added to an assembly, and counted in each copy of it" {
@@ -32,6 +33,34 @@ test "what's removed from the tree keeps its stock until it's deleted" {
   expect deleted.find("Hub") is none and deleted.per_product == [1, 2, 72, 6, 0, 1]
   expect contents(deleted, "Bike") == "6 Bolt, 1 Frame, 2 Wheel"
   expect contents(deleted, "Wheel") == "36 Spoke"
+}
+
+test "the assembly that's listed after a deleted item keeps its contents" {
+  items: List<Item> = [
+    assembly("Bike"),
+    assembly("Lamp"),
+    assembly("Rack"),
+    assembly("Wheel"),
+    bought("Bolt"),
+  ]
+  lines: List<Line> = [line(0, 2, 1), line(0, 3, 2), line(1, 4, 9), line(2, 4, 4), line(3, 4, 1)]
+  deleted = delete_item(Breakdown(items, lines), 1)
+  expect contents(deleted, "Bike") == "1 Rack, 2 Wheel"
+  expect contents(deleted, "Rack") == "4 Bolt" and contents(deleted, "Wheel") == "1 Bolt"
+}
+
+test "any item that nothing uses can be deleted, and the rest are as they were" (sketch: Sketch) {
+  before = sketch.breakdown()
+  for id in 1..before.items.size {
+    if before.lines.any(each => each.child == id) { continue }
+    after = delete_item(before, id)
+    for other, item in before.items {
+      if other == id { continue }
+      kept = after.find(item.name) else panic("{item.name} is gone")
+      expect contents(after, item.name) == contents(before, item.name)
+      expect after.per_product[kept] == before.per_product[other]
+    }
+  }
 }
 
 test "an item is renamed and restocked everywhere at once" {
