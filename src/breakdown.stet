@@ -57,6 +57,22 @@ pub type Breakdown {
   // No assembly contains itself.
   claim lead_down(@lines, @levels)
   claim @per_product.size == @items.size and are_per_product(@lines, @per_product)
+  // A bought part never calls for other parts.
+  claim @items[product].kind is :assembly
+  claim every line in @lines { @items[line.parent].kind is :assembly }
+  // No item is listed twice, which would split its stock, and no line is.
+  claim have_distinct_names(@items)
+  claim are_distinct(@lines)
+
+pub spec fn have_distinct_names(items: [Item]) -> Bool {
+  every later in 0..items.size, earlier in 0..later { items[earlier].name != items[later].name }
+}
+
+pub spec fn are_distinct(lines: [Line]) -> Bool {
+  every later in 0..lines.size, earlier in 0..later {
+    lines[earlier].parent != lines[later].parent or lines[earlier].child != lines[later].child
+  }
+}
 
 // Each count is what one product, and all of the assemblies in it, use of that item.
 pub spec fn are_per_product(lines: [Line], counts: [Int]) -> Bool {
@@ -92,8 +108,13 @@ pub fn Breakdown.new(take items: List<Item>, take lines: List<Line>) -> Breakdow
 
 // Two spellings of one name would split that part's stock, so case doesn't count.
 fn repeated_name(items: [Item]) -> Text? {
+  claim if result is none { have_distinct_names(items) }
+
   var seen = Map<Text, Id>()
   for id, item in items {
+    invariant have_distinct_names(items[..id])
+    invariant every done in 0..id { seen.has(unicode.name_key(items[done].name)) }
+
     key = unicode.name_key(item.name)
     if seen.get(key) is some(first) { return items[first].name }
     seen[key] = id
@@ -103,8 +124,13 @@ fn repeated_name(items: [Item]) -> Text? {
 }
 
 fn repeated_line(lines: [Line]) -> Line? {
+  claim if result is none { are_distinct(lines) }
+
   var seen = Set<(Id, Id)>()
-  for line in lines {
+  for at, line in lines {
+    invariant are_distinct(lines[..at])
+    invariant every done in lines[..at] { seen.has((done.parent, done.child)) }
+
     if not seen.add((line.parent, line.child)) { return line }
   }
 
