@@ -160,6 +160,9 @@ pub fn Breakdown.is_assembly(self, id: Id) -> Bool { @items[id].kind is :assembl
 
 // Returns every item, in alphabetical order.
 pub fn Breakdown.by_name(self) -> List<Id> {
+  claim every id in result { id < @items.size }
+  claim every id in 0..@items.size { result.count_of(id) == 1 }
+
   var ids = List<Id>.filled_by(@items.size, id => id)
   ids.sort_by(id => unicode.name_key(@items[id].name))
   ids

@@ -111,6 +111,15 @@ fn supply_of(item: Item, needed: Count) -> Supply? {
 
 // Returns the assemblies to build, each after all of those that go into it.
 pub fn Plan.to_assemble(self, parts: Breakdown) -> List<Id> {
+  claim every id, item in parts.items {
+    result.count_of(id) == if item.kind is :assembly and @supplies[id].short > 0 { 1 } else { 0 }
+  }
+
+  // Working from the top, nobody reaches an assembly before one that goes into it.
+  claim every line in parts.lines, at in 0..result.size, later in at..result.size {
+    result[at] != line.parent or result[later] != line.child
+  }
+
   var ids = parts.by_name().filter(id => parts.is_assembly(id) and @supplies[id].short > 0)
   ids.sort_by_int(id => -parts.levels[id])
   ids
@@ -118,11 +127,19 @@ pub fn Plan.to_assemble(self, parts: Breakdown) -> List<Id> {
 
 // Returns the parts to buy, in order of name.
 pub fn Plan.to_buy(self, parts: Breakdown) -> List<Id> {
+  claim every id in 0..parts.items.size {
+    result.count_of(id) == if @supplies[id].packs > 0 { 1 } else { 0 }
+  }
+
   parts.by_name().filter(id => @supplies[id].packs > 0)
 }
 
 // Returns how many parts on the shopping list have no price, and so aren't in the total.
 pub fn Plan.unpriced_count(self, parts: Breakdown) -> Size {
+  claim result == range_list(0, parts.items.size).count(id => {
+    parts.items[id].kind is :part(pack) and pack.price is none and @supplies[id].packs > 0
+  })
+
   var count: Size = 0
   for id, item in parts.items {
     if item.kind is :part(pack) and pack.price is none and @supplies[id].packs > 0 { count += 1 }

@@ -54,6 +54,26 @@ test "an order that's too large to count is refused" {
   expect Plan(small_bike(), 1_000_000_000_000).supplies[frame].cost == 300_000_000_000_000.00
 }
 
+test "a total that's too large to count is refused, though each part's cost isn't" {
+  most: Money = Money.units(Int.max_value())
+  items: List<Item> = [assembly("Bike"), bought("Bell", 1, 0.01), bought("Frame", 1, most)]
+  expect Plan(Breakdown(items, [line(0, 2, 1)]), 1).total == most
+  expect Plan(Breakdown(items, [line(0, 1, 1), line(0, 2, 1)]), 1) fails :too_costly
+}
+
+test "both lists are in order of name, whatever the case, as far as the levels allow" {
+  items: List<Item> = [
+    assembly("Bike"),
+    assembly("Wheel"),
+    assembly("rack"),
+    bought("Nut"),
+    bought("bolt"),
+  ]
+  parts = Breakdown(items, [line(0, 1, 1), line(0, 2, 1), line(1, 3, 1), line(2, 4, 1)])
+  plan = Plan(parts, 1)
+  expect plan.to_assemble(parts) == [2, 1, 0] and plan.to_buy(parts) == [4, 3]
+}
+
 // The model: a worker fetches one item at a time. If the shelf is bare, they build one from its
 // contents, or buy one pack and shelve the rest.
 type Workshop { shelf: List<Int>, built: List<Int>, packs: List<Int>, cents: Int = 0 }
