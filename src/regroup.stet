@@ -1,5 +1,5 @@
 // Changes to how the parts are grouped, which leave the number of each per product as it was.
-import ./breakdown { Breakdown, Item, Name, Refusal, are_per_product }
+import ./breakdown { Breakdown, Item, Name, Refusal, are_distinct, are_per_product }
 import ./demand { nothing_less_will_do, used, used_by }
 import ./levels { Id, Line, Quantity }
 
@@ -10,6 +10,23 @@ pub spec fn quantity_in(lines: [Line], parent: Int, child: Int) -> Int {
   lines.sum(line => if line.parent == parent and line.child == child { line.quantity } else { 0 })
 }
 
+// This is `amount` for one pair of a parent and a child, and 0 for any other.
+pub spec fn only_at(parent: Int, child: Int, at_parent: Int, at_child: Int, amount: Int) -> Int {
+  if parent == at_parent and child == at_child { amount } else { 0 }
+}
+
+// What any regrouping keeps: every item with its stock, and the number of each bought part per
+// product. It adds no stock and no parts.
+pub spec fn is_regrouped(before: Breakdown, after: Breakdown) -> Bool {
+  before.items.is_prefix_of(after.items) and every id, item in after.items {
+    if id < before.items.size {
+      item.kind is :assembly or after.per_product[id] == before.per_product[id]
+    } else {
+      item.kind is :assembly and item.stock == 0
+    }
+  }
+}
+
 // Takes `amount` off the line at `at`, and puts as many into each `target` as make up for that.
 pub fn move(parts: Breakdown, at: Size, amount: Quantity, target: Id) -> Breakdown fails Refusal {
   require at < parts.lines.size and amount <= parts.lines[at].quantity and target < parts.items.size
@@ -17,16 +34,22 @@ pub fn move(parts: Breakdown, at: Size, amount: Quantity, target: Id) -> Breakdo
   spec in_all = amount * parts.per_product[moved.parent]
 
   // Nothing is gained or lost, and no stock count changes.
+  claim if succeeds { is_regrouped(parts, result) }
   claim if succeeds {
     result.per_product == parts.per_product and result.items == parts.items
   }
 
-  claim if succeeds {
-    quantity_in(result.lines, moved.parent, moved.child)
-      == quantity_in(parts.lines, moved.parent, moved.child) - amount
-  }
+  claim if parts.per_product[target] == 0 or in_all % parts.per_product[target] != 0 { fails }
 
-  claim if parts.per_product[target] > 0 and in_all % parts.per_product[target] != 0 { fails }
+  // That line loses `amount`, the target gains its share, and every other line is left alone.
+  claim if succeeds {
+    every parent: Int, child: Int {
+      quantity_in(result.lines, parent, child)
+        == quantity_in(parts.lines, parent, child)
+          - only_at(parent, child, moved.parent, moved.child, amount)
+          + only_at(parent, child, target, moved.child, in_all / parts.per_product[target])
+    }
+  }
 
   line = parts.lines[at]
   share = share_of(parts, line, amount, target)
@@ -41,6 +64,31 @@ pub fn move(parts: Breakdown, at: Size, amount: Quantity, target: Id) -> Breakdo
   regrouped
 }
 
+// The new subassembly has an exact share of each child, so none is rounded, and `parent` has
+// `copies` of it in their place. Every other line is left alone.
+pub spec fn is_pulled_out(
+  before: Breakdown,
+  after: [Line],
+  parent: Id,
+  children: [Id],
+  copies: Int,
+) -> Bool {
+  group = before.items.size
+  every whole: Int, item: Int {
+    is_pulled = any child in children { child == item }
+    now = quantity_in(after, whole, item)
+    if whole == group {
+      if is_pulled { now * copies == quantity_in(before.lines, parent, item) } else { now == 0 }
+    } else if whole == parent and item == group {
+      now == copies
+    } else if whole == parent and is_pulled {
+      now == 0
+    } else {
+      now == quantity_in(before.lines, whole, item)
+    }
+  }
+}
+
 // Pulls these children of `parent` out into a new subassembly, which is the last item. Each
 // `parent` gets `copies` of it.
 pub fn extract(
@@ -50,12 +98,15 @@ pub fn extract(
   name: Name,
   copies: Quantity,
 ) -> Breakdown fails Refusal {
-  require parent < parts.items.size
+  require parent < parts.items.size and every child in children { child < parts.items.size }
+  claim if succeeds { is_regrouped(parts, result) }
   claim if succeeds {
     result.per_product.size == parts.per_product.size + 1
       and parts.per_product.is_prefix_of(result.per_product)
-      and parts.items.is_prefix_of(result.items)
+      and result.items == parts.items + [Item { name, kind: :assembly }]
   }
+
+  claim if succeeds { is_pulled_out(parts, result.lines, parent, children, copies) }
 
   group = parts.items.size
   var regrouped = Breakdown(
@@ -63,9 +114,18 @@ pub fn extract(
     parts.lines + [Line { parent, child: group, quantity: copies }],
   )
   proof an_empty_assembly_changes_nothing(parts, regrouped, parent, copies)
-  for child in children {
+  for done, child in children {
+    invariant is_pulled_out(parts, regrouped.lines, parent, children[..done], copies)
+    invariant regrouped.per_product[group] == copies * regrouped.per_product[parent]
+
     at = regrouped.find_line(parent, child) else panic("each child is in the parent, once")
+    proof one_line_has_them_all(regrouped.lines, at)
+    spec each = regrouped.per_product[parent]
+    spec amount = regrouped.lines[at].quantity
+    prove amount == quantity_in(parts.lines, parent, child)
     regrouped = move(regrouped, at, regrouped.lines[at].quantity, group)
+    proof shares_exactly(amount, each, copies)
+    prove quantity_in(regrouped.lines, group, child) * copies == amount
   }
 
   regrouped
@@ -74,9 +134,22 @@ pub fn extract(
 // Replaces the subassembly on the line at `at` with its contents. Its other uses are left alone.
 pub fn dissolve(parts: Breakdown, at: Size) -> Breakdown fails Refusal {
   require at < parts.lines.size
+  spec used_at = parts.lines[at]
+  claim if succeeds { is_regrouped(parts, result) }
   claim if succeeds {
     result.items == parts.items and every id, count in parts.per_product {
-      result.per_product[id] == count or (id == parts.lines[at].child and parts.is_assembly(id))
+      result.per_product[id] == count or (id == used_at.child and parts.items[id].kind is :assembly)
+    }
+  }
+
+  // The parent has the contents in place of that line, and every other line is left alone.
+  claim if succeeds {
+    every whole: Int, item: Int {
+      spec inside = used_at.quantity * quantity_in(parts.lines, used_at.child, item)
+      quantity_in(result.lines, whole, item)
+        == quantity_in(parts.lines, whole, item)
+          - only_at(whole, item, used_at.parent, used_at.child, used_at.quantity)
+          + if whole == used_at.parent { inside } else { 0 }
     }
   }
 
@@ -93,6 +166,12 @@ pub fn dissolve(parts: Breakdown, at: Size) -> Breakdown fails Refusal {
     invariant every item in 0..counts.size {
       used(lines, 1, counts, item)
         == used(without, 1, counts, item) + gone * quantity_in(parts.lines[..done], group, item)
+    }
+
+    invariant every whole: Int, item: Int {
+      quantity_in(lines, whole, item)
+        == quantity_in(without, whole, item)
+          + if whole == parent { copies * quantity_in(parts.lines[..done], group, item) } else { 0 }
     }
 
     if line.parent == group {
@@ -144,10 +223,6 @@ fn take_from(edit lines: List<Line>, at: Size, amount: Quantity) {
 // If the assembly already has that item, this adds to its quantity.
 fn add_to(edit lines: List<Line>, added: Line) {
   claim differs_by(lines, old lines, added.parent, added.child, added.quantity)
-  claim every parent: Int {
-    parent == added.parent
-      or quantity_in(lines, parent, added.child) == quantity_in(old lines, parent, added.child)
-  }
 
   at = lines.find_where(line => line.parent == added.parent and line.child == added.child)
     else return lines.push(added)

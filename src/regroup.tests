@@ -74,6 +74,11 @@ test "dissolving one use of a subassembly leaves the others" {
   expect contents(after, "Hub") == "1 Axle, 2 Bolt" and after.per_product[hub] == 2
 }
 
+test "nothing is dissolved inside an assembly that isn't used" {
+  parts = edits.remove_line(small_bike(), line_at(small_bike(), bike, wheel))
+  expect dissolve(parts, line_at(parts, wheel, hub)) fails :not_in_product("Wheel")
+}
+
 // The model: counts `item` in one `whole` by walking every branch.
 fn count_in(parts: Breakdown, whole: Id, item: Id) -> Int {
   if whole == item { return 1 }

@@ -4,7 +4,10 @@ part of regroup
 
 // The two lists come to the same, apart from `extra` more of `child` in each `parent`.
 spec fn differs_by(after: [Line], before: [Line], parent: Int, child: Int, extra: Int) -> Bool {
-  quantity_in(after, parent, child) == quantity_in(before, parent, child) + extra
+  (every whole: Int, item: Int {
+    quantity_in(after, whole, item)
+      == quantity_in(before, whole, item) + only_at(whole, item, parent, child, extra)
+  })
     and every made: List<Int>, item: Int {
       if 0 <= parent < made.size {
         used(after, 1, made, item)
@@ -50,4 +53,15 @@ proof fn fewer_use_less(lines: [Line], made: [Int], group: Id, gone: Int) {
   }
 
   if lines.size > 0 { fewer_use_less(lines[..lines.size - 1], made, group, gone) }
+}
+
+proof fn one_line_has_them_all(lines: [Line], at: Size) {
+  require at < lines.size and are_distinct(lines)
+  claim quantity_in(lines, lines[at].parent, lines[at].child) == lines[at].quantity
+}
+
+// The number of the parent per product cancels out of a share.
+proof fn shares_exactly(amount: Int, parents: Int, copies: Int) {
+  require parents > 0 and copies > 0 and amount * parents % (copies * parents) == 0
+  claim amount * parents / (copies * parents) * copies == amount
 }
