@@ -116,6 +116,71 @@ fn item_form(item: Item) -> Form {
 
 // Fails with a Refusal, or with Mistyped.
 pub fn Command.run(self, job: Job, answers: Form) -> Outcome {
+  spec was = job.parts
+  spec now = result.job.parts
+
+  // Only the command that sets the order changes it.
+  claim if succeeds {
+    result.job.order == if self is :set_order { answers.count(:order) } else { job.order }
+  }
+
+  // No name, stock count, pack or price changes, but for the item that's counted or edited.
+  claim if succeeds and self is not :delete_item(_) {
+    every id, item in was.items {
+      self == :count_stock(id) or self == :edit_item(id) or now.items.get(id) == item
+    }
+  }
+
+  claim if succeeds and self is :move(_, _) | :extract(_, _) | :dissolve(_) {
+    regroup.is_regrouped(was, now)
+  }
+
+  // Each does what its form was told, to the item or the line that it names.
+  claim if succeeds {
+    match self {
+      :set_order => identical(now, was)
+      :count_stock(id) => now.lines == was.lines
+        and now.items
+          == was.items.with_item_at(id, Item { ..was.items[id], stock: answers.count(:stock) })
+      :edit_item(id) => now.lines == was.lines
+        and now.items.size == was.items.size
+        and now.items[id].name == answers.name()
+        and now.items[id].stock == answers.count(:stock)
+        and now.items[id].kind == match was.items[id].kind {
+          :assembly => :assembly
+          :part(_) => :part(Pack { size: answers.quantity(:pack_size), price: answers.price() })
+        }
+      :delete_item(id) => edits.is_deleted(was, now, id)
+      :add(parent, kind) => {
+        listed = was.find(answers.name())
+        now.lines
+            == was.lines + [
+              Line {
+                parent,
+                child: listed else was.items.size,
+                quantity: answers.quantity(:quantity),
+              },
+            ]
+          and now.items
+            == if listed is none {
+              was.items + [Item { name: answers.name(), kind }]
+            } else {
+              was.items
+            }
+      }
+      :set_quantity(at) => now.items == was.items
+        and now.lines == was.lines.with_item_at(at, Line {
+          ..was.lines[at],
+          quantity: answers.quantity(:quantity),
+        })
+      :remove(at) => now.items == was.items and now.lines == was.lines.without(at)
+      :move(at, target) => now == regroup.move(was, at, answers.quantity(:quantity), target)
+      :extract(parent, children) =>
+        now == regroup.extract(was, parent, children, answers.name(), answers.quantity(:quantity))
+      :dissolve(at) => now == regroup.dissolve(was, at)
+    }
+  }
+
   match self {
     :set_order => {
       order = answers.count(:order)

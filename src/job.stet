@@ -28,6 +28,8 @@ data SavedItem {
 SavedJob is Json { is_saved = true }
 
 pub fn Job.new(take parts: Breakdown, order: Count) -> Job fails Refusal {
+  claim if succeeds { identical(result.parts, parts) and result.order == order }
+
   plan = Plan(parts, order)
   Job { parts, order, plan }
 }
