@@ -27,6 +27,23 @@ pub data Outcome { job: Job, summary: Text, warning: Text? = none, place: Place?
 
 // A command whose form has no fields runs without asking.
 pub fn Command.form(self, job: Job) -> Form {
+  // A field that's left alone gives the value that the job has now, so nothing has to be retyped.
+  claim match self {
+    :set_order => result.count(:order) == job.order
+    :count_stock(id) => result.count(:stock) == job.parts.items[id].stock
+    :edit_item(id) => {
+      item = job.parts.items[id]
+      result.name() == item.name
+        and result.count(:stock) == item.stock
+        and if item.kind is :part(pack) {
+          result.quantity(:pack_size) == pack.size and result.price() == pack.price
+        }
+    }
+    :set_quantity(at) | :move(at, _) => result.quantity(:quantity) == job.parts.lines[at].quantity
+    :add(_, _) | :extract(_, _) => result.quantity(:quantity) == 1
+    :delete_item(_) | :remove(_) | :dissolve(_) => result.fields.is_empty()
+  }
+
   items = job.parts.items
   match self {
     :set_order => Form {

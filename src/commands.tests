@@ -1,5 +1,5 @@
 import ./form { Question }
-import ./samples { bolt, small_bike, wheel }
+import ./samples { Sketch, bolt, small_bike, wheel }
 
 fn order_of(count: Size) -> Job {
   Job(small_bike([(wheel, 1), (bolt, 3)]), count) catch e { panic("{e}") }
@@ -28,4 +28,12 @@ test "a change leaves the order alone, even if it's for none" {
   order = each(0, 1, 3)
   expect Command.count_stock(bolt).answered(order_of(order), [(:stock, "9")]).order == order
   expect Command.dissolve(0).answered(order_of(order), []).order == order
+}
+
+test "retyping an item's name keeps all else about it" (sketch: Sketch) {
+  before = Job(sketch.breakdown(), 2)
+  for id, item in before.parts.items {
+    after = Command.edit_item(id).answered(before, [(:item_name, "Renamed")])
+    expect after.parts.items[id] == Item { ..item, name: "Renamed" }
+  }
 }

@@ -36,7 +36,7 @@ pub fn Form.count(self, question: Question) -> Count { @number(question, 0) }
 pub fn Form.quantity(self, question: Question) -> Quantity { @number(question, 1) }
 
 fn Form.number(self, question: Question, least: Int) -> Int {
-  claim if succeeds { result >= least }
+  claim if succeeds { result >= least and result == parsed_int(@text(question)) }
 
   text = @text(question)
   if text.to_int() is some(number) and number >= least { return number }

@@ -23,3 +23,9 @@ test "a price is never rounded or guessed at" {
   expect answered(:pack_price, "-").price() is none
   expect answered(:pack_price, each("0.125", "12,50", "-3", "$4")).price() fails Mistyped { .. }
 }
+
+test "a name can't be blank, and has no space at either end" {
+  form = Form { title: "", fields: [Field { question: :item_name, typed: each("", " ", "a\tb") }] }
+  expect form.name() fails Mistyped { message: "Type a name, on one line." }
+  expect answered(:item_name, " Bolt M5 ").name() == "Bolt M5"
+}

@@ -66,6 +66,16 @@ test "an item's name, pack size and price are edited together" {
   expect editor.cursor == "Screw 30 0 30 2 25 no price" and editor.shows("+ 1 unpriced part")
 }
 
+test "editing an item keeps whatever isn't retyped" {
+  var editor = Editor([(bolt, 3)])
+  editor.press("{down}2e{clear}Écrou 車\r")
+  expect editor.cursor == "Écrou 車 10 3 10 2.00"
+  editor.press("e\t8\r")
+  expect editor.cursor == "Écrou 車 10 8 10 2.00"
+  editor.press("s\ro\r")
+  expect editor.cursor == "Écrou 車 10 8 10 2.00" and editor.app.job.order == 3
+}
+
 test "a refused answer stays to be corrected, and Esc changes nothing" {
   var editor = Editor()
   editor.press("o2q\r")
