@@ -5,6 +5,7 @@ import ./form { Form, Mistyped }
 import ./job { Job }
 import ./levels { Id }
 import ./outline { Outline, Place, Row }
+import ./regroup { is_regrouped }
 import ./sheets { Sheet }
 
 pub table Tab | title: Str  | sheet: Sheet? {
@@ -33,30 +34,57 @@ pub type Version {
   summary: Text,
 }
 
-// This is copied at every key, so whatever may be large is Frozen.
-pub data App {
-  job: Frozen<Job>,
-  tab: Tab = :tree,
+// This is copied at every key, so whatever may be large is Frozen. The view can change the job, and
+// what's worked out from it, only through the methods.
+pub type App {
+  pub readonly job: Frozen<Job>,
+  pub readonly tab: Tab = :tree,
   // The tree's rows, and the position of the cursor in them.
-  outline: Frozen<Outline> = Frozen.of(Outline()),
-  rows: Frozen<List<Row>> = Frozen.of([]),
-  cursor: Size = 0,
+  pub readonly outline: Frozen<Outline> = Frozen.of(Outline()),
+  pub readonly rows: Frozen<List<Row>> = Frozen.of([]),
+  pub cursor: Size = 0,
   // On the other tabs, the items of the sheet and the position of the selected one.
-  listed: Frozen<List<Id>> = Frozen.of([]),
-  selected: Size = 0,
-  picked: Picked = :nothing,
-  dialog: Dialog? = none,
-  shows_help: Bool = false,
-  notice: Notice? = none,
+  pub readonly listed: Frozen<List<Id>> = Frozen.of([]),
+  pub selected: Size = 0,
+  pub picked: Picked = :nothing,
+  pub dialog: Dialog? = none,
+  pub shows_help: Bool = false,
+  pub notice: Notice? = none,
   // What undo and redo go back to, with the next one last.
-  past: Frozen<List<Version>> = Frozen.of([]),
-  future: Frozen<List<Version>> = Frozen.of([]),
+  pub readonly past: Frozen<List<Version>> = Frozen.of([]),
+  pub readonly future: Frozen<List<Version>> = Frozen.of([]),
   // Whether the job has changed since it was saved, and why the last try at saving it failed.
-  is_unsaved: Bool = false,
-  save_problem: Text? = none,
+  pub readonly is_unsaved: Bool = false,
+  pub readonly save_problem: Text? = none,
+}
+  // Only a save can mark a change as saved.
+  claim every method except [mark_saved] {
+    @is_unsaved or (not old @is_unsaved and identical(@job, old @job))
+  }
+
+  // Only a command, an undo or a redo changes the job or its history.
+  claim every method except [start, submit, attempt, undo, redo, restore, replace_job] {
+    identical(@job, old @job) and identical(@past, old @past) and identical(@future, old @future)
+  }
+
+spec fn has_same_work(before: App, after: App) -> Bool {
+  identical(after.job, before.job)
+    and identical(after.past, before.past)
+    and identical(after.future, before.future)
+}
+
+spec fn jobs(versions: [Version]) -> [Job] { versions.map(version => version.job.value) }
+
+// The editor has `job` in place of the one before, which is what an undo would bring back.
+spec fn has_moved_on(before: App, after: App, job: Job) -> Bool {
+  identical(after.job.value, job)
+    and identical(jobs(after.past.value), jobs(before.past.value) + [before.job.value])
+    and after.future.is_empty()
 }
 
 pub fn App.new(take job: Job) -> App {
+  claim identical(result.job.value, job) and not result.is_unsaved
+
   var app = App { job: Frozen.of(job) }
   app.lay_out_tree(none)
   app
@@ -160,6 +188,10 @@ pub fn App.group(edit self) {
 
 // Opens the command's dialog, or runs it if it has nothing to ask.
 pub fn App.start(edit self, command: Command) {
+  claim has_same_work(old self, self)
+    or (command.run((old @job).value, command.form((old @job).value)) returns outcome
+      and has_moved_on(old self, self, outcome.job))
+
   form = command.form(@job.value)
   if not form.fields.is_empty() {
     @dialog = Dialog { command, form }
@@ -170,6 +202,12 @@ pub fn App.start(edit self, command: Command) {
 
 // A dialog that's refused stays open, so that its answers can be corrected.
 pub fn App.submit(edit self) {
+  claim if old @dialog is some(asked) and @dialog is none {
+    has_moved_on(old self, self, asked.command.run((old @job).value, asked.form).job)
+  } else {
+    has_same_work(old self, self)
+  }
+
   dialog = @dialog.take() else return
   if @attempt(dialog.command, dialog.form) is some(problem) {
     @dialog = Dialog { ..dialog, problem }
@@ -179,6 +217,18 @@ pub fn App.submit(edit self) {
 // Returns the reason if the command is refused, and then nothing has changed.
 fn App.attempt(edit self, command: Command, answers: Form) -> Text? {
   claim if result is not none { identical(self, old self) }
+  claim if result is none {
+    has_moved_on(old self, self, command.run((old @job).value, answers).job)
+  }
+
+  // The job that the editor keeps after a regrouping has the same counts, stock and order.
+  claim if command is :move(_, _) | :extract(_, _) | :dissolve(_) {
+    is_regrouped((old @job).parts, @job.parts) and @job.order == (old @job).order
+  }
+
+  // No fold or mark is left to point at an item or a line that has taken another's number.
+  claim if result is none { @picked is :nothing }
+  claim if result is none and command is :delete_item(_) { @outline.value == Outline() }
 
   outcome = command.run(@job.value, answers) catch e {
     return match e {
@@ -216,6 +266,17 @@ fn App.start_view_afresh(edit self) {
 }
 
 pub fn App.undo(edit self) {
+  // The job from before the last change is back, and the one that it replaces can be redone.
+  claim if (old @past).last() is some(last) {
+    identical(@job, last.job)
+      and identical(@outline, last.outline)
+      and @picked is :nothing
+      and identical(@past.value, (old @past).value[..(old @past).size - 1])
+      and identical(jobs(@future.value), jobs((old @future).value) + [(old @job).value])
+  } else {
+    has_same_work(old self, self)
+  }
+
   target =
     @past.edit_value(versions => versions.pop()) else return @refuse("There's nothing to undo.")
   current = @version(target.summary)
@@ -224,12 +285,25 @@ pub fn App.undo(edit self) {
 }
 
 pub fn App.redo(edit self) {
+  claim if (old @future).last() is some(next) {
+    identical(@job, next.job)
+      and identical(@outline, next.outline)
+      and @picked is :nothing
+      and identical(@future.value, (old @future).value[..(old @future).size - 1])
+      and identical(jobs(@past.value), jobs((old @past).value) + [(old @job).value])
+  } else {
+    has_same_work(old self, self)
+  }
+
   target =
     @future.edit_value(versions => versions.pop()) else return @refuse("There's nothing to redo.")
   current = @version(target.summary)
   @past.edit_value(versions => versions.push(current))
   @restore(target, "Redone")
 }
+
+pub fn App.mark_saved(edit self) { (@is_unsaved, @save_problem) = (false, none) }
+pub fn App.mark_not_saved(edit self, problem: Str) { @save_problem = problem }
 
 fn App.version(self, summary: Str) -> Version {
   Version {

@@ -35,11 +35,11 @@ type State { app: App, storage: Storage }
 fn save_changes(path: Path, edit state: State) {
   if not state.app.is_unsaved { return }
   state.storage.save(path, state.app.job.value) catch e {
-    state.app.save_problem = e.message
+    state.app.mark_not_saved(e.message)
     return
   }
 
-  (state.app.is_unsaved, state.app.save_problem) = (false, none)
+  state.app.mark_saved()
 }
 
 fn autosave(path: Path, edit state: State) {

@@ -6,6 +6,7 @@ const up = "\x1b[A"
 const down = "\x1b[B"
 const right = "\x1b[C"
 const left = "\x1b[D"
+const home = "\x1b[H"
 const escape = "\x1b"
 const clear = "\x15"
 
@@ -166,6 +167,21 @@ test "a part is deleted only once it's been removed from the tree" {
   expect editor.contents("Bike") == "6 Bolt, 1 Frame, 2 Wheel" and editor.cursor.contains("Frame")
 }
 
+test "after a deletion, no fold passes to another assembly, and undo brings the folds back" {
+  var editor = Editor()
+
+  // Lamp is listed just before Rack, so Rack takes its number when it's deleted.
+  editor.press("ALamp\raLens\r{left}{left}{left}ARack\raNut\r")
+  editor.press("{up}{up}")
+  expect editor.cursor.contains("▸ Lamp") and editor.shows("▾ Rack")
+  editor.press("d2{home}{down}{down}{down}{down}{down}")
+  expect editor.cursor.starts_with("Lamp unused")
+  editor.press("d1")
+  expect editor.app.job.parts.find("Lamp") is none and editor.shows("▾ Rack 1 1 0 3 3\n│ │ Nut")
+  editor.press("uu")
+  expect editor.cursor.contains("▸ Lamp") and editor.shows("▾ Rack")
+}
+
 test "marked lines are pulled out into a subassembly, once their numbers divide" {
   var editor = Editor()
   editor.press("{down} {down} {down} {up} gCorner\t4\r")
@@ -184,6 +200,16 @@ test "marks stay within one assembly" {
   expect editor.shows("What's marked is in Bike.") and editor.shows("Bolt ✓")
   editor.press("{escape}gCore\r")
   expect editor.contents("Wheel") == "1 Core, 36 Spoke"
+}
+
+test "marks are dropped when the last is taken off, or the job changes" {
+  var editor = Editor()
+  editor.press("{down}  {down}{down}{down} ")
+  expect editor.shows("Hub ✓") and not editor.shows("Bolt ✓")
+  editor.press("o2\r")
+  expect not editor.shows("✓")
+  editor.press(" u")
+  expect not editor.shows("✓")
 }
 
 test "a move shows what it will do, and is refused if that's a fraction" {
