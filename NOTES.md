@@ -34,6 +34,7 @@
 - An item that's removed from the tree, or dissolved, stays on the Stock tab until it's deleted.
   Its stock isn't used, and finished assemblies are never taken apart for their parts.
 - A change, or a file, is refused if a count or a cost in cents wouldn't fit in 63 bits.
+- In a file, an assembly's contents have to be spelled just as those items are listed, even in case.
 - A file with a field that the editor doesn't know is refused, since a save would drop it.
 - If something else changes the file while it's open, the editor doesn't overwrite it. While a save
   is failing, the screen says NOT SAVED and it's tried again. If it still fails at the end, the work

@@ -5,6 +5,9 @@ import ./breakdown { Breakdown, Item, Name, Pack, Price, Refusal }
 import ./demand { Count }
 import ./levels { Id, Line, Quantity }
 import ./plan { Plan }
+import ./regroup { quantity_in }
+
+part proofs/job
 
 pub type Job { pub readonly parts: Breakdown, pub readonly order: Count, pub readonly plan: Plan }
   // The plan is never left over from another breakdown or order.
@@ -38,7 +41,26 @@ pub fn Job.blank() -> Job {
   Job(Breakdown([Item { name: "Cargo bicycle", kind: :assembly }], []), 1) catch e { panic("{e}") }
 }
 
+// A file that was saved never opens as a different job.
+pub proof fn reads_back(job: Job) {
+  claim if Job.from_json(job.to_json()) returns read {
+    read.order == job.order
+      and read.parts.items == job.parts.items
+      and every parent in 0..job.parts.items.size, child in 0..job.parts.items.size {
+        quantity_in(read.parts.lines, parent, child) == quantity_in(job.parts.lines, parent, child)
+      }
+  }
+}
+
 pub fn Job.to_json(self) -> Text {
+  claim json.means_as_saved(result, @to_saved())
+
+  json.pretty(json.encode(@to_saved())) + "\n"
+}
+
+fn Job.to_saved(self) -> SavedJob {
+  claim stands_for(result, self)
+
   var items = @parts.items.map(item => match item.kind {
     :assembly => SavedItem {
       name: item.name,
@@ -56,32 +78,55 @@ pub fn Job.to_json(self) -> Text {
     }
   })
 
-  for line in @parts.lines {
+  for done, line in @parts.lines {
+    invariant has_items_of(items, @parts.items) and has_lines_of(items, @parts.lines[..done])
+
     edit contains = items[line.parent].contains else panic("only an assembly has contents")
     contains[@parts.items[line.child].name] = line.quantity
   }
 
-  json.pretty(json.encode(SavedJob { order: @order, items })) + "\n"
+  SavedJob { order: @order, items }
 }
 
 pub fn Job.from_json(source: [u8]) -> Job fails Invalid {
   saved = json.decode_saved<SavedJob>(source) catch e { fail Invalid { reason: "{e}" } }
+  saved.to_job()
+}
+
+fn SavedJob.to_job(self) -> Job fails Invalid {
+  claim if succeeds { stands_for(self, result) }
+
   var ids = Map<Text, Id>(), items = List<Item>(), lines = List<Line>()
-  for id, item in saved.items {
+  for id, item in @items {
+    invariant has_items_of(@items[..id], items)
+    invariant every name, at in ids { at < id and @items[at].name == name }
+    invariant every done in @items[..id] { ids.has(done.name) }
+
     ids[item.name] = id
     items.push(item.to_item())
   }
 
-  for parent, item in saved.items {
+  for parent, item in @items {
+    invariant every whole in 0..@items.size, child in 0..@items.size {
+      quantity_in(lines, whole, child)
+        == if whole < parent { found_quantity(@items, ids, whole, child) } else { 0 }
+    }
+
     contains = item.contains else continue
     for name, quantity in contains {
+      invariant every whole in 0..@items.size, child in 0..@items.size {
+        is_done = whole < parent or (whole == parent and not _rest.has(@items[child].name))
+        quantity_in(lines, whole, child)
+          == if is_done { found_quantity(@items, ids, whole, child) } else { 0 }
+      }
+
       child = ids.get(name)
         else fail Invalid { reason: "{item.name} contains {json.quote(name)}, which isn't listed." }
       lines.push(Line { parent, child, quantity })
     }
   }
 
-  Job(Breakdown(items, lines), saved.order) catch e { fail Invalid { reason: "{e}" } }
+  Job(Breakdown(items, lines), @order) catch e { fail Invalid { reason: "{e}" } }
 }
 
 fn SavedItem.to_item(self) -> Item fails Invalid {

@@ -1,4 +1,5 @@
-import ./samples { Sketch, contents }
+import ./breakdown { Money }
+import ./samples { Sketch, assembly, bought, contents, line }
 
 fn with_items(items: Str) -> Job { Job.from_json(`{"items":[` + items + "]}") }
 
@@ -26,9 +27,22 @@ test "a job reads back as it was saved" (sketch: Sketch, order: u32) {
   }
 }
 
+test "the largest numbers, and names that need escaping, read back" {
+  most = Int.max_value()
+  items: List<Item> = [
+    assembly(`26" \ bike`, most),
+    bought("Écrou 車", most, Money.units(most), most),
+    bought("Free", 1, 0.00),
+  ]
+  parts = Breakdown(items, [line(0, 1, most)])
+  read = Job.from_json(Job(parts, most).to_json())
+  expect read.order == most and read.parts == parts
+}
+
 test "a file that breaks a rule is refused, with the reason" {
   expect problem(`{"name":"Bike","contains":{"Bolt":1}}`)
     == `Bike contains "Bolt", which isn't listed.`
+  expect problem(one_bolt + `{"name":"bolt"}`) == `Bike contains "Bolt", which isn't listed.`
   expect problem(`{"name":"Bike","contains":{"Bike":1}}`) == "Bike would contain itself."
   expect problem(one_bolt + `{"name":"Bolt"},{"name":"Bolt"}`)
     == "There's already an item called Bolt."
