@@ -32,7 +32,26 @@ const retry_delay = 3s
 
 type State { app: App, storage: Storage }
 
+// Nothing else touches a file, or says that the job is saved.
+claim never uses files except [storage.open, Storage.save]
+claim never uses Storage.save except [save_changes]
+claim never uses App.mark_saved except [save_changes]
+
 fn save_changes(path: Path, edit state: State) {
+  // What's saved is the editor's job, and it's either saved now or the editor knows why not.
+  claim before Storage.save(_, file, job) {
+    file == path and identical(job, (old state).app.job.value)
+  }
+
+  claim identical(state.app.job, (old state).app.job)
+  claim if (old state).app.is_unsaved {
+    if Storage.save returned _ {
+      not state.app.is_unsaved
+    } else {
+      state.app.is_unsaved and state.app.save_problem is not none
+    }
+  }
+
   if not state.app.is_unsaved { return }
   state.storage.save(path, state.app.job.value) catch e {
     state.app.mark_not_saved(e.message)
@@ -64,6 +83,8 @@ fn run_on_screen(path: Path, edit state: State) -> ui.Ending {
 fn complain(message: Str) -> u8 { io.report(1, "breakdown: {system.unquoted_line(message)}") }
 
 fn print_lists(path: Path) -> u8 {
+  claim never uses files except [storage.open]
+
   (_, found) = storage.open(path) catch e { return complain(e.message) }
   saved = found else return complain("{path.display()}: no such file")
   io.write_stdout(sheets.printout(saved)) catch e { return complain("output was lost: {e}") }
@@ -71,6 +92,14 @@ fn print_lists(path: Path) -> u8 {
 }
 
 fn run_editor(path: Path) -> u8 {
+  // A file that can't be read is never written.
+  claim before save_changes(_, _) { storage.open returned _ }
+
+  // However the screen ends, the work is then saved or printed.
+  claim after run_on_screen returned _ { save_or_print called }
+  claim after run_on_screen failed _ { save_or_print called }
+  claim if save_or_print returned false { result == 1 }
+
   (opened, found) = storage.open(path) catch e { return complain(e.message) }
   is_new = found is none
   var state = State { app: App(found else Job.blank()), storage: opened }
@@ -78,20 +107,29 @@ fn run_editor(path: Path) -> u8 {
     state.app.notice = :done("This is a new file. It's saved at your first change.")
   }
 
-  ending = run_on_screen(path, edit state) catch e {
-    return complain("can't use the terminal: {e}")
+  code = exit_code(run_on_screen(path, edit state)) catch e {
+    complain("can't use the terminal: {e}")
+  }
+
+  if save_or_print(path, edit state) { code } else { 1 }
+}
+
+table exit_code(ending: ui.Ending) -> u8 {
+  :quit        => 0
+  :interrupted => 130  // as a shell reports Ctrl-C
+}
+
+// Returns whether the job is saved. If it isn't, it has been printed.
+fn save_or_print(path: Path, edit state: State) -> Bool {
+  claim if (old state).app.is_unsaved and not Storage.save returned _ {
+    not result and any Console.print(text) returned _ { text == (old state).app.job.to_json() }
   }
 
   save_changes(path, edit state)
-  if state.app.save_problem is some(problem) {
-    Console.print(state.app.job.to_json())
-    return complain("your work is printed above, since it couldn't be saved: {problem}")
-  }
-
-  match ending {
-    :quit => 0
-    :interrupted => 130  // as a shell reports Ctrl-C
-  }
+  problem = state.app.save_problem else return true
+  Console.print(state.app.job.to_json())
+  _ = complain("your work is printed above, since it couldn't be saved: {problem}")
+  false
 }
 
 fn main() -> u8 {

@@ -3,7 +3,7 @@ import sockets { FakeSignals }
 import system { FakeDisk, FakeEnv, FakeLog, FakeStdin, FakeStdout }
 import tasks
 import unix { FakeTerminal }
-import ./samples { small_bike }
+import ./samples { bolt, contents, frame, small_bike, spoke }
 
 with Env = FakeEnv { vars: Map(), arguments: ["bike.json"] },
   Fs, Disk, FileInfo, FileControl = FakeDisk.new(),
@@ -40,6 +40,21 @@ test "the terminal is put back after SIGTERM, and the last change is saved" {
 test "it says so if there's no terminal" {
   Terminal.attached = false
   expect main() == 1 and Log.lines.any(line => line.contains("can't use the terminal"))
+}
+
+test "the last change is saved if the terminal breaks" {
+  run_as_written()
+  Stdin.after(990ms, "o12\r")
+  Stdin.after(1010ms, "q")
+  _ = tasks.all(
+    () => { expect main() == 0 },
+    () => {
+      _ = tasks.sleep(1s)
+      if each(false, true) { Terminal.attached = false } else { Stdout.lost = true }
+    },
+  )
+
+  expect saved_order() == 12
 }
 
 test "--print writes the lists, with no terminal" {
@@ -82,6 +97,42 @@ test "work that can't be saved is printed at the end" {
   expect Log.lines.any(line => line.contains("couldn't be saved"))
 }
 
+test "work that can't be saved is printed after SIGTERM too" {
+  run_as_written()
+  Fs.free_bytes = 0
+  Stdin.after(1s, "o12\r")
+  Signals.after(2s, :term)
+  _ = main()
+  expect Stdout.out.contains(`"order": 12`) and Signals.exit_signal == :term
+}
+
+test "a file that something else changes is kept, and the editor's work is printed" {
+  run_as_written()
+  Fs.files["bike.json"] = Job(small_bike(), 3).to_json().into_bytes()
+  theirs = Job(small_bike(), 7).to_json()
+  Stdin.after(2s, "o12\r")
+  Stdin.after(9s, "q")
+  _ = tasks.all(
+    () => { expect main() == 1 },
+    () => {
+      _ = tasks.sleep(1s)
+      io.save("bike.json", theirs)
+    },
+  )
+
+  expect Fs.files["bike.json"] == theirs and Stdout.out.contains(`"order": 12`)
+  expect Stdout.out.contains("NOT SAVED: something else has changed the file")
+}
+
+test "a file that may not be read isn't taken for a new one" {
+  run_as_written()
+  saved = Job(small_bike(), 3).to_json()
+  Fs.files["bike.json"] = copy saved.bytes
+  Fs.denied = ["bike.json"]
+  Stdin.after(1s, "o2\rq")
+  expect main() == 1 and Fs.files["bike.json"] == saved and Stdout.out.is_empty()
+}
+
 test "a file that isn't a breakdown is left alone" {
   run_as_written()
   Fs.files["bike.json"] = copy "shopping list".bytes
@@ -94,4 +145,18 @@ test "an undo is saved too" {
   Stdin.after(1s, "o12\r")
   Stdin.after(2s, "uq")
   expect main() == 0 and saved_order() == 1
+}
+
+test "a regrouping is saved with the same order, stock and shopping list" {
+  run_as_written()
+  before = Job(small_bike([(bolt, 3)]), each(0, 3))
+  Fs.files["bike.json"] = before.to_json().into_bytes()
+  down = "\x1b[B"
+  Stdin.after(1s, "{down}gKit\t2\r{down}{down}xq")
+  expect main() == 0
+
+  after = storage.open("bike.json").1 else panic("it's saved")
+  expect contents(after.parts, "Bike") == "1 Frame, 2 Hub, 2 Kit, 72 Spoke"
+  expect after.order == before.order and after.parts.items.first_items(7) == before.parts.items
+  expect after.plan.supplies[spoke..=frame] == before.plan.supplies[spoke..=frame]
 }

@@ -10,6 +10,23 @@ pub type Storage { ours: List<Frozen<List<u8>>> = [] }
 
 // The job is none if there's no such file yet.
 pub fn open(path: Path) -> (Storage, Job?) fails Failure {
+  claim never uses files except [files.read]
+
+  // Only a file that's missing starts a new job. One that can't be read, or isn't a job, is
+  // refused.
+  claim if succeeds {
+    match result.1 {
+      none =>
+        result.0.ours.is_empty() and (io.read(path, _) failed io.Error { reason: :missing, .. })
+      some(job) => any io.read(file, _) returned source {
+        file == path
+          and identical(job, Job.from_json(source))
+          and result.0.ours.size == 1
+          and result.0.ours[0].value == source
+      }
+    }
+  }
+
   source = io.read(path) catch e {
     if e.reason is :missing { return (Storage {}, none) }
     fail Failure { message: e.unquoted() }
@@ -24,9 +41,22 @@ pub fn open(path: Path) -> (Storage, Job?) fails Failure {
 
 // Replaces the whole file, unless that would overwrite someone else's changes.
 pub fn Storage.save(edit self, path: Path, job: Job) fails Failure {
+  claim never uses files except [io.update]
+  claim if succeeds {
+    any io.update(file, _, _, _) returned _ { file == path }
+  }
+
+  claim if succeeds { @ours.size == 1 and @ours[0].value == job.to_json().bytes }
+
+  // It only ever takes as its own what it read, or has tried to write.
+  claim every known in @ours { (old @ours).has(known) or known.value == job.to_json().bytes }
+
   contents = Frozen.of(job.to_json().into_bytes())
   @ours.push_unique(contents)
   io.update(path, wait: 2s, found => {
+    claim if succeeds { result == contents.value }
+    claim if found is some(bytes) and every known in @ours { known.value != bytes } { fails }
+
     if found is some(bytes) and not @ours.any(known => known.value == bytes) {
       fail Failure { message: "something else has changed the file" }
     }
