@@ -4,6 +4,7 @@
 - **Do finished subassemblies on the shelf change when their breakdown does?** If a brake rotor is
   moved into Wheel, the wheels already built have no rotor. The editor can't know whether the owner
   will fit one, so it leaves the count alone, counts them as complete, and says which ones to check.
+  That includes any that the product doesn't use just then, since they can be put back.
 - **Is there more than one kind of bicycle?** A file has one finished product. Another model needs a
   file of its own, and the two don't share stock.
 - **Do finished bicycles on the shelf count toward an order?** They do, as "whatever is already

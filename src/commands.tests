@@ -1,12 +1,12 @@
 import ./form { Question }
-import ./samples { Sketch, bolt, small_bike, wheel }
+import ./samples { Sketch, bike, bolt, count_in, hub, line_at, small_bike, wheel }
 
 fn order_of(count: Size) -> Job {
   Job(small_bike([(wheel, 1), (bolt, 3)]), count) catch e { panic("{e}") }
 }
 
 // Runs the command on its own form, with these answers typed and the other fields left alone.
-fn Command.answered(self, job: Job, typed: [(Question, Text)]) -> Job {
+fn Command.answered(self, job: Job, typed: [(Question, Text)]) -> Outcome {
   var answers = @form(job)
   for edit field in answers.fields {
     for (question, text) in typed {
@@ -14,26 +14,97 @@ fn Command.answered(self, job: Job, typed: [(Question, Text)]) -> Job {
     }
   }
 
-  @run(job, answers).job
+  @run(job, answers)
 }
 
 test "the stock count that's typed into the edit form is kept" {
   id = each(bolt, wheel)
   before = order_of(3)
-  after = Command.edit_item(id).answered(before, [(:stock, "17")])
+  after = Command.edit_item(id).answered(before, [(:stock, "17")]).job
   expect after.parts.items[id] == Item { ..before.parts.items[id], stock: 17 }
 }
 
 test "a change leaves the order alone, even if it's for none" {
   order = each(0, 1, 3)
-  expect Command.count_stock(bolt).answered(order_of(order), [(:stock, "9")]).order == order
-  expect Command.dissolve(0).answered(order_of(order), []).order == order
+  expect Command.count_stock(bolt).answered(order_of(order), [(:stock, "9")]).job.order == order
+  expect Command.dissolve(0).answered(order_of(order), []).job.order == order
 }
 
 test "retyping an item's name keeps all else about it" (sketch: Sketch) {
   before = Job(sketch.breakdown(), 2)
   for id, item in before.parts.items {
-    after = Command.edit_item(id).answered(before, [(:item_name, "Renamed")])
+    after = Command.edit_item(id).answered(before, [(:item_name, "Renamed")]).job
     expect after.parts.items[id] == Item { ..item, name: "Renamed" }
+  }
+}
+
+test "an assembly on the shelf is named when it goes out of date, even while it isn't used" {
+  before = order_of(3)
+  no_wheels = Command.dissolve(line_at(before.parts, bike, wheel)).answered(before, []).job
+  more_bolts = Command.set_quantity(line_at(no_wheels.parts, hub, bolt))
+    .answered(no_wheels, [(:quantity, "3")])
+  expect more_bolts.warning
+    == "Check the shelf: 1 × Wheel built the old way will count as complete."
+}
+
+// Every command that could change an assembly that's in the product, with its answers.
+fn design_changes(parts: Breakdown) -> List<(Command, List<(Question, Text)>)> {
+  assemblies = parts.by_name().filter(id => parts.is_assembly(id) and count_in(parts, bike, id) > 0)
+  var changes = List<(Command, List<(Question, Text)>)>()
+  for parent in assemblies {
+    for item in parts.items {
+      changes.push((:add(parent, :assembly), [(:item_name, item.name)]))
+    }
+  }
+
+  for at, line in parts.lines {
+    if not assemblies.has(line.parent) { continue }
+    changes.push((:set_quantity(at), [(:quantity, "2")]))
+    changes.push((:remove(at), []))
+    changes.push((:dissolve(at), []))
+    changes.push((:extract(line.parent, [line.child]), [(:item_name, "Kit")]))
+    for target in assemblies { changes.push((:move(at, target), [])) }
+  }
+
+  changes
+}
+
+test "no change leaves finished stock with the wrong parts without saying so" (sketch: Sketch) {
+  before = Job(sketch.breakdown(), 2)
+  for (command, typed) in design_changes(before.parts) {
+    outcome = command.answered(before, typed) catch _ { continue }
+    for id, item in before.parts.items {
+      differs = before.parts.by_name().filter(inner => {
+        count_in(before.parts, id, inner) != count_in(outcome.job.parts, id, inner)
+      })
+
+      is_named = (outcome.warning else "").contains("{item.stock} × {item.name}")
+      if item.stock > 0 and differs.any(inner => not before.parts.is_assembly(inner)) {
+        expect is_named
+      }
+
+      if command is not :dissolve(_) and (item.stock == 0 or differs.is_empty()) {
+        expect not is_named
+      }
+    }
+  }
+}
+
+test "an addition is refused only if it's there already, or would contain itself" (sketch: Sketch) {
+  before = Job(sketch.breakdown(), 2)
+  parts = before.parts
+  for parent in parts.by_name().filter(id => parts.is_assembly(id)) {
+    for child, item in parts.items {
+      is_allowed = count_in(parts, child, parent) == 0
+        and not parts.lines.any(line => line.parent == parent and line.child == child)
+      typed: List<(Question, Text)> = [(:item_name, item.name.upper_ascii()), (:quantity, "3")]
+      after = Command.add(parent, :assembly).answered(before, typed).job.parts catch _ {
+        expect not is_allowed
+        continue
+      }
+
+      expect is_allowed and after.items == parts.items
+      expect count_in(after, parent, child) == count_in(parts, parent, child) + 3
+    }
   }
 }

@@ -90,21 +90,26 @@ pub fn delete_item(parts: Breakdown, id: Id) -> Breakdown {
 }
 
 // Returns the assemblies with finished ones on the shelf that hold a different number of `item`
-// after a change than before it. Those were built to the old design.
+// after a change than before it. Those were built to the old design. One that the product doesn't
+// use now is among them, since it can be put back.
 pub fn outdated_stock(before: Breakdown, after: Breakdown, item: Id) -> List<Id> {
   held = holdings(before, item)
   holds = holdings(after, item)
   before.by_name().filter(id => before.items[id].stock > 0 and held[id] != holds[id] and id != item)
 }
 
-// Returns how many of `item` are in one of each item, at any depth.
-fn holdings(parts: Breakdown, item: Id) -> List<Int> {
-  var held = List.filled(parts.items.size, 0)
+// Returns how many of `item` are in one of each item, at any depth. That's none if it's too many to
+// count, which it can be only in an assembly that the product doesn't use.
+fn holdings(parts: Breakdown, item: Id) -> List<Int?> {
+  var held = List<Int?>.filled(parts.items.size, 0)
   if item < held.size { held[item] = 1 }
 
-  // Leaving out what the product doesn't use keeps every count within the number per product.
-  var bottom_up = parts.lines.filter(line => parts.per_product[line.parent] > 0)
+  var bottom_up = parts.lines
   bottom_up.sort_by_int(line => -parts.levels[line.parent])
-  for line in bottom_up { held[line.parent] += line.quantity * held[line.child] }
+  for line in bottom_up { held[line.parent] = held_with(held, line) }
   held
+}
+
+fn held_with(held: [Int?], line: Line) -> Int? {
+  line.quantity.checked_mul(try held[line.child])?.checked_add(try held[line.parent])
 }

@@ -79,3 +79,11 @@ test "a change of design names the finished assemblies that it leaves out of dat
   // The hubs themselves are as they were, though nothing uses them now.
   expect outdated_stock(before, remove_line(before, line_at(before, wheel, hub)), hub) == [wheel]
 }
+
+test "an unused assembly that holds too many to count doesn't stop a change" {
+  items: List<Item> = [assembly("Bike"), assembly("Hub", 1), assembly("Crate", 1), bought("Bolt")]
+  before = Breakdown(items, [line(0, 1, 1), line(1, 3, 1), line(2, 1, Int.max_value())])
+  two_bolts = set_quantity(before, 1, 2)
+  expect outdated_stock(before, two_bolts, 3) == [2, 1]
+  expect outdated_stock(two_bolts, add_line(two_bolts, line(0, 3, 1)), 3).is_empty()
+}

@@ -1,6 +1,7 @@
 import ./edits
 import ./samples {
-  Sketch, Small, axle, bike, bolt, contents, frame, hub, line, line_at, small_bike, spoke, wheel,
+  Sketch, Small, axle, bike, bolt, contents, count_in, frame, hub, line, line_at, small_bike, spoke,
+  wheel,
 }
 
 fn moved(parts: Breakdown, from: Id, item: Id, amount: Quantity, to: Id) -> Breakdown {
@@ -77,14 +78,6 @@ test "dissolving one use of a subassembly leaves the others" {
 test "nothing is dissolved inside an assembly that isn't used" {
   parts = edits.remove_line(small_bike(), line_at(small_bike(), bike, wheel))
   expect dissolve(parts, line_at(parts, wheel, hub)) fails :not_in_product("Wheel")
-}
-
-// The model: counts `item` in one `whole` by walking every branch.
-fn count_in(parts: Breakdown, whole: Id, item: Id) -> Int {
-  if whole == item { return 1 }
-  parts.lines
-    .filter(each => each.parent == whole)
-    .sum(each => each.quantity * count_in(parts, each.child, item))
 }
 
 fn counts(parts: Breakdown) -> List<Int> {

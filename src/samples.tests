@@ -55,6 +55,14 @@ pub fn contents(parts: Breakdown, name: Str) -> Text {
   lines.map(each => "{each.quantity} {parts.items[each.child].name}").join(", ")
 }
 
+// The model: counts `item` in one `whole` by walking every branch.
+pub fn count_in(parts: Breakdown, whole: Id, item: Id) -> Int {
+  if whole == item { return 1 }
+  parts.lines
+    .filter(each => each.parent == whole)
+    .sum(each => each.quantity * count_in(parts, each.child, item))
+}
+
 // Generated tests take a Sketch. Its numbers are small, so that branches often share an item.
 pub type Small = Int where 0 <= it <= 7
 pub data SketchItem { stock: Small, pack_size: Small, cents: u16? }
