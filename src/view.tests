@@ -1,6 +1,6 @@
 // A Session runs the view with no terminal.
 import ./demand { Count }
-import ./samples { bolt, contents, hub, small_bike, wheel }
+import ./samples { Sketch, Small, bike, bolt, contents, count_in, hub, small_bike, wheel }
 
 const up = "\x1b[A"
 const down = "\x1b[B"
@@ -97,6 +97,26 @@ test "the tree shows each line, and a shared part's totals in both of its branch
   expect editor.shows("Bolt: 6 in each Bike, 2 in each Hub.")
 }
 
+test "the tree shows each item's own numbers" (sketch: Sketch, order: Small) {
+  job = Job(sketch.breakdown(), order)
+  var editor = Editor { app: App(job), session: ui.Session.new((100, 40)) }
+  editor.press("")
+  for line in job.parts.lines {
+    if count_in(job.parts, bike, line.parent) == 0 { continue }
+    item = job.parts.items[line.child]
+    needed = job.plan.supplies[line.child].needed
+    numbers: List<Int> = [
+      line.quantity,
+      count_in(job.parts, bike, line.child),
+      item.stock,
+      needed,
+      max(needed - item.stock, 0),
+    ]
+    ending = " " + numbers.map(number => number.with_commas()).join(" ")
+    expect editor.screen.lines().any(row => row.contains(item.name) and row.ends_with(ending))
+  }
+}
+
 test "the arrows fold the tree and step through it" {
   var editor = Editor()
   editor.press("{down}{down}{down}{right}{right}")
@@ -107,6 +127,22 @@ test "the arrows fold the tree and step through it" {
   expect editor.cursor.contains("▾ Hub") and editor.shows("Axle")
 }
 
+test "the left arrow steps out past the rows beside it" {
+  var editor = Editor()
+  editor.press("{down}{down}{left}")
+  expect editor.cursor.contains("Bike")
+}
+
+test "a key does only what its tab says, to what's selected there" {
+  var editor = Editor()
+  editor.press("{down}{down}d4{down}d3dx")
+  expect editor.app.past.size == 1
+    and editor.app.notice is none
+    and editor.cursor.starts_with("Hub")
+  editor.press("\r")
+  expect editor.shows("Edit Hub")
+}
+
 test "undo goes back a change at a time, to where it was made, and redo returns" {
   var editor = Editor()
   editor.press("{down}s7\r4o5\ruu")
@@ -115,6 +151,16 @@ test "undo goes back a change at a time, to where it was made, and redo returns"
   expect editor.shows("nothing to undo")
   editor.press("rr")
   expect editor.app.job.order == 5 and editor.app.job.parts.items[bolt].stock == 7
+}
+
+test "undo and redo bring back the rows of the shopping list" {
+  var editor = Editor()
+  editor.press("4s6\r")
+  expect not editor.shows("Axle 6")
+  editor.press("u")
+  expect editor.cursor == "Axle 6 0 6 6 1 43.50"
+  editor.press("r")
+  expect not editor.shows("Axle 6")
 }
 
 test "a new change drops what could have been redone" {
@@ -135,6 +181,14 @@ test "a subassembly is added, filled and changed" {
   expect editor.shows("Bolt is already listed")
   editor.press("\rn4\r")
   expect editor.contents("Lamp") == "4 Bolt, 1 Lens" and editor.cursor.contains("Bolt * 4 18")
+}
+
+test "a new item goes into the assembly at the cursor, with no stock and no price" {
+  var editor = Editor()
+  editor.press("{down}{down}{down}ATire\raValve\r2")
+  expect editor.contents("Wheel") == "1 Hub, 36 Spoke, 1 Tire"
+    and editor.contents("Tire") == "1 Valve"
+  expect editor.cursor == "Valve 2 0 1 no price" and editor.shows("+ 1 unpriced part")
 }
 
 test "adding to a closed assembly opens it" {
@@ -171,8 +225,7 @@ test "after a deletion, no fold passes to another assembly, and undo brings the 
   var editor = Editor()
 
   // Lamp is listed just before Rack, so Rack takes its number when it's deleted.
-  editor.press("ALamp\raLens\r{left}{left}{left}ARack\raNut\r")
-  editor.press("{up}{up}")
+  editor.press("ALamp\r{left}ARack\raNut\r{up}{up}aLens\r{left}{left}")
   expect editor.cursor.contains("▸ Lamp") and editor.shows("▾ Rack")
   editor.press("d2{home}{down}{down}{down}{down}{down}")
   expect editor.cursor.starts_with("Lamp unused")
@@ -198,6 +251,7 @@ test "marks stay within one assembly" {
   var editor = Editor()
   editor.press("{down} {down}{down}{down} ")
   expect editor.shows("What's marked is in Bike.") and editor.shows("Bolt ✓")
+  expect editor.screen.count("✓") == 1
   editor.press("{escape}gCore\r")
   expect editor.contents("Wheel") == "1 Core, 36 Spoke"
 }
@@ -289,6 +343,12 @@ test "no regrouping changes the parts in a bicycle, or their stock" (choices: Li
   }
 }
 
+// The rows on the screen aren't left over from another job or another tab.
+fn App.is_up_to_date(self) -> Bool {
+  @rows.value == @outline.rows(@job.parts)
+    and if @tab.sheet is some(sheet) { @listed.value == sheet.items(@job.value) } else { true }
+}
+
 test "whatever is typed, the job can be read back and everything can be undone" (
   choices: List<u8>,
   columns: u8,
@@ -297,7 +357,10 @@ test "whatever is typed, the job can be read back and everything can be undone" 
   var editor = Editor.with_spare_hub()
   editor.session.resize((columns % 100, rows % 30))
   keys = regrouping_keys + other_keys
-  for choice in choices.first_items(40) { editor.press(keys[choice % keys.size]) }
+  for choice in choices.first_items(40) {
+    editor.press(keys[choice % keys.size])
+    expect editor.app.is_up_to_date()
+  }
 
   saved = editor.app.job.to_json()
   expect Job.from_json(saved).plan == editor.app.job.plan
