@@ -47,6 +47,16 @@ test "an assembly on the shelf is named when it goes out of date, even while it 
     == "Check the shelf: 1 × Wheel built the old way will count as complete."
 }
 
+test "dissolving warns just when it leaves finished ones that nothing uses" {
+  stock = each(0, 1)
+  before = Job(small_bike([(hub, stock)]), 1)
+  at = line_at(before.parts, wheel, hub)
+  expect (Command.dissolve(at).answered(before, []).warning is not none) == (stock > 0)
+
+  with_spare = Command.add(bike, :assembly).answered(before, [(:item_name, "Hub")]).job
+  expect Command.dissolve(at).answered(with_spare, []).warning is none
+}
+
 // Every command that could change an assembly that's in the product, with its answers.
 fn design_changes(parts: Breakdown) -> List<(Command, List<(Question, Text)>)> {
   assemblies = parts.by_name().filter(id => parts.is_assembly(id) and count_in(parts, bike, id) > 0)

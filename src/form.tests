@@ -21,6 +21,7 @@ test "a number is whole and in range" {
 test "a price is never rounded or guessed at" {
   expect answered(:pack_price, "12.5").price() == 12.50
   expect answered(:pack_price, "-").price() is none
+  expect answered(:pack_price, "0").price() == 0.00
   expect answered(:pack_price, each("0.125", "12,50", "-3", "$4")).price() fails Mistyped { .. }
 }
 

@@ -84,6 +84,13 @@ fn complain(message: Str) -> u8 { io.report(1, "breakdown: {system.unquoted_line
 
 fn print_lists(path: Path) -> u8 {
   claim never uses files except [storage.open]
+  claim before io.write_stdout(text) {
+    last storage.open(file) returned (_, some(opened))
+      and file == path
+      and text == sheets.printout(opened).bytes
+  }
+
+  claim if result == 0 { io.write_stdout returned _ }
 
   (_, found) = storage.open(path) catch e { return complain(e.message) }
   saved = found else return complain("{path.display()}: no such file")
@@ -92,6 +99,13 @@ fn print_lists(path: Path) -> u8 {
 }
 
 fn run_editor(path: Path) -> u8 {
+  // The editor starts with the job that's in the file.
+  claim before run_on_screen(_, first) {
+    last storage.open(file) returned (_, read)
+      and file == path
+      and if read is some(job) { identical(first.app.job.value, job) }
+  }
+
   // A file that can't be read is never written.
   claim before save_changes(_, _) { storage.open returned _ }
 

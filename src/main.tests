@@ -64,6 +64,13 @@ test "--print writes the lists, with no terminal" {
   expect main() == 0 and Stdout.out.contains("Total cost: 1,012.00")
 }
 
+test "--print fails if the lists can't be written" {
+  Env.arguments = ["bike.json", "--print"]
+  Fs.files["bike.json"] = Job(small_bike(), 3).to_json().into_bytes()
+  Stdout.lost = true
+  expect main() == 1 and Log.lines.any(line => line.contains("output was lost"))
+}
+
 test "--print says so if the file is missing" {
   Env.arguments = ["bike.json", "--print"]
   expect main() == 1 and Log.lines.any(line => line.contains("no such file"))

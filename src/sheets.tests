@@ -1,5 +1,5 @@
 import ./edits
-import ./samples { bike, bolt, bought, hub, small_bike, wheel }
+import ./samples { Sketch, Small, bike, bolt, bought, count_in, hub, small_bike, wheel }
 
 test "the printout has both lists and the cost" {
   expected = """
@@ -33,4 +33,65 @@ test "a part with no price isn't shown as free" {
   job = Job(edits.add_item(small_bike(), bike, bought("Bell"), 1), 1)
   expect Sheet.buy.cells(job, 7) == ["Bell", "1", "0", "1", "1", "1", "no price"]
   expect total_line(job) == "Total cost: 341.50 + 1 unpriced part"
+}
+
+test "the total counts every part that it leaves out" {
+  with_bell = edits.add_item(small_bike(), bike, bought("Bell"), 1)
+  job = Job(edits.add_item(with_bell, bike, bought("Horn"), 1), 1)
+  expect total_line(job) == "Total cost: 341.50 + 2 unpriced parts"
+}
+
+const example: [u8] = embed "../examples/cargo-bicycle.json"
+
+// A separate script, which fetched one item at a time, bought 17 different parts at this cost.
+test "the example's printout has every part to buy" {
+  (_, to_buy) = printout(Job.from_json(example)).cut_text("To buy\n")
+  rows = (to_buy else "").lines()
+  expect rows[1..].find("") == 17 and rows.last() == "Total cost: 3,369.70"
+}
+
+// Returns what follows the item's name in the printout, with one space between columns.
+fn printed_rows(job: Job, name: Str) -> List<Text> {
+  printout(job)
+    .lines()
+    .filter_map(row => row.strip_prefix(name))
+    .map(rest => rest.words().list().join(" "))
+}
+
+test "each item that's short is printed once, with its own numbers" (sketch: Sketch, order: Small) {
+  job = Job(sketch.breakdown(), order)
+  for id, item in job.parts.items {
+    needed = job.plan.supplies[id].needed
+    short = needed - item.stock
+    if short <= 0 {
+      expect printed_rows(job, item.name).is_empty()
+      continue
+    }
+
+    var row = [needed, item.stock, short].map(count => count.with_commas()).join(" ")
+    if item.kind is :part(pack) {
+      packs = short.ceil_div(pack.size)
+      cost: Text = if pack.price is some(price) {
+        in_cents(packs * price.units)
+      } else {
+        "no price"
+      }
+
+      row += " {packs.with_commas()} {pack.size} {cost}"
+    }
+
+    expect printed_rows(job, item.name) == [row]
+  }
+}
+
+fn in_cents(cents: Int) -> Text { "{(cents / 100).with_commas()}.{(cents % 100).zero_pad(2)}" }
+
+test "the stock sheet has every item, with all that's on the shelf" (sketch: Sketch, order: Small) {
+  job = Job(sketch.breakdown(), order)
+  expect Sheet.stock.items(job) == List<Id>.filled_by(job.parts.items.size, id => id)
+  for id, item in job.parts.items {
+    count = count_in(job.parts, bike, id)
+    per_product: Text = if count == 0 { "unused" } else { count.with_commas() }
+    expect Sheet.stock.cells(job, id)[..3] == [item.name, per_product, "{item.stock}"]
+  }
 }
