@@ -55,3 +55,19 @@ test "a failing disk and a power cut leave a whole job, no older than the last g
   storage.save("bike.json", job_for(5))
   expect saved_order() == 5
 }
+
+// One save makes fewer changes to the disk than this.
+const most_changes = 20
+
+test "a power cut at any point in a save leaves the old job or the new one" {
+  io.save("bike.json", job_for(1).to_json())
+  storage = open("bike.json").0
+  changes = each(0..=most_changes)
+  Fs.power_loss_after = changes
+  is_saved = tries_to_save(storage, 2)
+  if changes == 0 { expect not is_saved }
+  if changes == most_changes { expect is_saved }
+
+  Disk.restart(each(0..9))
+  expect saved_order() == 2 or (saved_order() == 1 and not is_saved)
+}
