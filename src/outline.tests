@@ -1,6 +1,6 @@
 import ./breakdown { Item }
 import ./edits
-import ./samples { assembly, bike, hub, line, line_at, small_bike, wheel }
+import ./samples { Sketch, assembly, bike, count_in, hub, line, line_at, small_bike, wheel }
 
 // Draws the tree on one line, with a dot for each level and a + after what's closed.
 fn Outline.drawn(self, parts: Breakdown) -> Text {
@@ -42,4 +42,17 @@ test "branches that split and join fifty times have one row for each line" {
   }
 
   expect Outline().rows(Breakdown(items, lines)).size == lines.size + 1
+}
+
+test "the open tree has a row for each line in the product, and no others" (sketch: Sketch) {
+  parts = sketch.breakdown()
+  used = parts.lines.filter(each => count_in(parts, bike, each.parent) > 0)
+  rows = Outline().rows(parts)
+  expect rows.size == used.size + 1
+  for each in used {
+    row = rows.first_where(row => row.place == Place { parent: each.parent, item: each.child })
+      else panic("the line has no row")
+    expect row.quantity == each.quantity
+    expect row.is_shared == (used.count(other => other.child == each.child) > 1)
+  }
 }
