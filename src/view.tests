@@ -89,6 +89,14 @@ test "a refused answer stays to be corrected, and Esc changes nothing" {
   expect editor.app.dialog is none and editor.app.job.order == 3
 }
 
+test "Esc drops answers that would have been accepted" {
+  var editor = Editor()
+  editor.press("{down}" + each("o9", "s9", "e9", "n9", "aNut", "gKit"))
+  expect editor.app.dialog is not none
+  editor.press(escape)
+  expect editor.app.dialog is none and editor.app.past.is_empty()
+}
+
 test "the tree shows each line, and a shared part's totals in both of its branches" {
   var editor = Editor([(wheel, 1), (bolt, 3)])
   expect editor.shows("▾ Wheel 2 2 1 6 5\n│ │ ▾ Hub 1 2 0 5 5")
@@ -135,7 +143,9 @@ test "the left arrow steps out past the rows beside it" {
 
 test "a key does only what its tab says, to what's selected there" {
   var editor = Editor()
-  editor.press("{down}{down}d4{down}d3dx")
+  editor.press("{down}{down}d4{down}d")
+  expect editor.app.notice is none
+  editor.press("3x")
   expect editor.app.past.size == 1
     and editor.app.notice is none
     and editor.cursor.starts_with("Hub")
