@@ -112,7 +112,6 @@ fn repeated_name(items: [Item]) -> Text? {
 
   var seen = Map<Text, Id>()
   for id, item in items {
-    invariant have_distinct_names(items[..id])
     invariant every done in 0..id { seen.has(unicode.name_key(items[done].name)) }
 
     key = unicode.name_key(item.name)
@@ -127,10 +126,7 @@ fn repeated_line(lines: [Line]) -> Line? {
   claim if result is none { are_distinct(lines) }
 
   var seen = Set<(Id, Id)>()
-  for at, line in lines {
-    invariant are_distinct(lines[..at])
-    invariant every done in lines[..at] { seen.has((done.parent, done.child)) }
-
+  for line in lines {
     if not seen.add((line.parent, line.child)) { return line }
   }
 

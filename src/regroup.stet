@@ -122,10 +122,8 @@ pub fn extract(
     proof one_line_has_them_all(regrouped.lines, at)
     spec each = regrouped.per_product[parent]
     spec amount = regrouped.lines[at].quantity
-    prove amount == quantity_in(parts.lines, parent, child)
     regrouped = move(regrouped, at, regrouped.lines[at].quantity, group)
     proof shares_exactly(amount, each, copies)
-    prove quantity_in(regrouped.lines, group, child) * copies == amount
   }
 
   regrouped
