@@ -188,9 +188,13 @@ pub fn App.group(edit self) {
 
 // Opens the command's dialog, or runs it if it has nothing to ask.
 pub fn App.start(edit self, command: Command) {
-  claim has_same_work(old self, self)
-    or (command.run((old @job).value, command.form((old @job).value)) returns outcome
-      and has_moved_on(old self, self, outcome.job))
+  spec was = (old @job).value
+  claim if command.form(was).fields.is_empty()
+      and command.run(was, command.form(was)) returns outcome {
+    has_moved_on(old self, self, outcome.job)
+  } else {
+    has_same_work(old self, self)
+  }
 
   form = command.form(@job.value)
   if not form.fields.is_empty() {
@@ -202,8 +206,9 @@ pub fn App.start(edit self, command: Command) {
 
 // A dialog that's refused stays open, so that its answers can be corrected.
 pub fn App.submit(edit self) {
-  claim if old @dialog is some(asked) and @dialog is none {
-    has_moved_on(old self, self, asked.command.run((old @job).value, asked.form).job)
+  claim if old @dialog is some(asked)
+      and asked.command.run((old @job).value, asked.form) returns outcome {
+    has_moved_on(old self, self, outcome.job) and @dialog is none
   } else {
     has_same_work(old self, self)
   }
