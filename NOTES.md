@@ -20,6 +20,8 @@
    fraction, it's refused and nothing changes.
 5. No assembly contains itself, at any depth.
 6. My work is never lost without my being told, and a file that can't be read is never overwritten.
+7. A change does only what I asked. What I didn't retype, the other items and lines, and the order
+   stay as they were.
 
 ## Other rules
 - Quantities, stock counts and pack sizes are whole numbers. Count cable or tape in a small unit.

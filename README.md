@@ -39,20 +39,47 @@ For every plan that the editor works out (src/demand.stet and src/plan.stet):
 - What's on the shelf, built and bought covers all that's used. Each purchase is the fewest whole
   packs that cover the shortage, and the total is what the packs that have a price cost.
 - The plan is the one for the current breakdown and order.
+- The lists have one row for each assembly to build and each part to buy, and no assembly comes
+  before one that goes into it. Every part to buy that has no price is counted beside the total.
+  Turning those rows and numbers into text is only tested.
 
-For every regrouping (src/regroup.stet):
-- Moving, pulling out and dissolving leave the number of each part per product, and every stock
-  count, as they were. A move that needs a fraction is refused.
+For every regrouping (src/regroup.stet, and on through src/commands.stet and src/app.stet):
+- After moving, pulling out or dissolving, the job that the editor keeps has the same number of each
+  part per product, the same stock counts and the same order. One that needs a fraction is refused.
+- The parts go where you asked, and every other line is left alone.
 
-A command that's refused leaves the editor's data as it was. That no assembly contains itself is
-checked at every change and whenever a file is read, and it's proved that nothing skips the check.
+For every command (src/edits.stet, src/commands.stet and src/app.stet):
+- It makes the change that its form's answers ask for, and no other. Only setting the order changes
+  the order, and only counting or editing an item changes that item. Deleting one leaves every other
+  assembly with the same contents, and clears the folds and marks.
+- When you edit or count an item, or change a quantity or the order, a field that you leave alone
+  keeps its value. Reading what you do type, and finding an item by its name, are only tested.
+- One that's refused leaves the job and its history as they were. One that's accepted becomes the
+  editor's job. Undo brings back the job before it, and redo the one after.
+
+For the file (src/job.stet, src/storage.stet and src/main.stet):
+- A saved file never opens with a different order, items or quantities. That it opens at all is
+  only tested.
+- The editor starts with the job in the file, and `--print` prints that job's lists. A file that
+  can't be read, or isn't a job, is refused before anything is saved.
+- A change counts as unsaved until a save of the editor's job succeeds. When the screen ends, work
+  that's unsaved is saved, or else it's printed and the program fails.
+- A save is refused unless the file is missing, or holds what the editor read or tried to write.
+  Nothing else writes to a file. The standard library's `io.update` is trusted to do the replacing.
+
+These are checked at every change and whenever a file is read, and it's proved that nothing skips
+the check: no assembly contains itself, only assemblies have contents, and no name is listed twice,
+nor any item twice in one assembly.
+
+The proofs are about calls that return, so they don't rule out a panic.
 
 ## What's only tested
 
-- That plans and regroupings are refused only when they should be, and that a regrouping puts the
-  parts where you asked. These and the two lists are compared with slow models, on generated
-  breakdowns.
-- Picking and ordering the rows of the lists, the screen, the keys, undo, and the warnings about
-  finished stock.
-- Reading and saving, including a failing disk, a power cut and two editors on one file.
+- That plans, edits and regroupings are refused only when they should be. These and the two lists
+  are compared with slow models, on generated breakdowns.
+- The text of the lists and the tree, their order by name, and that case doesn't count in a name.
+- The keys: that each starts the right command on the selected item, and that Esc cancels it.
+- The warnings about finished stock, which are compared with a slow count after each kind of change.
+- When saves happen, the NOT SAVED message, and what a failing disk, a power cut, a signal or two
+  editors on one file leave behind.
 - Size: test/large.py runs each command on a breakdown 20,000 items wide, and on one as deep.
