@@ -57,6 +57,13 @@ test "dissolving warns just when it leaves finished ones that nothing uses" {
   expect Command.dissolve(at).answered(with_spare, []).warning is none
 }
 
+test "dissolving one use of an assembly names the finished ones that the order stops using" {
+  // Three bicycles take six hubs for their wheels and three as spares, all from the shelf.
+  parts = edits.add_line(small_bike([(hub, 10)]), Line { parent: bike, child: hub, quantity: 1 })
+  outcome = Command.dissolve(line_at(parts, wheel, hub)).answered(Job(parts, 3), [])
+  expect outcome.warning == "Check the shelf: 6 × Hub won't be used now, nor the parts inside."
+}
+
 // Every command that could change an assembly that's in the product, with its answers.
 fn design_changes(parts: Breakdown) -> List<(Command, List<(Question, Text)>)> {
   assemblies = parts.by_name().filter(id => parts.is_assembly(id) and count_in(parts, bike, id) > 0)
