@@ -1,5 +1,5 @@
 import ./form { Question }
-import ./samples { Sketch, bike, bolt, count_in, hub, line_at, small_bike, wheel }
+import ./samples { Sketch, Small, bike, bolt, count_in, hub, line_at, small_bike, wheel }
 
 fn order_of(count: Size) -> Job {
   Job(small_bike([(wheel, 1), (bolt, 3)]), count) catch e { panic("{e}") }
@@ -103,6 +103,35 @@ test "no change leaves finished stock with the wrong parts without saying so" (s
       if command is not :dissolve(_) and (item.stock == 0 or differs.is_empty()) {
         expect not is_named
       }
+    }
+  }
+}
+
+// A sketch seldom has more of a shared assembly than one branch can use. So this puts `stock` of
+// each subassembly on the shelf, and gives the product a spare of it.
+fn with_spares(sketch: Sketch, stock: Size) -> Breakdown {
+  parts = sketch.breakdown()
+  var items = parts.items, lines = parts.lines
+  items[bike].stock = 0
+  for id in 1..items.size {
+    if not parts.is_assembly(id) { continue }
+    items[id].stock = stock
+    if parts.find_line(bike, id) is none {
+      lines.push(Line { parent: bike, child: id, quantity: 1 })
+    }
+  }
+
+  Breakdown(items, lines)
+}
+
+test "no regrouping changes the shopping list without a warning" (sketch: Sketch, stock: Small) {
+  before = Job(each(sketch.breakdown(), with_spares(sketch, stock)), 2)
+  for (command, typed) in design_changes(before.parts) {
+    if command is not :move(_, _) | :extract(_, _) | :dissolve(_) { continue }
+    outcome = command.answered(before, typed) catch _ { continue }
+    if outcome.warning is not none { continue }
+    for id, supply in before.plan.supplies {
+      expect before.parts.is_assembly(id) or outcome.job.plan.supplies[id] == supply
     }
   }
 }
