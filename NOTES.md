@@ -32,6 +32,8 @@
   still on the shopping list, and the total says how many such parts it leaves out.
 - An assembly is the same wherever it's used, so a change inside it applies to every use. A move
   divides by the number of the target in the whole product. Dissolving affects only the one use.
+- A regrouping that changes the shopping list for the current order says which finished stock is
+  the cause.
 - An assembly that's used in several branches is shown open in one of them at a time.
 - An assembly that's left with no contents stays, marked "(empty)", and is built from nothing.
 - An item that's removed from the tree, or dissolved, stays on the Stock tab until it's deleted.

@@ -253,9 +253,17 @@ fn dissolve(job: Job, at: Size) -> Outcome {
   group = job.parts.items[line.child]
   after = regroup.dissolve(job.parts, at)
   var outcome = changed(job, after, "Dissolved {group.name} into {name(after, line.parent)}.")
-  if group.stock > 0 and outcome.job.parts.per_product[line.child] == 0 {
+
+  // If it's still used elsewhere, that may take fewer from the shelf than the order did before.
+  stranded = if outcome.job.parts.per_product[line.child] == 0 {
+    group.stock
+  } else {
+    job.plan.supplies[line.child].from_shelf - outcome.job.plan.supplies[line.child].from_shelf
+  }
+
+  if stranded > 0 {
     outcome.warning =
-      "Check the shelf: {group.stock} × {group.name} won't be used now, nor the parts inside."
+      "Check the shelf: {stranded} × {group.name} won't be used now, nor the parts inside."
   }
 
   outcome
