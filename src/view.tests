@@ -217,6 +217,16 @@ test "a change to an assembly that's on the shelf comes with a warning" {
   expect not editor.shows("Check the shelf")
 }
 
+test "a change that's redone comes with its warning again" {
+  var editor = Editor([(wheel, 4)])
+  editor.press("{down}{down}{down}aRim\ru")
+  expect not editor.shows("Check the shelf")
+  editor.press("r")
+  expect editor.shows(
+    "Redone: Added 1 × Rim to Wheel.\nCheck the shelf: 4 × Wheel built the old way"
+  )
+}
+
 test "a part is deleted only once it's been removed from the tree" {
   var editor = Editor()
   editor.press("d")
