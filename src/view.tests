@@ -363,6 +363,30 @@ test "no regrouping changes the parts in a bicycle, or their stock" (choices: Li
   }
 }
 
+fn App.warning(self) -> Text? {
+  :warned(_, warning) = try @notice else return none
+  warning
+}
+
+test "each change that's redone has just the warning that it first had" (choices: List<u8>) {
+  var editor = Editor.with_spare_hub(), warnings = List<Text?>()
+  keys = regrouping_keys + ["d", "n5\r", "aNut\r", "s3\r"]
+  for choice in choices.first_items(20) {
+    // Esc dismisses a warning, so it's pressed only once that has been read.
+    changes = editor.app.past.size
+    editor.press(keys[choice % keys.size].trim_suffix(escape).trim_suffix(escape))
+    if editor.app.past.size > changes { warnings.push(editor.app.warning()) }
+    if editor.app.dialog is not none { editor.press(escape.repeat(2)) }
+  }
+
+  editor.press(escape + "u".repeat(warnings.size))
+  expect editor.app.warning() is none
+  for warning in warnings {
+    editor.press("r")
+    expect editor.app.warning() == warning
+  }
+}
+
 // The rows on the screen aren't left over from another job or another tab.
 fn App.is_up_to_date(self) -> Bool {
   @rows.value == @outline.rows(@job.parts)
