@@ -44,4 +44,4 @@
 - If something else changes the file while it's open, the editor doesn't overwrite it. While a save
   is failing, the screen says NOT SAVED and it's tried again. If it still fails at the end, the work
   is printed as JSON and the exit code is 1.
-- Undo goes back as far as when the file was opened.
+- Undo goes back as far as when the file was opened. A change that's redone repeats its warning.

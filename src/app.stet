@@ -24,7 +24,7 @@ pub type Notice = done(Text) | warned(done: Text, warning: Text) | refused(Text)
 // A regrouping that the user has begun in the tree. It's dropped when the job changes.
 pub type Picked = nothing | to_group(parent: Id, children: List<Id>) | to_move(at: Size)
 
-// The job and the view of it on one side of a change, which `summary` describes.
+// The job and the view of it on one side of a change, and what the user was told of that change.
 pub type Version {
   job: Frozen<Job>,
   outline: Frozen<Outline>,
@@ -32,6 +32,7 @@ pub type Version {
   place: Place,
   item: Id?,
   summary: Text,
+  warning: Text?,
 }
 
 // This is copied at every key, so whatever may be large is Frozen. The view can change the job, and
@@ -242,15 +243,10 @@ fn App.attempt(edit self, command: Command, answers: Form) -> Text? {
     }
   }
 
-  before = @version(outcome.summary)
+  before = @version(outcome.summary, outcome.warning)
   @past.edit_value(versions => versions.push(before))
   @future = Frozen.of([])
-  @notice = if outcome.warning is some(warning) {
-    :warned(outcome.summary, warning)
-  } else {
-    :done(outcome.summary)
-  }
-
+  @announce(outcome.summary, outcome.warning)
   @replace_job(Frozen.of(outcome.job))
   if command is :delete_item(_) { @start_view_afresh() } else { @follow(before, outcome.place) }
   none
@@ -284,9 +280,10 @@ pub fn App.undo(edit self) {
 
   target =
     @past.edit_value(versions => versions.pop()) else return @refuse("There's nothing to undo.")
-  current = @version(target.summary)
+  current = @version(target.summary, target.warning)
   @future.edit_value(versions => versions.push(current))
-  @restore(target, "Undone")
+  @restore(target)
+  @notice = :done("Undone: {target.summary}")
 }
 
 pub fn App.redo(edit self) {
@@ -302,15 +299,16 @@ pub fn App.redo(edit self) {
 
   target =
     @future.edit_value(versions => versions.pop()) else return @refuse("There's nothing to redo.")
-  current = @version(target.summary)
+  current = @version(target.summary, target.warning)
   @past.edit_value(versions => versions.push(current))
-  @restore(target, "Redone")
+  @restore(target)
+  @announce("Redone: {target.summary}", target.warning)
 }
 
 pub fn App.mark_saved(edit self) { (@is_unsaved, @save_problem) = (false, none) }
 pub fn App.mark_not_saved(edit self, problem: Str) { @save_problem = problem }
 
-fn App.version(self, summary: Str) -> Version {
+fn App.version(self, summary: Str, take warning: Text?) -> Version {
   Version {
     job: @job,
     outline: @outline,
@@ -318,19 +316,23 @@ fn App.version(self, summary: Str) -> Version {
     place: @row().place,
     item: @selected_item(),
     summary,
+    warning,
   }
 }
 
-fn App.restore(edit self, version: Version, verb: Str) {
+fn App.restore(edit self, version: Version) {
   @replace_job(version.job)
   (@outline, @tab) = (version.outline, version.tab)
-  @notice = :done("{verb}: {version.summary}")
   @lay_out_tree(version.place)
   @list_sheet(version.item)
 }
 
 fn App.replace_job(edit self, take job: Frozen<Job>) {
   (@job, @is_unsaved, @picked) = (job, true, :nothing)
+}
+
+fn App.announce(edit self, summary: Str, warning: Text?) {
+  @notice = if warning is some(text) { :warned(summary, text) } else { :done(summary) }
 }
 
 fn App.refuse(edit self, reason: Str) { @notice = :refused(reason) }
