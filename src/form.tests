@@ -25,6 +25,14 @@ test "a price is never rounded or guessed at" {
   expect answered(:pack_price, each("0.125", "12,50", "-3", "$4")).price() fails Mistyped { .. }
 }
 
+test "a price with a point between thousands, or a stray letter, isn't taken for another amount" {
+  expect answered(:pack_price, each("1.200", "12.000", "12e3")).price() fails Mistyped { .. }
+}
+
+test "a count with a plus sign isn't taken for the whole count" {
+  expect answered(:stock, "+50").count(:stock) fails Mistyped { .. }
+}
+
 test "a name can't be blank, and has no space at either end" {
   form = Form { title: "", fields: [Field { question: :item_name, typed: each("", " ", "a\tb") }] }
   expect form.name() fails Mistyped { message: "Type a name, on one line." }
