@@ -33,6 +33,27 @@ test "a count with a plus sign isn't taken for the whole count" {
   expect answered(:stock, "+50").count(:stock) fails Mistyped { .. }
 }
 
+// What a hand may type for a number, rightly or not.
+const number_keys = "0012.,+-e "
+
+test "a count is digits alone, and a price may also have a point and two decimals" (
+  keys: List<u8>,
+) {
+  typed = keys.first_items(6).map(key => "{Char(number_keys[key % number_keys.size])}").join("")
+  text = typed.trim()
+  if text.is_empty() or text == no_price { return }
+
+  count: Int? = answered(:stock, typed).count(:stock) catch _ { none }
+  expect count == text.parse_digits(10).map(digits => Int(digits))
+
+  (whole, point) = text.cut('.')
+  decimals = point else ""
+  is_price = decimals.size <= 2 and not (whole + decimals).is_empty()
+  cents = (whole + decimals.pad_end(2, '0')).parse_digits(10).map(digits => Int(digits))
+  price: Price? = answered(:pack_price, typed).price() catch _ { none }
+  expect price?.units == if is_price { cents } else { none }
+}
+
 test "a name can't be blank, and has no space at either end" {
   form = Form { title: "", fields: [Field { question: :item_name, typed: each("", " ", "a\tb") }] }
   expect form.name() fails Mistyped { message: "Type a name, on one line." }
