@@ -25,6 +25,8 @@
 
 ## Other rules
 - Quantities, stock counts and pack sizes are whole numbers. Count cable or tape in a small unit.
+- Typed numbers have no sign, exponent or thousands mark. A count replaces the old one, so +50 is
+  refused.
 - An assembly is always built and a part is always bought. One can't be turned into the other.
 - Names that differ only in case are the same name. Lists are in order of name, except that each
   assembly to build comes after those that go into it.

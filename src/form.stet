@@ -39,9 +39,10 @@ fn Form.number(self, question: Question, least: Int) -> Int {
   claim if succeeds { result >= least and result == parsed_int(@text(question)) }
 
   text = @text(question)
-  if text.to_int() is some(number) and number >= least { return number }
-  if text.size > 1 and text.to_int() is none and text.bytes.all(byte => byte.is_digit()) {
-    fail Mistyped { message: "{question.label} is more than can be counted." }
+  if not text.is_empty() and are_digits(text) {
+    number = text.to_int()
+      else fail Mistyped { message: "{question.label} is more than can be counted." }
+    if number >= least { return number }
   }
 
   fail Mistyped { message: "{question.label} has to be a whole number, {least} or more." }
@@ -57,6 +58,15 @@ pub fn Form.amount(self, most: Quantity) -> Quantity {
 pub fn Form.price(self) -> Price? {
   text = @text(:pack_price)
   if text == no_price { return none }
-  if Money.read(text) is some(amount) and amount >= 0 { return amount }
+  if is_plain_price(text) and Money.read(text) is some(amount) and amount >= 0 { return amount }
   fail Mistyped { message: "Type a price such as 12.50, or {no_price} for none." }
+}
+
+// The library would also read a sign, as in +50, which may have meant fifty more.
+fn are_digits(text: Str) -> Bool { text.bytes.all(byte => byte.is_digit()) }
+
+// The library would also read 12e3, and take 1.200 for 1.20.
+fn is_plain_price(text: Str) -> Bool {
+  (whole, decimals) = text.cut('.')
+  are_digits(whole) and are_digits(decimals else "") and (decimals else "").size <= 2
 }
