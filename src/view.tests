@@ -301,6 +301,12 @@ test "a move shows what it will do, and is refused if that's a fraction" {
   expect editor.cursor.contains("Bolt * 2 10") and editor.shows("Check the shelf: 1 × Wheel")
 }
 
+test "a move of an assembly into itself isn't shown as one that will work" {
+  var editor = Editor()
+  editor.press("{down}{down}{down}m\r")
+  expect editor.shows("Wheel would contain itself.") and not editor.shows("more in each")
+}
+
 test "dissolving a subassembly that's on the shelf comes with a warning" {
   var editor = Editor([(wheel, 4)])
   editor.press("{down}{down}{down}x")
