@@ -136,6 +136,23 @@ test "no regrouping changes the shopping list without a warning" (sketch: Sketch
   }
 }
 
+test "a move's preview is its refusal, or else says what the target gains" (sketch: Sketch) {
+  before = Job(sketch.breakdown(), 2)
+  for (command, _) in design_changes(before.parts) {
+    :move(at, target) = command else continue
+    hint = command.hint(before.parts, command.form(before))
+    after = command.answered(before, []).job.parts catch Refusal(refusal) {
+      expect hint == "{refusal}"
+      continue
+    }
+
+    child = before.parts.lines[at].child
+    had = before.parts.find_line(target, child).map(old_at => before.parts.lines[old_at].quantity)
+    gain = after.lines[line_at(after, target, child)].quantity - (had else 0)
+    expect hint.ends_with(" {gain} more in each {after.items[target].name}.")
+  }
+}
+
 test "an addition is refused only if it's there already, or would contain itself" (sketch: Sketch) {
   before = Job(sketch.breakdown(), 2)
   parts = before.parts
