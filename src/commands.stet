@@ -85,7 +85,7 @@ pub fn Command.hint(self, parts: Breakdown, answers: Form) -> Text {
     :edit_item(id) if not parts.is_assembly(id) =>
       "The price is for a whole pack. Type {no_price} for none."
     :add(_, _) => name_hint(parts, answers.text(:item_name))
-    :move(at, target) => move_hint(parts, parts.lines[at], target, answers)
+    :move(at, target) => move_hint(parts, at, target, answers)
     :extract(parent, children) => {
       lines =
         children.filter_map(child => parts.find_line(parent, child)).map(at => parts.lines[at])
@@ -95,9 +95,12 @@ pub fn Command.hint(self, parts: Breakdown, answers: Form) -> Text {
   }
 }
 
-fn move_hint(parts: Breakdown, line: Line, target: Id, answers: Form) -> Text {
+// This tries the move, so that it can't promise one that the breakdown doesn't allow.
+fn move_hint(parts: Breakdown, at: Size, target: Id, answers: Form) -> Text {
+  line = parts.lines[at]
   amount = answers.amount(line.quantity) catch e { return e.message }
-  share = regroup.share_of(parts, line, amount, target) catch e { return "{e}" }
+  _ = regroup.move(parts, at, amount, target) catch e { return "{e}" }
+  share = regroup.share_of(parts, line, amount, target) catch e { panic("{e}") }
   "{amount} fewer in each {name(parts, line.parent)}, and {share} more in each {name(parts, target)}."
 }
 
