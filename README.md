@@ -62,10 +62,12 @@ For the file (src/job.stet, src/storage.stet and src/main.stet):
   only tested.
 - The editor starts with the job in the file, and `--print` prints that job's lists. A file that
   can't be read, or isn't a job, is refused before anything is saved.
-- A change counts as unsaved until a save of the editor's job succeeds. When the screen ends, work
-  that's unsaved is saved, or else it's printed and the program fails.
-- A save is refused unless the file is missing, or holds what the editor read or tried to write.
-  Nothing else writes to a file. The standard library's `io.update` is trusted to do the replacing.
+- A change counts as unsaved until a save of the editor's job succeeds. When the screen ends, a last
+  step saves an unsaved job to the file that was opened, or else prints it and the program fails.
+  That this step and the saves along the way are given the job that's on the screen is only tested.
+- A save is refused unless the file is missing, or holds what the editor read at the start or has
+  tried to write. Nothing else writes to a file. The standard library's `io.update` is trusted to do
+  the replacing.
 
 These are checked at every change and whenever a file is read, and it's proved that nothing skips
 the check: no assembly contains itself, only assemblies have contents, and no name is listed twice,

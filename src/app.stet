@@ -197,6 +197,11 @@ pub fn App.start(edit self, command: Command) {
     has_same_work(old self, self)
   }
 
+  // What's asked is this command's form for the job as it is now, so no field has a stale value.
+  claim if not command.form(was).fields.is_empty() {
+    @dialog == Dialog { command, form: command.form(was) }
+  }
+
   form = command.form(@job.value)
   if not form.fields.is_empty() {
     @dialog = Dialog { command, form }
@@ -212,6 +217,10 @@ pub fn App.submit(edit self) {
     has_moved_on(old self, self, outcome.job) and @dialog is none
   } else {
     has_same_work(old self, self)
+  }
+
+  claim if @dialog is some(kept) {
+    old @dialog is some(asked) and kept.command == asked.command and kept.form == asked.form
   }
 
   dialog = @dialog.take() else return

@@ -106,12 +106,16 @@ fn run_editor(path: Path) -> u8 {
       and if read is some(job) { identical(first.app.job.value, job) }
   }
 
+  // The file is read just once, so someone else's change is never taken for the editor's own.
+  claim storage.open.calls.size <= 1
+
   // A file that can't be read is never written.
   claim before save_changes(_, _) { storage.open returned _ }
 
   // However the screen ends, the work is then saved or printed.
   claim after run_on_screen returned _ { save_or_print called }
   claim after run_on_screen failed _ { save_or_print called }
+  claim before save_or_print(file, _) { file == path }
   claim if save_or_print returned false { result == 1 }
 
   (opened, found) = storage.open(path) catch e { return complain(e.message) }
@@ -135,6 +139,10 @@ table exit_code(ending: ui.Ending) -> u8 {
 
 // Returns whether the job is saved. If it isn't, it has been printed.
 fn save_or_print(path: Path, edit state: State) -> Bool {
+  claim before Storage.save(_, file, job) {
+    file == path and identical(job, (old state).app.job.value)
+  }
+
   claim if (old state).app.is_unsaved and not Storage.save returned _ {
     not result and any Console.print(text) returned _ { text == (old state).app.job.to_json() }
   }

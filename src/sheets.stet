@@ -17,6 +17,19 @@ pub fn Sheet.headings(self) -> List<Text> {
 }
 
 pub fn Sheet.items(self, job: Job) -> List<Id> {
+  // Nothing to build or buy is left off its list, or is on it twice.
+  claim every id, item in job.parts.items {
+    is_listed = match self {
+      :stock => true
+      :assemble => item.kind is :assembly and job.plan.supplies[id].short > 0
+      :buy => job.plan.supplies[id].packs > 0
+    }
+
+    result.count_of(id) == if is_listed { 1 } else { 0 }
+  }
+
+  claim if self is :assemble { result == job.plan.to_assemble(job.parts) }
+
   match self {
     :stock => job.parts.by_name()
     :assemble => job.plan.to_assemble(job.parts)
