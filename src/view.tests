@@ -125,6 +125,24 @@ test "the tree shows each item's own numbers" (sketch: Sketch, order: Small) {
   }
 }
 
+test "the tree shows a large quantity in full" (more: u16) {
+  var editor = Editor()
+  quantity = 1000 + Int(more)
+  editor.press("{down}{down}n{quantity}\r")
+  each_one = quantity.with_commas()
+  in_three = (3 * quantity).with_commas()
+  expect editor.cursor == "│ Frame {each_one} {each_one} 0 {in_three} {in_three}"
+}
+
+test "a row is indented once for each level, and below the eighth it shows its depth" {
+  var editor = Editor()
+  for depth in 1..=11 {
+    editor.press("AKit {depth}\r")
+    indent = "│ ".repeat(min(depth, 8)) + if depth > 8 { "({depth}) " } else { "" }
+    expect editor.cursor.starts_with("{indent}▸ Kit {depth} ")
+  }
+}
+
 test "the arrows fold the tree and step through it" {
   var editor = Editor()
   editor.press("{down}{down}{down}{right}{right}")

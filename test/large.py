@@ -31,10 +31,15 @@ def deep():
     return chain + [{"name": "bolt", "pack_size": 3, "pack_price": 1}], SIZE
 
 
-def check_cost(expected):
+def check_printout(items, cost):
     printed = subprocess.run([PROGRAM, "job.json", "--print"], capture_output=True, check=True)
-    last = printed.stdout.decode().splitlines()[-1]
-    assert last == f"Total cost: {expected:,}.00", last
+    _, to_assemble, to_buy, total = printed.stdout.decode().split("\n\n")
+    assert total == f"Total cost: {cost:,}.00\n", total
+
+    # Every item that the product uses is short, so each has a row below a title and the headings.
+    listed = [row.split("  ")[0] for text in (to_assemble, to_buy) for row in text.split("\n")[2:]]
+    used = [items[0]["name"], *{name for item in items for name in item.get("contains", {})}]
+    assert sorted(listed) == sorted(used), (len(listed), len(used))
 
 
 def type_keys(keys):
@@ -64,7 +69,7 @@ for shape in wide, deep:
     with open("job.json", "w") as file:
         json.dump({"order": 3, "items": items}, file)
     started = time.monotonic()
-    check_cost(cost)
+    check_printout(items, cost)
 
     # Each edit of the design is undone, so only the regrouping is left, which can't change the cost.
     edits = "aNut\rn2\rd" + "uuu" + "s9\ru" + "e!\ru" + "o9\ru" + "2341"
@@ -73,5 +78,5 @@ for shape in wide, deep:
     with open("job.json") as file:
         saved = json.load(file)["items"]
     assert saved[-1] == {"name": "Bag", "stock": 0, "contains": {}}, saved[-1]
-    check_cost(cost)
+    check_printout(saved, cost)
     print(f"{shape.__name__}: {time.monotonic() - started:.1f} s")
