@@ -37,11 +37,12 @@ For every plan that the editor works out (src/demand.stet and src/plan.stet):
 - Only the assemblies that the shelf can't supply call for their parts, and no other way of filling
   the order could assemble fewer of anything, or be short of less.
 - What's on the shelf, built and bought covers all that's used. Each purchase is the fewest whole
-  packs that cover the shortage, and the total is what the packs that have a price cost.
+  packs that cover the shortage, and the total is what the packs that have a price cost. This takes
+  each finished assembly on the shelf to hold what the breakdown says now (see NOTES.md).
 - The plan is the one for the current breakdown and order.
 - The lists have one row for each assembly to build and each part to buy, and no assembly comes
   before one that goes into it. Every part to buy that has no price is counted beside the total.
-  Turning those rows and numbers into text is only tested.
+  Getting those rows and numbers onto the screen and into the printout is only tested.
 
 For every regrouping (src/regroup.stet, and on through src/commands.stet and src/app.stet):
 - After moving, pulling out or dissolving, the job that the editor keeps has the same number of each
@@ -82,6 +83,8 @@ The proofs are about calls that return, so they don't rule out a panic.
 - The text of the lists and the tree, their order by name, and that case doesn't count in a name.
 - The keys: that each starts the right command on the selected item, and that Esc cancels it.
 - The warnings about finished stock, which are compared with a slow count after each kind of change.
+  No regrouping changes the shopping list without one, and redo repeats it.
+- That the preview of a move agrees with the move.
 - When saves happen, the NOT SAVED message, and what a failing disk, a power cut, a signal or two
   editors on one file leave behind.
 - Size: test/large.py runs each command on a breakdown 20,000 items wide, and on one as deep.

@@ -219,6 +219,7 @@ pub fn App.submit(edit self) {
     has_same_work(old self, self)
   }
 
+  // One that stays open keeps its command and its answers.
   claim if @dialog is some(kept) {
     old @dialog is some(asked) and kept.command == asked.command and kept.form == asked.form
   }

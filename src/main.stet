@@ -106,7 +106,7 @@ fn run_editor(path: Path) -> u8 {
       and if read is some(job) { identical(first.app.job.value, job) }
   }
 
-  // The file is read just once, so someone else's change is never taken for the editor's own.
+  // The file is opened just once, so someone else's change is never taken for the editor's own.
   claim storage.open.calls.size <= 1
 
   // A file that can't be read is never written.
