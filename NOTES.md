@@ -1,28 +1,12 @@
 # Notes
 
 ## Open questions about the spec
-- **Do finished subassemblies on the shelf change when their breakdown does?** If a brake rotor is
-  moved into Wheel, the wheels already built have no rotor. The editor can't know whether the owner
-  will fit one, so it leaves the count alone, counts them as complete, and says which ones to check.
-  That includes any that the product doesn't use just then, since they can be put back. The warning
-  isn't saved or printed, so an owner who ignores it can run short, against rule 3: with ten such
-  wheels, an order for five bicycles buys no rotors. The alternatives are to refuse the change while
-  any are on the shelf, or to mark them in the file and on the lists until they're counted again.
-- **Is there more than one kind of bicycle?** A file has one finished product. Another model needs a
-  file of its own, and the two don't share stock.
-- **Do finished bicycles on the shelf count toward an order?** They do, as "whatever is already
-  built". To build a number on top of those, order that many more.
-- **When are two spellings one name?** Typed names match whatever their case, but a doubled space,
-  or a no-break or invisible one that's pasted in, makes a second item with its own stock. In a
-  file, an assembly's contents have to be spelled just as those items are listed, even in case, or
-  it's refused. Both could be looser, though some files that open today would then repeat a name.
-- **Should work that can't be saved go to a second file?** It's printed at the end, so it's lost if
-  the terminal is closed while the screen says NOT SAVED.
+None.
 
 ## Rules that must always hold
 1. Stock is counted once, however many branches use the part.
-2. A finished subassembly on the shelf is used before its parts: I never assemble or buy for one
-   that I already have.
+2. A finished subassembly on the shelf that isn't marked "to check" is used before its parts: I never
+   assemble or buy for one that I already have.
 3. If I follow the lists I never run short, and I buy the fewest whole packs that cover the shortage.
    The cost is what those packs cost.
 4. Regrouping never changes how many of each part go into one bicycle. If that would take a
@@ -30,9 +14,22 @@
 5. No assembly contains itself, at any depth.
 6. My work is never lost without my being told, and a file that can't be read is never overwritten.
 7. A change does only what I asked. What I didn't retype, the other items and lines, and the order
-   stay as they were.
+   stay as they were, apart from the marks of rule 8.
+8. The lists never rely on a finished assembly that an edit has left lacking a part, until I count
+   it again, even after I quit and reopen.
+9. Marking never changes a stock count.
 
 ## Other rules
+- A file has one finished product, and those on the shelf count toward the order.
+- A change marks an assembly "to check" if it then needs more of some bought part, at any depth, and
+  has finished ones on the shelf. That includes the product, and assemblies that aren't in use. The
+  warning names them. One that's changed but needs no more of anything is only warned about.
+- A marked assembly keeps its count, shown as `1?`, but the plan takes none from the shelf. Assemble
+  and Buy say how many assemblies are marked, and the printout ends with their names and counts.
+- Only `s`, even with the same number, or a stock count typed into the edit form clears a mark. Undo
+  and redo restore marks.
+- The file has `"to_check": true` on a marked assembly only. On a count of 0 it's dropped, and on a
+  bought part the file is refused, whatever its count.
 - Quantities, stock counts and pack sizes are whole numbers. Count cable or tape in a small unit.
 - Typed numbers have no sign, exponent or thousands mark. A count replaces the old one, so +50 is
   refused.
@@ -50,9 +47,10 @@
 - An item that's removed from the tree, or dissolved, stays on the Stock tab until it's deleted.
   Its stock isn't used, and finished assemblies are never taken apart for their parts.
 - A change, or a file, is refused if a count or a cost in cents wouldn't fit in 63 bits.
-- A file with a field that the editor doesn't know is refused, since a save would drop it.
+- A file with a field that the editor doesn't know is refused, since a save would drop it. So is one
+  whose contents aren't spelled exactly as those items are listed.
 - If something else changes the file while it's open, the editor doesn't overwrite it. While a save
   is failing, the screen says NOT SAVED and it's tried again. If it still fails at the end, the work
-  is printed as JSON and the exit code is 1.
+  is printed as JSON, goes to no second file, and the exit code is 1.
 - Undo goes back as far as when the file was opened. A change that's redone repeats its warning.
   Confirming a form counts as a change even if nothing was retyped, so nothing can then be redone.
