@@ -3,6 +3,9 @@ import ./breakdown { Breakdown, Item, Money, Name, Pack, Price }
 import ./demand { Count }
 import ./levels { Id, Line, Quantity }
 
+// An order for five, which costs 3,369.70.
+pub const example: [u8] = embed "../examples/cargo-bicycle.json"
+
 pub const bike = 0
 pub const wheel = 1
 pub const hub = 2

@@ -1,5 +1,5 @@
 import ./edits
-import ./samples { Sketch, Small, bike, bolt, bought, count_in, hub, small_bike, wheel }
+import ./samples { Sketch, Small, bike, bolt, bought, count_in, example, hub, small_bike, wheel }
 
 test "the printout has both lists and the cost" {
   expected = """
@@ -40,8 +40,6 @@ test "the total counts every part that it leaves out" {
   job = Job(edits.add_item(with_bell, bike, bought("Horn"), 1), 1)
   expect total_line(job) == "Total cost: 341.50 + 2 unpriced parts"
 }
-
-const example: [u8] = embed "../examples/cargo-bicycle.json"
 
 // A separate script, which fetched one item at a time, bought 17 different parts at this cost.
 test "the example's printout has every part to buy" {

@@ -1,6 +1,6 @@
 // A Session runs the view with no terminal.
 import ./demand { Count }
-import ./samples { Sketch, Small, bike, bolt, contents, count_in, hub, small_bike, wheel }
+import ./samples { Sketch, Small, bike, bolt, contents, count_in, example, hub, small_bike, wheel }
 
 const up = "\x1b[A"
 const down = "\x1b[B"
@@ -15,6 +15,11 @@ type Editor { app: App, session: ui.Session, screen: Text = "", cursor: Text = "
 // Opens the editor on an order for three bicycles.
 fn Editor.new(stock: [(Size, Count)] = []) -> Editor {
   job = Job(small_bike(stock), 3) catch e { panic("{e}") }
+  Editor.open(job.to_json())
+}
+
+fn Editor.open(file: [u8]) -> Editor {
+  job = Job.from_json(file) catch e { panic("{e.reason}") }
   var editor = Editor { app: App(job), session: ui.Session.new((80, 24)) }
   editor.press("")
   editor
@@ -28,6 +33,13 @@ fn Editor.press(edit self, keys: Str) {
   @app = app
   @screen = frame.text().lines().map(line => line.words().list().join(" ")).join("\n")
   @cursor = ui.highlighted_text(frame).words().list().join(" ")
+}
+
+// Moves the cursor to the first row of this tab that has the item.
+fn Editor.select(edit self, name: Str) {
+  ids = if @app.tab is :tree { @app.rows.map(row => row.place.item) } else { @app.listed.value }
+  at = ids.find_where(id => @app.job.parts.items[id].name == name) else panic("no row has {name}")
+  @press(home + down.repeat(at))
 }
 
 fn Editor.shows(self, text: Str) -> Bool { @screen.contains(text) }
@@ -195,6 +207,16 @@ test "a new change drops what could have been redone" {
   var editor = Editor()
   editor.press("o5\ruo6\rr")
   expect editor.shows("nothing to redo") and editor.app.job.order == 6
+}
+
+test "a form that changes nothing leaves undo and redo as they were" {
+  var editor = Editor.open(example)
+  editor.press("o8\ru")
+  editor.select("Saddle")
+  editor.press(each("\r\r", "s\r", "o\r", "n\r", "s0\r", "o5\r", "n1\r", "e\t0\t1\t34\r"))
+  expect editor.app.dialog is none and editor.app.past.is_empty()
+  editor.press("r")
+  expect editor.shows("Order: 8 × Cargo bicycle Total cost: 6,945.90")
 }
 
 fn Editor.contents(self, name: Str) -> Text { contents(@app.job.parts, name) }
