@@ -68,6 +68,13 @@ pub type App {
     identical(@job, old @job) and identical(@past, old @past) and identical(@future, old @future)
   }
 
+  // Whatever leaves the job as it was costs the user no step of undo or redo, and adds none.
+  claim every method except [undo, redo] {
+    if @job.value == (old @job).value {
+      identical(@past, old @past) and identical(@future, old @future)
+    }
+  }
+
 spec fn has_same_work(before: App, after: App) -> Bool {
   identical(after.job, before.job)
     and identical(after.past, before.past)
