@@ -53,4 +53,5 @@ None.
   is failing, the screen says NOT SAVED and it's tried again. If it still fails at the end, the work
   is printed as JSON, goes to no second file, and the exit code is 1.
 - Undo goes back as far as when the file was opened. A change that's redone repeats its warning.
-  Confirming a form counts as a change even if nothing was retyped, so nothing can then be redone.
+  A form that changes nothing, even if the same values are retyped, says so and leaves undo and redo
+  as they were.

@@ -56,7 +56,8 @@ For every command (src/edits.stet, src/commands.stet and src/app.stet):
 - When you edit or count an item, or change a quantity or the order, a field that you leave alone
   keeps its value. Reading what you do type, and finding an item by its name, are only tested.
 - One that's refused leaves the job and its history as they were. One that's accepted becomes the
-  editor's job. Undo brings back the job before it, and redo the one after.
+  editor's job. Undo brings back the job before it, and redo the one after. One that changes nothing
+  leaves undo and redo as they were.
 
 For the file (src/job.stet, src/storage.stet and src/main.stet):
 - A saved file never opens with a different order, items or quantities. That it opens at all is

@@ -83,11 +83,15 @@ spec fn has_same_work(before: App, after: App) -> Bool {
 
 spec fn jobs(versions: [Version]) -> [Job] { versions.map(version => version.job.value) }
 
-// The editor has `job` in place of the one before, which is what an undo would bring back.
-spec fn has_moved_on(before: App, after: App, job: Job) -> Bool {
-  identical(after.job.value, job)
-    and identical(jobs(after.past.value), jobs(before.past.value) + [before.job.value])
-    and after.future.is_empty()
+// The editor has `job`. If that differs from the one before, an undo would bring that one back.
+spec fn has_accepted(before: App, after: App, job: Job) -> Bool {
+  if job == before.job.value {
+    has_same_work(before, after)
+  } else {
+    identical(after.job.value, job)
+      and identical(jobs(after.past.value), jobs(before.past.value) + [before.job.value])
+      and after.future.is_empty()
+  }
 }
 
 pub fn App.new(take job: Job) -> App {
@@ -199,7 +203,7 @@ pub fn App.start(edit self, command: Command) {
   spec was = (old @job).value
   claim if command.form(was).fields.is_empty()
       and command.run(was, command.form(was)) returns outcome {
-    has_moved_on(old self, self, outcome.job)
+    has_accepted(old self, self, outcome.job)
   } else {
     has_same_work(old self, self)
   }
@@ -221,7 +225,7 @@ pub fn App.start(edit self, command: Command) {
 pub fn App.submit(edit self) {
   claim if old @dialog is some(asked)
       and asked.command.run((old @job).value, asked.form) returns outcome {
-    has_moved_on(old self, self, outcome.job) and @dialog is none
+    has_accepted(old self, self, outcome.job) and @dialog is none
   } else {
     has_same_work(old self, self)
   }
@@ -241,7 +245,7 @@ pub fn App.submit(edit self) {
 fn App.attempt(edit self, command: Command, answers: Form) -> Text? {
   claim if result is not none { identical(self, old self) }
   claim if result is none {
-    has_moved_on(old self, self, command.run((old @job).value, answers).job)
+    has_accepted(old self, self, command.run((old @job).value, answers).job)
   }
 
   // The job that the editor keeps after a regrouping has the same counts, stock and order.
@@ -250,7 +254,7 @@ fn App.attempt(edit self, command: Command, answers: Form) -> Text? {
   }
 
   // No fold or mark is left to point at an item or a line that has taken another's number.
-  claim if result is none { @picked is :nothing }
+  claim if @job.value != (old @job).value { @picked is :nothing }
   claim if result is none and command is :delete_item(_) { @outline.value == Outline() }
 
   outcome = command.run(@job.value, answers) catch e {
@@ -258,6 +262,11 @@ fn App.attempt(edit self, command: Command, answers: Form) -> Text? {
       Refusal(refusal) => "{refusal}"
       Mistyped(mistake) => mistake.message
     }
+  }
+
+  if outcome.job == @job.value {
+    @notice = :done("Nothing changed.")
+    return none
   }
 
   before = @version(outcome.summary, outcome.warning)

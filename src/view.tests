@@ -214,7 +214,9 @@ test "a form that changes nothing leaves undo and redo as they were" {
   editor.press("o8\ru")
   editor.select("Saddle")
   editor.press(each("\r\r", "s\r", "o\r", "n\r", "s0\r", "o5\r", "n1\r", "e\t0\t1\t34\r"))
-  expect editor.app.dialog is none and editor.app.past.is_empty()
+  expect editor.app.dialog is none
+    and editor.app.past.is_empty()
+    and editor.shows("Nothing changed.")
   editor.press("r")
   expect editor.shows("Order: 8 × Cargo bicycle Total cost: 6,945.90")
 }
