@@ -243,6 +243,45 @@ test "a new item goes into the assembly at the cursor, with no stock and no pric
   expect editor.cursor == "Valve 2 0 1 no price" and editor.shows("+ 1 unpriced part")
 }
 
+test "a stray space doesn't make a second part" {
+  var editor = Editor.open(example)
+  items = editor.app.job.parts.items
+  name = each("Bolt  M6", "Bolt\u{a0}M6", "Bolt M6\u{200b}")
+  editor.select("Drivetrain")
+  editor.press("a" + each(name, "\x1b[200~{name}\x1b[201~"))
+  expect editor.shows("Bolt M6 is already listed")
+  editor.press("\t4\r")
+  expect editor.app.job.parts.items == items and editor.cursor.ends_with("Bolt M6 * 4 16 30 76 46")
+  expect editor.shows("Total cost: 3,369.70\n")
+}
+
+test "a stray space doesn't free a name for renaming or pulling out" {
+  var editor = Editor.open(example)
+  editor.select("Saddle")
+  editor.press(each("e{clear}", "g") + "bolt  m6\r")
+  expect editor.shows("There's already an item called Bolt M6.") and editor.app.past.is_empty()
+}
+
+const two_spellings = `{"items": [{"name": "Bike", "contains": {}}, `
+  + `{"name": "Bolt M6", "stock": 30}, {"name": "Bolt  M6", "stock": 7}]}`
+
+test "of two spellings in a file, the one spaced as typed is meant, or else the first" {
+  var editor = Editor.open(two_spellings)
+  (typed, listed, stock) = each(("bolt  m6", "Bolt  M6", 7), ("bolt   m6", "Bolt M6", 30))
+  editor.press("a{typed}\r")
+  expect editor.contents("Bike") == "1 {listed}" and editor.cursor.ends_with(" {stock} 1 0")
+}
+
+test "both of two spellings in a file can be edited" {
+  var editor = Editor.open(two_spellings)
+  (id, name) = each((1, "Bolt M6"), (2, "Bolt  M6"))
+  editor.press("2")
+  editor.select(name)
+  editor.press("e\t\t\t7.40\r")
+  item = editor.app.job.parts.items[id]
+  expect item.name == name and item.kind == :part(Pack { price: 7.40 })
+}
+
 test "adding to a closed assembly opens it" {
   var editor = Editor()
   editor.press("{down}{down}{down}{left}aRim\r")
