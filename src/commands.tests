@@ -1,5 +1,8 @@
+import ./breakdown { Name }
 import ./form { Question }
-import ./samples { Sketch, Small, bike, bolt, count_in, hub, line_at, small_bike, wheel }
+import ./samples {
+  Sketch, Small, assembly, bike, bolt, bought, count_in, hub, line_at, small_bike, wheel,
+}
 
 fn order_of(count: Size) -> Job {
   Job(small_bike([(wheel, 1), (bolt, 3)]), count) catch e { panic("{e}") }
@@ -15,6 +18,11 @@ fn Command.answered(self, job: Job, typed: [(Question, Text)]) -> Outcome {
   }
 
   @run(job, answers)
+}
+
+fn Command.refusal(self, job: Job, typed: [(Question, Text)]) -> Refusal? {
+  _ = @answered(job, typed) catch Refusal(refusal) { return refusal }
+  none
 }
 
 test "the stock count that's typed into the edit form is kept" {
@@ -168,6 +176,81 @@ test "an addition is refused only if it's there already, or would contain itself
 
       expect is_allowed and after.items == parts.items
       expect count_in(after, parent, child) == count_in(parts, parent, child) + 3
+    }
+  }
+}
+
+// One way to write a name. Two are the same name just when they have the same `words`.
+type Words = bolt_m6 | bolt_m5 | run_together
+type Gap = one | two | no_break | em_and_plain | split_by_zero_width
+type ZeroWidth = nowhere | first | in_a_word | last
+data Spelling { words: Words, gap: Gap, zero_width: ZeroWidth, is_upper: Bool }
+
+fn Spelling.written(self) -> Name {
+  gap = match @gap {
+    :one => " "
+    :two => "  "
+    :no_break => "\u{a0}"
+    :em_and_plain => "\u{2003} "
+    :split_by_zero_width => " \u{200b} "
+  }
+
+  plain: Text = match @words {
+    :bolt_m6 => "Bolt{gap}M6"
+    :bolt_m5 => "Bolt{gap}M5"
+    :run_together => "BoltM6"
+  }
+
+  name: Text = match @zero_width {
+    :nowhere => plain
+    :first => "\u{200b} {plain}"
+    :in_a_word => plain.replace("ol", "o\u{200b}l")
+    :last => "{plain}\u{200b}"
+  }
+
+  if @is_upper { name.upper_ascii() } else { name }
+}
+
+fn Spelling.is_spaced_as(self, other: Spelling) -> Bool {
+  @written().upper_ascii() == other.written().upper_ascii()
+}
+
+test "however a name is spaced, it means the listed item and never makes a second" (
+  drawn: List<Spelling>,
+  typed: Spelling,
+) {
+  var listed = List<Spelling>()
+  for spelling in drawn.first_items(6) {
+    if not listed.any(other => other.is_spaced_as(spelling)) { listed.push(spelling) }
+  }
+
+  others: List<Item> = [assembly("Bike"), bought("Saddle")]
+  items = others + listed.map(spelling => bought(spelling.written()))
+  before = Job(Breakdown(items, [Line { parent: bike, child: 1, quantity: 1 }]), 1)
+  at = listed.find_where(spelling => spelling.is_spaced_as(typed))
+    else listed.find_where(spelling => spelling.words == typed.words)
+  meant = at.map(position => position + others.size)
+  answers: List<(Question, Text)> = [(:item_name, typed.written())]
+
+  added = Command.add(bike, :part(Pack {})).answered(before, answers).job.parts
+  expect added.lines[1].child == (meant else items.size)
+  expect added.items == if meant is none { items + [bought(typed.written())] } else { items }
+
+  pull_out = Command.extract(bike, [1])
+  if meant is some(id) {
+    expect pull_out.refusal(before, answers) == :name_taken(items[id].name)
+  } else {
+    expect pull_out.answered(before, answers).job.parts.items.last() == assembly(typed.written())
+  }
+
+  for id, item in items {
+    edit_it = Command.edit_item(id)
+    expect edit_it.answered(before, [(:stock, "9")]).job.parts.items[id]
+      == Item { ..item, stock: 9 }
+    if meant is some(other) and other != id {
+      expect edit_it.refusal(before, answers) == :name_taken(items[other].name)
+    } else {
+      expect edit_it.answered(before, answers).job.parts.items[id].name == typed.written()
     }
   }
 }
