@@ -34,8 +34,12 @@ None.
 - Typed numbers have no sign, exponent or thousands mark. A count replaces the old one, so +50 is
   refused.
 - An assembly is always built and a part is always bought. One can't be turned into the other.
-- Names that differ only in case are the same name. Lists are in order of name, except that each
-  assembly to build comes after those that go into it.
+- A typed name is the same as a listed one if they differ only in case, in the number or kind of
+  spaces between words, or by zero-width spaces, which don't separate words. A new name is kept as
+  it's typed.
+- A file may list names that differ in their spaces, but not just in case. A typed name then means
+  the one that's spaced the same, or else the first. Renaming is refused if it means another item.
+- Lists are in order of name, except that each assembly to build comes after those that go into it.
 - A price is for a whole pack, with at most two decimals and no currency. A part with no price is
   still on the shopping list, and the total says how many such parts it leaves out.
 - An assembly is the same wherever it's used, so a change inside it applies to every use. A move

@@ -81,7 +81,8 @@ The proofs are about calls that return, so they don't rule out a panic.
 
 - That plans, edits and regroupings are refused only when they should be. Plans, additions,
   regroupings and the two lists are compared with slow models, on generated breakdowns.
-- The text of the lists and the tree, their order by name, and that case doesn't count in a name.
+- The text of the lists and the tree, their order by name, and that case and stray spaces don't
+  count in a typed name.
 - The keys: that each starts the right command on the selected item, and that Esc cancels it.
 - The warnings about finished stock, which are compared with a slow count after each kind of change.
   No regrouping changes the shopping list without one, and redo repeats it.

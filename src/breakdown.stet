@@ -106,7 +106,8 @@ pub fn Breakdown.new(take items: List<Item>, take lines: List<Line>) -> Breakdow
   Breakdown { items, lines, levels, per_product: for_one.short }
 }
 
-// Two spellings of one name would split that part's stock, so case doesn't count.
+// Two spellings of one name would split that part's stock, so case doesn't count. Spaces do, since
+// a file has to open even if only they tell two names apart. `check_name` keeps out new ones.
 fn repeated_name(items: [Item]) -> Text? {
   claim if result is none { have_distinct_names(items) }
 
@@ -142,9 +143,28 @@ fn is_name(text: Str) -> Bool {
   true
 }
 
-pub fn Breakdown.find(self, name: Str) -> Id? {
-  key = unicode.name_key(name)
-  @items.find_where(item => unicode.name_key(item.name) == key)
+// Returns the item that a typed name means. A file may list several that differ only in their
+// spaces, and then it's the one that's spaced as typed, or else the first.
+pub fn Breakdown.find(self, typed: Str) -> Id? {
+  key = typed_key(typed)
+  var first: Id? = none
+  for id, item in @items {
+    if typed_key(item.name) != key { continue }
+    if unicode.name_key(item.name) == unicode.name_key(typed) { return id }
+    if first is none { first = id }
+  }
+
+  first
+}
+
+// This ignores case, the number and kind of spaces between words, and zero-width spaces.
+fn typed_key(name: Str) -> Text {
+  unicode.name_key(unicode.words(name.replace("\u{200b}", "")).join(" "))
+}
+
+// Refuses a name for the item `id`, which may be a new one, if it would mean another item.
+pub fn Breakdown.check_name(self, id: Id, name: Str) fails Refusal {
+  if @find(name) is some(other) and other != id { fail Refusal.name_taken(@items[other].name) }
 }
 
 // Returns the position in `lines` of the one that puts `child` into `parent`.

@@ -20,6 +20,7 @@ pub fn add_item(parts: Breakdown, parent: Id, item: Item, quantity: Quantity) ->
       and result.lines == parts.lines + [Line { parent, child: parts.items.size, quantity }]
   }
 
+  parts.check_name(parts.items.size, item.name)
   line = Line { parent, child: parts.items.size, quantity }
   Breakdown(parts.items + [item], parts.lines + [line])
 }
@@ -51,6 +52,7 @@ pub fn replace_item(parts: Breakdown, id: Id, item: Item) -> Breakdown {
     result.items == parts.items.with_item_at(id, item) and result.lines == parts.lines
   }
 
+  parts.check_name(id, item.name)
   var items = parts.items
   items[id] = item
   Breakdown(items, parts.lines)

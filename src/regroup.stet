@@ -109,6 +109,7 @@ pub fn extract(
   claim if succeeds { is_pulled_out(parts, result.lines, parent, children, copies) }
 
   group = parts.items.size
+  parts.check_name(group, name)
   var regrouped = Breakdown(
     parts.items + [Item { name, kind: :assembly }],
     parts.lines + [Line { parent, child: group, quantity: copies }],
