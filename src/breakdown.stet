@@ -13,7 +13,16 @@ pub type Name = Text where is_name(it), "must be one line of text, with no space
 pub data Pack { size: Quantity = 1, price: Price? = none }
 
 pub type Kind = assembly | part(Pack)
-pub data Item { name: Name, kind: Kind, stock: Count = 0 }
+
+// `to_check` means that the finished ones on the shelf may lack a part, since the design has
+// changed. They're set aside until they're counted again.
+pub data Item { name: Name, kind: Kind, stock: Count = 0, to_check: Bool = false }
+  where not to_check or (kind is :assembly and stock > 0)
+
+// How many a plan may take from the shelf.
+pub fn Item.usable_stock(self) -> Count {
+  if @to_check { 0 } else { @stock }
+}
 
 // Why a breakdown, or a change to one, isn't allowed.
 pub type Refusal =

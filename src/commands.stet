@@ -34,6 +34,7 @@ pub fn Command.form(self, job: Job) -> Form {
     :edit_item(id) => {
       item = job.parts.items[id]
       result.name() == item.name
+        and not result.is_typed(:stock)
         and result.count(:stock) == item.stock
         and if item.kind is :part(pack) {
           result.quantity(:pack_size) == pack.size and result.price() == pack.price
@@ -160,12 +161,16 @@ pub fn Command.run(self, job: Job, answers: Form) -> Outcome {
     match self {
       :set_order => identical(now, was)
       :count_stock(id) => now.lines == was.lines
-        and now.items
-          == was.items.with_item_at(id, Item { ..was.items[id], stock: answers.count(:stock) })
+        and now.items == was.items.with_item_at(id, Item {
+          ..was.items[id],
+          stock: answers.count(:stock),
+          to_check: false,
+        })
       :edit_item(id) => now.lines == was.lines
         and now.items.size == was.items.size
         and now.items[id].name == answers.name()
         and now.items[id].stock == answers.count(:stock)
+        and now.items[id].to_check == (was.items[id].to_check and not answers.is_typed(:stock))
         and now.items[id].kind == match was.items[id].kind {
           :assembly => :assembly
           :part(_) => :part(Pack { size: answers.quantity(:pack_size), price: answers.price() })
@@ -207,7 +212,7 @@ pub fn Command.run(self, job: Job, answers: Form) -> Outcome {
       Outcome { job: Job(job.parts, order), summary: "Set the order to {order}." }
     }
     :count_stock(id) => {
-      item = Item { ..job.parts.items[id], stock: answers.count(:stock) }
+      item = Item { ..job.parts.items[id], stock: answers.count(:stock), to_check: false }
       changed(job, edits.replace_item(job.parts, id, item), "Counted {item.stock} × {item.name}.")
     }
     :edit_item(id) => edit_item(job, id, answers)
@@ -273,7 +278,14 @@ fn dissolve(job: Job, at: Size) -> Outcome {
 }
 
 fn edit_item(job: Job, id: Id, answers: Form) -> Outcome {
-  var item = Item { ..job.parts.items[id], name: answers.name(), stock: answers.count(:stock) }
+  was = job.parts.items[id]
+  var item = Item {
+    ..was,
+    name: answers.name(),
+    stock: answers.count(:stock),
+    to_check: was.to_check and not answers.is_typed(:stock),
+  }
+
   if item.kind is :part(_) {
     item.kind = :part(Pack { size: answers.quantity(:pack_size), price: answers.price() })
   }

@@ -1,7 +1,7 @@
 import ./breakdown { Name }
 import ./form { Question }
 import ./samples {
-  Sketch, Small, assembly, bike, bolt, bought, count_in, hub, line_at, small_bike, wheel,
+  Sketch, Small, assembly, bike, bolt, bought, count_in, hub, line_at, marked, small_bike, wheel,
 }
 
 fn order_of(count: Size) -> Job {
@@ -30,6 +30,21 @@ test "the stock count that's typed into the edit form is kept" {
   before = order_of(3)
   after = Command.edit_item(id).answered(before, [(:stock, "17")]).job
   expect after.parts.items[id] == Item { ..before.parts.items[id], stock: 17 }
+}
+
+test "counting clears a mark, and the edit form does only if a count is typed" {
+  before = Job(marked(small_bike([(wheel, 1), (hub, 2)]), [wheel, hub]), 3)
+  (command, typed, stock, stays) = each(
+    (Command.count_stock(wheel), "", 1, false),
+    (Command.count_stock(wheel), "0", 0, false),
+    (Command.edit_item(wheel), "1", 1, false),
+    (Command.edit_item(wheel), "0", 0, false),
+    (Command.edit_item(wheel), "", 1, true),
+    (Command.edit_item(wheel), " ", 1, true),
+  )
+  after = command.answered(before, [(:stock, typed)]).job.parts
+  expect after.items[wheel] == Item { ..assembly("Wheel", stock), to_check: stays }
+  expect after.items[hub].to_check
 }
 
 test "a change leaves the order alone, even if it's for none" {
@@ -120,10 +135,10 @@ test "no change leaves finished stock with the wrong parts without saying so" (s
 fn with_spares(sketch: Sketch, stock: Size) -> Breakdown {
   parts = sketch.breakdown()
   var items = parts.items, lines = parts.lines
-  items[bike].stock = 0
+  items[bike] = assembly(items[bike].name)
   for id in 1..items.size {
     if not parts.is_assembly(id) { continue }
-    items[id].stock = stock
+    items[id] = Item { ..items[id], stock, to_check: items[id].to_check and stock > 0 }
     if parts.find_line(bike, id) is none {
       lines.push(Line { parent: bike, child: id, quantity: 1 })
     }

@@ -23,9 +23,16 @@ pub data Mistyped { message: Text }
 pub const no_price = "-"
 
 pub fn Form.text(self, question: Question) -> Text {
-  field = @fields.first_where(each => each.question == question) else panic("the form asks that")
-  typed = unicode.trim(field.typed)
-  if typed.is_empty() { field.usual } else { typed }
+  field = @field(question)
+  if @is_typed(question) { unicode.trim(field.typed) } else { field.usual }
+}
+
+pub fn Form.is_typed(self, question: Question) -> Bool {
+  not unicode.trim(@field(question).typed).is_empty()
+}
+
+fn Form.field(self, question: Question) -> read Field {
+  @fields.first_where(each => each.question == question) else panic("the form asks that")
 }
 
 pub fn Form.name(self) -> Name {

@@ -23,6 +23,8 @@ data SavedJob { order: Count = 1, items: List<SavedItem> }
 data SavedItem {
   name: Name,
   stock: Count = 0,
+  // This is left out unless it's true.
+  to_check: Bool?,
   contains: Map<Text, Quantity>?,
   pack_size: Quantity?,
   pack_price: Price?,
@@ -65,6 +67,7 @@ fn Job.to_saved(self) -> SavedJob {
     :assembly => SavedItem {
       name: item.name,
       stock: item.stock,
+      to_check: if item.to_check { true } else { none },
       contains: Map(),
       pack_size: none,
       pack_price: none,
@@ -72,6 +75,7 @@ fn Job.to_saved(self) -> SavedJob {
     :part(pack) => SavedItem {
       name: item.name,
       stock: item.stock,
+      to_check: none,
       contains: none,
       pack_size: pack.size,
       pack_price: pack.price,
@@ -130,7 +134,12 @@ fn SavedJob.to_job(self) -> Job fails Invalid {
 }
 
 fn SavedItem.to_item(self) -> Item fails Invalid {
+  is_marked = @to_check == true
   if @contains is none {
+    if is_marked {
+      fail Invalid { reason: "{@name} is a bought part, so it can't be marked to check." }
+    }
+
     pack = Pack { size: @pack_size else 1, price: @pack_price }
     return Item { name: @name, stock: @stock, kind: :part(pack) }
   }
@@ -139,5 +148,5 @@ fn SavedItem.to_item(self) -> Item fails Invalid {
     fail Invalid { reason: "{@name} is an assembly, so it can't be bought in packs." }
   }
 
-  Item { name: @name, stock: @stock, kind: :assembly }
+  Item { name: @name, stock: @stock, kind: :assembly, to_check: is_marked and @stock > 0 }
 }

@@ -25,7 +25,7 @@ pub spec fn buys_fewest(pack: Pack, supply: Supply) -> Bool {
 
 // The shelf is used first, and gives no more than it holds.
 pub spec fn is_supplied(item: Item, supply: Supply) -> Bool {
-  supply.from_shelf == min(supply.needed, item.stock)
+  supply.from_shelf == min(supply.needed, item.usable_stock())
     and supply.from_shelf + supply.short == supply.needed
     and match item.kind {
       :assembly => supply.packs == 0 and supply.cost == 0
@@ -35,7 +35,7 @@ pub spec fn is_supplied(item: Item, supply: Supply) -> Bool {
 
 // How many there are to work with, once the lists have been followed.
 pub spec fn available(item: Item, supply: Supply) -> Int {
-  item.stock + match item.kind {
+  item.usable_stock() + match item.kind {
     :assembly => supply.short
     :part(pack) => supply.packs * pack.size
   }
@@ -61,12 +61,20 @@ pub fn Plan.new(parts: Breakdown, order: Count) -> Plan fails Refusal {
     }
   }
 
+  // All that's needed of an assembly that's set aside is built, and any other stock is used first.
+  claim if succeeds {
+    every id, item in parts.items {
+      supply = result.supplies[id]
+      supply.short == if item.to_check { supply.needed } else { max(supply.needed - item.stock, 0) }
+    }
+  }
+
   // `nothing_less_will_do` shows that these shortages are the least that any plan could have.
   claim if succeeds {
     is_shortage(
       parts.lines,
       order,
-      parts.items.map(item => item.stock),
+      parts.items.map(item => item.usable_stock()),
       result.supplies.map(each => each.short),
     )
   }
@@ -75,7 +83,7 @@ pub fn Plan.new(parts: Breakdown, order: Count) -> Plan fails Refusal {
     parts.lines,
     parts.levels,
     order,
-    parts.items.map(item => item.stock),
+    parts.items.map(item => item.usable_stock()),
   ) catch e {
     fail Refusal.too_many(parts.items[e.item].name)
   }
@@ -101,7 +109,7 @@ pub fn Plan.new(parts: Breakdown, order: Count) -> Plan fails Refusal {
 fn supply_of(item: Item, needed: Count) -> Supply? {
   claim if result is some(supply) { supply.needed == needed and is_supplied(item, supply) }
 
-  from_shelf = min(needed, item.stock)
+  from_shelf = min(needed, item.usable_stock())
   short = needed - from_shelf
   :part(pack) = item.kind else return Supply { needed, from_shelf, short }
   packs = short.ceil_div(pack.size)

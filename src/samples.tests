@@ -47,6 +47,13 @@ pub fn small_bike(stock: [(Id, Count)] = []) -> Breakdown {
   Breakdown(items, lines) catch e { panic("{e}") }
 }
 
+// The same breakdown, with these assemblies marked to check.
+pub fn marked(parts: Breakdown, ids: [Id]) -> Breakdown {
+  var items = parts.items
+  for id in ids { items[id].to_check = true }
+  Breakdown(items, parts.lines) catch e { panic("{e}") }
+}
+
 pub fn line_at(parts: Breakdown, parent: Id, child: Id) -> Size {
   parts.find_line(parent, child) else panic("there's no such line")
 }
@@ -68,7 +75,7 @@ pub fn count_in(parts: Breakdown, whole: Id, item: Id) -> Int {
 
 // Generated tests take a Sketch. Its numbers are small, so that branches often share an item.
 pub type Small = Int where 0 <= it <= 7
-pub data SketchItem { stock: Small, pack_size: Small, cents: u16? }
+pub data SketchItem { stock: Small, to_check: Bool, pack_size: Small, cents: u16? }
 pub data Sketch { items: [SketchItem; 8], lines: List<(Small, Small, Small)> }
 
 // Assemblies are listed out of their order from top to bottom, so that nothing can rely on it.
@@ -81,7 +88,8 @@ pub fn Sketch.breakdown(self) -> Breakdown {
     price: Price? = if item.cents is some(cents) { Money.units(Int(cents)) } else { none }
     items.push(
       if id < assembly_count {
-        assembly("assembly {id}", item.stock / 2)
+        stock = item.stock / 2
+        Item { ..assembly("assembly {id}", stock), to_check: item.to_check and stock > 0 }
       } else {
         bought("part {id}", item.pack_size + 1, price, item.stock * 3)
       }

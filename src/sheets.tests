@@ -60,13 +60,14 @@ test "each item that's short is printed once, with its own numbers" (sketch: Ske
   job = Job(sketch.breakdown(), order)
   for id, item in job.parts.items {
     needed = job.plan.supplies[id].needed
-    short = needed - item.stock
+    usable = if item.to_check { 0 } else { item.stock }
+    short = needed - usable
     if short <= 0 {
       expect printed_rows(job, item.name).is_empty()
       continue
     }
 
-    var row = [needed, item.stock, short].map(count => count.with_commas()).join(" ")
+    var row = [needed, usable, short].map(count => count.with_commas()).join(" ")
     if item.kind is :part(pack) {
       packs = short.ceil_div(pack.size)
       cost: Text = if pack.price is some(price) {

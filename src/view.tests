@@ -130,7 +130,7 @@ test "the tree shows each item's own numbers" (sketch: Sketch, order: Small) {
       count_in(job.parts, bike, line.child),
       item.stock,
       needed,
-      max(needed - item.stock, 0),
+      if item.to_check { needed } else { max(needed - item.stock, 0) },
     ]
     ending = " " + numbers.map(number => number.with_commas()).join(" ")
     expect editor.screen.lines().any(row => row.contains(item.name) and row.ends_with(ending))

@@ -2,14 +2,16 @@
 // that, and so the two agree.
 part of job
 
-// The file has each item in its place, with its stock and how it's sold.
+// The file has each item in its place, with its stock, its mark and how it's sold.
 spec fn has_items_of(saved: [SavedItem], items: [Item]) -> Bool {
   saved.size == items.size and every id, item in items {
     saved[id].name == item.name and saved[id].stock == item.stock and match item.kind {
       :assembly => saved[id].contains is not none
+        and item.to_check == (saved[id].to_check == true and item.stock > 0)
         and saved[id].pack_size is none
         and saved[id].pack_price is none
       :part(pack) => saved[id].contains is none
+        and saved[id].to_check != true
         and (saved[id].pack_size else 1) == pack.size
         and saved[id].pack_price == pack.price
     }
