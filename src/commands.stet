@@ -83,6 +83,9 @@ pub fn Command.form(self, job: Job) -> Form {
 pub fn Command.hint(self, parts: Breakdown, answers: Form) -> Text {
   match self {
     :set_order => "Finished ones on the shelf count toward it."
+    :count_stock(id) if parts.items[id].to_check =>
+      "Count those that are complete by today's breakdown. The lists will then use them."
+    :edit_item(id) if parts.items[id].to_check => "They stay set aside unless you type a count."
     :edit_item(id) if not parts.is_assembly(id) =>
       "The price is for a whole pack. Type {no_price} for none."
     :add(_, _) => name_hint(parts, answers.text(:item_name))

@@ -1,6 +1,6 @@
 // The lists that have a row for each item, as text for the screen or for printing.
 import unicode
-import ./breakdown { Money }
+import ./breakdown { Item, Money }
 import ./demand { product }
 import ./job { Job }
 import ./levels { Id }
@@ -53,7 +53,7 @@ pub fn Sheet.cells(self, job: Job, id: Id) -> List<Text> {
   from_shelf = supply.from_shelf.with_commas()
   short = supply.short.with_commas()
   match self {
-    :stock => [item.name, per_product, item.stock.with_commas(), size, price]
+    :stock => [item.name, per_product, shelf_count(item), size, price]
     :assemble => [item.name, needed, from_shelf, short]
     :buy => [item.name, needed, from_shelf, short, supply.packs.with_commas(), size, cost]
   }
@@ -66,6 +66,24 @@ pub table Sheet.when_empty(self) -> Str {
 }
 
 fn money(amount: Money) -> Text { amount.text().with_commas() }
+
+pub fn shelf_count(item: Item) -> Text {
+  item.stock.with_commas() + if item.to_check { "?" } else { "" }
+}
+
+// Says what the mark on an item's count means, if it has one.
+pub fn mark_line(item: Item) -> Text? {
+  if not item.to_check { return none }
+  "{shelf_count(item)} may lack a part, and is set aside. Press s to count the complete ones."
+}
+
+// Says how many assemblies the two lists leave on the shelf, if there are any.
+pub fn set_aside_line(job: Job) -> Text? {
+  count = job.parts.items.count(item => item.to_check)
+  if count == 0 { return none }
+  subject = count.with_noun("assembly is", "assemblies are")
+  "{subject} set aside until counted. The Stock tab shows which."
+}
 
 pub fn order_line(job: Job) -> Text {
   "Order: {job.order.with_commas()} × {job.parts.items[product].name}"
@@ -92,7 +110,17 @@ pub fn uses_line(job: Job, id: Id) -> Text {
 pub fn printout(job: Job) -> Text {
   to_assemble = "To assemble, in this order\n" + Sheet.assemble.printed(job)
   to_buy = "To buy\n" + Sheet.buy.printed(job)
-  "{order_line(job)}\n\n{to_assemble}\n\n{to_buy}\n\n{total_line(job)}\n"
+  "{order_line(job)}\n\n{to_assemble}\n\n{to_buy}\n\n{total_line(job)}\n{set_aside_section(job)}"
+}
+
+fn set_aside_section(job: Job) -> Text {
+  if not job.parts.items.any(item => item.to_check) { return "" }
+
+  items = job.parts.items
+  rows: List<List<Text>> = job.parts.by_name()
+    .filter(id => items[id].to_check)
+    .map(id => [items[id].name, items[id].stock.with_commas()])
+  "\nTo check, and not used above\n{unicode.format_table(rows, [:left, :right]).trim_end()}\n"
 }
 
 fn Sheet.printed(self, job: Job) -> Text {

@@ -1,5 +1,7 @@
 import ./edits
-import ./samples { Sketch, Small, bike, bolt, bought, count_in, example, hub, small_bike, wheel }
+import ./samples {
+  Sketch, Small, bike, bolt, bought, count_in, example, hub, marked, small_bike, wheel,
+}
 
 test "the printout has both lists and the cost" {
   expected = """
@@ -22,6 +24,19 @@ test "the printout has both lists and the cost" {
 
     """
   expect printout(Job(small_bike([(wheel, 1), (hub, 2), (bolt, 3)]), 3)) == expected
+}
+
+test "the printout ends with what's set aside, in order of name" {
+  expected = """
+    Total cost: 1,012.00
+
+    To check, and not used above
+    Hub    1,200
+    Wheel      1
+
+    """
+  parts = marked(small_bike([(wheel, 1), (hub, 1200)]), [wheel, hub])
+  expect printout(Job(parts, 3)).ends_with(expected)
 }
 
 test "an empty list says so" {
@@ -48,22 +63,28 @@ test "the example's printout has every part to buy" {
   expect rows[1..].find("") == 17 and rows.last() == "Total cost: 3,369.70"
 }
 
-// Returns what follows the item's name in the printout, with one space between columns.
-fn printed_rows(job: Job, name: Str) -> List<Text> {
-  printout(job)
-    .lines()
-    .filter_map(row => row.strip_prefix(name))
-    .map(rest => rest.words().list().join(" "))
+// Returns what follows the item's name in part of a printout, with one space between columns.
+fn printed_rows(text: Str, name: Str) -> List<Text> {
+  text.lines().filter_map(row => row.strip_prefix(name)).map(rest => rest.words().list().join(" "))
 }
 
-test "each item that's short is printed once, with its own numbers" (sketch: Sketch, order: Small) {
+test "each item that's short or set aside is printed once, with its own numbers" (
+  sketch: Sketch,
+  order: Small,
+) {
   job = Job(sketch.breakdown(), order)
+  printed = printout(job)
+  (lists, to_check) = printed.cut_text("To check, and not used above\n")
+  expect (to_check is not none) == job.parts.items.any(item => item.to_check)
   for id, item in job.parts.items {
+    set_aside: List<Text> = if item.to_check { ["{item.stock}"] } else { [] }
+    expect printed_rows(to_check else "", item.name) == set_aside
+
     needed = job.plan.supplies[id].needed
     usable = if item.to_check { 0 } else { item.stock }
     short = needed - usable
     if short <= 0 {
-      expect printed_rows(job, item.name).is_empty()
+      expect printed_rows(lists, item.name).is_empty()
       continue
     }
 
@@ -79,7 +100,7 @@ test "each item that's short is printed once, with its own numbers" (sketch: Ske
       row += " {packs.with_commas()} {pack.size} {cost}"
     }
 
-    expect printed_rows(job, item.name) == [row]
+    expect printed_rows(lists, item.name) == [row]
   }
 }
 
@@ -91,6 +112,7 @@ test "the stock sheet has every item, with all that's on the shelf" (sketch: Ske
   for id, item in job.parts.items {
     count = count_in(job.parts, bike, id)
     per_product: Text = if count == 0 { "unused" } else { count.with_commas() }
-    expect Sheet.stock.cells(job, id)[..3] == [item.name, per_product, "{item.stock}"]
+    on_shelf: Text = if item.to_check { "{item.stock}?" } else { "{item.stock}" }
+    expect Sheet.stock.cells(job, id)[..3] == [item.name, per_product, on_shelf]
   }
 }

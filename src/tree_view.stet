@@ -56,15 +56,15 @@ fn name_cell(app: App, row: Row) {
 fn number_cell(job: Job, row: Row, column: Size) {
   item = row.place.item
   supply = job.plan.supplies[item]
-  numbers: [Int; 5] = [
-    row.quantity,
-    job.parts.per_product[item],
-    job.parts.items[item].stock,
-    supply.needed,
-    supply.short,
+  numbers: [Text; 5] = [
+    row.quantity.with_commas(),
+    job.parts.per_product[item].with_commas(),
+    sheets.shelf_count(job.parts.items[item]),
+    supply.needed.with_commas(),
+    supply.short.with_commas(),
   ]
   is_short = column == numbers.size and supply.short > 0
-  cell(numbers[column - 1].with_commas(), column, if is_short { caution } else { Style {} })
+  cell(numbers[column - 1], column, if is_short { caution } else { Style {} })
 }
 
 // While a line is being moved, the cursor chooses where to, and the keys that edit are off.

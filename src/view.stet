@@ -62,6 +62,7 @@ fn footer(app: App) {
     ui.text("Enter move here  Esc cancel", style: faint)
   } else {
     status_line(app)
+    set_aside_notes(app)
     ui.text(tab_help(app.tab), style: faint)
     ui.text("1-4 tabs  o order  s stock  e edit  u undo  r redo  ? help  q quit", style: faint)
   }
@@ -85,6 +86,17 @@ fn status_line(app: App) {
     none => ui.label(
       if app.selected_item() is some(item) { sheets.uses_line(app.job.value, item) } else { "" }
     )
+  }
+}
+
+// These are apart from the status line, so that no notice can hide them.
+fn set_aside_notes(app: App) {
+  if app.selected_item() is some(id) and sheets.mark_line(app.job.parts.items[id]) is some(text) {
+    ui.text(text, style: caution)
+  }
+
+  if app.tab is :assemble | :buy and sheets.set_aside_line(app.job.value) is some(text) {
+    ui.text(text, style: caution)
   }
 }
 

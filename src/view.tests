@@ -1,6 +1,8 @@
 // A Session runs the view with no terminal.
 import ./demand { Count }
-import ./samples { Sketch, Small, bike, bolt, contents, count_in, example, hub, small_bike, wheel }
+import ./samples {
+  Sketch, Small, bike, bolt, contents, count_in, example, hub, marked, small_bike, wheel,
+}
 
 const up = "\x1b[A"
 const down = "\x1b[B"
@@ -125,15 +127,40 @@ test "the tree shows each item's own numbers" (sketch: Sketch, order: Small) {
     if count_in(job.parts, bike, line.parent) == 0 { continue }
     item = job.parts.items[line.child]
     needed = job.plan.supplies[line.child].needed
-    numbers: List<Int> = [
-      line.quantity,
-      count_in(job.parts, bike, line.child),
-      item.stock,
-      needed,
-      if item.to_check { needed } else { max(needed - item.stock, 0) },
+    numbers: List<Text> = [
+      line.quantity.with_commas(),
+      count_in(job.parts, bike, line.child).with_commas(),
+      if item.to_check { "{item.stock}?" } else { "{item.stock}" },
+      needed.with_commas(),
+      (if item.to_check { needed } else { max(needed - item.stock, 0) }).with_commas(),
     ]
-    ending = " " + numbers.map(number => number.with_commas()).join(" ")
+    ending = " " + numbers.join(" ")
     expect editor.screen.lines().any(row => row.contains(item.name) and row.ends_with(ending))
+  }
+}
+
+test "a marked count has a question mark, which is explained when it's selected" {
+  var editor = Editor.open(Job(marked(small_bike([(wheel, 4), (hub, 2)]), [wheel]), 3).to_json())
+  editor.press(each("1", "2"))
+  editor.select("Hub")
+  expect editor.shows(" 4?") and not editor.shows(" 2?") and not editor.shows("set aside")
+  editor.select("Wheel")
+  expect editor.shows("4? may lack a part, and is set aside. Press s to count the complete ones.")
+  editor.press("s")
+  expect editor.shows("complete by today's breakdown")
+  editor.press("\r")
+  expect not editor.shows("4?") and not editor.shows("set aside")
+}
+
+test "both lists say how many assemblies are set aside, even if they're empty" {
+  parts = small_bike([(wheel, 4), (hub, 2)])
+  ids: List<Size> = [wheel, hub]
+  order = each(0, 3)
+  tab = each("3", "4")
+  for count, said in ["", "1 assembly is set aside", "2 assemblies are set aside"] {
+    var editor = Editor.open(Job(marked(parts, ids[..count]), order).to_json())
+    editor.press(tab)
+    expect if count == 0 { not editor.shows("set aside") } else { editor.shows(said) }
   }
 }
 
