@@ -95,6 +95,10 @@ fn design_changes(parts: Breakdown) -> List<(Command, List<(Question, Text)>)> {
     for item in parts.items {
       changes.push((:add(parent, :assembly), [(:item_name, item.name)]))
     }
+
+    for kind in [Kind.assembly, :part(Pack {})] {
+      changes.push((:add(parent, kind), [(:item_name, "New {parts.items.size}")]))
+    }
   }
 
   for at, line in parts.lines {
@@ -113,19 +117,85 @@ test "no change leaves finished stock with the wrong parts without saying so" (s
   before = Job(sketch.breakdown(), 2)
   for (command, typed) in design_changes(before.parts) {
     outcome = command.answered(before, typed) catch _ { continue }
+
+    // A new item makes a difference if it's added, but not if it's only a new grouping.
+    compared = if command is :add(_, _) { outcome.job.parts } else { before.parts }
     for id, item in before.parts.items {
-      differs = before.parts.by_name().filter(inner => {
+      differs = compared.by_name().filter(inner => {
         count_in(before.parts, id, inner) != count_in(outcome.job.parts, id, inner)
       })
 
       is_named = (outcome.warning else "").contains("{item.stock} × {item.name}")
-      if item.stock > 0 and differs.any(inner => not before.parts.is_assembly(inner)) {
+      if item.stock > 0 and differs.any(inner => not compared.is_assembly(inner)) {
         expect is_named
       }
 
       if command is not :dissolve(_) and (item.stock == 0 or differs.is_empty()) {
         expect not is_named
       }
+    }
+  }
+}
+
+// The model: how many of each item are among the bought parts of one `whole`.
+fn parts_in(parts: Breakdown, whole: Id) -> List<Int> {
+  List.filled_by(parts.items.size, id => if parts.is_assembly(id) {
+    0
+  } else {
+    count_in(parts, whole, id)
+  })
+}
+
+// `held` may be from before some of the items were listed.
+fn lacks_a_part(held: [Int], needed: [Int]) -> Bool {
+  for id, count in needed {
+    if count > (held.get(id) else 0) { return true }
+  }
+
+  false
+}
+
+test "a change marks just the finished stock that then lacks a part, and says so" (sketch: Sketch) {
+  before = Job(sketch.breakdown(), 2)
+  for (command, typed) in design_changes(before.parts) {
+    outcome = command.answered(before, typed) catch _ { continue }
+    after = outcome.job.parts
+    warning = outcome.warning else ""
+    set_aside = warning.lines().first_where(line => line.contains("set aside until")) else ""
+    complete = warning.lines().first_where(line => line.contains("count as complete")) else ""
+    for id, item in before.parts.items {
+      lacks = item.stock > 0 and lacks_a_part(parts_in(before.parts, id), parts_in(after, id))
+      expect after.items[id] == Item { ..item, to_check: item.to_check or lacks }
+      if lacks { expect set_aside.contains("{item.stock} × {item.name}") }
+      expect not (if after.items[id].to_check { complete } else { set_aside }).contains(item.name)
+    }
+  }
+}
+
+// This follows what's really in the finished assemblies, which only a count brings up to date.
+test "after any edits and reopenings, the lists rely on no assembly that lacks a part" (
+  sketch: Sketch,
+  steps: List<(u16, Small)>,
+) {
+  var job = Job(sketch.breakdown(), 2)
+  var built_with = List.filled_by(job.parts.items.size, id => parts_in(job.parts, id))
+  for (choice, other) in steps.first_items(12) {
+    id = choice % job.parts.items.size
+    changes = design_changes(job.parts)
+    step: (Command, List<(Question, Text)>) = match other {
+      0 => (:count_stock(id), [(:stock, "2")])
+      1 => (:edit_item(id), [(:item_name, "Name {choice}")])
+      else => changes[choice % changes.size]
+    }
+
+    (command, typed) = step
+    outcome = command.answered(job, typed) catch _ { continue }
+    job = Job.from_json(outcome.job.to_json())
+    built_with.grow_to(job.parts.items.size, [])
+    if command is :count_stock(_) { built_with[id] = parts_in(job.parts, id) }
+    for whole, supply in job.plan.supplies {
+      expect supply.from_shelf == 0
+        or not lacks_a_part(built_with[whole], parts_in(job.parts, whole))
     }
   }
 }
