@@ -24,6 +24,18 @@ pub fn Item.usable_stock(self) -> Count {
   if @to_check { 0 } else { @stock }
 }
 
+// It's the same item with the same count. It may have gained a mark, but hasn't lost one.
+pub spec fn is_kept(before: Item, after: Item) -> Bool {
+  after.name == before.name
+    and after.kind == before.kind
+    and after.stock == before.stock
+    and (after.to_check or not before.to_check)
+}
+
+pub spec fn are_kept(before: [Item], after: [Item]) -> Bool {
+  after.size == before.size and every id, item in before { is_kept(item, after[id]) }
+}
+
 // Why a breakdown, or a change to one, isn't allowed.
 pub type Refusal =
   | no_product
@@ -175,6 +187,9 @@ fn typed_key(name: Str) -> Text {
 pub fn Breakdown.check_name(self, id: Id, name: Str) fails Refusal {
   if @find(name) is some(other) and other != id { fail Refusal.name_taken(@items[other].name) }
 }
+
+// Marks an assembly that has finished ones on the shelf.
+pub fn Breakdown.set_aside(edit self, id: Id) { @items[id].to_check = true }
 
 // Returns the position in `lines` of the one that puts `child` into `parent`.
 pub fn Breakdown.find_line(self, parent: Id, child: Id) -> Size? {

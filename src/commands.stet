@@ -1,6 +1,6 @@
 // The changes that the user can ask for: what each one asks, and what it does with the answers.
 import text_search
-import ./breakdown { Breakdown, Item, Kind, Pack, Refusal }
+import ./breakdown { Breakdown, Item, Kind, Pack, Refusal, are_kept, is_kept }
 import ./demand { product }
 import ./edits
 import ./form { Field, Form, no_price }
@@ -148,10 +148,13 @@ pub fn Command.run(self, job: Job, answers: Form) -> Outcome {
     result.job.order == if self is :set_order { answers.count(:order) } else { job.order }
   }
 
-  // No name, stock count, pack or price changes, but for the item that's counted or edited.
+  // No name, stock count, pack or price changes, and no mark is cleared, but for the item that's
+  // counted or edited.
   claim if succeeds and self is not :delete_item(_) {
     every id, item in was.items {
-      self == :count_stock(id) or self == :edit_item(id) or now.items.get(id) == item
+      self == :count_stock(id)
+        or self == :edit_item(id)
+        or (id < now.items.size and is_kept(item, now.items[id]))
     }
   }
 
@@ -189,20 +192,21 @@ pub fn Command.run(self, job: Job, answers: Form) -> Outcome {
                 quantity: answers.quantity(:quantity),
               },
             ]
-          and now.items
-            == if listed is none {
-              was.items + [Item { name: answers.name(), kind }]
-            } else {
-              was.items
-            }
+          and if listed is none {
+            are_kept(was.items + [Item { name: answers.name(), kind }], now.items)
+          } else {
+            are_kept(was.items, now.items)
+          }
       }
-      :set_quantity(at) => now.items == was.items
+      :set_quantity(at) => are_kept(was.items, now.items)
         and now.lines == was.lines.with_item_at(at, Line {
           ..was.lines[at],
           quantity: answers.quantity(:quantity),
         })
       :remove(at) => now.items == was.items and now.lines == was.lines.without(at)
-      :move(at, target) => now == regroup.move(was, at, answers.quantity(:quantity), target)
+      :move(at, target) => are_kept(was.items, now.items)
+        and now.per_product == was.per_product
+        and now.lines == regroup.move(was, at, answers.quantity(:quantity), target).lines
       :extract(parent, children) =>
         now == regroup.extract(was, parent, children, answers.name(), answers.quantity(:quantity))
       :dissolve(at) => now == regroup.dissolve(was, at)
@@ -224,7 +228,8 @@ pub fn Command.run(self, job: Job, answers: Form) -> Outcome {
     :add(parent, kind) => add(job, parent, kind, answers)
     :set_quantity(at) => {
       line = Line { ..job.parts.lines[at], quantity: answers.quantity(:quantity) }
-      after = edits.set_quantity(job.parts, at, line.quantity)
+      edited = edits.set_quantity(job.parts, at, line.quantity)
+      after = edits.mark_lacking(job.parts, edited, line.child)
       redesigned(
         job,
         after,
@@ -244,7 +249,8 @@ pub fn Command.run(self, job: Job, answers: Form) -> Outcome {
     }
     :move(at, target) => {
       line = job.parts.lines[at]
-      after = regroup.move(job.parts, at, answers.amount(line.quantity), target)
+      moved = regroup.move(job.parts, at, answers.amount(line.quantity), target)
+      after = edits.mark_lacking(job.parts, moved, line.child)
       summary = "Moved {name(after, line.child)} into {name(after, target)}."
       redesigned(job, after, Line { ..line, parent: target }, summary)
     }
@@ -306,12 +312,13 @@ fn add(job: Job, parent: Id, kind: Kind, answers: Form) -> Outcome {
     quantity: answers.quantity(:quantity),
   }
 
-  after = if listed is none {
+  edited = if listed is none {
     edits.add_item(job.parts, parent, item, line.quantity)
   } else {
     edits.add_line(job.parts, line)
   }
 
+  after = edits.mark_lacking(job.parts, edited, line.child)
   redesigned(job, after, line, "Added {counted(after, line)} to {name(after, parent)}.")
 }
 
@@ -322,16 +329,30 @@ fn changed(before: Job, take after: Breakdown, summary: Str) -> Outcome fails Re
 // The outcome of a change to where the item on `line` is used, or how many of it.
 fn redesigned(before: Job, take after: Breakdown, line: Line, summary: Str) -> Outcome
     fails Refusal {
-  outdated = edits.outdated_stock(before.parts, after, line.child)
-    .map(id => "{after.items[id].stock} × {name(after, id)}")
-  var outcome = changed(before, after, summary)
-  outcome.place = Place { parent: line.parent, item: line.child }
-  if not outdated.is_empty() {
-    outcome.warning =
-      "Check the shelf: {outdated.join(", ")} built the old way will count as complete."
+  warning = shelf_warning(after, edits.outdated_stock(before.parts, after, line.child))
+  outcome = changed(before, after, summary)
+  Outcome { ..outcome, warning, place: Place { parent: line.parent, item: line.child } }
+}
+
+// An assembly that an earlier change set aside doesn't count as complete, whatever this one did.
+fn shelf_warning(parts: Breakdown, outdated: [Id]) -> Text? {
+  var set_aside = List<Text>(), complete = List<Text>()
+  for id in outdated {
+    item = parts.items[id]
+    edit group = if item.to_check { set_aside } else { complete }
+    group.push("{item.stock} × {item.name}")
   }
 
-  outcome
+  var lines = List<Text>()
+  if not set_aside.is_empty() {
+    lines.push("To check, and set aside until counted: {set_aside.join(", ")}.")
+  }
+
+  if not complete.is_empty() {
+    lines.push("Check the shelf: {complete.join(", ")} built the old way will count as complete.")
+  }
+
+  if lines.is_empty() { none } else { lines.join("\n") }
 }
 
 fn name(parts: Breakdown, id: Id) -> Str { parts.items[id].name }

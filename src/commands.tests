@@ -1,7 +1,8 @@
 import ./breakdown { Name }
 import ./form { Question }
 import ./samples {
-  Sketch, Small, assembly, bike, bolt, bought, count_in, hub, line_at, marked, small_bike, wheel,
+  Sketch, Small, assembly, bike, bolt, bought, count_in, hub, line_at, marked, small_bike, unmarked,
+  wheel,
 }
 
 fn order_of(count: Size) -> Job {
@@ -66,8 +67,20 @@ test "an assembly on the shelf is named when it goes out of date, even while it 
   no_wheels = Command.dissolve(line_at(before.parts, bike, wheel)).answered(before, []).job
   more_bolts = Command.set_quantity(line_at(no_wheels.parts, hub, bolt))
     .answered(no_wheels, [(:quantity, "3")])
-  expect more_bolts.warning
-    == "Check the shelf: 1 × Wheel built the old way will count as complete."
+  expect more_bolts.warning == "To check, and set aside until counted: 1 × Wheel."
+  expect more_bolts.job.parts.items[wheel].to_check
+}
+
+test "a move sets aside what gains the part, and only warns of what loses it" {
+  before = Job(small_bike([(bike, 1), (wheel, 3), (hub, 2)]), 3)
+  with_rack = Command.add(bike, :assembly).answered(before, [(:item_name, "Rack")]).job
+  rack = before.parts.items.size
+  stocked = Command.count_stock(rack).answered(with_rack, [(:stock, "4")]).job
+  moved = Command.move(line_at(stocked.parts, hub, bolt), rack).answered(stocked, [])
+  expect moved.job.parts.items.filter(item => item.to_check).map(item => item.name) == ["Rack"]
+  expect moved.warning
+    == "To check, and set aside until counted: 4 × Rack.\n"
+      + "Check the shelf: 2 × Hub, 3 × Wheel built the old way will count as complete."
 }
 
 test "dissolving warns just when it leaves finished ones that nothing uses" {
@@ -259,7 +272,7 @@ test "an addition is refused only if it's there already, or would contain itself
         continue
       }
 
-      expect is_allowed and after.items == parts.items
+      expect is_allowed and unmarked(after) == unmarked(parts)
       expect count_in(after, parent, child) == count_in(parts, parent, child) + 3
     }
   }

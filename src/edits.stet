@@ -1,6 +1,7 @@
 // Changes to the design, and to what's known about an item. Each returns a new breakdown, so one
 // that's refused leaves the old one as it was. The claims say that nothing else in it changes.
-import ./breakdown { Breakdown, Item, Refusal }
+import big { Integer }
+import ./breakdown { Breakdown, Item, Refusal, are_kept }
 import ./demand { product }
 import ./levels { Id, Line, Quantity }
 
@@ -91,27 +92,46 @@ pub fn delete_item(parts: Breakdown, id: Id) -> Breakdown {
   Breakdown(items, lines)
 }
 
+// Marks the finished stock that needs more of some bought part after a change than before it. The
+// change may only be to lines that have `item` as their child. What's in `item` is then as it was,
+// so an assembly lacks a part just when it holds more of `item`, and that has a part in it.
+pub fn mark_lacking(before: Breakdown, take after: Breakdown, item: Id) -> Breakdown {
+  claim are_kept(after.items, result.items)
+  claim result.lines == after.lines and result.per_product == after.per_product
+
+  has_parts = not after.is_assembly(item)
+    or not holdings(after, id => not after.is_assembly(id))[item].is_zero()
+  if not has_parts { return after }
+
+  held = holdings(before, id => id == item)
+  holds = holdings(after, id => id == item)
+  var marked = after
+  for id, was in before.items {
+    if was.stock > 0 and holds[id].compare(held[id]) > 0 { marked.set_aside(id) }
+  }
+
+  marked
+}
+
 // Returns the assemblies with finished ones on the shelf that hold a different number of `item`
 // after a change than before it. Those were built to the old design. One that the product doesn't
 // use now is among them, since it can be put back.
 pub fn outdated_stock(before: Breakdown, after: Breakdown, item: Id) -> List<Id> {
-  held = holdings(before, item)
-  holds = holdings(after, item)
-  before.by_name().filter(id => before.items[id].stock > 0 and held[id] != holds[id] and id != item)
+  held = holdings(before, id => id == item)
+  holds = holdings(after, id => id == item)
+  before.by_name().filter(id => before.items[id].stock > 0 and held[id] != holds[id])
 }
 
-// Returns how many of `item` are in one of each item, at any depth. That's none if it's too many to
-// count, which it can be only in an assembly that the product doesn't use.
-fn holdings(parts: Breakdown, item: Id) -> List<Int?> {
-  var held = List<Int?>.filled(parts.items.size, 0)
-  if item < held.size { held[item] = 1 }
-
+// Returns how many of the counted items are in one of each item, at any depth. In an assembly that
+// the product doesn't use, that may not fit in an Int.
+fn holdings(parts: Breakdown, is_counted: fn(Id) -> Bool) -> List<Integer> {
+  var held =
+    List.filled_by(parts.items.size, id => Integer.from_int(if is_counted(id) { 1 } else { 0 }))
   var bottom_up = parts.lines
   bottom_up.sort_by_int(line => -parts.levels[line.parent])
-  for line in bottom_up { held[line.parent] = held_with(held, line) }
-  held
-}
+  for line in bottom_up {
+    held[line.parent] = held[line.parent].add(held[line.child].mul_int(line.quantity))
+  }
 
-fn held_with(held: [Int?], line: Line) -> Int? {
-  line.quantity.checked_mul(try held[line.child])?.checked_add(try held[line.parent])
+  held
 }

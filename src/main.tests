@@ -3,7 +3,7 @@ import sockets { FakeSignals }
 import system { FakeDisk, FakeEnv, FakeLog, FakeStdin, FakeStdout }
 import tasks
 import unix { FakeTerminal }
-import ./samples { bolt, contents, frame, small_bike, spoke }
+import ./samples { bolt, contents, frame, small_bike, spoke, wheel }
 
 with Env = FakeEnv { vars: Map(), arguments: ["bike.json"] },
   Fs, Disk, FileInfo, FileControl = FakeDisk.new(),
@@ -166,4 +166,17 @@ test "a regrouping is saved with the same order, stock and shopping list" {
   expect contents(after.parts, "Bike") == "1 Frame, 2 Hub, 2 Kit, 72 Spoke"
   expect after.order == before.order and after.parts.items.first_items(7) == before.parts.items
   expect after.plan.supplies[spoke..=frame] == before.plan.supplies[spoke..=frame]
+}
+
+test "what a change sets aside is still set aside after quitting" {
+  run_as_written()
+  Fs.files["bike.json"] = Job(small_bike([(wheel, 4)]), 3).to_json().into_bytes()
+  Stdin.after(1s, "\x1b[B".repeat(3) + "aRim\rq")
+  expect main() == 0
+
+  Env.arguments = ["bike.json", "--print"]
+  expect main() == 0
+    and Stdout.out.ends_with(
+      "Total cost: 1,012.00 + 1 unpriced part\n\nTo check, and not used above\nWheel  4\n"
+    )
 }

@@ -1,5 +1,5 @@
 // Changes to how the parts are grouped, which leave the number of each per product as it was.
-import ./breakdown { Breakdown, Item, Name, Refusal, are_distinct, are_per_product }
+import ./breakdown { Breakdown, Item, Name, Refusal, are_distinct, are_per_product, is_kept }
 import ./demand { nothing_less_will_do, used, used_by }
 import ./levels { Id, Line, Quantity }
 
@@ -18,9 +18,10 @@ pub spec fn only_at(parent: Int, child: Int, at_parent: Int, at_child: Int, amou
 // What any regrouping keeps: every item with its stock, and the number of each bought part per
 // product. It adds no stock and no parts.
 pub spec fn is_regrouped(before: Breakdown, after: Breakdown) -> Bool {
-  before.items.is_prefix_of(after.items) and every id, item in after.items {
+  before.items.size <= after.items.size and every id, item in after.items {
     if id < before.items.size {
-      item.kind is :assembly or after.per_product[id] == before.per_product[id]
+      is_kept(before.items[id], item)
+        and (item.kind is :assembly or after.per_product[id] == before.per_product[id])
     } else {
       item.kind is :assembly and item.stock == 0
     }

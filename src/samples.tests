@@ -54,6 +54,10 @@ pub fn marked(parts: Breakdown, ids: [Id]) -> Breakdown {
   Breakdown(items, parts.lines) catch e { panic("{e}") }
 }
 
+pub fn unmarked(parts: Breakdown) -> List<Item> {
+  parts.items.map(item => Item { ..item, to_check: false })
+}
+
 pub fn line_at(parts: Breakdown, parent: Id, child: Id) -> Size {
   parts.find_line(parent, child) else panic("there's no such line")
 }

@@ -1,4 +1,5 @@
 // A Session runs the view with no terminal.
+import ./breakdown { Item }
 import ./demand { Count }
 import ./samples {
   Sketch, Small, bike, bolt, contents, count_in, example, hub, marked, small_bike, wheel,
@@ -318,20 +319,20 @@ test "adding to a closed assembly opens it" {
 test "a change to an assembly that's on the shelf comes with a warning" {
   var editor = Editor([(wheel, 4)])
   editor.press("{down}{down}{down}aRim\r")
-  expect editor.shows("Check the shelf: 4 × Wheel built the old way")
+  expect editor.shows("To check, and set aside until counted: 4 × Wheel.")
   editor.press("{down}4")
-  expect editor.shows("Check the shelf")
+  expect editor.shows("To check")
   editor.press(escape)
-  expect not editor.shows("Check the shelf")
+  expect not editor.shows("To check")
 }
 
 test "a change that's redone comes with its warning again" {
   var editor = Editor([(wheel, 4)])
   editor.press("{down}{down}{down}aRim\ru")
-  expect not editor.shows("Check the shelf")
+  expect not editor.shows("To check")
   editor.press("r")
   expect editor.shows(
-    "Redone: Added 1 × Rim to Wheel.\nCheck the shelf: 4 × Wheel built the old way"
+    "Redone: Added 1 × Rim to Wheel.\nTo check, and set aside until counted: 4 × Wheel."
   )
 }
 
@@ -498,7 +499,7 @@ test "a move shows what it will do, and is refused if that's a fraction" {
   expect editor.shows("That needs a fraction") and editor.app.past.is_empty()
   editor.press("{clear}4\r")
   expect editor.contents("Wheel") == "2 Bolt, 1 Hub, 36 Spoke"
-  expect editor.cursor.contains("Bolt * 2 10") and editor.shows("Check the shelf: 1 × Wheel")
+  expect editor.cursor.contains("Bolt * 2 10") and editor.shows("until counted: 1 × Wheel")
 }
 
 test "a move of an assembly into itself isn't shown as one that will work" {
@@ -563,7 +564,7 @@ test "no regrouping changes the parts in a bicycle, or their stock" (choices: Li
     editor.press(regrouping_keys[choice % regrouping_keys.size])
     after = editor.app.job.parts
     for id, item in before.parts.items {
-      expect after.items[id] == item
+      expect Item { ..after.items[id], to_check: false } == item
       expect item.kind is :assembly or after.per_product[id] == before.parts.per_product[id]
     }
   }
