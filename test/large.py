@@ -80,3 +80,20 @@ for shape in wide, deep:
     assert saved[-1] == {"name": "Bag", "stock": 0, "contains": {}}, saved[-1]
     check_printout(saved, cost)
     print(f"{shape.__name__}: {time.monotonic() - started:.1f} s")
+
+# Every assembly is on the shelf, and all are set aside when the deepest one gains a part.
+for shape in wide, deep:
+    items, _ = shape()
+    assemblies = [item for item in items if "contains" in item]
+    for item in assemblies:
+        item["stock"] = 1
+        item["contains"].pop("bolt", None)  # This leaves the deepest one at the end of the tree.
+    with open("job.json", "w") as file:
+        json.dump({"order": 3, "items": items}, file)
+    started = time.monotonic()
+    type_keys(f"{END}aNut\rur2341q")
+    printed = subprocess.run([PROGRAM, "job.json", "--print"], capture_output=True, check=True)
+    _, set_aside = printed.stdout.decode().split("To check, and not used above\n")
+    rows = [row.rsplit(None, 1) for row in set_aside.splitlines()]
+    assert rows == sorted([item["name"], "1"] for item in assemblies), len(rows)
+    print(f"{shape.__name__}, set aside: {time.monotonic() - started:.1f} s")
