@@ -310,6 +310,15 @@ test "both of two spellings in a file can be edited" {
   expect item.name == name and item.kind == :part(Pack { price: 7.40 })
 }
 
+test "the edit form keeps the spaces in a name that can't be seen" {
+  name = each("Bolt\u{a0}M6", "Bolt M6\u{200b}")
+  var editor = Editor.open(two_spellings.replace("Bolt  M6", name))
+  editor.press("2")
+  editor.select(name)
+  editor.press("e\t9\r")
+  expect editor.app.job.parts.items[2] == Item { name, kind: :part(Pack {}), stock: 9 }
+}
+
 test "adding to a closed assembly opens it" {
   var editor = Editor()
   editor.press("{down}{down}{down}{left}aRim\r")
