@@ -5,8 +5,8 @@ None.
 
 ## Rules that must always hold
 1. Stock is counted once, however many branches use the part.
-2. A finished subassembly on the shelf that isn't marked "to check" is used before its parts: I never
-   assemble or buy for one that I already have.
+2. A finished subassembly on the shelf that isn't marked "to check" is used before its parts: I
+   never assemble or buy for one that I already have.
 3. If I follow the lists I never run short, and I buy the fewest whole packs that cover the shortage.
    The cost is what those packs cost.
 4. Regrouping never changes how many of each part go into one bicycle. If that would take a
@@ -21,11 +21,11 @@ None.
 
 ## Other rules
 - A file has one finished product, and those on the shelf count toward the order.
-- A change marks an assembly "to check" if it then needs more of some bought part, at any depth, and
-  has finished ones on the shelf. That includes the product, and assemblies that aren't in use. The
-  warning names them. One that's changed but needs no more of anything is only warned about.
-- A marked assembly keeps its count, shown as `1?`, but the plan takes none from the shelf. Assemble
-  and Buy say how many assemblies are marked, and the printout ends with their names and counts.
+- A change marks the product, and assemblies that aren't in use, like any others. Its warning names
+  the assemblies that are set aside, even if an earlier change marked them. One that isn't marked,
+  and is changed but needs no more of any bought part, is named as counting as complete.
+- Assemble and Buy say how many different assemblies are marked, used or not, and not how many of
+  them are on the shelf. The printout lists them in order of name.
 - Only `s`, even with the same number, or a stock count typed into the edit form clears a mark. Undo
   and redo restore marks.
 - The file has `"to_check": true` on a marked assembly only. On a count of 0 it's dropped, and on a

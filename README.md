@@ -30,15 +30,27 @@ the finished product, an item with `contains` is an assembly, and any other is b
 `m`, `g` and `x` regroup. Moving 6 bolts from the bicycle into its 2 brake sets puts 3 in each, and
 moving 5 is refused.
 
+## Finished stock to check
+
+If a change makes an assembly need more of some bought part, at any depth, the finished ones on the
+shelf are marked "to check". Their count is kept and shown as `1?`, but the lists don't use them,
+and the printout names them at its end. Press `s` and enter how many are complete by today's
+breakdown. In the file, the mark is `"to_check": true`.
+
+There are two limits:
+- A count is taken on trust. The editor can't see whether the ones that you count are complete.
+- Changes that you make to the file by hand mark nothing.
+
 ## What's proved
 
 For every plan that the editor works out (src/demand.stet and src/plan.stet):
 - An item's need is added up over all of its branches, and its stock is taken from that once.
+  None is taken of an assembly that's marked to check, and all other stock is used first.
 - Only the assemblies that the shelf can't supply call for their parts, and no other way of filling
   the order could assemble fewer of anything, or be short of less.
 - What's on the shelf, built and bought covers all that's used. Each purchase is the fewest whole
   packs that cover the shortage, and the total is what the packs that have a price cost. This takes
-  each finished assembly on the shelf to hold what the breakdown says now (see NOTES.md).
+  each finished assembly that isn't marked to hold what the breakdown says now.
 - The plan is the one for the current breakdown and order.
 - The lists have one row for each assembly to build and each part to buy, and no assembly comes
   before one that goes into it. Every part to buy that has no price is counted beside the total.
@@ -50,9 +62,13 @@ For every regrouping (src/regroup.stet, and on through src/commands.stet and src
 - The parts go where you asked, and every other line is left alone.
 
 For every command (src/edits.stet, src/commands.stet and src/app.stet):
-- It makes the change that its form's answers ask for, and no other. Only setting the order changes
-  the order, and only counting or editing an item changes that item. Deleting one leaves every other
-  assembly with the same contents, and clears the folds and marks.
+- It makes the change that its form's answers ask for, and no other, apart from marking stock to
+  check. Only setting the order changes the order, and only counting or editing an item changes its
+  name, count, pack or price. Deleting one leaves every other assembly with the same contents, and
+  clears the folds and the lines that were picked for regrouping.
+- Only adding, moving or changing a quantity can mark stock to check. Which assemblies they mark is
+  only tested. Counting an item clears its mark, and so does typing a count into its edit form. No
+  other command does.
 - When you edit or count an item, or change a quantity or the order, a field that you leave alone
   keeps its value. Reading what you do type, and finding an item by its name, are only tested.
 - One that's refused leaves the job and its history as they were. One that's accepted becomes the
@@ -60,8 +76,8 @@ For every command (src/edits.stet, src/commands.stet and src/app.stet):
   leaves undo and redo as they were.
 
 For the file (src/job.stet, src/storage.stet and src/main.stet):
-- A saved file never opens with a different order, items or quantities. That it opens at all is
-  only tested.
+- A saved file never opens with a different order, items, marks or quantities. That it opens at all
+  is only tested.
 - The editor starts with the job in the file, and `--print` prints that job's lists. A file that
   can't be read, or isn't a job, is refused before anything is saved.
 - A change counts as unsaved until a save of the editor's job succeeds. When the screen ends, a last
@@ -84,9 +100,15 @@ The proofs are about calls that return, so they don't rule out a panic.
 - The text of the lists and the tree, their order by name, and that case and stray spaces don't
   count in a typed name.
 - The keys: that each starts the right command on the selected item, and that Esc cancels it.
+- That a change marks just the finished stock that then lacks a part. That's compared with a slow
+  count after each kind of change. Another test follows what's really in each finished assembly
+  through runs of edits, counts and reopenings, and checks that the lists never rely on one that
+  lacks a part.
+- How marks are shown and printed.
 - The warnings about finished stock, which are compared with a slow count after each kind of change.
   No regrouping changes the shopping list without one, and redo repeats it.
 - That the preview of a move agrees with the move.
 - When saves happen, the NOT SAVED message, and what a failing disk, a power cut, a signal or two
   editors on one file leave behind.
-- Size: test/large.py runs each command on a breakdown 20,000 items wide, and on one as deep.
+- Size: test/large.py runs each command on a breakdown 20,000 items wide, and on one as deep,
+  and sets aside 20,000 assemblies at once.
