@@ -14,10 +14,16 @@ None.
 5. No assembly contains itself, at any depth.
 6. My work is never lost without my being told, and a file that can't be read is never overwritten.
 7. A change does only what I asked. What I didn't retype, the other items and lines, and the order
-   stay as they were, apart from the marks of rule 8.
+   stay as they were, apart from the marks of rule 8. A delivery, a build or a handover changes only
+   the counts that it's about, and a handover the order too.
 8. The lists never rely on a finished assembly that an edit has left lacking a part, until I count
    it again, even after I quit and reopen.
 9. Marking never changes a stock count.
+10. A build never makes or loses a part. For each bought part, the loose ones plus those inside
+    finished assemblies, by today's breakdown, come to the same before and after. No count goes
+    below 0.
+11. Recording a build of no more than Assemble lists never changes what I have to buy.
+12. A build or a handover never uses stock that's marked to check, and a build never adds to it.
 
 ## Other rules
 - A file has one finished product, and those on the shelf count toward the order.
@@ -49,8 +55,14 @@ None.
 - An assembly that's used in several branches is shown open in one of them at a time.
 - An assembly that's left with no contents stays, marked "(empty)", and is built from nothing.
 - An item that's removed from the tree, or dissolved, stays on the Stock tab until it's deleted.
-  Its stock isn't used, and finished assemblies are never taken apart for their parts.
-- A change, or a file, is refused if a count or a cost in cents wouldn't fit in 63 bits.
+  The lists don't use its stock, and finished assemblies are never taken apart for their parts.
+- `p` on an assembly, `b` on a bought part or a marked assembly, and `h` on a marked product are
+  refused at the key, with no form. Like the other keys that edit, all four are off during a move.
+- A build's form shows what would be built along the way even if parts are short. Enter names the
+  short parts. Both lists are in order of name, and give the first eight and then how many more.
+- A build warns, with the new total, if any part has more packs to buy, even one with no price.
+- A change, or a file, is refused if a count or a cost in cents wouldn't fit in 63 bits. That goes
+  for the number of each item that a build takes too, so the most that its form shows stops there.
 - A file with a field that the editor doesn't know is refused, since a save would drop it. So is one
   whose contents aren't spelled exactly as those items are listed.
 - If something else changes the file while it's open, the editor doesn't overwrite it. While a save
