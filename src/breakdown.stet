@@ -48,6 +48,7 @@ pub type Refusal =
   | fraction(count: Int, item: Text, copies: Int, assembly: Text)
   | too_many(Text)
   | too_costly
+  | not_bought(Text)
 
 pub Refusal is Shown {
   fn text(self) -> Text {
@@ -63,6 +64,7 @@ pub Refusal is Shown {
         "That needs a fraction: {count} × {item} won't divide among {copies} × {assembly}."
       :too_many(name) => "That's more of {name} than can be counted."
       :too_costly => "The cost is more than can be counted."
+      :not_bought(name) => "{name} is an assembly, so it isn't delivered. Press b to build it."
     }
   }
 }
@@ -190,6 +192,8 @@ pub fn Breakdown.check_name(self, id: Id, name: Str) fails Refusal {
 
 // Marks an assembly that has finished ones on the shelf.
 pub fn Breakdown.set_aside(edit self, id: Id) { @items[id].to_check = true }
+
+pub fn Breakdown.set_stock(edit self, id: Id, stock: Count) { @items[id].stock = stock }
 
 // Returns the position in `lines` of the one that puts `child` into `parent`.
 pub fn Breakdown.find_line(self, parent: Id, child: Id) -> Size? {

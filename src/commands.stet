@@ -8,6 +8,7 @@ import ./job { Job }
 import ./levels { Id, Line }
 import ./outline { Place }
 import ./regroup
+import ./shelf
 
 // An `at` is a position in the breakdown's lines.
 pub type Command =
@@ -21,11 +22,21 @@ pub type Command =
   | move(at: Size, target: Id)
   | extract(parent: Id, children: List<Id>)
   | dissolve(at: Size)
+  | receive(Id)
 
 // A job after a command, what to tell the user about it, and where the cursor should go.
 pub data Outcome { job: Job, summary: Text, warning: Text? = none, place: Place? = none }
 
-// A command whose form has no fields runs without asking.
+// Returns why the command will be refused whatever the answers, if that's known before asking.
+fn Command.obstacle(self, job: Job) -> Refusal? {
+  items = job.parts.items
+  match self {
+    :receive(id) if items[id].kind is :assembly => :not_bought(items[id].name)
+    else => none
+  }
+}
+
+// A command whose form has no fields runs, or is refused, without asking.
 pub fn Command.form(self, job: Job) -> Form {
   // A field that's left alone gives the value that the job has now, so nothing has to be retyped.
   claim match self {
@@ -43,7 +54,15 @@ pub fn Command.form(self, job: Job) -> Form {
     :set_quantity(at) | :move(at, _) => result.quantity(:quantity) == job.parts.lines[at].quantity
     :add(_, _) | :extract(_, _) => result.quantity(:quantity) == 1
     :delete_item(_) | :remove(_) | :dissolve(_) => result.fields.is_empty()
+    // These offer what the lists say.
+    :receive(id) => if job.parts.is_assembly(id) {
+      result.fields.is_empty()
+    } else {
+      result.count(:packs) == job.plan.supplies[id].packs and result.count(:loose) == 0
+    }
   }
+
+  if @obstacle(job) is not none { return Form { title: "", fields: [] } }
 
   items = job.parts.items
   match self {
@@ -76,6 +95,13 @@ pub fn Command.form(self, job: Job) -> Form {
       fields: [Field { question: :item_name }, Field { question: :quantity, usual: "1" }],
     }
     :delete_item(_) | :remove(_) | :dissolve(_) => Form { title: "", fields: [] }
+    :receive(id) => Form {
+      title: "Receive {items[id].name}",
+      fields: [
+        Field { question: :packs, usual: "{job.plan.supplies[id].packs}" },
+        Field { question: :loose, usual: "0" },
+      ],
+    }
   }
 }
 
@@ -95,6 +121,8 @@ pub fn Command.hint(self, parts: Breakdown, answers: Form) -> Text {
         children.filter_map(child => parts.find_line(parent, child)).map(at => parts.lines[at])
       "These are shared out equally: {lines.map(line => counted(parts, line)).join(", ")}."
     }
+    :receive(id) if parts.items[id].kind is :part(pack) =>
+      "A pack holds {pack.size}. Both are added to the {parts.items[id].stock} on the shelf."
     else => ""
   }
 }
@@ -149,8 +177,8 @@ pub fn Command.run(self, job: Job, answers: Form) -> Outcome {
   }
 
   // No name, stock count, pack or price changes, and no mark is cleared, but for the item that's
-  // counted or edited.
-  claim if succeeds and self is not :delete_item(_) {
+  // counted or edited. The commands that record work have their own claims below.
+  claim if succeeds and self is not :delete_item(_) | :receive(_) {
     every id, item in was.items {
       self == :count_stock(id)
         or self == :edit_item(id)
@@ -210,8 +238,17 @@ pub fn Command.run(self, job: Job, answers: Form) -> Outcome {
       :extract(parent, children) =>
         now == regroup.extract(was, parent, children, answers.name(), answers.quantity(:quantity))
       :dissolve(at) => now == regroup.dissolve(was, at)
+      :receive(id) => not was.is_assembly(id)
+        and shelf.only_gains(
+          was,
+          now,
+          id,
+          shelf.pieces_in(was.items[id], answers.count(:packs)) + answers.count(:loose),
+        )
     }
   }
+
+  if @obstacle(job) is some(refusal) { fail refusal }
 
   match self {
     :set_order => {
@@ -262,6 +299,12 @@ pub fn Command.run(self, job: Job, answers: Form) -> Outcome {
       Outcome { ..outcome, place: Place { parent, item: group } }
     }
     :dissolve(at) => dissolve(job, at)
+    :receive(id) => {
+      after = shelf.receive(job.parts, id, answers.count(:packs), answers.count(:loose))
+      item = after.items[id]
+      pieces = item.stock - job.parts.items[id].stock
+      changed(job, after, "Received {pieces} × {item.name}, which makes {item.stock}.")
+    }
   }
 }
 

@@ -11,6 +11,8 @@ pub table Question | label: Str {
   stock            | "On the shelf"
   pack_size        | "Pack size"
   pack_price       | "Pack price"
+  packs            | "Packs"
+  loose            | "Loose pieces"
 }
 
 // A field that's left blank means `usual`, so that a number can be replaced by just typing.

@@ -48,6 +48,7 @@ fn editing_keys(edit app: App) {
     if app.tab is :stock and ui.is_pressed(:char('d')) { app.start(:delete_item(item)) }
     if ui.is_pressed(:char('s')) { app.start(:count_stock(item)) }
     if ui.is_pressed(:char('e')) or ui.is_pressed(:enter) { app.start(:edit_item(item)) }
+    if ui.is_pressed(:char('p')) { app.start(:receive(item)) }
   }
 
   if ui.is_pressed(:char('u')) { app.undo() }

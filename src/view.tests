@@ -523,6 +523,51 @@ test "dissolving a subassembly that's on the shelf comes with a warning" {
   expect editor.shows("Check the shelf: 4 × Wheel won't be used now")
 }
 
+// Opens the example, selects an item on the Stock tab and types the keys.
+fn Editor.on_example(name: Str, keys: Str) -> Editor {
+  var editor = Editor.open(example)
+  editor.press_on(name, keys)
+  editor
+}
+
+fn Editor.press_on(edit self, name: Str, keys: Str) {
+  _ = @row_on("2", name)
+  @press(keys)
+}
+
+fn Editor.counts(self, names: [Str]) -> List<Int> {
+  parts = @app.job.parts
+  names.map(name => parts.items[parts.find(name) else panic("{name} isn't listed")].stock)
+}
+
+test "a delivery offers the packs to buy, and adds what came to the count" {
+  var editor = Editor.open(example)
+  _ = editor.row_on(each("1", "2", "4"), "Spoke")
+  editor.press("p")
+  expect editor.shows("Packs 2 ") and editor.shows("Loose pieces 0 ")
+  editor.press("\r")
+  expect editor.shows("Received 200 × Spoke, which makes 320.")
+  editor.press("4")
+  expect editor.counts(["Spoke"]) == [320] and editor.costs("3,313.70")
+  expect not editor.shows("\nSpoke ")
+  editor.press("up1\t30\r")
+  expect editor.counts(["Spoke"]) == [250] and editor.costs("3,341.70")
+  expect editor.row_on("4", "Spoke") == "Spoke 288 250 38 1 100 28.00"
+}
+
+test "a part that isn't on the shopping list is offered no packs, and none changes nothing" {
+  var editor = Editor.on_example("Chain", "p")
+  expect editor.shows("Packs 0 ")
+  editor.press("\r")
+  expect editor.shows("Nothing changed.") and editor.app.past.is_empty()
+}
+
+test "an assembly can't be received" {
+  editor = Editor.on_example("Brake set", "p")
+  expect editor.shows("Brake set is an assembly") and editor.app.dialog is none
+  expect editor.app.past.is_empty()
+}
+
 test "the help fits an ordinary terminal, and takes the keys while it's open" {
   var editor = Editor()
   editor.press("{down}?d")
