@@ -201,20 +201,19 @@ pub fn App.group(edit self) {
 // Opens the command's dialog, or runs it if it has nothing to ask.
 pub fn App.start(edit self, command: Command) {
   spec was = (old @job).value
-  claim if command.form(was).fields.is_empty()
-      and command.run(was, command.form(was)) returns outcome {
+  claim if command.form(was).is_empty() and command.run(was, command.form(was)) returns outcome {
     has_accepted(old self, self, outcome.job)
   } else {
     has_same_work(old self, self)
   }
 
   // What's asked is this command's form for the job as it is now, so no field has a stale value.
-  claim if not command.form(was).fields.is_empty() {
+  claim if not command.form(was).is_empty() {
     @dialog == Dialog { command, form: command.form(was) }
   }
 
   form = command.form(@job.value)
-  if not form.fields.is_empty() {
+  if not form.is_empty() {
     @dialog = Dialog { command, form }
   } else if @attempt(command, form) is some(problem) {
     @refuse(problem)

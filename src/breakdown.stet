@@ -49,6 +49,7 @@ pub type Refusal =
   | too_many(Text)
   | too_costly
   | not_bought(Text)
+  | nothing_to_buy
 
 pub Refusal is Shown {
   fn text(self) -> Text {
@@ -65,6 +66,7 @@ pub Refusal is Shown {
       :too_many(name) => "That's more of {name} than can be counted."
       :too_costly => "The cost is more than can be counted."
       :not_bought(name) => "{name} is an assembly, so it isn't delivered. Press b to build it."
+      :nothing_to_buy => "There's nothing to buy."
     }
   }
 }

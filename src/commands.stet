@@ -8,6 +8,7 @@ import ./job { Job }
 import ./levels { Id, Line }
 import ./outline { Place }
 import ./regroup
+import ./sheets
 import ./shelf
 
 // An `at` is a position in the breakdown's lines.
@@ -23,6 +24,7 @@ pub type Command =
   | extract(parent: Id, children: List<Id>)
   | dissolve(at: Size)
   | receive(Id)
+  | receive_all
 
 // A job after a command, what to tell the user about it, and where the cursor should go.
 pub data Outcome { job: Job, summary: Text, warning: Text? = none, place: Place? = none }
@@ -32,11 +34,12 @@ fn Command.obstacle(self, job: Job) -> Refusal? {
   items = job.parts.items
   match self {
     :receive(id) if items[id].kind is :assembly => :not_bought(items[id].name)
+    :receive_all if job.plan.supplies.all(supply => supply.packs == 0) => :nothing_to_buy
     else => none
   }
 }
 
-// A command whose form has no fields runs, or is refused, without asking.
+// A command whose form is empty runs, or is refused, without asking.
 pub fn Command.form(self, job: Job) -> Form {
   // A field that's left alone gives the value that the job has now, so nothing has to be retyped.
   claim match self {
@@ -53,13 +56,14 @@ pub fn Command.form(self, job: Job) -> Form {
     }
     :set_quantity(at) | :move(at, _) => result.quantity(:quantity) == job.parts.lines[at].quantity
     :add(_, _) | :extract(_, _) => result.quantity(:quantity) == 1
-    :delete_item(_) | :remove(_) | :dissolve(_) => result.fields.is_empty()
+    :delete_item(_) | :remove(_) | :dissolve(_) => result.is_empty()
     // These offer what the lists say.
     :receive(id) => if job.parts.is_assembly(id) {
-      result.fields.is_empty()
+      result.is_empty()
     } else {
       result.count(:packs) == job.plan.supplies[id].packs and result.count(:loose) == 0
     }
+    :receive_all => result.is_empty() == job.plan.supplies.all(supply => supply.packs == 0)
   }
 
   if @obstacle(job) is not none { return Form { title: "", fields: [] } }
@@ -101,6 +105,11 @@ pub fn Command.form(self, job: Job) -> Form {
         Field { question: :packs, usual: "{job.plan.supplies[id].packs}" },
         Field { question: :loose, usual: "0" },
       ],
+    }
+    :receive_all => Form {
+      title: "Receive the whole shopping list",
+      fields: [],
+      note: "{parts_to_buy(job)}, in whole packs.\n{sheets.total_line(job)}",
     }
   }
 }
@@ -178,7 +187,7 @@ pub fn Command.run(self, job: Job, answers: Form) -> Outcome {
 
   // No name, stock count, pack or price changes, and no mark is cleared, but for the item that's
   // counted or edited. The commands that record work have their own claims below.
-  claim if succeeds and self is not :delete_item(_) | :receive(_) {
+  claim if succeeds and self is not :delete_item(_) | :receive(_) | :receive_all {
     every id, item in was.items {
       self == :count_stock(id)
         or self == :edit_item(id)
@@ -245,6 +254,7 @@ pub fn Command.run(self, job: Job, answers: Form) -> Outcome {
           id,
           shelf.pieces_in(was.items[id], answers.count(:packs)) + answers.count(:loose),
         )
+      :receive_all => shelf.gains_the_list(job, now)
     }
   }
 
@@ -305,6 +315,8 @@ pub fn Command.run(self, job: Job, answers: Form) -> Outcome {
       pieces = item.stock - job.parts.items[id].stock
       changed(job, after, "Received {pieces} × {item.name}, which makes {item.stock}.")
     }
+    :receive_all =>
+      changed(job, shelf.receive_all(job), "Received the shopping list of {parts_to_buy(job)}.")
   }
 }
 
@@ -396,6 +408,10 @@ fn shelf_warning(parts: Breakdown, outdated: [Id]) -> Text? {
   }
 
   if lines.is_empty() { none } else { lines.join("\n") }
+}
+
+fn parts_to_buy(job: Job) -> Text {
+  job.plan.supplies.count(supply => supply.packs > 0).with_noun("part")
 }
 
 fn name(parts: Breakdown, id: Id) -> Str { parts.items[id].name }

@@ -18,11 +18,15 @@ pub table Question | label: Str {
 // A field that's left blank means `usual`, so that a number can be replaced by just typing.
 pub data Field { question: Question, usual: Text = "", typed: Text = "" }
 
-pub data Form { title: Text, fields: List<Field> }
+// The `note` is shown with the fields, and doesn't depend on what's typed in them.
+pub data Form { title: Text, fields: List<Field>, note: Text? = none }
 
 pub data Mistyped { message: Text }
 
 pub const no_price = "-"
+
+// Whether there's nothing for the user to fill in, or to read and confirm.
+pub fn Form.is_empty(self) -> Bool { @fields.is_empty() and @note is none }
 
 pub fn Form.text(self, question: Question) -> Text {
   field = @field(question)

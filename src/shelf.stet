@@ -1,6 +1,7 @@
 // Parts that are delivered, and finished products that leave. Only counts change.
 import ./breakdown { Breakdown, Item, Refusal }
 import ./demand { Count }
+import ./job { Job }
 import ./levels { Id }
 
 // `gain` is below 0 for ones that have left the shelf. Nothing else about the item has changed.
@@ -32,6 +33,27 @@ pub fn receive(parts: Breakdown, id: Id, packs: Count, loose: Count) -> Breakdow
 
   var after = parts
   after.set_stock(id, count_with(parts.items[id], packs, loose))
+  after
+}
+
+// Each part has gained the packs that the shopping list has of it, and all else is as it was.
+pub spec fn gains_the_list(before: Job, after: Breakdown) -> Bool {
+  after.lines == before.parts.lines
+    and after.items.size == before.parts.items.size
+    and every id, item in before.parts.items {
+      has_gained(item, after.items[id], pieces_in(item, before.plan.supplies[id].packs))
+    }
+}
+
+pub fn receive_all(job: Job) -> Breakdown fails Refusal {
+  claim if succeeds { gains_the_list(job, result) }
+
+  var after = job.parts
+  for id, item in job.parts.items {
+    packs = job.plan.supplies[id].packs
+    if packs > 0 { after.set_stock(id, count_with(item, packs, 0)) }
+  }
+
   after
 }
 

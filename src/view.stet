@@ -44,6 +44,7 @@ fn editing_keys(edit app: App) {
   tab_keys(edit app)
   if app.tab is :tree { tree_keys(edit app) }
   if ui.is_pressed(:char('o')) { app.start(:set_order) }
+  if ui.is_pressed(:char('P')) { app.start(:receive_all) }
   if app.selected_item() is some(item) {
     if app.tab is :stock and ui.is_pressed(:char('d')) { app.start(:delete_item(item)) }
     if ui.is_pressed(:char('s')) { app.start(:count_stock(item)) }
@@ -154,9 +155,16 @@ fn form_dialog(edit app: App) {
       }
 
       ui.label("")
+      if dialog.form.note is some(note) { ui.text(note) }
       if not hint.is_empty() and hint != dialog.problem { ui.text(hint) }
       if not dialog.problem.is_empty() { ui.text(dialog.problem, style: bad) }
-      ui.label("Enter confirm  Tab next field  Esc cancel", style: faint)
+      if dialog.form.fields.is_empty() {
+        ui.label("Enter confirm  Esc cancel", style: faint)
+        if ui.is_pressed(:enter) { is_submitted = true }
+      } else {
+        ui.label("Enter confirm  Tab next field  Esc cancel", style: faint)
+      }
+
       if ui.is_pressed(:escape) { is_canceled = true }
     }),
   )

@@ -540,6 +540,12 @@ fn Editor.counts(self, names: [Str]) -> List<Int> {
   names.map(name => parts.items[parts.find(name) else panic("{name} isn't listed")].stock)
 }
 
+// Returns the rows of this tab's sheet, whether or not they fit on the screen.
+fn Editor.list(self) -> List<Text> {
+  sheet = @app.tab.sheet else panic("the tree isn't a sheet")
+  @app.listed.map(id => sheet.cells(@app.job.value, id).join(" "))
+}
+
 test "a delivery offers the packs to buy, and adds what came to the count" {
   var editor = Editor.open(example)
   _ = editor.row_on(each("1", "2", "4"), "Spoke")
@@ -566,6 +572,34 @@ test "an assembly can't be received" {
   editor = Editor.on_example("Brake set", "p")
   expect editor.shows("Brake set is an assembly") and editor.app.dialog is none
   expect editor.app.past.is_empty()
+}
+
+test "the whole list is received once it's confirmed, as one step of undo" {
+  var editor = Editor.open(example)
+  before = editor.app.job
+  editor.press(each("1", "2", "3", "4") + "P")
+  expect editor.shows("17 parts, in whole packs.") and editor.shows("│ Total cost: 3,369.70 │")
+  editor.press(escape)
+  expect editor.app.dialog is none and editor.app.job == before
+  editor.press("3")
+  to_assemble = editor.list()
+  editor.press("P\r")
+  expect editor.shows("Received the shopping list of 17 parts.") and editor.app.dialog is none
+  expect editor.counts(["Bolt M5", "Bolt M6", "Handlebar", "Chain"]) == [275, 80, 5, 6]
+  expect editor.list() == to_assemble
+  editor.press("4P")
+  expect editor.list().is_empty() and editor.costs("0.00")
+  expect editor.shows("There's nothing to buy.") and editor.app.dialog is none
+  editor.press("u")
+  expect editor.app.job == before and editor.app.past.is_empty()
+}
+
+test "parts with no price are received with the rest" {
+  var editor = Editor.open(example)
+  editor.press("aBell\rP")
+  expect editor.shows("18 parts") and editor.shows("│ Total cost: 3,369.70 + 1 unpriced part │")
+  editor.press("\r")
+  expect editor.counts(["Bell"]) == [5] and editor.costs("0.00")
 }
 
 test "the help fits an ordinary terminal, and takes the keys while it's open" {
