@@ -621,6 +621,7 @@ fn Editor.with_spare_hub() -> Editor {
 
 // The keys that regroup, or that change nothing in the design.
 // A move ends with m, since Enter would edit the item if there had been nothing to pick up.
+// If g is refused, what follows it is read as keys, so no letter of those names may change the job.
 const regrouping_keys: List<Text> = [
   down,
   "{down}{down}{down}",
@@ -632,7 +633,7 @@ const regrouping_keys: List<Text> = [
   "x",
   escape,
   "gKit\r{escape}",
-  "gPair\t2\r{escape}",
+  "gTwin\t2\r{escape}1",
   "m{up}m\r{escape}{escape}",
   "m{down}{down}m2\r{escape}{escape}",
   "m{left}{left}m1\r{escape}{escape}",
