@@ -50,6 +50,7 @@ pub type Refusal =
   | too_costly
   | not_bought(Text)
   | nothing_to_buy
+  | missing_parts(listing: Text)
 
 pub Refusal is Shown {
   fn text(self) -> Text {
@@ -67,6 +68,7 @@ pub Refusal is Shown {
       :too_costly => "The cost is more than can be counted."
       :not_bought(name) => "{name} is an assembly, so it isn't delivered. Press b to build it."
       :nothing_to_buy => "There's nothing to buy."
+      :missing_parts(listing) => "Parts are short. Missing: {listing}."
     }
   }
 }
@@ -101,7 +103,7 @@ pub spec fn are_distinct(lines: [Line]) -> Bool {
 
 // Each count is what one product, and all of the assemblies in it, use of that item.
 pub spec fn are_per_product(lines: [Line], counts: [Int]) -> Bool {
-  every item in 0..counts.size { counts[item] == used(lines, 1, counts, item) }
+  every item in 0..counts.size { counts[item] == used(lines, product, 1, counts, item) }
 }
 
 // This is the only way to make a Breakdown, so an edit builds a new one from the changed lists.
@@ -124,7 +126,7 @@ pub fn Breakdown.new(take items: List<Item>, take lines: List<Line>) -> Breakdow
   }
 
   empty_shelf = List<Count>.filled(items.size, 0)
-  for_one = work_down(lines, levels, 1, empty_shelf) catch e {
+  for_one = work_down(lines, levels, product, 1, empty_shelf) catch e {
     fail Refusal.too_many(items[e.item].name)
   }
 

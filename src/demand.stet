@@ -17,31 +17,31 @@ pub spec fn used_by(line: Line, made: [Int], item: Int) -> Int {
   if line.child == item and line.parent < made.size { line.quantity * made[line.parent] } else { 0 }
 }
 
-// How many of `item` the order and all of those assemblies use up together.
-pub spec fn used(lines: [Line], order: Int, made: [Int], item: Int) -> Int {
-  (if item == product { order } else { 0 }) + lines.sum(line => used_by(line, made, item))
+// How many of `item` an order for `top` and all of those assemblies use up together.
+pub spec fn used(lines: [Line], top: Int, order: Int, made: [Int], item: Int) -> Int {
+  (if item == top { order } else { 0 }) + lines.sum(line => used_by(line, made, item))
 }
 
 // Each item's stock is taken once from its use in every branch, and only the assemblies that are
 // still short use anything.
-pub spec fn is_shortage(lines: [Line], order: Int, stock: [Int], short: [Int]) -> Bool {
+pub spec fn is_shortage(lines: [Line], top: Int, order: Int, stock: [Int], short: [Int]) -> Bool {
   short.size == stock.size and every item in 0..stock.size {
-    short[item] == max(used(lines, order, short, item) - stock[item], 0)
+    short[item] == max(used(lines, top, order, short, item) - stock[item], 0)
   }
 }
 
-pub fn work_down(lines: [Line], levels: [Size], order: Count, stock: [Count]) -> Demand {
-  proved require lead_down(lines, levels) and stock.size == levels.size and levels.size > 0
-  claim if succeeds { is_shortage(lines, order, stock, result.short) }
+pub fn work_down(lines: [Line], levels: [Size], top: Id, order: Count, stock: [Count]) -> Demand {
+  proved require lead_down(lines, levels) and stock.size == levels.size and top < levels.size
+  claim if succeeds { is_shortage(lines, top, order, stock, result.short) }
   claim if succeeds {
     result.needed.size == stock.size and every item in 0..stock.size {
-      result.needed[item] == used(lines, order, result.short, item)
+      result.needed[item] == used(lines, top, order, result.short, item)
     }
   }
 
   var needed = List<Count>.filled(stock.size, 0), short = List<Count>.filled(stock.size, 0)
-  needed[product] = order
-  short[product] = max(order - stock[product], 0)
+  needed[top] = order
+  short[top] = max(order - stock[top], 0)
 
   // In this order, an assembly's shortage is final before any of its own lines is reached.
   var top_down = copy lines
@@ -49,7 +49,7 @@ pub fn work_down(lines: [Line], levels: [Size], order: Count, stock: [Count]) ->
   for at, line in top_down {
     invariant every item in 0..stock.size { short[item] == max(needed[item] - stock[item], 0) }
     invariant every item in 0..stock.size {
-      needed[item] == used(top_down[..at], order, short, item)
+      needed[item] == used(top_down[..at], top, order, short, item)
     }
 
     total = line.quantity.checked_mul(short[line.parent])?.checked_add(needed[line.child])
@@ -60,7 +60,7 @@ pub fn work_down(lines: [Line], levels: [Size], order: Count, stock: [Count]) ->
   }
 
   prove every item in 0..stock.size {
-    used(top_down, order, short, item) == used(lines, order, short, item)
+    used(top_down, top, order, short, item) == used(lines, top, order, short, item)
   }
 
   Demand { needed, short }
@@ -77,9 +77,9 @@ pub proof fn nothing_less_will_do(
   item: Int,
 ) {
   require lead_down(lines, levels) and stock.size == levels.size and 0 <= item < stock.size
-  require is_shortage(lines, order, stock, short)
+  require is_shortage(lines, product, order, stock, short)
   require other.size == stock.size and every each in 0..stock.size {
-    other[each] >= 0 and stock[each] + other[each] >= used(lines, order, other, each)
+    other[each] >= 0 and stock[each] + other[each] >= used(lines, product, order, other, each)
   }
 
   decreases levels[item]

@@ -1,6 +1,6 @@
 // What to assemble and what to buy for an order.
 import ./breakdown { Breakdown, Item, Money, Pack, Refusal }
-import ./demand { Count, is_shortage, used, work_down }
+import ./demand { Count, is_shortage, product, used, work_down }
 import ./levels { Id }
 
 // Where the `needed` of one item come from. An assembly that's short is built, and has no packs.
@@ -44,7 +44,8 @@ pub spec fn available(item: Item, supply: Supply) -> Int {
 pub fn Plan.new(parts: Breakdown, order: Count) -> Plan fails Refusal {
   claim if succeeds {
     result.supplies.size == parts.items.size and every id, supply in result.supplies {
-      supply.needed == used(parts.lines, order, result.supplies.map(each => each.short), id)
+      supply.needed
+          == used(parts.lines, product, order, result.supplies.map(each => each.short), id)
         and is_supplied(parts.items[id], supply)
     }
   }
@@ -57,7 +58,7 @@ pub fn Plan.new(parts: Breakdown, order: Count) -> Plan fails Refusal {
   claim if succeeds {
     every id, supply in result.supplies {
       available(parts.items[id], supply)
-        >= used(parts.lines, order, result.supplies.map(each => each.short), id)
+        >= used(parts.lines, product, order, result.supplies.map(each => each.short), id)
     }
   }
 
@@ -73,6 +74,7 @@ pub fn Plan.new(parts: Breakdown, order: Count) -> Plan fails Refusal {
   claim if succeeds {
     is_shortage(
       parts.lines,
+      product,
       order,
       parts.items.map(item => item.usable_stock()),
       result.supplies.map(each => each.short),
@@ -82,6 +84,7 @@ pub fn Plan.new(parts: Breakdown, order: Count) -> Plan fails Refusal {
   demand = work_down(
     parts.lines,
     parts.levels,
+    product,
     order,
     parts.items.map(item => item.usable_stock()),
   ) catch e {

@@ -1,6 +1,6 @@
 // Changes to how the parts are grouped, which leave the number of each per product as it was.
 import ./breakdown { Breakdown, Item, Name, Refusal, are_distinct, are_per_product, is_kept }
-import ./demand { nothing_less_will_do, used, used_by }
+import ./demand { nothing_less_will_do, product, used, used_by }
 import ./levels { Id, Line, Quantity }
 
 part proofs/regroup
@@ -164,8 +164,9 @@ pub fn dissolve(parts: Breakdown, at: Size) -> Breakdown fails Refusal {
   spec without = lines
   for done, line in parts.lines {
     invariant every item in 0..counts.size {
-      used(lines, 1, counts, item)
-        == used(without, 1, counts, item) + gone * quantity_in(parts.lines[..done], group, item)
+      used(lines, product, 1, counts, item)
+        == used(without, product, 1, counts, item)
+          + gone * quantity_in(parts.lines[..done], group, item)
     }
 
     invariant every whole: Int, item: Int {

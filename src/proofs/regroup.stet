@@ -10,8 +10,9 @@ spec fn differs_by(after: [Line], before: [Line], parent: Int, child: Int, extra
   })
     and every made: List<Int>, item: Int {
       if 0 <= parent < made.size {
-        used(after, 1, made, item)
-          == used(before, 1, made, item) + if item == child { extra * made[parent] } else { 0 }
+        used(after, product, 1, made, item)
+          == used(before, product, 1, made, item)
+            + if item == child { extra * made[parent] } else { 0 }
       }
     }
 }
@@ -48,8 +49,8 @@ proof fn an_empty_assembly_changes_nothing(
 proof fn fewer_use_less(lines: [Line], made: [Int], group: Id, gone: Int) {
   require group < made.size
   claim every item in 0..made.size {
-    used(lines, 1, made.with_item_at(group, made[group] - gone), item)
-      == used(lines, 1, made, item) - gone * quantity_in(lines, group, item)
+    used(lines, product, 1, made.with_item_at(group, made[group] - gone), item)
+      == used(lines, product, 1, made, item) - gone * quantity_in(lines, group, item)
   }
 
   if lines.size > 0 { fewer_use_less(lines[..lines.size - 1], made, group, gone) }

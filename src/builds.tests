@@ -1,0 +1,140 @@
+import ./breakdown { Item }
+import ./levels { Line }
+import ./plan { Plan }
+import ./samples {
+  Sketch, Small, assembly, axle, bike, bolt, bought, count_in, hub, line, marked, small_bike, spoke,
+  wheel,
+}
+
+fn counts(parts: Breakdown) -> List<Int> { parts.items.map(item => item.stock) }
+
+test "finished subassemblies are used first, and the rest go straight in" {
+  before = small_bike([(wheel, 5), (hub, 1), (spoke, 110), (axle, 2), (bolt, 9)])
+  expect record(before, wheel, 3) == small_bike([(wheel, 8), (spoke, 2), (bolt, 5)])
+}
+
+test "stock that's set aside keeps its count and its mark" {
+  before = marked(small_bike([(hub, 4), (spoke, 36), (axle, 1), (bolt, 2)]), [hub])
+  expect record(before, wheel, 1) == marked(small_bike([(wheel, 1), (hub, 4)]), [hub])
+}
+
+test "parts that would cover either branch don't cover both" {
+  expect record(small_bike([(spoke, 72), (axle, 2), (bolt, 9)]), bike, 1) fails :missing_parts(
+    "1 × Bolt, 1 × Frame"
+  )
+}
+
+test "a refusal names eight parts in order, whatever their case, and counts the rest" {
+  (size, ending) = each((8, ""), (9, ", and 1 more"))
+  names = ["h", "G", "f", "E", "d", "C", "b", "A", "I"][..size]
+  items: List<Item> = [assembly("Bike")]
+  lines = List<Line>.filled_by(size, at => line(bike, at + 1, 1))
+  parts = Breakdown(items + names.map(name => bought(name)), lines)
+  expected = "2 × A, 2 × b, 2 × C, 2 × d, 2 × E, 2 × f, 2 × G, 2 × h{ending}"
+  expect record(parts, bike, 2) fails :missing_parts(expected)
+}
+
+test "a build is refused if a count wouldn't fit" {
+  most = Int.max_value()
+  parts = small_bike([(hub, most - 1), (axle, most), (bolt, most)])
+  expect record(parts, hub, 1).items[hub].stock == most
+  expect record(parts, hub, 2) fails :too_many("Hub")
+  expect record(parts, hub, most) fails :too_many("Bolt")
+}
+
+// The model: a worker builds one at a time, and fetches each thing that goes into it. If there's
+// none that they may use, they build it on the spot, or note that the part is missing.
+type Workshop { shelf: List<Int>, lacked: List<Int> }
+
+fn Workshop.after(parts: Breakdown, top: Id, count: Int) -> Workshop {
+  var workshop = Workshop { shelf: counts(parts), lacked: List.filled(parts.items.size, 0) }
+  for _ in 0..count {
+    workshop.assemble(parts, top)
+    workshop.shelf[top] += 1
+  }
+
+  workshop
+}
+
+fn Workshop.assemble(edit self, parts: Breakdown, whole: Id) {
+  for each in parts.lines.filter(each => each.parent == whole) {
+    for _ in 0..each.quantity {
+      if @shelf[each.child] > 0 and not parts.items[each.child].to_check {
+        @shelf[each.child] -= 1
+      } else {
+        @lacked[each.child] += 1
+        @assemble(parts, each.child)
+      }
+    }
+  }
+}
+
+// Lists the items of one kind that the shelf didn't have. A sketch's names are in order already.
+fn Workshop.lacking(self, parts: Breakdown, is_assembly: Bool) -> Text {
+  var names = List<Text>()
+  for id, item in parts.items {
+    if @lacked[id] > 0 and parts.is_assembly(id) == is_assembly {
+      names.push("{@lacked[id]} × {item.name}")
+    }
+  }
+
+  names.join(", ")
+}
+
+// A sketch seldom has the parts for a large build, so this can multiply them.
+fn stocked(sketch: Sketch, times: Size) -> Breakdown {
+  var parts = sketch.breakdown()
+  for id in 0..parts.items.size {
+    if not parts.is_assembly(id) { parts.set_stock(id, parts.items[id].stock * times) }
+  }
+
+  parts
+}
+
+fn buildable(parts: Breakdown) -> List<Id> {
+  parts.by_name().filter(id => parts.is_assembly(id) and not parts.items[id].to_check)
+}
+
+test "a build takes what a worker would, and is refused for just what they'd miss" (
+  sketch: Sketch,
+  count: Small,
+) {
+  parts = stocked(sketch, each(1, 20))
+  for top in buildable(parts) {
+    workshop = Workshop.after(parts, top, count)
+    missing = workshop.lacking(parts, false)
+    if missing.is_empty() {
+      expect counts(record(parts, top, count)) == workshop.shelf
+    } else {
+      expect record(parts, top, count) fails :missing_parts(missing)
+    }
+  }
+}
+
+fn in_workshop(parts: Breakdown, part: Id) -> Int {
+  parts.by_name().sum(id => parts.items[id].stock * count_in(parts, id, part))
+}
+
+test "a build never makes or loses a part" (sketch: Sketch, count: Small) {
+  before = stocked(sketch, 20)
+  for top in buildable(before) {
+    after = record(before, top, count) catch :missing_parts(_) { continue }
+    for id in before.by_name().filter(id => not before.is_assembly(id)) {
+      expect in_workshop(after, id) == in_workshop(before, id)
+    }
+  }
+}
+
+test "building no more than the list says leaves the same to buy" (sketch: Sketch, order: Small) {
+  before = stocked(sketch, each(1, 20))
+  plan = Plan(before, order)
+  for top in buildable(before) {
+    for count in 0..=plan.supplies[top].short {
+      after = record(before, top, count) catch :missing_parts(_) { break }
+      for id, supply in Plan(after, order).supplies {
+        was = plan.supplies[id]
+        expect before.is_assembly(id) or (supply.short, supply.packs) == (was.short, was.packs)
+      }
+    }
+  }
+}
