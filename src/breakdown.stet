@@ -50,6 +50,8 @@ pub type Refusal =
   | too_costly
   | not_bought(Text)
   | nothing_to_buy
+  | not_built(Text)
+  | count_first(Text)
   | missing_parts(listing: Text)
 
 pub Refusal is Shown {
@@ -68,6 +70,8 @@ pub Refusal is Shown {
       :too_costly => "The cost is more than can be counted."
       :not_bought(name) => "{name} is an assembly, so it isn't delivered. Press b to build it."
       :nothing_to_buy => "There's nothing to buy."
+      :not_built(name) => "{name} is a bought part, so it isn't built. Press p to receive it."
+      :count_first(name) => "{name} is marked to check, so count it first: select it, and press s."
       :missing_parts(listing) => "Parts are short. Missing: {listing}."
     }
   }

@@ -1,7 +1,8 @@
 // The changes that the user can ask for: what each one asks, and what it does with the answers.
 import text_search
 import ./breakdown { Breakdown, Item, Kind, Pack, Refusal, are_kept, is_kept }
-import ./demand { product }
+import ./builds
+import ./demand { Count, product }
 import ./edits
 import ./form { Field, Form, no_price }
 import ./job { Job }
@@ -25,6 +26,7 @@ pub type Command =
   | dissolve(at: Size)
   | receive(Id)
   | receive_all
+  | build(Id)
 
 // A job after a command, what to tell the user about it, and where the cursor should go.
 pub data Outcome { job: Job, summary: Text, warning: Text? = none, place: Place? = none }
@@ -35,6 +37,8 @@ fn Command.obstacle(self, job: Job) -> Refusal? {
   match self {
     :receive(id) if items[id].kind is :assembly => :not_bought(items[id].name)
     :receive_all if job.plan.supplies.all(supply => supply.packs == 0) => :nothing_to_buy
+    :build(id) if items[id].kind is :part(_) => :not_built(items[id].name)
+    :build(id) if items[id].to_check => :count_first(items[id].name)
     else => none
   }
 }
@@ -64,6 +68,11 @@ pub fn Command.form(self, job: Job) -> Form {
       result.count(:packs) == job.plan.supplies[id].packs and result.count(:loose) == 0
     }
     :receive_all => result.is_empty() == job.plan.supplies.all(supply => supply.packs == 0)
+    :build(id) => if not job.parts.is_assembly(id) or job.parts.items[id].to_check {
+      result.is_empty()
+    } else {
+      result.count(:built) == job.plan.supplies[id].short
+    }
   }
 
   if @obstacle(job) is not none { return Form { title: "", fields: [] } }
@@ -110,6 +119,10 @@ pub fn Command.form(self, job: Job) -> Form {
       title: "Receive the whole shopping list",
       fields: [],
       note: "{parts_to_buy(job)}, in whole packs.\n{sheets.total_line(job)}",
+    }
+    :build(id) => Form {
+      title: "Record a build of {items[id].name}",
+      fields: [Field { question: :built, usual: "{job.plan.supplies[id].short}" }],
     }
   }
 }
@@ -187,7 +200,7 @@ pub fn Command.run(self, job: Job, answers: Form) -> Outcome {
 
   // No name, stock count, pack or price changes, and no mark is cleared, but for the item that's
   // counted or edited. The commands that record work have their own claims below.
-  claim if succeeds and self is not :delete_item(_) | :receive(_) | :receive_all {
+  claim if succeeds and self is not :delete_item(_) | :receive(_) | :receive_all | :build(_) {
     every id, item in was.items {
       self == :count_stock(id)
         or self == :edit_item(id)
@@ -255,6 +268,9 @@ pub fn Command.run(self, job: Job, answers: Form) -> Outcome {
           shelf.pieces_in(was.items[id], answers.count(:packs)) + answers.count(:loose),
         )
       :receive_all => shelf.gains_the_list(job, now)
+      :build(id) => was.is_assembly(id)
+        and not was.items[id].to_check
+        and now == builds.record(was, id, answers.count(:built))
     }
   }
 
@@ -317,7 +333,24 @@ pub fn Command.run(self, job: Job, answers: Form) -> Outcome {
     }
     :receive_all =>
       changed(job, shelf.receive_all(job), "Received the shopping list of {parts_to_buy(job)}.")
+    :build(id) => build(job, id, answers.count(:built))
   }
+}
+
+fn build(job: Job, id: Id, count: Count) -> Outcome {
+  after = builds.record(job.parts, id, count)
+  item = after.items[id]
+  var outcome = changed(job, after, "Built {count} × {item.name}, which makes {item.stock}.")
+
+  // The total alone wouldn't show more of a part that has no price.
+  for each, supply in job.plan.supplies {
+    if outcome.job.plan.supplies[each].packs > supply.packs {
+      outcome.warning = "That leaves more to buy. {sheets.total_line(outcome.job)}"
+      break
+    }
+  }
+
+  outcome
 }
 
 fn dissolve(job: Job, at: Size) -> Outcome {

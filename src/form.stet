@@ -13,6 +13,7 @@ pub table Question | label: Str {
   pack_price       | "Pack price"
   packs            | "Packs"
   loose            | "Loose pieces"
+  built            | "Built"
 }
 
 // A field that's left blank means `usual`, so that a number can be replaced by just typing.

@@ -602,6 +602,105 @@ test "parts with no price are received with the rest" {
   expect editor.counts(["Bell"]) == [5] and editor.costs("0.00")
 }
 
+// Returns the text in the dialog, with its lines joined up again.
+fn Editor.dialog_text(self) -> Text {
+  lines = @screen.lines()
+  first = lines.find_where(line => line.contains("╭")) else panic("no dialog is open")
+  last = lines.find_where(line => line.contains("╰")) else panic("the dialog is cut off")
+  lines[first + 1..last]
+    .map(line => line.cut_last_text("│").0.cut_last_text("│").1 else "")
+    .join("")
+    .words()
+    .list()
+    .join(" ")
+}
+
+test "a build offers the number to assemble, and is refused whole if a part is short" {
+  var editor = Editor.open(example)
+  _ = editor.row_on(each("1", "2", "3"), "Brake set")
+  editor.press("b")
+  expect editor.shows("Built 7 ")
+  editor.press("\r")
+  expect editor.shows("Missing: 5 × Brake caliper.") and editor.app.past.is_empty()
+  editor.press("2\r")
+  expect editor.shows("Built 2 × Brake set, which makes 5.") and editor.app.warning() is none
+  expect editor.counts(["Brake set", "Brake caliper", "Brake rotor", "Bolt M5"]) == [5, 0, 8, 59]
+  expect editor.row_on("3", "Brake set") == "Brake set 10 5 5" and editor.costs("3,369.70")
+}
+
+test "a refused build names the first eight short parts, and counts the rest" {
+  editor = Editor.on_example("Cargo bicycle", "b5\r")
+  expect editor.dialog_text().contains(
+    "Missing: 109 × Bolt M5, 26 × Bolt M6, 5 × Brake caliper, 12 × Corner bracket, 4 × Crankset, "
+      + "2 × Frame, 2 × Front hub, 5 × Gear hub, and 9 more."
+  )
+  expect editor.app.past.is_empty()
+}
+
+fn Editor.with_all_received() -> Editor {
+  var editor = Editor.open(example)
+  editor.press("P\r")
+  editor
+}
+
+fn Editor.has_empty_lists(edit self) -> Bool {
+  @press("3")
+  is_assembled = @shows("Nothing to assemble.")
+  @press("4")
+  is_assembled and @shows("Nothing to buy.")
+}
+
+test "one build of the order leaves the same counts as one for each row of Assemble" {
+  var at_once = Editor.with_all_received(), by_rows = Editor.with_all_received()
+  at_once.press("b\r")
+  var editor = Editor.open(at_once.app.job.to_json())
+  expect editor.counts(["Cargo bicycle", "Bolt M5", "Bolt M6", "Spoke", "Handlebar"])
+    == [5, 91, 24, 32, 1]
+  expect editor.app.job.parts.items.count(item => item.kind is :assembly and item.stock > 0) == 1
+  expect editor.has_empty_lists()
+
+  by_rows.press("3{home}" + "b\r".repeat(7))
+  expect by_rows.app.job == editor.app.job and by_rows.app.past.size == 8
+}
+
+test "a part is counted over the product and the subassemblies built along the way" {
+  var editor = Editor.with_all_received()
+  editor.press_on("Bolt M6", "s55\r")
+  editor.press_on("Cargo bicycle", "b\r")
+  expect editor.shows("Missing: 1 × Bolt M6.")
+  editor.press("1\r")
+  expect editor.counts(["Bolt M6", "Frame set", "Brake set", "Frame"]) == [47, 0, 1, 4]
+}
+
+test "a marked assembly is built only along the way, and keeps its count and its mark" {
+  var editor = Editor.with_saddle_in_box()
+  editor.press("P\r")
+  editor.press_on("Cargo box", "b")
+  expect editor.shows("Cargo box is marked to check, so count it first")
+    and editor.app.dialog is none
+  editor.press_on("Cargo bicycle", "b5\r")
+  expect editor.counts(["Cargo bicycle", "Saddle", "Plywood panel"]) == [5, 0, 0]
+  expect editor.row_on("2", "Cargo box") == "Cargo box 1 1?"
+}
+
+test "a build that leaves more to buy comes with a warning and the new total" {
+  var editor = Editor.with_all_received()
+  editor.press_on("Front hub", "p1\r")
+  editor.press_on("Front wheel", "b")
+  expect editor.shows("Built 3 ")
+  editor.press("4\r4")
+  expect editor.counts(["Front wheel", "Spoke"]) == [6, 176]
+  expect editor.shows("That leaves more to buy. Total cost: 28.00")
+  expect editor.list() == ["Spoke 180 176 4 1 100 28.00"]
+}
+
+test "a bought part can't be built, and building none changes nothing" {
+  var editor = Editor.on_example("Spoke", "b")
+  expect editor.shows("Spoke is a bought part") and editor.app.dialog is none
+  editor.press_on("Cargo bicycle", "b0\r")
+  expect editor.shows("Nothing changed.") and editor.app.past.is_empty()
+}
+
 test "the help fits an ordinary terminal, and takes the keys while it's open" {
   var editor = Editor()
   editor.press("{down}?d")
