@@ -210,6 +210,17 @@ pub fn Breakdown.find_line(self, parent: Id, child: Id) -> Size? {
 
 pub fn Breakdown.is_assembly(self, id: Id) -> Bool { @items[id].kind is :assembly }
 
+// Whether the item is a bought part, or has one in it at any depth.
+pub fn Breakdown.has_parts(self, id: Id) -> Bool {
+  var has_parts = @items.map(item => item.kind is :part(_)), bottom_up = @lines
+  bottom_up.sort_by_int(line => -@levels[line.parent])
+  for line in bottom_up {
+    if has_parts[line.child] { has_parts[line.parent] = true }
+  }
+
+  has_parts[id]
+}
+
 // Returns every item, in alphabetical order.
 pub fn Breakdown.by_name(self) -> List<Id> {
   claim every id in result { id < @items.size }

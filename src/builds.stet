@@ -40,6 +40,35 @@ pub fn record(parts: Breakdown, top: Id, count: Count) -> Breakdown fails Refusa
   after
 }
 
+// Names the subassemblies that a build would make along the way, if there are any.
+pub fn along_the_way(parts: Breakdown, top: Id, count: Count) -> Text? fails Refusal {
+  listing(parts, demand_of(parts, top, count).short, id => id != top and parts.is_assembly(id))
+}
+
+// Returns the most of `top` that the shelf has the parts for, or none if it takes no parts.
+pub fn most(parts: Breakdown, top: Id) -> Count? {
+  if not parts.has_parts(top) { return none }
+
+  // Finished subassemblies run out along the way, so this is a search and not a division.
+  var low: Count = 0, high: Count = Int.max_value()
+  while low < high {
+    middle = high - (high - low) / 2
+    if has_parts_for(parts, top, middle) { low = middle } else { high = middle - 1 }
+  }
+
+  low
+}
+
+fn has_parts_for(parts: Breakdown, top: Id, count: Count) -> Bool {
+  // A build that takes more than can be counted is refused too.
+  demand = demand_of(parts, top, count) catch _ { return false }
+  for id, short in demand.short {
+    if short > 0 and not parts.is_assembly(id) { return false }
+  }
+
+  true
+}
+
 // Names the chosen items whose count isn't 0, with those counts. Returns none if there aren't any.
 fn listing(parts: Breakdown, counts: [Count], is_chosen: fn(Id) -> Bool) -> Text? {
   ids = parts.by_name().filter(id => counts[id] > 0 and is_chosen(id))

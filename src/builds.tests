@@ -111,6 +111,37 @@ test "a build takes what a worker would, and is refused for just what they'd mis
   }
 }
 
+test "what's built along the way is what a worker wouldn't find on the shelf" (
+  sketch: Sketch,
+  count: Small,
+) {
+  parts = sketch.breakdown()
+  for top in buildable(parts) {
+    expect (along_the_way(parts, top, count) else "")
+      == Workshop.after(parts, top, count).lacking(parts, true)
+  }
+}
+
+test "a worker can build the most, and not one more" (sketch: Sketch) {
+  parts = stocked(sketch, each(1, 5))
+  for top in buildable(parts) {
+    limit = most(parts, top)
+    expect (limit is none)
+      == parts.by_name().all(id => parts.is_assembly(id) or count_in(parts, top, id) == 0)
+    expect Workshop.after(parts, top, limit else 9).lacking(parts, false).is_empty()
+    if limit is some(count) {
+      expect not Workshop.after(parts, top, count + 1).lacking(parts, false).is_empty()
+    }
+  }
+}
+
+test "the most is exact for the largest counts" {
+  largest = Int.max_value()
+  expect most(small_bike([(axle, largest), (bolt, largest)]), hub) == largest / 2
+  items: List<Item> = [assembly("Bike"), bought("Bell", stock: largest)]
+  expect most(Breakdown(items, [line(bike, 1, 1)]), bike) == largest
+}
+
 fn in_workshop(parts: Breakdown, part: Id) -> Int {
   parts.by_name().sum(id => parts.items[id].stock * count_in(parts, id, part))
 }

@@ -123,6 +123,11 @@ pub fn Command.form(self, job: Job) -> Form {
     :build(id) => Form {
       title: "Record a build of {items[id].name}",
       fields: [Field { question: :built, usual: "{job.plan.supplies[id].short}" }],
+      note: if builds.most(job.parts, id) is some(most) {
+        "The most that you could build from the shelf: {most}"
+      } else {
+        "The most that you could build from the shelf: no limit"
+      },
     }
   }
 }
@@ -145,6 +150,7 @@ pub fn Command.hint(self, parts: Breakdown, answers: Form) -> Text {
     }
     :receive(id) if parts.items[id].kind is :part(pack) =>
       "A pack holds {pack.size}. Both are added to the {parts.items[id].stock} on the shelf."
+    :build(id) => build_hint(parts, id, answers)
     else => ""
   }
 }
@@ -156,6 +162,12 @@ fn move_hint(parts: Breakdown, at: Size, target: Id, answers: Form) -> Text {
   _ = regroup.move(parts, at, amount, target) catch e { return "{e}" }
   share = regroup.share_of(parts, line, amount, target) catch e { panic("{e}") }
   "{amount} fewer in each {name(parts, line.parent)}, and {share} more in each {name(parts, target)}."
+}
+
+fn build_hint(parts: Breakdown, id: Id, answers: Form) -> Text {
+  count = answers.count(:built) catch e { return e.message }
+  listing = builds.along_the_way(parts, id, count) catch e { return "{e}" }
+  "Built along the way: {listing else "nothing"}."
 }
 
 // A second spelling of a part would have stock of its own, so this shows the names that are close.

@@ -99,12 +99,10 @@ pub fn mark_lacking(before: Breakdown, take after: Breakdown, item: Id) -> Break
   claim are_kept(after.items, result.items)
   claim result.lines == after.lines and result.per_product == after.per_product
 
-  has_parts = not after.is_assembly(item)
-    or not holdings(after, id => not after.is_assembly(id))[item].is_zero()
-  if not has_parts { return after }
+  if not after.has_parts(item) { return after }
 
-  held = holdings(before, id => id == item)
-  holds = holdings(after, id => id == item)
+  held = holdings(before, item)
+  holds = holdings(after, item)
   var marked = after
   for id, was in before.items {
     if was.stock > 0 and holds[id].compare(held[id]) > 0 { marked.set_aside(id) }
@@ -117,16 +115,16 @@ pub fn mark_lacking(before: Breakdown, take after: Breakdown, item: Id) -> Break
 // after a change than before it. Those were built to the old design. One that the product doesn't
 // use now is among them, since it can be put back.
 pub fn outdated_stock(before: Breakdown, after: Breakdown, item: Id) -> List<Id> {
-  held = holdings(before, id => id == item)
-  holds = holdings(after, id => id == item)
+  held = holdings(before, item)
+  holds = holdings(after, item)
   before.by_name().filter(id => before.items[id].stock > 0 and held[id] != holds[id])
 }
 
-// Returns how many of the counted items are in one of each item, at any depth. In an assembly that
+// Returns how many of `item` are in one of each item, at any depth. In an assembly that
 // the product doesn't use, that may not fit in an Int.
-fn holdings(parts: Breakdown, is_counted: fn(Id) -> Bool) -> List<Integer> {
+fn holdings(parts: Breakdown, item: Id) -> List<Integer> {
   var held =
-    List.filled_by(parts.items.size, id => Integer.from_int(if is_counted(id) { 1 } else { 0 }))
+    List.filled_by(parts.items.size, id => Integer.from_int(if id == item { 1 } else { 0 }))
   var bottom_up = parts.lines
   bottom_up.sort_by_int(line => -parts.levels[line.parent])
   for line in bottom_up {

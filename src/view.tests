@@ -619,7 +619,7 @@ test "a build offers the number to assemble, and is refused whole if a part is s
   var editor = Editor.open(example)
   _ = editor.row_on(each("1", "2", "3"), "Brake set")
   editor.press("b")
-  expect editor.shows("Built 7 ")
+  expect editor.shows("Built 7 ") and editor.shows("from the shelf: 2 ")
   editor.press("\r")
   expect editor.shows("Missing: 5 × Brake caliper.") and editor.app.past.is_empty()
   editor.press("2\r")
@@ -663,12 +663,40 @@ test "one build of the order leaves the same counts as one for each row of Assem
   expect by_rows.app.job == editor.app.job and by_rows.app.past.size == 8
 }
 
+test "a build's form shows the most, and what the typed number would make along the way" {
+  var editor = Editor.with_all_received()
+  editor.press("b")
+  expect editor.shows("Built 5 ") and editor.shows("from the shelf: 5 ")
+  expect editor.dialog_text().contains(
+    "along the way: 7 × Brake set, 4 × Cargo box, 5 × Drivetrain, 4 × Frame set, "
+      + "3 × Front wheel, 5 × Rear wheel."
+  )
+  editor.press("0")
+  expect editor.shows("along the way: nothing.")
+  editor.press("x")
+  expect editor.shows("Built has to be a whole number") and editor.shows("from the shelf: 5 ")
+}
+
+test "an assembly with no bought part at any depth has no limit" {
+  var editor = Editor()
+  editor.press("AKit\r")
+  for number in reverse 1..=10 { editor.press("APiece {number.zero_pad(2)}\t2\r{left}") }
+  editor.press("b")
+  expect editor.shows("from the shelf: no limit")
+  expect editor.dialog_text().contains("way: 6 × Piece 01, 6 × Piece 02, ")
+  expect editor.dialog_text().contains("6 × Piece 08, and 2 more.")
+  editor.press("1000\r")
+  expect editor.counts(["Kit", "Piece 01"]) == [1000, 0]
+}
+
 test "a part is counted over the product and the subassemblies built along the way" {
   var editor = Editor.with_all_received()
   editor.press_on("Bolt M6", "s55\r")
   editor.press_on("Cargo bicycle", "b\r")
-  expect editor.shows("Missing: 1 × Bolt M6.")
-  editor.press("1\r")
+  expect editor.shows("Missing: 1 × Bolt M6.") and editor.shows("from the shelf: 4 ")
+  editor.press("1")
+  expect editor.dialog_text().contains("along the way: 1 × Drivetrain, 1 × Rear wheel.")
+  editor.press("\r")
   expect editor.counts(["Bolt M6", "Frame set", "Brake set", "Frame"]) == [47, 0, 1, 4]
 }
 
@@ -678,7 +706,9 @@ test "a marked assembly is built only along the way, and keeps its count and its
   editor.press_on("Cargo box", "b")
   expect editor.shows("Cargo box is marked to check, so count it first")
     and editor.app.dialog is none
-  editor.press_on("Cargo bicycle", "b5\r")
+  editor.press_on("Cargo bicycle", "b5")
+  expect editor.dialog_text().contains(" 5 × Cargo box,")
+  editor.press("\r")
   expect editor.counts(["Cargo bicycle", "Saddle", "Plywood panel"]) == [5, 0, 0]
   expect editor.row_on("2", "Cargo box") == "Cargo box 1 1?"
 }
