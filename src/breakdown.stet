@@ -53,6 +53,7 @@ pub type Refusal =
   | not_built(Text)
   | count_first(Text)
   | missing_parts(listing: Text)
+  | too_few(stock: Count, item: Text)
 
 pub Refusal is Shown {
   fn text(self) -> Text {
@@ -73,6 +74,7 @@ pub Refusal is Shown {
       :not_built(name) => "{name} is a bought part, so it isn't built. Press p to receive it."
       :count_first(name) => "{name} is marked to check, so count it first: select it, and press s."
       :missing_parts(listing) => "Parts are short. Missing: {listing}."
+      :too_few(stock, item) => "The shelf has only {stock} × {item}."
     }
   }
 }

@@ -27,6 +27,7 @@ pub type Command =
   | receive(Id)
   | receive_all
   | build(Id)
+  | hand_over
 
 // A job after a command, what to tell the user about it, and where the cursor should go.
 pub data Outcome { job: Job, summary: Text, warning: Text? = none, place: Place? = none }
@@ -39,6 +40,7 @@ fn Command.obstacle(self, job: Job) -> Refusal? {
     :receive_all if job.plan.supplies.all(supply => supply.packs == 0) => :nothing_to_buy
     :build(id) if items[id].kind is :part(_) => :not_built(items[id].name)
     :build(id) if items[id].to_check => :count_first(items[id].name)
+    :hand_over if items[product].to_check => :count_first(items[product].name)
     else => none
   }
 }
@@ -72,6 +74,11 @@ pub fn Command.form(self, job: Job) -> Form {
       result.is_empty()
     } else {
       result.count(:built) == job.plan.supplies[id].short
+    }
+    :hand_over => if job.parts.items[product].to_check {
+      result.is_empty()
+    } else {
+      result.count(:handed_over) == min(job.order, job.parts.items[product].stock)
     }
   }
 
@@ -128,6 +135,11 @@ pub fn Command.form(self, job: Job) -> Form {
       } else {
         "The most that you could build from the shelf: no limit"
       },
+    }
+    :hand_over => Form {
+      title: "Hand over {items[product].name}",
+      fields: [Field { question: :handed_over, usual: "{min(job.order, items[product].stock)}" }],
+      note: "On the shelf: {items[product].stock}. On order: {job.order}. Both go down.",
     }
   }
 }
@@ -205,14 +217,19 @@ pub fn Command.run(self, job: Job, answers: Form) -> Outcome {
   spec was = job.parts
   spec now = result.job.parts
 
-  // Only the command that sets the order changes it.
+  // Only setting the order, or a handover, changes it.
   claim if succeeds {
-    result.job.order == if self is :set_order { answers.count(:order) } else { job.order }
+    result.job.order == match self {
+      :set_order => answers.count(:order)
+      :hand_over => max(job.order - answers.count(:handed_over), 0)
+      else => job.order
+    }
   }
 
   // No name, stock count, pack or price changes, and no mark is cleared, but for the item that's
   // counted or edited. The commands that record work have their own claims below.
-  claim if succeeds and self is not :delete_item(_) | :receive(_) | :receive_all | :build(_) {
+  claim if succeeds
+      and self is not :delete_item(_) | :receive(_) | :receive_all | :build(_) | :hand_over {
     every id, item in was.items {
       self == :count_stock(id)
         or self == :edit_item(id)
@@ -283,6 +300,8 @@ pub fn Command.run(self, job: Job, answers: Form) -> Outcome {
       :build(id) => was.is_assembly(id)
         and not was.items[id].to_check
         and now == builds.record(was, id, answers.count(:built))
+      :hand_over => not was.items[product].to_check
+        and shelf.only_gains(was, now, product, -answers.count(:handed_over))
     }
   }
 
@@ -346,6 +365,12 @@ pub fn Command.run(self, job: Job, answers: Form) -> Outcome {
     :receive_all =>
       changed(job, shelf.receive_all(job), "Received the shopping list of {parts_to_buy(job)}.")
     :build(id) => build(job, id, answers.count(:built))
+    :hand_over => {
+      count = answers.count(:handed_over)
+      after = shelf.hand_over(job, count)
+      summary = "Handed over {count} × {name(job.parts, product)}. The order is now {after.order}."
+      Outcome { job: after, summary }
+    }
   }
 }
 

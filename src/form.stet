@@ -14,6 +14,7 @@ pub table Question | label: Str {
   packs            | "Packs"
   loose            | "Loose pieces"
   built            | "Built"
+  handed_over      | "Handed over"
 }
 
 // A field that's left blank means `usual`, so that a number can be replaced by just typing.

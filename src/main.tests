@@ -3,7 +3,7 @@ import sockets { FakeSignals }
 import system { FakeDisk, FakeEnv, FakeLog, FakeStdin, FakeStdout }
 import tasks
 import unix { FakeTerminal }
-import ./samples { bolt, contents, frame, small_bike, spoke, wheel }
+import ./samples { bike, bolt, contents, frame, small_bike, spoke, wheel }
 
 with Env = FakeEnv { vars: Map(), arguments: ["bike.json"] },
   Fs, Disk, FileInfo, FileControl = FakeDisk.new(),
@@ -179,4 +179,12 @@ test "what a change sets aside is still set aside after quitting" {
     and Stdout.out.ends_with(
       "Total cost: 1,012.00 + 1 unpriced part\n\nTo check, and not used above\nWheel  4\n"
     )
+}
+
+test "a delivery, a build and a handover are all saved" {
+  run_as_written()
+  Fs.files["bike.json"] = Job(small_bike(), 3).to_json().into_bytes()
+  Stdin.after(1s, "P\rb\rh1\r\x1b[Bp1\t4\rq")
+  expect main() == 0
+  expect Fs.files["bike.json"] == Job(small_bike([(bike, 2), (spoke, 34), (bolt, 14)]), 2).to_json()
 }

@@ -1,6 +1,6 @@
 // Parts that are delivered, and finished products that leave. Only counts change.
 import ./breakdown { Breakdown, Item, Refusal }
-import ./demand { Count }
+import ./demand { Count, product }
 import ./job { Job }
 import ./levels { Id }
 
@@ -61,4 +61,20 @@ fn count_with(item: Item, packs: Count, loose: Count) -> Count fails Refusal {
   :part(pack) = item.kind else panic("only a bought part is delivered")
   packs.checked_mul(pack.size)?.checked_add(loose)?.checked_add(item.stock)
     else fail Refusal.too_many(item.name)
+}
+
+// Takes finished products off the shelf. They're no longer on order.
+pub fn hand_over(job: Job, count: Count) -> Job fails Refusal {
+  require not job.parts.items[product].to_check
+  claim if count > job.parts.items[product].stock { fails }
+  claim if succeeds {
+    only_gains(job.parts, result.parts, product, -count)
+      and result.order == max(job.order - count, 0)
+  }
+
+  item = job.parts.items[product]
+  if count > item.stock { fail Refusal.too_few(item.stock, item.name) }
+  var after = job.parts
+  after.set_stock(product, item.stock - count)
+  Job(after, max(job.order - count, 0))
 }

@@ -34,3 +34,19 @@ test "the whole list is refused if one part's count wouldn't fit" {
   job = Job(Breakdown(items, [line(0, 1, 1), line(0, 2, 2)]), 1)
   expect receive_all(job) fails :too_many("Nut")
 }
+
+test "a handover is refused only for more than the shelf has, and leaves the lists the same" (
+  sketch: Sketch,
+  order: Small,
+  count: Small,
+) {
+  var items = sketch.breakdown().items
+  items[product].to_check = false
+  before = Job(Breakdown(items, sketch.breakdown().lines), order)
+  if count > items[product].stock {
+    expect hand_over(before, count) fails :too_few(_, _)
+  } else {
+    expect hand_over(before, count).plan.supplies.map(supply => supply.short)
+      == before.plan.supplies.map(supply => supply.short)
+  }
+}

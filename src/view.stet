@@ -45,6 +45,7 @@ fn editing_keys(edit app: App) {
   if app.tab is :tree { tree_keys(edit app) }
   if ui.is_pressed(:char('o')) { app.start(:set_order) }
   if ui.is_pressed(:char('P')) { app.start(:receive_all) }
+  if ui.is_pressed(:char('h')) { app.start(:hand_over) }
   if app.selected_item() is some(item) {
     if app.tab is :stock and ui.is_pressed(:char('d')) { app.start(:delete_item(item)) }
     if ui.is_pressed(:char('s')) { app.start(:count_stock(item)) }

@@ -731,6 +731,39 @@ test "a bought part can't be built, and building none changes nothing" {
   expect editor.shows("Nothing changed.") and editor.app.past.is_empty()
 }
 
+fn Editor.count_and_order(self) -> (Int, Int) { (@app.job.parts.items[bike].stock, @app.job.order) }
+
+test "a handover takes from the count and the order, which stops at 0" {
+  var editor = Editor.with_all_received()
+  editor.press("b\r" + each("1", "2", "3", "4") + "{down}h")
+  expect editor.shows("Handed over 5 ")
+  editor.press("2\r")
+  expect editor.shows("Handed over 2 × Cargo bicycle. The order is now 3.")
+  expect editor.count_and_order() == (3, 3) and editor.has_empty_lists()
+  editor.press("h4\r")
+  expect editor.shows("The shelf has only 3 × Cargo bicycle.")
+    and editor.count_and_order() == (3, 3)
+  editor.press("{escape}o1\rh")
+  expect editor.shows("Handed over 1 ")
+  editor.press("3\r")
+  expect editor.count_and_order() == (0, 0)
+  editor.press("u")
+  expect editor.count_and_order() == (3, 1)
+}
+
+test "with no finished products, a handover offers none, which changes nothing" {
+  var editor = Editor.open(example)
+  editor.press("h\r")
+  expect editor.shows("Nothing changed.") and editor.app.past.is_empty()
+}
+
+test "a product that's marked to check can't be handed over" {
+  var editor = Editor.with_saddle_in_box()
+  editor.press("P\r{home}b5\raBell\rh")
+  expect editor.shows("Cargo bicycle is marked to check") and editor.app.dialog is none
+  expect editor.count_and_order() == (5, 5)
+}
+
 test "the help fits an ordinary terminal, and takes the keys while it's open" {
   var editor = Editor()
   editor.press("{down}?d")
@@ -772,7 +805,7 @@ const regrouping_keys: List<Text> = [
 const other_keys: List<Text> = [
   "a", "A", "n", "d", "m", "g", "s", "e", "o", "u", "r", "?", "\t", "\r", "1", "2", "4", "0", "Hub",
   "Ä 車", "9223372036854775807", "d2d", "aNut\r", "ALamp\t3\r", "n5\r", "\x1b[F",
-  "\x1b[200~a\nb\x1b[201~",
+  "\x1b[200~a\nb\x1b[201~", "p", "P", "b", "h", "p3\t1\r", "P\r", "b1\r", "h1\r",
 ]
 
 test "no regrouping changes the parts in a bicycle, or their stock" (choices: List<u8>) {
