@@ -774,6 +774,20 @@ test "the help fits an ordinary terminal, and takes the keys while it's open" {
     and editor.app.past.is_empty()
 }
 
+test "the keys that record work are in the help, and in the footer of every tab" {
+  var editor = Editor.open(example)
+  editor.press(each("1", "2", "3", "4"))
+  expect editor.screen.trim().ends_with(
+    "\np receive part P receive all b record build h hand over\n"
+      + "1-4 tabs o order s stock e edit u undo r redo ? help q quit"
+  )
+  editor.press("?")
+  expect editor.dialog_text().contains(
+    "p Receive a bought part P Receive the whole Buy list "
+      + "b Record a build h Hand over finished products"
+  )
+}
+
 // These tests type at random, on a breakdown in which Hub and Bolt are both shared.
 fn Editor.with_spare_hub() -> Editor {
   var editor = Editor([(wheel, 1), (hub, 2), (bolt, 3)])
