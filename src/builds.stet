@@ -1,7 +1,11 @@
 // What goes into some number of one assembly, and taking that off the shelf once they're built.
 import ./breakdown { Breakdown, Refusal }
-import ./demand { Count, Demand, work_down }
-import ./levels { Id }
+import ./demand { Count, Demand, is_shortage, product, used_by, work_down }
+import ./levels { Id, Line }
+import ./plan { Plan }
+import ./shelf { has_gained }
+
+part proofs/builds
 
 // A list of names gives this many, and then says how many more there are.
 const most_names = 8
@@ -10,16 +14,72 @@ const most_names = 8
 // missing.
 fn demand_of(parts: Breakdown, top: Id, count: Count) -> Demand fails Refusal {
   // All `count` are built, however many there are already.
-  var shelf = parts.items.map(item => item.usable_stock())
-  shelf[top] = 0
-  work_down(parts.lines, parts.levels, top, count, shelf) catch e {
+  var usable = parts.items.map(item => item.usable_stock())
+  usable[top] = 0
+  work_down(parts.lines, parts.levels, top, count, usable) catch e {
     fail Refusal.too_many(parts.items[e.item].name)
   }
+}
+
+// How many of an item go directly into the assemblies that are `made`, over all branches.
+spec fn taken(lines: [Line], made: [Int], id: Int) -> Int {
+  lines.sum(line => used_by(line, made, id))
+}
+
+// `made` has `count` of `top`, and of each other assembly just those that the shelf can't supply.
+// No bought part is made. Each count has gained what's made and lost what's taken, and that's all.
+spec fn is_built(before: Breakdown, after: Breakdown, top: Id, count: Int, made: [Int]) -> Bool {
+  after.lines == before.lines
+    and after.items.size == before.items.size
+    and made.size == before.items.size
+    and taken(before.lines, made, top) == 0
+    and every id, item in before.items {
+      used = taken(before.lines, made, id)
+      usable = if item.to_check { 0 } else { item.stock }
+      made[id] == (if id == top { count } else { max(used - usable, 0) })
+        and (item.kind is :assembly or made[id] == 0)
+        and has_gained(item, after.items[id], made[id] - used)
+    }
+}
+
+// How many of an item there are in all: the loose ones, and those in each assembly that has it,
+// whether that's on the shelf or inside another.
+spec fn in_workshop(parts: Breakdown, id: Id) -> Int {
+  require id < parts.items.size
+
+  in_workshop_by(parts, id, parts.lines.size)
+}
+
+// The same, but through the first `size` lines alone. A recursion can't go through a `sum`.
+spec fn in_workshop_by(parts: Breakdown, id: Id, size: Int) -> Int {
+  require id < parts.items.size and 0 <= size <= parts.lines.size
+  decreases (parts.levels[id], size)
+
+  if size == 0 { return parts.items[id].stock }
+  line = parts.lines[size - 1]
+  in_workshop_by(parts, id, size - 1)
+    + if line.child == id {
+      line.quantity * in_workshop_by(parts, line.parent, parts.lines.size)
+    } else {
+      0
+    }
 }
 
 // Adds `count` to the count of the assembly `top`, and takes what went into them off the shelf.
 pub fn record(parts: Breakdown, top: Id, count: Count) -> Breakdown fails Refusal {
   require top < parts.items.size and parts.is_assembly(top) and not parts.items[top].to_check
+  claim if succeeds {
+    any made: List<Int> { is_built(parts, result, top, count, made) }
+  }
+
+  claim if succeeds { result.items[top].stock == parts.items[top].stock + count }
+
+  // No part is made or lost.
+  claim if succeeds {
+    every id, item in parts.items {
+      item.kind is :assembly or in_workshop(result, id) == in_workshop(parts, id)
+    }
+  }
 
   demand = demand_of(parts, top, count)
   if listing(parts, demand.short, id => not parts.is_assembly(id)) is some(missing) {
@@ -37,7 +97,52 @@ pub fn record(parts: Breakdown, top: Id, count: Count) -> Breakdown fails Refusa
     after.set_stock(id, stock)
   }
 
+  proof only_builds_below(
+    parts,
+    top,
+    count,
+    parts.items.map(item => item.usable_stock()).with_item_at(top, 0),
+    demand.short,
+    top,
+  )
+  prove is_built(parts, after, top, count, demand.short)
+  prove every id in 0..parts.items.size {
+    in_workshop(after, id) == in_workshop(parts, id) + demand.short[id]
+  } by {
+    gains_what_is_made(parts, after, top, count, demand.short, id, parts.lines.size)
+  }
+
   after
+}
+
+// Recording a build of no more than Assemble lists never changes what there is to buy.
+pub proof fn leaves_the_same_to_buy(parts: Breakdown, order: Count, top: Id, count: Count, id: Id) {
+  require top < parts.items.size and parts.is_assembly(top) and not parts.items[top].to_check
+  require id < parts.items.size and not parts.is_assembly(id)
+  claim if Plan(parts, order) returns before
+      and count <= before.supplies[top].short
+      and record(parts, top, count) returns built
+      and Plan(built, order) returns after {
+    after.supplies[id].short == before.supplies[id].short
+      and after.supplies[id].packs == before.supplies[id].packs
+      and after.supplies[id].cost == before.supplies[id].cost
+  }
+
+  prove every built: Breakdown, made: List<Int>, before: Plan, after: Plan {
+    if is_built(parts, built, top, count, made)
+        and is_plan_for(before, parts, order)
+        and is_plan_for(after, built, order)
+        and count <= before.supplies[top].short {
+      after.supplies[id].short == before.supplies[id].short
+    }
+  } by {
+    if is_built(parts, built, top, count, made)
+        and is_plan_for(before, parts, order)
+        and is_plan_for(after, built, order)
+        and count <= before.supplies[top].short {
+      shortens_by_what_is_made(parts, built, top, count, made, order, before, after, id)
+    }
+  }
 }
 
 // Names the subassemblies that a build would make along the way, if there are any.

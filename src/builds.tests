@@ -1,6 +1,4 @@
 import ./breakdown { Item }
-import ./levels { Line }
-import ./plan { Plan }
 import ./samples {
   Sketch, Small, assembly, axle, bike, bolt, bought, count_in, hub, line, marked, small_bike, spoke,
   wheel,
@@ -142,7 +140,7 @@ test "the most is exact for the largest counts" {
   expect most(Breakdown(items, [line(bike, 1, 1)]), bike) == largest
 }
 
-fn in_workshop(parts: Breakdown, part: Id) -> Int {
+fn slow_total(parts: Breakdown, part: Id) -> Int {
   parts.by_name().sum(id => parts.items[id].stock * count_in(parts, id, part))
 }
 
@@ -151,7 +149,7 @@ test "a build never makes or loses a part" (sketch: Sketch, count: Small) {
   for top in buildable(before) {
     after = record(before, top, count) catch :missing_parts(_) { continue }
     for id in before.by_name().filter(id => not before.is_assembly(id)) {
-      expect in_workshop(after, id) == in_workshop(before, id)
+      expect slow_total(after, id) == slow_total(before, id)
     }
   }
 }
