@@ -91,10 +91,5 @@ proof fn shortens_by_what_is_made(
 
   prove taken(parts.lines, short, id)
     == taken(parts.lines, was_short, id) - taken(parts.lines, made, id)
-  spec ordered = if id == product { order } else { 0 }
-  prove was_short[id]
-    == max(ordered + taken(parts.lines, was_short, id) - parts.items[id].usable_stock(), 0)
-  prove short[id]
-    == max(ordered + taken(parts.lines, short, id) - built.items[id].usable_stock(), 0)
   prove taken(parts.lines, short, id) >= 0 and taken(parts.lines, made, id) >= 0
 }
