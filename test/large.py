@@ -97,3 +97,22 @@ for shape in wide, deep:
     rows = [row.rsplit(None, 1) for row in set_aside.splitlines()]
     assert rows == sorted([item["name"], "1"] for item in assemblies), len(rows)
     print(f"{shape.__name__}, set aside: {time.monotonic() - started:.1f} s")
+
+# An order goes from shopping list to handover, and one more part is delivered at the end.
+for shape in wide, deep:
+    items, _ = shape()
+    with open("job.json", "w") as file:
+        json.dump({"order": 3, "items": items}, file)
+    started = time.monotonic()
+    # A build of 5 is refused, and is corrected to 3.
+    type_keys("P\r" + "b5\r\x7f3\r" + "h2\r" + f"{END}p1\t2\r" + "ur2341q")
+    with open("job.json") as file:
+        saved = json.load(file)
+    left = {item["name"]: item["stock"] for item in saved["items"] if item["stock"]}
+    if shape is wide:  # Each part had 1, gained 8 and lost 6.
+        expected = {"bike": 1, **{part["name"]: 3 for part in items[3:]}}
+        expected[max(part["name"] for part in items[3:])] += 6
+    else:
+        expected = {"a 0": 1, "bolt": 5}
+    assert saved["order"] == 1 and left == expected, list(left.items())[:5]
+    print(f"{shape.__name__}, recorded: {time.monotonic() - started:.1f} s")
