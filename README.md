@@ -25,10 +25,33 @@ the finished product, an item with `contains` is an assembly, and any other is b
 | `m` | Move some or all of a line: put the cursor on another assembly, and press Enter |
 | Space, `g` | Mark lines, and pull them out into a new subassembly |
 | `x` | Dissolve a subassembly into its parent |
+| `p`, `P` | Receive packs and loose pieces of a bought part, or the whole shopping list |
+| `b` | Record a build of an assembly |
+| `h` | Hand over finished products |
 | `u`, `r`, `?`, `q` | Undo, redo, help and quit |
 
 `m`, `g` and `x` regroup. Moving 6 bolts from the bicycle into its 2 brake sets puts 3 in each, and
 moving 5 is refused.
+
+## From shopping list to handover
+
+The example has an order for 5 bicycles. Each step below is saved, and is one step of undo.
+
+1. **Buy.** Press `4`. The list has 17 parts, and costs 3,369.70.
+2. **Receive.** The spokes come first. Select Spoke, press `p`, and press Enter to take the 2 packs
+   that it offers, or type the packs and loose pieces that really came. There are now 320. When the
+   rest arrives, press `P`, which shows 16 parts and 3,313.70, and then Enter. There's nothing left
+   to buy.
+3. **Build.** Press `3`, select Cargo bicycle and press `b`. The form offers 5, shows that 5 is the
+   most that the shelf has the parts for, and lists what would be built along the way, from 7 brake
+   sets to 5 rear wheels. Press Enter. There are 5 bicycles, what went into them is off the shelf,
+   and both lists are empty. Recording each row of Assemble from the top gives the same counts.
+4. **Hand over.** Press `h`, type 2 and press Enter. That leaves 3 bicycles, and an order for 3.
+
+A build uses finished subassemblies first, and makes the rest along the way from their own contents.
+If any bought part is short, the whole build is refused, and the form says what's missing. You may
+build more than the order needs, and you're warned if that leaves more to buy. A handover can't take
+more than the shelf has, and the order stops at 0.
 
 ## Finished stock to check
 
@@ -36,6 +59,9 @@ If a change makes an assembly need more of some bought part, at any depth, the f
 shelf are marked "to check". Their count is kept and shown as `1?`, but the lists don't use them,
 and the printout names them at its end. Press `s` and enter how many are complete by today's
 breakdown. In the file, the mark is `"to_check": true`.
+
+A build doesn't use them either, and makes new ones along the way. Until you count it, `b` is
+refused on a marked assembly, and `h` on a marked product.
 
 There are two limits:
 - A count is taken on trust. The editor can't see whether the ones that you count are complete.
@@ -61,11 +87,25 @@ For every regrouping (src/regroup.stet, and on through src/commands.stet and src
   part per product, the same stock counts and the same order. One that needs a fraction is refused.
 - The parts go where you asked, and every other line is left alone.
 
+For every delivery, build and handover (src/shelf.stet, src/builds.stet and src/commands.stet):
+- A delivery adds just its packs and loose pieces to that part's count, and `P` adds just the packs
+  on the shopping list. A handover takes its number from the product's count, and from the order as
+  far as 0. None of these, nor a build, changes a line, a name, a pack, a price or a mark.
+- A build adds its number to that assembly's count. It uses finished subassemblies first, makes just
+  the rest along the way, and takes what went into them all off the shelf. No count goes below 0.
+- A build never makes or loses a part: the loose ones plus those inside finished assemblies, by
+  today's breakdown, come to the same before and after.
+- A build of no more than Assemble lists leaves each part's shortage, packs and cost as they were.
+- Stock that's marked to check keeps its count through a build, and is never handed over.
+- The forms offer what Buy and Assemble list, and for a handover the lesser of the order and the
+  count. The most that can be built, the lists of names and the warning are only tested.
+
 For every command (src/edits.stet, src/commands.stet and src/app.stet):
 - It makes the change that its form's answers ask for, and no other, apart from marking stock to
-  check. Only setting the order changes the order, and only counting or editing an item changes its
-  name, count, pack or price. Deleting one leaves every other assembly with the same contents, and
-  clears the folds and the lines that were picked for regrouping.
+  check. Only setting the order or a handover changes the order. Apart from the counts that are
+  recorded as above, only counting or editing an item changes its name, count, pack or price.
+  Deleting one leaves every other assembly with the same contents, and clears the folds and the
+  lines that were picked for regrouping.
 - Only adding, moving or changing a quantity can mark stock to check. Which assemblies they mark is
   only tested. Counting an item clears its mark, and so does typing a count into its edit form. No
   other command does.
@@ -97,6 +137,9 @@ The proofs are about calls that return, so they don't rule out a panic.
 
 - That plans, edits and regroupings are refused only when they should be. Plans, additions,
   regroupings and the two lists are compared with slow models, on generated breakdowns.
+- That deliveries, builds and handovers are refused only when they should be. The missing parts,
+  what's shown as built along the way and the most that can be built are compared with a worker who
+  builds one at a time. A build warns just when some part has more packs to buy.
 - The text of the lists and the tree, their order by name, and that case and stray spaces don't
   count in a typed name.
 - The keys: that each starts the right command on the selected item, and that Esc cancels it.

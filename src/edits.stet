@@ -120,8 +120,8 @@ pub fn outdated_stock(before: Breakdown, after: Breakdown, item: Id) -> List<Id>
   before.by_name().filter(id => before.items[id].stock > 0 and held[id] != holds[id])
 }
 
-// Returns how many of `item` are in one of each item, at any depth. In an assembly that
-// the product doesn't use, that may not fit in an Int.
+// Returns how many of `item` are in one of each item, at any depth. In an assembly that the product
+// doesn't use, that may not fit in an Int.
 fn holdings(parts: Breakdown, item: Id) -> List<Integer> {
   var held =
     List.filled_by(parts.items.size, id => Integer.from_int(if id == item { 1 } else { 0 }))

@@ -1,4 +1,4 @@
-// Parts that are delivered, and finished products that leave. Only counts change.
+// Parts that are delivered, and finished products that leave. Only counts and the order change.
 import ./breakdown { Breakdown, Item, Refusal }
 import ./demand { Count, product }
 import ./job { Job }

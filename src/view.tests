@@ -751,6 +751,17 @@ test "a handover takes from the count and the order, which stops at 0" {
   expect editor.count_and_order() == (3, 1)
 }
 
+test "the README's order goes from shopping list to handover" {
+  var editor = Editor.open(example)
+  _ = editor.row_on("4", "Spoke")
+  editor.press("p\rP")
+  expect editor.dialog_text().contains("16 parts, in whole packs. Total cost: 3,313.70")
+  editor.press("\r")
+  _ = editor.row_on("3", "Cargo bicycle")
+  editor.press("b\rh2\r")
+  expect editor.count_and_order() == (3, 3) and editor.has_empty_lists()
+}
+
 test "with no finished products, a handover offers none, which changes nothing" {
   var editor = Editor.open(example)
   editor.press("h\r")
