@@ -1,7 +1,12 @@
 # Notes
 
 ## Open questions about the spec
-None.
+The ticket for `t` doesn't mention stock that's marked to check. Are these what you want?
+- `t` on a marked assembly is refused until it's counted. It may lack a part, so today's breakdown
+  could put one on the shelf that was never there, against rules 3, 8 and 13.
+- A subassembly has one count and one mark, so any that come out and join a marked count are set
+  aside too. If that would leave more to buy (rule 14), it's refused until that stock is counted.
+  Otherwise it goes ahead, with a warning.
 
 ## Rules that must always hold
 1. Stock is counted once, however many branches use the part.
@@ -14,8 +19,8 @@ None.
 5. No assembly contains itself, at any depth.
 6. My work is never lost without my being told, and a file that can't be read is never overwritten.
 7. A change does only what I asked. What I didn't retype, the other items and lines, and the order
-   stay as they were, apart from the marks of rule 8. A delivery, a build or a handover changes only
-   the counts that it's about, and a handover the order too.
+   stay as they were, apart from the marks of rule 8. A delivery, a build, taking apart or a
+   handover changes only the counts that it's about, and a handover the order too.
 8. The lists never rely on a finished assembly that an edit has left lacking a part, until I count
    it again, even after I quit and reopen.
 9. Marking never changes a stock count.
@@ -24,6 +29,8 @@ None.
     below 0.
 11. Recording a build of no more than Assemble lists never changes what I have to buy.
 12. A build or a handover never uses stock that's marked to check, and a build never adds to it.
+13. Taking apart never makes or loses a part, counted as in rule 10.
+14. Taking apart never leaves me more to buy: no part has more packs, even one with no price.
 
 ## Other rules
 - A file has one finished product, and those on the shelf count toward the order.
@@ -55,9 +62,10 @@ None.
 - An assembly that's used in several branches is shown open in one of them at a time.
 - An assembly that's left with no contents stays, marked "(empty)", and is built from nothing.
 - An item that's removed from the tree, or dissolved, stays on the Stock tab until it's deleted.
-  The lists don't use its stock, and finished assemblies are never taken apart for their parts.
-- `p` on an assembly, `b` on a bought part or a marked assembly, and `h` on a marked product are
-  refused at the key, with no form. Like the other keys that edit, all four are off during a move.
+  The lists don't use its stock, and never plan to take a finished assembly apart.
+- `p` on an assembly, `b` or `t` on a bought part or a marked assembly, and `h` on a marked product
+  are refused at the key, with no form. Like the other keys that edit, they and `P` are off during a
+  move. `t` on an assembly with none on the shelf still opens its form.
 - A build's form shows what would be built along the way even if parts are short. Enter names the
   short parts. Both lists are in order of name, and give the first eight and then how many more.
 - A build warns, with the new total, if any part has more packs to buy, even one with no price.
