@@ -1,4 +1,5 @@
-// What goes into some number of one assembly, and taking that off the shelf once they're built.
+// What goes into some number of one assembly. It comes off the shelf once they're built, and goes
+// back when they're taken apart.
 import ./breakdown { Breakdown, Refusal }
 import ./demand { Count, Demand, is_shortage, product, used_by, work_down }
 import ./levels { Id, Line }
@@ -172,6 +173,26 @@ fn has_parts_for(parts: Breakdown, top: Id, count: Count) -> Bool {
   }
 
   true
+}
+
+// Takes `count` off the count of the assembly `top`, and puts what's directly in them on the shelf.
+pub fn take_apart(parts: Breakdown, top: Id, count: Count) -> Breakdown fails Refusal {
+  require top < parts.items.size and parts.is_assembly(top) and not parts.items[top].to_check
+
+  whole = parts.items[top]
+  if count > whole.stock { fail Refusal.too_few(whole.stock, whole.name) }
+
+  var after = parts
+  after.set_stock(top, whole.stock - count)
+  for line in parts.lines {
+    if line.parent != top { continue }
+    item = after.items[line.child]
+    stock = line.quantity.checked_mul(count)?.checked_add(item.stock)
+      else fail Refusal.too_many(item.name)
+    after.set_stock(line.child, stock)
+  }
+
+  after
 }
 
 // Names the chosen items whose count isn't 0, with those counts. Returns none if there aren't any.

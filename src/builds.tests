@@ -1,7 +1,7 @@
 import ./breakdown { Item }
 import ./samples {
-  Sketch, Small, assembly, axle, bike, bolt, bought, count_in, hub, line, marked, small_bike, spoke,
-  wheel,
+  Sketch, Small, assembly, axle, bike, bolt, bought, count_in, frame, hub, line, marked, small_bike,
+  spoke, unmarked, wheel,
 }
 
 fn counts(parts: Breakdown) -> List<Int> { parts.items.map(item => item.stock) }
@@ -164,6 +164,42 @@ test "building no more than the list says leaves the same to buy" (sketch: Sketc
         was = plan.supplies[id]
         expect before.is_assembly(id) or (supply.short, supply.packs) == (was.short, was.packs)
       }
+    }
+  }
+}
+
+test "taking apart goes down one level" {
+  before = small_bike([(bike, 3), (wheel, 1), (bolt, 5)])
+  expect take_apart(before, bike, 2) == small_bike([(bike, 1), (wheel, 5), (bolt, 17), (frame, 2)])
+}
+
+test "an empty assembly gives nothing back" {
+  before = Breakdown([assembly("Bike", 3), bought("Bell")], [])
+  expect counts(take_apart(before, bike, 2)) == [1, 0]
+}
+
+test "taking apart is refused if a count wouldn't fit" {
+  largest = Int.max_value()
+  parts = small_bike([(hub, largest), (bolt, largest - 2)])
+  expect take_apart(parts, hub, 1).items[bolt].stock == largest
+  expect take_apart(parts, hub, each(2, largest)) fails :too_many("Bolt")
+}
+
+test "what's on the shelf comes apart with every part kept, and can be built again" (
+  sketch: Sketch,
+) {
+  before = sketch.breakdown()
+  for top in buildable(before) {
+    stock = before.items[top].stock
+    expect take_apart(before, top, stock + 1) fails :too_few(_, _)
+    for count in 0..=stock {
+      after = take_apart(before, top, count)
+      for id in before.by_name().filter(id => not before.is_assembly(id)) {
+        expect slow_total(after, id) == slow_total(before, id)
+      }
+
+      // A build wouldn't use what has joined a marked count.
+      expect record(Breakdown(unmarked(after), after.lines), top, count).items == unmarked(before)
     }
   }
 }
