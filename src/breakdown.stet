@@ -51,6 +51,7 @@ pub type Refusal =
   | not_bought(Text)
   | nothing_to_buy
   | not_built(Text)
+  | not_taken_apart(Text)
   | count_first(Text)
   | missing_parts(listing: Text)
   | too_few(stock: Count, item: Text)
@@ -72,6 +73,7 @@ pub Refusal is Shown {
       :not_bought(name) => "{name} is an assembly, so it isn't delivered. Press b to build it."
       :nothing_to_buy => "There's nothing to buy."
       :not_built(name) => "{name} is a bought part, so it isn't built. Press p to receive it."
+      :not_taken_apart(name) => "{name} is a bought part, so it can't be taken apart."
       :count_first(name) => "{name} is marked to check, so count it first: select it, and press s."
       :missing_parts(listing) => "Parts are short. Missing: {listing}."
       :too_few(stock, item) => "The shelf has only {stock} × {item}."

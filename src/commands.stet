@@ -27,6 +27,7 @@ pub type Command =
   | receive(Id)
   | receive_all
   | build(Id)
+  | take_apart(Id)
   | hand_over
 
 // A job after a command, what to tell the user about it, and where the cursor should go.
@@ -39,7 +40,8 @@ fn Command.obstacle(self, job: Job) -> Refusal? {
     :receive(id) if items[id].kind is :assembly => :not_bought(items[id].name)
     :receive_all if job.plan.supplies.all(supply => supply.packs == 0) => :nothing_to_buy
     :build(id) if items[id].kind is :part(_) => :not_built(items[id].name)
-    :build(id) if items[id].to_check => :count_first(items[id].name)
+    :take_apart(id) if items[id].kind is :part(_) => :not_taken_apart(items[id].name)
+    :build(id) | :take_apart(id) if items[id].to_check => :count_first(items[id].name)
     :hand_over if items[product].to_check => :count_first(items[product].name)
     else => none
   }
@@ -79,6 +81,11 @@ pub fn Command.form(self, job: Job) -> Form {
       result.is_empty()
     } else {
       result.count(:handed_over) == min(job.order, job.parts.items[product].stock)
+    }
+    :take_apart(id) => if not job.parts.is_assembly(id) or job.parts.items[id].to_check {
+      result.is_empty()
+    } else {
+      result.count(:taken_apart) == 0
     }
   }
 
@@ -135,6 +142,11 @@ pub fn Command.form(self, job: Job) -> Form {
       } else {
         "The most that you could build from the shelf: no limit"
       },
+    }
+    :take_apart(id) => Form {
+      title: "Take apart {items[id].name}",
+      fields: [Field { question: :taken_apart, usual: "0" }],
+      note: "On the shelf: {items[id].stock}.\nTheir contents, one level down, go back on the shelf.",
     }
     :hand_over => Form {
       title: "Hand over {items[product].name}",
@@ -229,7 +241,12 @@ pub fn Command.run(self, job: Job, answers: Form) -> Outcome {
   // No name, stock count, pack or price changes, and no mark is cleared, but for the item that's
   // counted or edited. The commands that record work have their own claims below.
   claim if succeeds
-      and self is not :delete_item(_) | :receive(_) | :receive_all | :build(_) | :hand_over {
+      and self is not :delete_item(_)
+        | :receive(_)
+        | :receive_all
+        | :build(_)
+        | :take_apart(_)
+        | :hand_over {
     every id, item in was.items {
       self == :count_stock(id)
         or self == :edit_item(id)
@@ -300,6 +317,9 @@ pub fn Command.run(self, job: Job, answers: Form) -> Outcome {
       :build(id) => was.is_assembly(id)
         and not was.items[id].to_check
         and now == builds.record(was, id, answers.count(:built))
+      :take_apart(id) => was.is_assembly(id)
+        and not was.items[id].to_check
+        and now == builds.take_apart(was, id, answers.count(:taken_apart))
       :hand_over => not was.items[product].to_check
         and shelf.only_gains(was, now, product, -answers.count(:handed_over))
     }
@@ -365,6 +385,7 @@ pub fn Command.run(self, job: Job, answers: Form) -> Outcome {
     :receive_all =>
       changed(job, shelf.receive_all(job), "Received the shopping list of {parts_to_buy(job)}.")
     :build(id) => build(job, id, answers.count(:built))
+    :take_apart(id) => take_apart(job, id, answers.count(:taken_apart))
     :hand_over => {
       count = answers.count(:handed_over)
       after = shelf.hand_over(job, count)
@@ -388,6 +409,12 @@ fn build(job: Job, id: Id, count: Count) -> Outcome {
   }
 
   outcome
+}
+
+fn take_apart(job: Job, id: Id, count: Count) -> Outcome {
+  after = builds.take_apart(job.parts, id, count)
+  item = after.items[id]
+  changed(job, after, "Took apart {count} × {item.name}, which leaves {item.stock}.")
 }
 
 fn dissolve(job: Job, at: Size) -> Outcome {

@@ -14,6 +14,7 @@ pub table Question | label: Str {
   packs            | "Packs"
   loose            | "Loose pieces"
   built            | "Built"
+  taken_apart      | "Taken apart"
   handed_over      | "Handed over"
 }
 

@@ -188,3 +188,11 @@ test "a delivery, a build and a handover are all saved" {
   expect main() == 0
   expect Fs.files["bike.json"] == Job(small_bike([(bike, 2), (spoke, 34), (bolt, 14)]), 2).to_json()
 }
+
+test "taking apart is saved" {
+  run_as_written()
+  Fs.files["bike.json"] = Job(small_bike([(bike, 1)]), 3).to_json().into_bytes()
+  Stdin.after(1s, "t1\rq")
+  expect main() == 0
+  expect Fs.files["bike.json"] == Job(small_bike([(wheel, 2), (bolt, 6), (frame, 1)]), 3).to_json()
+}

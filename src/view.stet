@@ -52,6 +52,7 @@ fn editing_keys(edit app: App) {
     if ui.is_pressed(:char('e')) or ui.is_pressed(:enter) { app.start(:edit_item(item)) }
     if ui.is_pressed(:char('p')) { app.start(:receive(item)) }
     if ui.is_pressed(:char('b')) { app.start(:build(item)) }
+    if ui.is_pressed(:char('t')) { app.start(:take_apart(item)) }
   }
 
   if ui.is_pressed(:char('u')) { app.undo() }

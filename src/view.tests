@@ -775,6 +775,100 @@ test "a product that's marked to check can't be handed over" {
   expect editor.count_and_order() == (5, 5)
 }
 
+const brake_items: [Str; 4] = ["Brake set", "Brake caliper", "Brake rotor", "Bolt M5"]
+
+test "taking apart offers none, puts the contents on the shelf, and is one step of undo" {
+  var editor = Editor.open(example)
+  before = editor.app.job
+  _ = editor.row_on(each("1", "2", "3"), "Brake set")
+  editor.press("t")
+  expect editor.shows("Taken apart 0 ") and editor.shows("On the shelf: 3.")
+  editor.press("2\r")
+  after = editor.app.job
+  expect editor.app.notice == :done("Took apart 2 × Brake set, which leaves 1.")
+  expect editor.counts(brake_items) == [1, 4, 12, 91]
+  expect editor.row_on("3", "Brake set") == "Brake set 10 1 9" and editor.costs("3,369.70")
+  editor.press("u")
+  expect editor.app.job == before
+  editor.press("r")
+  expect editor.app.job == after
+}
+
+test "an assembly that was dissolved gives its parts back" {
+  var stranded = Editor.open(example)
+  stranded.select("Brake set")
+  stranded.press("x")
+  expect stranded.costs("3,448.70")
+  stranded.press_on("Brake set", "t3\r")
+  editor = Editor.open(stranded.app.job.to_json())
+  expect editor.counts(brake_items) == [0, 5, 13, 99] and editor.costs("3,369.70")
+}
+
+test "a bicycle gives wheels and not spokes, and can be built again from them" {
+  var editor = Editor.with_all_received()
+  editor.press("b5\r")
+  built = editor.app.job
+  editor.press("t1\r4")
+  expect editor.count_and_order() == (4, 5) and editor.shows("Nothing to buy.")
+  expect editor.counts(["Brake set", "Bolt M6", "Spoke"]) == [2, 32, 32]
+  for name in ["Cargo box", "Drivetrain", "Frame set", "Front wheel", "Rear wheel", "Saddle"] {
+    expect editor.counts([name]) == [1]
+  }
+
+  editor.press("3")
+  expect editor.list() == ["Cargo bicycle 5 4 1"]
+  editor.press("b\r")
+  expect editor.app.job == built
+}
+
+test "stripping a spare wheel leaves less to buy" {
+  var editor = Editor.on_example("Spoke", "o1\rs0\r")
+  expect editor.costs("251.00")
+  editor.press_on("Front wheel", "t1\r")
+  expect editor.counts(["Front wheel", "Spoke", "Rim 20 in", "Front hub", "Tire 20 in"])
+    == [1, 36, 1, 2, 5]
+  expect editor.costs("223.00")
+}
+
+test "a bought part can't be taken apart, on any tab" {
+  var editor = Editor.open(example)
+  _ = editor.row_on(each("1", "2", "4"), "Spoke")
+  editor.press("t")
+  expect editor.shows("Spoke is a bought part, so it can't be taken apart.")
+  expect editor.app.dialog is none and editor.app.past.is_empty()
+}
+
+test "taking apart too many, a mistyped number or none adds no step of undo" {
+  (typed, said) = each(
+    ("4", "The shelf has only 3 × Brake set."),
+    ("+1", "Taken apart has to be a whole number, 0 or more."),
+    ("", "Nothing changed."),
+  )
+  editor = Editor.on_example("Brake set", "t{typed}\r")
+  expect editor.shows(said) and editor.app.past.is_empty()
+}
+
+test "taking apart is refused whole if one count wouldn't fit" {
+  var editor = Editor.on_example("Bolt M5", "s9223372036854775800\r")
+  editor.press_on("Brake set", "t1\r")
+  expect editor.shows("That's more of Bolt M5 than can be counted.")
+  expect editor.counts(brake_items) == [3, 2, 10, 9223372036854775800]
+}
+
+test "a marked assembly can't be taken apart for a part that it may lack" {
+  var editor = Editor.with_saddle_in_box()
+  editor.press_on("Cargo box", "t")
+  expect editor.shows("Cargo box is marked to check, so count it first")
+    and editor.app.dialog is none
+}
+
+test "nothing is taken apart during a move" {
+  var editor = Editor.open(example)
+  editor.select("Brake set")
+  editor.press("mt")
+  expect editor.shows("Moving Brake set") and editor.app.dialog is none
+}
+
 test "the help fits an ordinary terminal, and takes the keys while it's open" {
   var editor = Editor()
   editor.press("{down}?d")
@@ -830,7 +924,7 @@ const regrouping_keys: List<Text> = [
 const other_keys: List<Text> = [
   "a", "A", "n", "d", "m", "g", "s", "e", "o", "u", "r", "?", "\t", "\r", "1", "2", "4", "0", "Hub",
   "Ä 車", "9223372036854775807", "d2d", "aNut\r", "ALamp\t3\r", "n5\r", "\x1b[F",
-  "\x1b[200~a\nb\x1b[201~", "p", "P", "b", "h", "p3\t1\r", "P\r", "b1\r", "h1\r",
+  "\x1b[200~a\nb\x1b[201~", "p", "P", "b", "h", "p3\t1\r", "P\r", "b1\r", "h1\r", "t", "t1\r",
 ]
 
 test "no regrouping changes the parts in a bicycle, or their stock" (choices: List<u8>) {
