@@ -55,6 +55,7 @@ pub type Refusal =
   | count_first(Text)
   | missing_parts(listing: Text)
   | too_few(stock: Count, item: Text)
+  | would_be_set_aside(listing: Text)
 
 pub Refusal is Shown {
   fn text(self) -> Text {
@@ -77,6 +78,7 @@ pub Refusal is Shown {
       :count_first(name) => "{name} is marked to check, so count it first: select it, and press s."
       :missing_parts(listing) => "Parts are short. Missing: {listing}."
       :too_few(stock, item) => "The shelf has only {stock} × {item}."
+      :would_be_set_aside(listing) => "That would leave more to buy: {listing} would join stock to check. Count that first, with s."
     }
   }
 }

@@ -195,6 +195,15 @@ pub fn take_apart(parts: Breakdown, top: Id, count: Count) -> Breakdown fails Re
   after
 }
 
+// Names what taking apart has added to counts that are marked to check, if there's anything.
+pub fn added_to_marked(before: Breakdown, after: Breakdown) -> Text? {
+  gains = List<Count>.filled_by(before.items.size, id => {
+    if before.items[id].to_check { after.items[id].stock - before.items[id].stock } else { 0 }
+  })
+
+  listing(after, gains, _ => true)
+}
+
 // Names the chosen items whose count isn't 0, with those counts. Returns none if there aren't any.
 fn listing(parts: Breakdown, counts: [Count], is_chosen: fn(Id) -> Bool) -> Text? {
   ids = parts.by_name().filter(id => counts[id] > 0 and is_chosen(id))

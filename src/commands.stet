@@ -399,13 +399,8 @@ fn build(job: Job, id: Id, count: Count) -> Outcome {
   after = builds.record(job.parts, id, count)
   item = after.items[id]
   var outcome = changed(job, after, "Built {count} × {item.name}, which makes {item.stock}.")
-
-  // The total alone wouldn't show more of a part that has no price.
-  for each, supply in job.plan.supplies {
-    if outcome.job.plan.supplies[each].packs > supply.packs {
-      outcome.warning = "That leaves more to buy. {sheets.total_line(outcome.job)}"
-      break
-    }
+  if has_more_to_buy(job, outcome.job) {
+    outcome.warning = "That leaves more to buy. {sheets.total_line(outcome.job)}"
   }
 
   outcome
@@ -414,7 +409,24 @@ fn build(job: Job, id: Id, count: Count) -> Outcome {
 fn take_apart(job: Job, id: Id, count: Count) -> Outcome {
   after = builds.take_apart(job.parts, id, count)
   item = after.items[id]
-  changed(job, after, "Took apart {count} × {item.name}, which leaves {item.stock}.")
+  var outcome = changed(job, after, "Took apart {count} × {item.name}, which leaves {item.stock}.")
+
+  // The lists can't use what joins a marked count, so they may have to buy its parts again.
+  if builds.added_to_marked(job.parts, after) is some(listing) {
+    if has_more_to_buy(job, outcome.job) { fail Refusal.would_be_set_aside(listing) }
+    outcome.warning = "Added to stock to check, and set aside until counted: {listing}."
+  }
+
+  outcome
+}
+
+// The total alone wouldn't show more of a part that has no price.
+fn has_more_to_buy(before: Job, after: Job) -> Bool {
+  for id, supply in before.plan.supplies {
+    if after.plan.supplies[id].packs > supply.packs { return true }
+  }
+
+  false
 }
 
 fn dissolve(job: Job, at: Size) -> Outcome {

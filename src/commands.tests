@@ -317,6 +317,49 @@ test "a build is refused if what it leaves to buy would cost more than can be co
   expect Command.build(1).refusal(before, [(:built, "2")]) == :too_costly
 }
 
+// The model: the items after `count` of `top` are taken apart, one at a time.
+fn stripped(parts: Breakdown, top: Id, count: Int) -> List<Item> {
+  var items = parts.items
+  for _ in 0..count {
+    items[top].stock -= 1
+    for line in parts.lines.filter(line => line.parent == top) {
+      items[line.child].stock += line.quantity
+    }
+  }
+
+  items
+}
+
+test "taking apart is refused just when it would leave more to buy, and warns of what's set aside" (
+  sketch: Sketch,
+  order: Small,
+) {
+  before = Job(sketch.breakdown(), order)
+  ids = before.parts.by_name()
+  for top, item in before.parts.items {
+    if item.kind is not :assembly or item.to_check { continue }
+    for count in 0..=item.stock {
+      typed: List<(Question, Text)> = [(:taken_apart, "{count}")]
+      items = stripped(before.parts, top, count)
+      after = Job(Breakdown(items, before.parts.lines), order)
+      if ids.any(id => after.plan.supplies[id].packs > before.plan.supplies[id].packs) {
+        expect Command.take_apart(top).refusal(before, typed) is some(:would_be_set_aside(_))
+      } else {
+        outcome = Command.take_apart(top).answered(before, typed)
+        expect outcome.job == after
+        expect (outcome.warning is not none)
+          == ids.any(id => items[id].to_check and items[id] != before.parts.items[id])
+      }
+    }
+  }
+}
+
+test "taking apart is refused if the order would then need more of a part than can be counted" {
+  line = Line { parent: bike, child: 1, quantity: Int.max_value() }
+  before = Job(Breakdown([assembly("Bike", 1), bought("Bell")], [line]), 2)
+  expect Command.take_apart(bike).refusal(before, [(:taken_apart, "1")]) == :too_many("Bell")
+}
+
 // One way to write a name. Two are the same name just when they have the same `words`.
 type Words = bolt_m6 | bolt_m5 | run_together
 type Gap = one | two | no_break | em_and_plain | split_by_zero_width

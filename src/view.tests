@@ -862,6 +862,32 @@ test "a marked assembly can't be taken apart for a part that it may lack" {
     and editor.app.dialog is none
 }
 
+// Five complete bicycles are on the shelf, beside one old cargo box that's marked to check.
+fn Editor.built_beside_marked_box() -> Editor {
+  var editor = Editor.with_saddle_in_box()
+  editor.press("P\r{home}b5\r")
+  editor
+}
+
+test "a subassembly that the order needs can't join a marked count until that's counted" {
+  var editor = Editor.built_beside_marked_box()
+  before = editor.app.job
+  editor.press("t1\r")
+  expect editor.dialog_text().contains("more to buy: 1 × Cargo box would join stock to check.")
+  editor.press("{clear}\r")
+  expect editor.shows("Nothing changed.") and editor.app.job == before
+  editor.press_on("Cargo box", "s0\r")
+  editor.press_on("Cargo bicycle", "t1\r")
+  expect editor.counts(["Cargo bicycle", "Cargo box"]) == [4, 1] and editor.costs("0.00")
+}
+
+test "a spare subassembly joins a marked count with a warning, and the mark stays" {
+  var editor = Editor.built_beside_marked_box()
+  editor.press("o3\rt2\r")
+  expect editor.shows("Added to stock to check, and set aside until counted: 2 × Cargo box.")
+  expect editor.row_on("2", "Cargo box") == "Cargo box 1 3?" and editor.costs("0.00")
+}
+
 test "nothing is taken apart during a move" {
   var editor = Editor.open(example)
   editor.select("Brake set")
