@@ -69,7 +69,10 @@ fn footer(app: App) {
     status_line(app)
     set_aside_notes(app)
     ui.text(tab_help(app.tab), style: faint)
-    ui.text("p receive part  P receive all  b record build  h hand over", style: faint)
+    ui.text(
+      "p receive part  P receive all  b record build  h hand over  t take apart",
+      style: faint,
+    )
     ui.text("1-4 tabs  o order  s stock  e edit  u undo  r redo  ? help  q quit", style: faint)
   }
 }
@@ -113,6 +116,7 @@ const help = """
     u, r      Undo and redo           q     Quit (changes are saved)
     p         Receive a bought part   P     Receive the whole Buy list
     b         Record a build          h     Hand over finished products
+    t         Take finished assemblies apart, one level down
 
   Change the design, in the tree
     a, A      Add a part, or an assembly, at the cursor

@@ -909,13 +909,14 @@ test "the keys that record work are in the help, and in the footer of every tab"
   var editor = Editor.open(example)
   editor.press(each("1", "2", "3", "4"))
   expect editor.screen.trim().ends_with(
-    "\np receive part P receive all b record build h hand over\n"
+    "\np receive part P receive all b record build h hand over t take apart\n"
       + "1-4 tabs o order s stock e edit u undo r redo ? help q quit"
   )
   editor.press("?")
   expect editor.dialog_text().contains(
     "p Receive a bought part P Receive the whole Buy list "
-      + "b Record a build h Hand over finished products"
+      + "b Record a build h Hand over finished products "
+      + "t Take finished assemblies apart, one level down"
   )
 }
 
