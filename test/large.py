@@ -116,3 +116,21 @@ for shape in wide, deep:
         expected = {"a 0": 1, "bolt": 5}
     assert saved["order"] == 1 and left == expected, list(left.items())[:5]
     print(f"{shape.__name__}, recorded: {time.monotonic() - started:.1f} s")
+
+# Finished assemblies are taken apart, one level at a time. The wide kit gives back SIZE parts.
+for shape in wide, deep:
+    items, _ = shape()
+    items[0]["stock"] = 3
+    with open("job.json", "w") as file:
+        json.dump({"order": 3, "items": items}, file)
+    started = time.monotonic()
+    type_keys(f"t2\r{DOWN}t1\r{DOWN}t1\r" + "ur2341q")
+    with open("job.json") as file:
+        saved = json.load(file)
+    left = {item["name"]: item["stock"] for item in saved["items"] if item["stock"]}
+    if shape is wide:
+        expected = {"bike": 1, "box": 3, **{part["name"]: 2 for part in items[3:]}}
+    else:
+        expected = {"a 0": 1, "a 1": 1, "a 3": 1, "bolt": 4}
+    assert saved["order"] == 3 and left == expected, list(left.items())[:5]
+    print(f"{shape.__name__}, taken apart: {time.monotonic() - started:.1f} s")
