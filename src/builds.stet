@@ -4,6 +4,7 @@ import ./breakdown { Breakdown, Refusal }
 import ./demand { Count, Demand, is_shortage, product, used_by, work_down }
 import ./levels { Id, Line }
 import ./plan { Plan }
+import ./regroup { quantity_in }
 import ./shelf { has_gained }
 
 part proofs/builds
@@ -175,21 +176,52 @@ fn has_parts_for(parts: Breakdown, top: Id, count: Count) -> Bool {
   true
 }
 
+// `top` has lost `count`, each item has gained what went directly into those, and that's all.
+spec fn is_taken_apart(before: Breakdown, after: Breakdown, top: Id, count: Int) -> Bool {
+  after.lines == before.lines
+    and after.items.size == before.items.size
+    and every id, item in before.items {
+      gain = if id == top { -count } else { count * quantity_in(before.lines, top, id) }
+      has_gained(item, after.items[id], gain)
+    }
+}
+
 // Takes `count` off the count of the assembly `top`, and puts what's directly in them on the shelf.
 pub fn take_apart(parts: Breakdown, top: Id, count: Count) -> Breakdown fails Refusal {
   require top < parts.items.size and parts.is_assembly(top) and not parts.items[top].to_check
+  claim if count > parts.items[top].stock { fails }
+  claim if succeeds { is_taken_apart(parts, result, top, count) }
+
+  // No part is made or lost.
+  claim if succeeds {
+    every id, item in parts.items {
+      item.kind is :assembly or in_workshop(result, id) == in_workshop(parts, id)
+    }
+  }
 
   whole = parts.items[top]
   if count > whole.stock { fail Refusal.too_few(whole.stock, whole.name) }
 
   var after = parts
   after.set_stock(top, whole.stock - count)
-  for line in parts.lines {
+  for at, line in parts.lines {
+    invariant every id, was in parts.items {
+      gain = if id == top { -count } else { count * quantity_in(parts.lines[..at], top, id) }
+      has_gained(was, after.items[id], gain)
+    }
+
     if line.parent != top { continue }
     item = after.items[line.child]
     stock = line.quantity.checked_mul(count)?.checked_add(item.stock)
       else fail Refusal.too_many(item.name)
     after.set_stock(line.child, stock)
+  }
+
+  prove is_taken_apart(parts, after, top, count)
+  prove every id in 0..parts.items.size {
+    in_workshop(after, id) == in_workshop(parts, id) - if id == top { count } else { 0 }
+  } by {
+    loses_what_is_taken_apart(parts, after, top, count, id, parts.lines.size)
   }
 
   after

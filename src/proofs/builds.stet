@@ -93,3 +93,33 @@ proof fn shortens_by_what_is_made(
     == taken(parts.lines, was_short, id) - taken(parts.lines, made, id)
   prove taken(parts.lines, short, id) >= 0 and taken(parts.lines, made, id) >= 0
 }
+
+// The workshop has fewer of `top`, and the same of all else. Until every line is counted, it has
+// more by what the rest of them gave back.
+proof fn loses_what_is_taken_apart(
+  before: Breakdown,
+  after: Breakdown,
+  top: Id,
+  count: Int,
+  id: Id,
+  size: Int,
+) {
+  require id < before.items.size and is_taken_apart(before, after, top, count)
+  require 0 <= size <= before.lines.size
+  decreases (before.levels[id], size)
+  claim in_workshop_by(after, id, size) - in_workshop_by(before, id, size)
+    == if id == top {
+      -count
+    } else {
+      count * quantity_in(before.lines, top, id)
+        - count * quantity_in(before.lines[..size], top, id)
+    }
+
+  if size > 0 {
+    spec line = before.lines[size - 1]
+    loses_what_is_taken_apart(before, after, top, count, id, size - 1)
+    if line.child == id {
+      loses_what_is_taken_apart(before, after, top, count, line.parent, before.lines.size)
+    }
+  }
+}
