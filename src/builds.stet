@@ -1,10 +1,11 @@
 // What goes into some number of one assembly. It comes off the shelf once they're built, and goes
 // back when they're taken apart.
 import ./breakdown { Breakdown, Refusal }
-import ./demand { Count, Demand, is_shortage, product, used_by, work_down }
+import ./demand { Count, Demand, is_shortage, nothing_less_will_do, product, used_by, work_down }
+import ./job { Job }
 import ./levels { Id, Line }
 import ./plan { Plan }
-import ./regroup { quantity_in }
+import ./regroup { fewer_use_less, quantity_in }
 import ./shelf { has_gained }
 
 part proofs/builds
@@ -227,8 +228,28 @@ pub fn take_apart(parts: Breakdown, top: Id, count: Count) -> Breakdown fails Re
   after
 }
 
+// Taking apart leaves no more packs of any part to buy, unless something joins a marked count.
+pub proof fn leaves_no_more_to_buy(before: Job, after: Job, top: Id, count: Count) {
+  require top < before.parts.items.size and before.parts.is_assembly(top)
+  require is_taken_apart(before.parts, after.parts, top, count) and after.order == before.order
+  require keeps_marked_counts(before.parts, after.parts)
+  claim every id, supply in before.plan.supplies { after.plan.supplies[id].packs <= supply.packs }
+
+  prove every id, supply in before.plan.supplies {
+    id == top or after.plan.supplies[id].short <= supply.short
+  } by {
+    rebuilding_will_do(before, after, top, count, id)
+  }
+}
+
+spec fn keeps_marked_counts(before: Breakdown, after: Breakdown) -> Bool {
+  every id, item in before.items { not item.to_check or after.items[id].stock == item.stock }
+}
+
 // Names what taking apart has added to counts that are marked to check, if there's anything.
 pub fn added_to_marked(before: Breakdown, after: Breakdown) -> Text? {
+  claim if result is none { keeps_marked_counts(before, after) }
+
   gains = List<Count>.filled_by(before.items.size, id => {
     if before.items[id].to_check { after.items[id].stock - before.items[id].stock } else { 0 }
   })

@@ -5,7 +5,7 @@ import ./builds
 import ./demand { Count, product }
 import ./edits
 import ./form { Field, Form, no_price }
-import ./job { Job }
+import ./job { Job, fewer_packs_cost_no_more }
 import ./levels { Id, Line }
 import ./outline { Place }
 import ./regroup
@@ -258,6 +258,9 @@ pub fn Command.run(self, job: Job, answers: Form) -> Outcome {
     regroup.is_regrouped(was, now)
   }
 
+  // Taking apart never leaves more to buy.
+  claim if succeeds and self is :take_apart(_) { buys_no_more(job, result.job) }
+
   // Each does what its form was told, to the item or the line that it names.
   claim if succeeds {
     match self {
@@ -406,7 +409,14 @@ fn build(job: Job, id: Id, count: Count) -> Outcome {
   outcome
 }
 
+spec fn buys_no_more(before: Job, after: Job) -> Bool {
+  after.plan.total <= before.plan.total
+    and every id, supply in before.plan.supplies { after.plan.supplies[id].packs <= supply.packs }
+}
+
 fn take_apart(job: Job, id: Id, count: Count) -> Outcome {
+  claim if succeeds { buys_no_more(job, result.job) }
+
   after = builds.take_apart(job.parts, id, count)
   item = after.items[id]
   var outcome = changed(job, after, "Took apart {count} × {item.name}, which leaves {item.stock}.")
@@ -415,13 +425,20 @@ fn take_apart(job: Job, id: Id, count: Count) -> Outcome {
   if builds.added_to_marked(job.parts, after) is some(listing) {
     if has_more_to_buy(job, outcome.job) { fail Refusal.would_be_set_aside(listing) }
     outcome.warning = "Added to stock to check, and set aside until counted: {listing}."
+  } else {
+    proof builds.leaves_no_more_to_buy(job, outcome.job, id, count)
   }
 
+  proof fewer_packs_cost_no_more(job, outcome.job)
   outcome
 }
 
 // The total alone wouldn't show more of a part that has no price.
 fn has_more_to_buy(before: Job, after: Job) -> Bool {
+  require after.parts.items.size == before.parts.items.size
+  claim result
+    == any id, supply in before.plan.supplies { after.plan.supplies[id].packs > supply.packs }
+
   for id, supply in before.plan.supplies {
     if after.plan.supplies[id].packs > supply.packs { return true }
   }

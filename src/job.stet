@@ -4,7 +4,7 @@ import json { Json }
 import ./breakdown { Breakdown, Item, Name, Pack, Price, Refusal }
 import ./demand { Count }
 import ./levels { Id, Line, Quantity }
-import ./plan { Plan }
+import ./plan { Plan, fills_order }
 import ./regroup { quantity_in }
 
 part proofs/job
@@ -12,6 +12,7 @@ part proofs/job
 pub type Job { pub readonly parts: Breakdown, pub readonly order: Count, pub readonly plan: Plan }
   // The plan is never left over from another breakdown or order.
   claim @plan == Plan(@parts, @order)
+  claim fills_order(@plan, @parts, @order)
 
 // Why a file doesn't hold a job.
 pub data Invalid { reason: Text }
@@ -41,6 +42,20 @@ pub fn Job.new(take parts: Breakdown, order: Count) -> Job fails Refusal {
 
 pub fn Job.blank() -> Job {
   Job(Breakdown([Item { name: "Cargo bicycle", kind: :assembly }], []), 1) catch e { panic("{e}") }
+}
+
+pub proof fn fewer_packs_cost_no_more(before: Job, after: Job) {
+  require after.parts.items.size == before.parts.items.size
+  require every id, item in before.parts.items {
+    after.parts.items[id].kind == item.kind
+      and after.plan.supplies[id].packs <= before.plan.supplies[id].packs
+  }
+
+  claim after.plan.total <= before.plan.total
+
+  prove every id, supply in before.plan.supplies {
+    after.plan.supplies[id].cost.units <= supply.cost.units
+  }
 }
 
 // A file that was saved never opens as a different job.

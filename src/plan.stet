@@ -41,6 +41,14 @@ pub spec fn available(item: Item, supply: Supply) -> Int {
   }
 }
 
+// Each shortage is the order's, each is supplied as above, and the total is what they all cost.
+pub spec fn fills_order(plan: Plan, parts: Breakdown, order: Int) -> Bool {
+  usable = parts.items.map(item => item.usable_stock())
+  is_shortage(parts.lines, product, order, usable, plan.supplies.map(each => each.short))
+    and plan.total.units == plan.supplies.sum(supply => supply.cost.units)
+    and every id, supply in plan.supplies { is_supplied(parts.items[id], supply) }
+}
+
 pub fn Plan.new(parts: Breakdown, order: Count) -> Plan fails Refusal {
   claim if succeeds {
     result.supplies.size == parts.items.size and every id, supply in result.supplies {

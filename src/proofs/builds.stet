@@ -123,3 +123,20 @@ proof fn loses_what_is_taken_apart(
     }
   }
 }
+
+// The old lists still fill the order if what was taken apart is built again from what came out of
+// it. The new lists are the least that do, so they're short of no more.
+proof fn rebuilding_will_do(before: Job, after: Job, top: Id, count: Count, id: Id) {
+  require top < before.parts.items.size and id < before.parts.items.size
+  require is_taken_apart(before.parts, after.parts, top, count) and after.order == before.order
+  require keeps_marked_counts(before.parts, after.parts)
+  claim id == top or after.plan.supplies[id].short <= before.plan.supplies[id].short
+
+  spec lines = before.parts.lines
+  spec was_short = before.plan.supplies.map(each => each.short)
+  spec short = after.plan.supplies.map(each => each.short)
+  spec usable = after.parts.items.map(item => item.usable_stock())
+  spec rebuilt = was_short.with_item_at(top, was_short[top] + count)
+  fewer_use_less(lines, was_short, top, -count)
+  nothing_less_will_do(lines, before.parts.levels, before.order, usable, short, rebuilt, id)
+}

@@ -46,7 +46,7 @@ proof fn an_empty_assembly_changes_nothing(
 }
 
 // Building `gone` fewer of one assembly uses that many fewer sets of its contents.
-proof fn fewer_use_less(lines: [Line], made: [Int], group: Id, gone: Int) {
+pub proof fn fewer_use_less(lines: [Line], made: [Int], group: Id, gone: Int) {
   require group < made.size
   claim every item in 0..made.size {
     used(lines, product, 1, made.with_item_at(group, made[group] - gone), item)
