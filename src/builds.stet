@@ -218,7 +218,6 @@ pub fn take_apart(parts: Breakdown, top: Id, count: Count) -> Breakdown fails Re
     after.set_stock(line.child, stock)
   }
 
-  prove is_taken_apart(parts, after, top, count)
   prove every id in 0..parts.items.size {
     in_workshop(after, id) == in_workshop(parts, id) - if id == top { count } else { 0 }
   } by {

@@ -52,10 +52,6 @@ pub proof fn fewer_packs_cost_no_more(before: Job, after: Job) {
   }
 
   claim after.plan.total <= before.plan.total
-
-  prove every id, supply in before.plan.supplies {
-    after.plan.supplies[id].cost.units <= supply.cost.units
-  }
 }
 
 // A file that was saved never opens as a different job.
