@@ -28,6 +28,7 @@ the finished product, an item with `contains` is an assembly, and any other is b
 | `p`, `P` | Receive packs and loose pieces of a bought part, or the whole shopping list |
 | `b` | Record a build of an assembly |
 | `h` | Hand over finished products |
+| `t` | Take finished assemblies apart, and put their contents back on the shelf |
 | `u`, `r`, `?`, `q` | Undo, redo, help and quit |
 
 `m`, `g` and `x` regroup. Moving 6 bolts from the bicycle into its 2 brake sets puts 3 in each, and
@@ -53,6 +54,20 @@ If any bought part is short, the whole build is refused, and the form says what'
 build more than the order needs, and you're warned if that leaves more to buy. A handover can't take
 more than the shelf has, and the order stops at 0.
 
+## Taking assemblies apart
+
+Select an assembly on any tab, press `t`, and type how many you took apart. They come off its count,
+and their contents go back on the shelf. In the example, taking 2 of the 3 brake sets apart gives
+back 2 calipers, 2 rotors and 16 bolts. It's saved, and is one step of undo.
+
+It goes down one level, so a bicycle gives wheels and not spokes. It works on the product, and on an
+assembly that isn't in use, which you'll find on the Stock tab. More than the shelf has is refused.
+The lists never plan to take anything apart.
+
+What comes back is what today's breakdown says, however the assembly was built. If you've since
+moved the saddle into the cargo box, a bicycle gives a box that counts as having its saddle, so keep
+the two together.
+
 ## Finished stock to check
 
 If a change makes an assembly need more of some bought part, at any depth, the finished ones on the
@@ -60,8 +75,11 @@ shelf are marked "to check". Their count is kept and shown as `1?`, but the list
 and the printout names them at its end. Press `s` and enter how many are complete by today's
 breakdown. In the file, the mark is `"to_check": true`.
 
-A build doesn't use them either, and makes new ones along the way. Until you count it, `b` is
-refused on a marked assembly, and `h` on a marked product.
+A build doesn't use them either, and makes new ones along the way. Until you count it, `b` and `t`
+are refused on a marked assembly, and `h` on a marked product.
+
+If taking something apart adds to a marked count, those are set aside with the rest, and you're
+warned. If that would leave more to buy, it's refused until you've counted the marked ones.
 
 There are two limits:
 - A count is taken on trust. The editor can't see whether the ones that you count are complete.
@@ -99,6 +117,14 @@ For every delivery, build and handover (src/shelf.stet, src/builds.stet and src/
 - Stock that's marked to check keeps its count through a build, and is never handed over.
 - The forms offer what Buy and Assemble list, and for a handover the lesser of the order and the
   count. The most that can be built, the lists of names and the warning are only tested.
+
+For taking apart (src/builds.stet and src/commands.stet):
+- It takes its number off that assembly's count, and adds just their direct contents to the shelf.
+  No other count changes, nor a line, a name, a pack, a price, a mark or the order.
+- It never makes or loses a part, counted as for a build.
+- It never leaves more packs of any part to buy, or a higher total. Where it adds to a marked count,
+  that's checked on every call, and it's refused if the check fails. Elsewhere it needs no check.
+- A bought part, a marked assembly and more than the shelf has are refused. The form offers 0.
 
 For every command (src/edits.stet, src/commands.stet and src/app.stet):
 - It makes the change that its form's answers ask for, and no other, apart from marking stock to
@@ -140,6 +166,8 @@ The proofs are about calls that return, so they don't rule out a panic.
 - That deliveries, builds and handovers are refused only when they should be. The missing parts,
   what's shown as built along the way and the most that can be built are compared with a worker who
   builds one at a time. A build warns just when some part has more packs to buy.
+- That taking apart is refused only when it should be, and warns just when it adds to a marked
+  count. That's compared with taking them apart one at a time.
 - The text of the lists and the tree, their order by name, and that case and stray spaces don't
   count in a typed name.
 - The keys: that each starts the right command on the selected item, and that Esc cancels it.
