@@ -87,59 +87,68 @@ There are two limits:
 
 ## What's proved
 
+All of these rules share three limits:
+- They take each finished assembly that isn't marked to hold just what today's breakdown says. If
+  one was built to an older design, taking it apart can leave counts that differ from your shelf.
+- They start from a form's answers, and end at the numbers. The keys, reading what you type, finding
+  an item by its name, the screen and the printout's text are only tested.
+- They don't rule out a crash, or a refusal of something that should be allowed.
+
+A *job* below is what one file holds: the breakdown, the stock counts and the order.
+
 For every plan that the editor works out (src/demand.stet and src/plan.stet):
 - An item's need is added up over all of its branches, and its stock is taken from that once.
   None is taken of an assembly that's marked to check, and all other stock is used first.
 - Only the assemblies that the shelf can't supply call for their parts, and no other way of filling
-  the order could assemble fewer of anything, or be short of less.
+  the order could assemble fewer of anything, or have a smaller shortage of any part.
 - What's on the shelf, built and bought covers all that's used. Each purchase is the fewest whole
-  packs that cover the shortage, and the total is what the packs that have a price cost. This takes
-  each finished assembly that isn't marked to hold what the breakdown says now.
+  packs that cover the shortage, and the total is the cost of all the packs that have a price.
 - The plan is the one for the current breakdown and order.
 - The lists have one row for each assembly to build and each part to buy, and no assembly comes
   before one that goes into it. Every part to buy that has no price is counted beside the total.
-  Getting those rows and numbers onto the screen and into the printout is only tested.
 
 For every regrouping (src/regroup.stet, and on through src/commands.stet and src/app.stet):
-- After moving, pulling out or dissolving, the job that the editor keeps has the same number of each
-  part per product, the same stock counts and the same order. One that needs a fraction is refused.
+- Moving, pulling out and dissolving keep the number of each bought part per product, the stock
+  counts and the order. The shopping list can still change, if there's finished stock.
+- A regrouping that needs a fraction is refused.
 - The parts go where you asked, and every other line is left alone.
 
 For every delivery, build and handover (src/shelf.stet, src/builds.stet and src/commands.stet):
 - A delivery adds just its packs and loose pieces to that part's count, and `P` adds just the packs
-  on the shopping list. A handover takes its number from the product's count, and from the order as
-  far as 0. None of these, nor a build, changes a line, a name, a pack, a price or a mark.
+  on the shopping list. A handover takes its number from the product's count and from the order,
+  which stops at 0. None of these, nor a build, changes a line, a name, a pack, a price or a mark.
 - A build adds its number to that assembly's count. It uses finished subassemblies first, makes just
   the rest along the way, and takes what went into them all off the shelf. No count goes below 0.
 - A build never makes or loses a part: the loose ones plus those inside finished assemblies, by
   today's breakdown, come to the same before and after.
 - A build of no more than Assemble lists leaves each part's shortage, packs and cost as they were.
 - Stock that's marked to check keeps its count through a build, and is never handed over.
-- The forms offer what Buy and Assemble list, and for a handover the lesser of the order and the
-  count. The most that can be built, the lists of names and the warning are only tested.
+- `p` offers the packs that Buy lists, `b` the number that Assemble lists, and `h` the order or the
+  product's count, whichever is less. All else that the forms and warnings show is only tested.
 
 For taking apart (src/builds.stet and src/commands.stet):
 - It takes its number off that assembly's count, and adds just their direct contents to the shelf.
   No other count changes, nor a line, a name, a pack, a price, a mark or the order.
-- It never makes or loses a part, counted as for a build.
+- It never makes or loses a part, counted by today's breakdown as for a build.
 - It never leaves more packs of any part to buy, or a higher total. Where it adds to a marked count,
   that's checked on every call, and it's refused if the check fails. Elsewhere it needs no check.
 - A bought part, a marked assembly and more than the shelf has are refused. The form offers 0.
 
 For every command (src/edits.stet, src/commands.stet and src/app.stet):
 - It makes the change that its form's answers ask for, and no other, apart from marking stock to
-  check. Only setting the order or a handover changes the order. Apart from the counts that are
-  recorded as above, only counting or editing an item changes its name, count, pack or price.
-  Deleting one leaves every other assembly with the same contents, and clears the folds and the
-  lines that were picked for regrouping.
-- Only adding, moving or changing a quantity can mark stock to check. Which assemblies they mark is
-  only tested. Counting an item clears its mark, and so does typing a count into its edit form. No
-  other command does.
+  check. Only setting the order or a handover changes the order.
+- Only editing an item changes its name, pack or price. Its count changes only when you count or
+  edit it, or record a delivery, a build, a handover or taking apart.
+- Deleting an item leaves every other assembly with the same contents.
+- Adding, moving or changing a quantity can mark stock to check. Which assemblies they mark is only
+  tested. No other command marks anything. That's proved of all but `e`: no proof or test checks
+  that editing one item doesn't mark another.
+- Counting an item clears its mark, and so does typing a count into its edit form. No other command
+  does, though undo and redo restore marks as they were.
 - When you edit or count an item, or change a quantity or the order, a field that you leave alone
-  keeps its value. Reading what you do type, and finding an item by its name, are only tested.
-- One that's refused leaves the job and its history as they were. One that's accepted becomes the
-  editor's job. Undo brings back the job before it, and redo the one after. One that changes nothing
-  leaves undo and redo as they were.
+  keeps its value.
+- A command that's refused, or that changes nothing, leaves the job, undo and redo as they were. Any
+  other takes effect. Undo then brings back the job before it, and redo the one after.
 
 For the file (src/job.stet, src/storage.stet and src/main.stet):
 - A saved file never opens with a different order, items, marks or quantities. That it opens at all
@@ -150,14 +159,12 @@ For the file (src/job.stet, src/storage.stet and src/main.stet):
   step saves an unsaved job to the file that was opened, or else prints it and the program fails.
   That this step and the saves along the way are given the job that's on the screen is only tested.
 - A save is refused unless the file is missing, or holds what the editor read at the start or has
-  tried to write. Nothing else writes to a file. The standard library's `io.update` is trusted to do
-  the replacing.
+  tried to write. The editor writes files in no other way. The standard library's `io.update` is
+  trusted to do the replacing, and can miss another program's write in the instant before it.
 
 These are checked at every change and whenever a file is read, and it's proved that nothing skips
 the check: no assembly contains itself, only assemblies have contents, and no name is listed twice,
-nor any item twice in one assembly.
-
-The proofs are about calls that return, so they don't rule out a panic.
+nor any item twice in one assembly. For names, the proof covers only those spelled exactly alike.
 
 ## What's only tested
 
