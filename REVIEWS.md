@@ -44,3 +44,46 @@ README.md said that only adding, moving or changing a quantity can mark stock to
 let editing an item mark any other. In a scratch copy where `e` also marked the product, all five
 claims of `Command.run` were still proved, and all 214 tests passed. The committed code doesn't do
 that. An exact claim on the other items, like the one for counting, would close the gap.
+
+## 2027-01-06, second review, of 8534725
+
+No bug found. This one looked at what the screen shows, and at cases that the first doesn't list.
+All were run through the built program, in tmux or with `--print`:
+- 720 random steps of folding, paging, resizing, changing tabs and editing, and scrolling through
+  148 items with narrow and wide numbers. Over 22,000 rows on the screen agreed with a separate
+  model of the saved file. After each random step, `s` opened on the highlighted item.
+- 26 pasted names, with quotes, backslashes, the file's own field names, two spellings of an accent,
+  Japanese, emoji and 5,000 letters. Also pasted numbers and prices, such as `1,200`, `12,50` and `.5`.
+- Files with a part twice in one `contains`, nulls, a fraction of a cent, a byte-order mark, or text
+  in UTF-16 or Latin-1.
+- SIGTERM, SIGINT and SIGQUIT just after a change, SIGKILL during later typing, and Ctrl-Z followed
+  by `fg` or by closing the terminal. Each kept the change. A save that met a limit on file size left
+  the old file whole and printed the work. NOT SAVED cleared once a changed file was put back.
+- 100,000 lines, in 200 assemblies that share 2,000 parts. Adding, moving, dissolving and building
+  each took under half a second.
+
+### Gaps for the owner to decide
+The worst is first. Each starts from the example, on a screen of 80 by 24.
+
+1. **Deleting an item drops its stock with no warning.** Dissolve Brake set, and press `d` on it on
+   the Stock tab. It says only "Deleted Brake set.", and the 3 finished ones are gone, for good once
+   you quit. The total stays at 3,448.70, where taking them apart first gives 3,369.70. Tidying up
+   can lead there: remove Brake rotor from the bicycle after dissolving, and deleting it is refused
+   as "still used in Brake set", which the tree no longer shows. Should `d` warn when there's stock?
+2. **A long warning hides the table, and is cut short.** Add 50 assemblies to the bicycle, Bracket
+   assembly 0 to 49, each with 1 of Brake set inside and 2 on the shelf. Add a new part to Brake set.
+   The warning leaves no row of the tree or of Buy on the screen, and its last names can't be read.
+   The keys still act on the hidden cursor. Esc brings the rows back, but nothing says so. Should it
+   give eight names and then how many more, as a build does?
+3. **A long form hides its refusal.** Add 3 each of 40 parts to the bicycle, Washer DIN 125 A2 M0 to
+   M39. Mark them all, press `g`, and ask for 2 of Bag. It's rightly refused, but Enter seems to do
+   nothing, since the reason is off the screen until you press Page Down. With 30 parts it shows.
+4. **An invisible character can still make a second part.** Add "Bolt M6" to Drivetrain, pasted with
+   U+FEFF in front, as from the start of an exported file. The form says "A new item", with nothing
+   similar, and Buy then has two rows that read Bolt M6, one with no stock or price. NOTES.md says
+   that zero-width spaces don't count, but that's only U+200B, as its ticket asked. A name that's
+   just U+200B is accepted too, and shows as blank.
+5. **Assemble is in order of level and then of name, which isn't quite what NOTES.md says.** Pull
+   Spoke out of Rear wheel into Hub kit. Hub kit is listed first, above Brake set. By NOTES.md it
+   would come between Front wheel and Rear wheel. Either order can be built from the top, and a
+   test's title suggests that this one is meant. Should NOTES.md say so?
