@@ -3,7 +3,7 @@ import sockets { FakeSignals }
 import system { FakeDisk, FakeEnv, FakeLog, FakeStdin, FakeStdout }
 import tasks
 import unix { FakeTerminal }
-import ./samples { bike, bolt, contents, frame, small_bike, spoke, wheel }
+import ./samples { bike, bolt, contents, example, frame, small_bike, spoke, wheel }
 
 with Env = FakeEnv { vars: Map(), arguments: ["bike.json"] },
   Fs, Disk, FileInfo, FileControl = FakeDisk.new(),
@@ -129,6 +129,37 @@ test "a file that something else changes is kept, and the editor's work is print
 
   expect Fs.files["bike.json"] == theirs and Stdout.out.contains(`"order": 12`)
   expect Stdout.out.contains("NOT SAVED: something else has changed the file")
+}
+
+// Opens the example and types `keys`. Once they're saved it calls `meddle`, and a second later it
+// types `last_keys`. Returns the exit code.
+fn run_on_example(keys: Str, last_keys: Str, meddle: concurrent fn()) -> u8 {
+  run_as_written()
+  Fs.files["bike.json"] = copy example
+  Stdin.after(1s, keys)
+  Stdin.after(3s, last_keys)
+  (code, _) = tasks.all(
+    () => main(),
+    () => {
+      _ = tasks.sleep(2s)
+      meddle()
+    },
+  )
+
+  code
+}
+
+test "a file that's deleted after the last change is saved again at the end" {
+  (key, code) = each(("q", 0), ("\x03", 130))
+  expect run_on_example("o7\r", key, () => Fs.files.clear()) == code
+  saved = storage.open("bike.json").1
+  expect saved?.order == 7 and saved?.plan.total == 5838.70
+}
+
+test "a file that's replaced after the last change is kept, and the work is printed" {
+  expect run_on_example("o7\r", "q", () => Fs.write_file("bike.json", example)) == 1
+  expect Fs.files["bike.json"] == example and Stdout.out.contains(`"order": 7`)
+  expect Log.lines.any(line => line.contains("something else has changed the file"))
 }
 
 test "a file that may not be read isn't taken for a new one" {
