@@ -54,6 +54,8 @@ pub type App {
   // What undo and redo go back to, with the next one last.
   pub readonly past: Frozen<List<Version>> = Frozen.of([]),
   pub readonly future: Frozen<List<Version>> = Frozen.of([]),
+  // Whether the user has made any change since the file was opened.
+  pub readonly has_changed: Bool = false,
   // Whether the job has changed since it was saved, and why the last try at saving it failed.
   pub readonly is_unsaved: Bool = false,
   pub readonly save_problem: Text? = none,
@@ -62,6 +64,9 @@ pub type App {
   claim every method except [mark_saved] {
     @is_unsaved or (not old @is_unsaved and identical(@job, old @job))
   }
+
+  // That there has been a change is never forgotten, even if it's saved or undone.
+  claim every method { @has_changed or (not old @has_changed and identical(@job, old @job)) }
 
   // Only a command, an undo or a redo changes the job or its history.
   claim every method except [start, submit, attempt, undo, redo, restore, replace_job] {
@@ -353,7 +358,7 @@ fn App.restore(edit self, version: Version) {
 }
 
 fn App.replace_job(edit self, take job: Frozen<Job>) {
-  (@job, @is_unsaved, @picked) = (job, true, :nothing)
+  (@job, @has_changed, @is_unsaved, @picked) = (job, true, true, :nothing)
 }
 
 fn App.announce(edit self, summary: Str, warning: Text?) {

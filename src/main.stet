@@ -147,6 +147,17 @@ fn save_or_print(path: Path, edit state: State) -> Bool {
     not result and any Console.print(text) returned _ { text == (old state).app.job.to_json() }
   }
 
+  // After a change, an earlier save isn't enough to end quietly: the file has to hold the job now.
+  claim if (old state).app.has_changed and result {
+    Storage.save returned _ or any io.read(file, _) returned found {
+      file == path and found == (old state).app.job.to_json().bytes
+    }
+  }
+
+  claim if not result {
+    any Console.print(text) returned _ { text == (old state).app.job.to_json() }
+  }
+
   save_changes(path, edit state)
   problem = state.app.save_problem else return true
   Console.print(state.app.job.to_json())

@@ -131,35 +131,86 @@ test "a file that something else changes is kept, and the editor's work is print
   expect Stdout.out.contains("NOT SAVED: something else has changed the file")
 }
 
-// Opens the example and types `keys`. Once they're saved it calls `meddle`, and a second later it
-// types `last_keys`. Returns the exit code.
-fn run_on_example(keys: Str, last_keys: Str, meddle: concurrent fn()) -> u8 {
+// What may become of the file while the editor is open.
+type Fate = untouched | deleted | deleted_on_full_disk | old_copy | other_job | emptied | unreadable
+
+fn Fate.befall(self) {
+  match self {
+    :untouched => {}
+    :deleted => Fs.files.clear()
+    :deleted_on_full_disk => {
+      Fs.files.clear()
+      Fs.free_bytes = 0
+    }
+    :old_copy => Fs.write_file("bike.json", example)
+    :other_job => Fs.write_file("bike.json", Job.blank().to_json())
+    :emptied => Fs.write_file("bike.json", "")
+    :unreadable => Fs.denied = ["bike.json"]
+  }
+}
+
+// `left` is what the file held once it had met its fate. `writes` counts the disk's changes since.
+data Ended { code: u8, left: List<u8>?, writes: Int }
+
+// Opens the example and types `keys`. Once they're saved the file meets its fate, and a second
+// later `last_keys` are typed.
+fn run_on_example(keys: Str, fate: Fate, last_keys: Str) -> Ended {
   run_as_written()
   Fs.files["bike.json"] = copy example
   Stdin.after(1s, keys)
   Stdin.after(3s, last_keys)
-  (code, _) = tasks.all(
+  (code, (left, writes_before)) = tasks.all(
     () => main(),
     () => {
       _ = tasks.sleep(2s)
-      meddle()
+      fate.befall()
+      contents: List<u8>? = Fs.files.get("bike.json")
+      (contents, Fs.changes_tried)
     },
   )
 
-  code
+  Ended { code, left, writes: Fs.changes_tried - writes_before }
 }
 
 test "a file that's deleted after the last change is saved again at the end" {
   (key, code) = each(("q", 0), ("\x03", 130))
-  expect run_on_example("o7\r", key, () => Fs.files.clear()) == code
+  expect run_on_example("o7\r", :deleted, key).code == code
   saved = storage.open("bike.json").1
   expect saved?.order == 7 and saved?.plan.total == 5838.70
 }
 
 test "a file that's replaced after the last change is kept, and the work is printed" {
-  expect run_on_example("o7\r", "q", () => Fs.write_file("bike.json", example)) == 1
+  expect run_on_example("o7\r", :old_copy, "q").code == 1
   expect Fs.files["bike.json"] == example and Stdout.out.contains(`"order": 7`)
   expect Log.lines.any(line => line.contains("something else has changed the file"))
+}
+
+test "however it ends after a change, the work is in the file or printed, and no other is lost" {
+  (keys, order) = each(("o7\r", 7), ("o7\ru", 5))
+  (last_keys, usual_code) = each(("q", 0), ("\x03", 130), ("?", 130))
+  if last_keys == "?" { Signals.after(4s, :term) }
+  fate = each(Fate.all)
+  ended = run_on_example(keys, fate, last_keys)
+
+  work = Job(Job.from_json(example).parts, order).to_json()
+  if fate is :untouched | :deleted {
+    expect ended.code == usual_code and Fs.files.get("bike.json") == work.bytes
+    expect not Stdout.out.contains(work) and Log.lines.is_empty()
+  } else {
+    expect ended.code == 1 and Fs.files.get("bike.json") == ended.left
+    expect Stdout.out.contains(work) and Log.lines.any(line => line.contains("couldn't be saved: "))
+  }
+}
+
+test "with no change made, it ends quietly and writes nothing, whatever became of the file" {
+  ended = run_on_example(each("4", "o5\r", "du"), each(Fate.all), "q")
+  expect ended.code == 0 and ended.writes == 0
+  expect not Stdout.out.contains(`"order"`) and Log.lines.is_empty()
+}
+
+test "a file that still holds the work is only read at the end" {
+  ended = run_on_example("o7\r", :untouched, "q")
+  expect ended.code == 0 and ended.writes == 0
 }
 
 test "a file that may not be read isn't taken for a new one" {
