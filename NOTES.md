@@ -18,6 +18,8 @@ The ticket for `t` doesn't mention stock that's marked to check. Are these what 
    fraction, it's refused and nothing changes.
 5. No assembly contains itself, at any depth.
 6. My work is never lost without my being told, and a file that can't be read is never overwritten.
+   If I've made a change, the editor never ends quietly unless the file holds my work, and it never
+   overwrites someone else's change.
 7. A change does only what I asked. What I didn't retype, the other items and lines, and the order
    stay as they were, apart from the marks of rule 8. A delivery, a build, taking apart or a
    handover changes only the counts that it's about, and a handover the order too.
@@ -76,6 +78,8 @@ The ticket for `t` doesn't mention stock that's marked to check. Are these what 
 - If something else changes the file while it's open, the editor doesn't overwrite it. While a save
   is failing, the screen says NOT SAVED and it's tried again. If it still fails at the end, the work
   is printed as JSON, goes to no second file, and the exit code is 1.
+- A change that I've undone still counts as a change when the editor ends. The file holds my work
+  only if it's as it was saved, byte for byte, so one that's just been reformatted doesn't.
 - Undo goes back as far as when the file was opened. A change that's redone repeats its warning.
   A form that changes nothing, even if the same values are retyped, says so and leaves undo and redo
   as they were.

@@ -12,6 +12,10 @@ on the shelf are used before their parts.
 Each change is saved as you make it. The file is JSON, laid out as in the example: the first item is
 the finished product, an item with `contains` is an assembly, and any other is bought.
 
+If you've made a change, the editor looks at the file again as it ends. A missing file is saved
+again. One that holds something else, or can't be read, is left alone: your work is printed with the
+reason, and the exit code is 1.
+
 ## Keys
 
 | Key | What it does |
@@ -157,6 +161,7 @@ For the file (src/job.stet, src/storage.stet and src/main.stet):
   can't be read, or isn't a job, is refused before anything is saved.
 - A change counts as unsaved until a save of the editor's job succeeds. When the screen ends, a last
   step saves an unsaved job to the file that was opened, or else prints it and the program fails.
+  After any change, that step succeeds only if it saves the job, or finds that the file holds it.
   That this step and the saves along the way are given the job that's on the screen is only tested.
 - A save is refused unless the file is missing, or holds what the editor read at the start or has
   tried to write. The editor writes files in no other way. The standard library's `io.update` is

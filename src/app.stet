@@ -66,7 +66,9 @@ pub type App {
   }
 
   // That there has been a change is never forgotten, even if it's saved or undone.
-  claim every method { @has_changed or (not old @has_changed and identical(@job, old @job)) }
+  claim every method {
+    @has_changed or (not old @has_changed and identical(@job, old @job))
+  }
 
   // Only a command, an undo or a redo changes the job or its history.
   claim every method except [start, submit, attempt, undo, redo, restore, replace_job] {
@@ -336,6 +338,7 @@ pub fn App.redo(edit self) {
 }
 
 pub fn App.mark_saved(edit self) { (@is_unsaved, @save_problem) = (false, none) }
+pub fn App.forget_last_save(edit self) { @is_unsaved = true }
 pub fn App.mark_not_saved(edit self, problem: Str) { @save_problem = problem }
 
 fn App.version(self, summary: Str, take warning: Text?) -> Version {

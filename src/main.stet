@@ -33,7 +33,7 @@ const retry_delay = 3s
 type State { app: App, storage: Storage }
 
 // Nothing else touches a file, or says that the job is saved.
-claim never uses files except [storage.open, Storage.save]
+claim never uses files except [storage.open, storage.holds, Storage.save]
 claim never uses Storage.save except [save_changes]
 claim never uses App.mark_saved except [save_changes]
 
@@ -157,6 +157,11 @@ fn save_or_print(path: Path, edit state: State) -> Bool {
   claim if not result {
     any Console.print(text) returned _ { text == (old state).app.job.to_json() }
   }
+
+  // The file may have been deleted or replaced since the last save. Another save then brings it
+  // back, or says why it can't.
+  was_saved = state.app.has_changed and not state.app.is_unsaved
+  if was_saved and not storage.holds(path, state.app.job.value) { state.app.forget_last_save() }
 
   save_changes(path, edit state)
   problem = state.app.save_problem else return true

@@ -39,6 +39,19 @@ pub fn open(path: Path) -> (Storage, Job?) fails Failure {
   (Storage { ours: [Frozen.of(source)] }, saved)
 }
 
+// Whether the file can be read, and has just what a save of `job` would write.
+pub fn holds(path: Path, job: Job) -> Bool {
+  claim never uses files except [files.read]
+
+  // If a pipe or a device has taken the file's place, reading it might never end.
+  stat = io.stat(path) catch _ { return false }
+  if stat?.kind != :file { return false }
+
+  contents = job.to_json()
+  found = io.read(path, max_bytes: contents.size) catch _ { return false }
+  found == contents.bytes
+}
+
 // Replaces the whole file, unless that would overwrite someone else's changes.
 pub fn Storage.save(edit self, path: Path, job: Job) fails Failure {
   claim never uses files except [io.update]
