@@ -58,6 +58,8 @@ def type_keys(keys):
             if keys and b"Total cost" in shown:
                 os.write(ours, keys.encode())
                 keys = ""
+        # A development build prints the stack of a slow frame, which has this function in it.
+        shown = shown.replace(b"Session.render_undoing_panics", b"")
         assert child.wait(5) == 0 and b"panic" not in shown, shown[-2000:]
     finally:
         child.kill()
