@@ -794,6 +794,40 @@ test "taking apart offers none, puts the contents on the shelf, and is one step 
   expect editor.app.job == after
 }
 
+// Whether all of a text is on the screen, even if it's wrapped.
+fn Editor.says(self, text: Str) -> Bool { @screen.replace("\n", " ").contains(text) }
+
+test "taking apart says what went back, and that its assemblies count as complete" {
+  var editor = Editor.on_example("Cargo bicycle", "s1\r")
+  editor.press_on("Cargo box", "s0\r1")
+  editor.select("Saddle")
+  editor.press("m")
+  editor.select("Cargo box")
+  editor.press("\r\r{home}t1\r" + each("", "ur"))
+  expect editor.says(
+    "Took apart 1 × Cargo bicycle, which leaves 0. Put back: 8 × Bolt M6, 2 × Brake set, "
+      + "1 × Cargo box, 1 × Drivetrain, 1 × Frame set, 1 × Front wheel, 1 × Rear wheel. "
+      + "Check that against what really came off. "
+      + "Unmarked assemblies among them count as complete by today's breakdown."
+  )
+  expect editor.counts(["Cargo box", "Saddle"]) == [1, 0] and editor.marked().is_empty()
+  expect editor.costs("2,373.00")
+}
+
+test "taking apart shows that a part which was moved out didn't go back" {
+  var editor = Editor.open(example)
+  editor.select("Brake caliper")
+  editor.press("m{home}\r\r")
+  editor.select("Brake set")
+  editor.press("t3\r")
+  expect editor.shows(
+    "Put back: 24 × Bolt M5, 3 × Brake rotor.\nCheck that against what really came off."
+  )
+  expect not editor.says("complete") and editor.costs("3,448.70")
+  editor.press_on("Brake caliper", "s5\r")
+  expect editor.costs("3,369.70")
+}
+
 test "an assembly that was dissolved gives its parts back" {
   var stranded = Editor.open(example)
   stranded.select("Brake set")
