@@ -354,6 +354,25 @@ test "taking apart is refused just when it would leave more to buy, and warns of
   }
 }
 
+test "taking apart names every count that it adds to, and says what it assumes" (sketch: Sketch) {
+  before = Job(sketch.breakdown(), 0)
+  ids = before.parts.by_name()
+  for top, item in before.parts.items {
+    if item.kind is not :assembly or item.to_check { continue }
+    for count in 1..=item.stock {
+      outcome = Command.take_apart(top).answered(before, [(:taken_apart, "{count}")])
+      (was, now) = (before.parts.items, outcome.job.parts.items)
+      gained = ids.filter(id => now[id].stock > was[id].stock)
+      gains = gained.map(id => "{now[id].stock - was[id].stock} × {now[id].name}").join(", ")
+      said = outcome.warning else ""
+      expect said.starts_with("Put back: {if gained.is_empty() { "nothing" } else { gains }}.\n")
+      expect said.contains("Check that against what really came off.")
+      expect said.contains("count as complete by today's breakdown")
+        == gained.any(id => now[id].kind is :assembly and not now[id].to_check)
+    }
+  }
+}
+
 test "taking apart is refused if the order would then need more of a part than can be counted" {
   line = Line { parent: bike, child: 1, quantity: Int.max_value() }
   before = Job(Breakdown([assembly("Bike", 1), bought("Bell")], [line]), 2)
