@@ -24,7 +24,9 @@ The ticket for `t` doesn't mention stock that's marked to check. Are these what 
    stay as they were, apart from the marks of rule 8. A delivery, a build, taking apart or a
    handover changes only the counts that it's about, and a handover the order too.
 8. The lists never rely on a finished assembly that an edit has left lacking a part, until I count
-   it again, even after I quit and reopen.
+   it again, even after I quit and reopen. There's one limit: the editor can't know how an old one
+   was built, so an unmarked assembly that taking apart puts back counts as complete by today's
+   breakdown. I'm told so, and to check what went back against what really came off.
 9. Marking never changes a stock count.
 10. A build never makes or loses a part. For each bought part, the loose ones plus those inside
     finished assemblies, by today's breakdown, come to the same before and after. No count goes

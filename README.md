@@ -68,9 +68,11 @@ It goes down one level, so a bicycle gives wheels and not spokes. It works on th
 assembly that isn't in use, which you'll find on the Stock tab. More than the shelf has is refused.
 The lists never plan to take anything apart.
 
-What comes back is what today's breakdown says, however the assembly was built. If you've since
-moved the saddle into the cargo box, a bicycle gives a box that counts as having its saddle, so keep
-the two together.
+The editor can't know how an old one was built, so what goes back is what today's breakdown says.
+The message names it, with the numbers: check that against what really came off. An assembly that
+goes back counts as complete by today's breakdown, unless it's marked. If you've since moved the
+saddle into the cargo box, a bicycle gives a box that counts as having its saddle, so keep the two
+together, and don't count that saddle as a loose one.
 
 ## Finished stock to check
 
@@ -178,8 +180,9 @@ nor any item twice in one assembly. For names, the proof covers only those spell
 - That deliveries, builds and handovers are refused only when they should be. The missing parts,
   what's shown as built along the way and the most that can be built are compared with a worker who
   builds one at a time. A build warns just when some part has more packs to buy.
-- That taking apart is refused only when it should be, and warns just when it adds to a marked
-  count. That's compared with taking them apart one at a time.
+- That taking apart is refused only when it should be, and says so just when it adds to a marked
+  count. That's compared with taking them apart one at a time. What it says went back is compared
+  with the counts that changed.
 - The text of the lists and the tree, their order by name, and that case and stray spaces don't
   count in a typed name.
 - The keys: that each starts the right command on the selected item, and that Esc cancels it.

@@ -245,6 +245,15 @@ spec fn keeps_marked_counts(before: Breakdown, after: Breakdown) -> Bool {
   every id, item in before.items { not item.to_check or after.items[id].stock == item.stock }
 }
 
+// Names what taking apart has put on the shelf, if there's anything.
+pub fn put_back(before: Breakdown, after: Breakdown, top: Id) -> Text? {
+  gains = List<Count>.filled_by(before.items.size, id => {
+    if id == top { 0 } else { after.items[id].stock - before.items[id].stock }
+  })
+
+  listing(after, gains, _ => true)
+}
+
 // Names what taking apart has added to counts that are marked to check, if there's anything.
 pub fn added_to_marked(before: Breakdown, after: Breakdown) -> Text? {
   claim if result is none { keeps_marked_counts(before, after) }

@@ -420,17 +420,31 @@ fn take_apart(job: Job, id: Id, count: Count) -> Outcome {
   after = builds.take_apart(job.parts, id, count)
   item = after.items[id]
   var outcome = changed(job, after, "Took apart {count} × {item.name}, which leaves {item.stock}.")
+  var warning = put_back_warning(job.parts, after, id)
 
   // The lists can't use what joins a marked count, so they may have to buy its parts again.
   if builds.added_to_marked(job.parts, after) is some(listing) {
     if has_more_to_buy(job, outcome.job) { fail Refusal.would_be_set_aside(listing) }
-    outcome.warning = "Added to stock to check, and set aside until counted: {listing}."
+    warning += "\nAdded to stock to check, and set aside until counted: {listing}."
   } else {
     proof builds.leaves_no_more_to_buy(job, outcome.job, id, count)
   }
 
   proof fewer_packs_cost_no_more(job, outcome.job)
+  outcome.warning = warning
   outcome
+}
+
+// The editor can't know how an older `top` was built, so the user has to compare.
+fn put_back_warning(before: Breakdown, after: Breakdown, top: Id) -> Text {
+  listing = builds.put_back(before, after, top) else "nothing"
+  var warning = "Put back: {listing}.\nCheck that against what really came off."
+  contents = after.lines.filter(line => line.parent == top)
+  if contents.any(line => after.is_assembly(line.child) and not after.items[line.child].to_check) {
+    warning += "\nUnmarked assemblies among them count as complete by today's breakdown."
+  }
+
+  warning
 }
 
 // The total alone wouldn't show more of a part that has no price.

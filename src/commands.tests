@@ -347,7 +347,7 @@ test "taking apart is refused just when it would leave more to buy, and warns of
       } else {
         outcome = Command.take_apart(top).answered(before, typed)
         expect outcome.job == after
-        expect (outcome.warning is not none)
+        expect (outcome.warning else "").contains("Added to stock to check")
           == ids.any(id => items[id].to_check and items[id] != before.parts.items[id])
       }
     }

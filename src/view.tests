@@ -785,7 +785,11 @@ test "taking apart offers none, puts the contents on the shelf, and is one step 
   expect editor.shows("Taken apart 0 ") and editor.shows("On the shelf: 3.")
   editor.press("2\r")
   after = editor.app.job
-  expect editor.app.notice == :done("Took apart 2 × Brake set, which leaves 1.")
+  expect editor.app.notice == :warned(
+    "Took apart 2 × Brake set, which leaves 1.",
+    "Put back: 16 × Bolt M5, 2 × Brake caliper, 2 × Brake rotor.\n"
+      + "Check that against what really came off.",
+  )
   expect editor.counts(brake_items) == [1, 4, 12, 91]
   expect editor.row_on("3", "Brake set") == "Brake set 10 1 9" and editor.costs("3,369.70")
   editor.press("u")
