@@ -451,6 +451,32 @@ test "a part is deleted only once it's been removed from the tree" {
   expect editor.contents("Bike") == "6 Bolt, 1 Frame, 2 Wheel" and editor.cursor.contains("Frame")
 }
 
+test "an item isn't deleted until there's none of it on the shelf" {
+  var editor = Editor.open(example)
+  editor.select("Brake set")
+  editor.press("x")
+  editor.press_on("Brake set", "d")
+  expect editor.app.past.size == 1
+  expect editor.says(
+    "The shelf still has 3 × Brake set. First count 0 with s, or take them apart with t."
+  )
+  editor.press("t3\rd")
+  expect editor.shows("Deleted Brake set.") and editor.costs("3,369.70")
+
+  _ = editor.row_on("1", "Frame")
+  editor.press("d")
+  editor.press_on("Frame", "d")
+  expect editor.shows("The shelf still has 2 × Frame. First count 0 with s.\n")
+  editor.press("s0\rd")
+  expect editor.shows("Deleted Frame.") and editor.costs("2,529.70")
+
+  // The other refusals come first.
+  editor.press_on("Spoke", "d")
+  expect editor.shows("Spoke is still used in Front wheel.")
+  editor.press_on("Cargo bicycle", "s1\rd")
+  expect editor.shows("The first item has to be the finished product")
+}
+
 test "after a deletion, no fold passes to another assembly, and undo brings the folds back" {
   var editor = Editor()
 
