@@ -258,6 +258,18 @@ pub fn Command.run(self, job: Job, answers: Form) -> Outcome {
     regroup.is_regrouped(was, now)
   }
 
+  // Only a count, or a record of work, changes how much is on the shelf.
+  claim if succeeds
+      and self is not :count_stock(_)
+        | :edit_item(_)
+        | :receive(_)
+        | :receive_all
+        | :build(_)
+        | :take_apart(_)
+        | :hand_over {
+    now.items.sum(item => item.stock) == was.items.sum(item => item.stock)
+  }
+
   // Taking apart never leaves more to buy.
   claim if succeeds and self is :take_apart(_) { buys_no_more(job, result.job) }
 
