@@ -35,6 +35,7 @@ The ticket for `t` doesn't mention stock that's marked to check. Are these what 
 12. A build or a handover never uses stock that's marked to check, and a build never adds to it.
 13. Taking apart never makes or loses a part, counted as in rule 10.
 14. Taking apart never leaves me more to buy: no part has more packs, even one with no price.
+15. Deleting an item never drops stock. It's refused while there's any on the shelf, marked or not.
 
 ## Other rules
 - A file has one finished product, and those on the shelf count toward the order.

@@ -25,7 +25,7 @@ reason, and the exit code is 1.
 | `o` | Set the number to build |
 | `s`; `e` or Enter | Enter an item's stock count; edit its name, stock, pack size and price |
 | `a`, `A` | Add a part, or an assembly. A name that's already listed means that same item |
-| `n`, `d` | Change the number on a line, or remove the line. On the Stock tab, `d` deletes an unused item |
+| `n`, `d` | Change the number on a line, or remove the line. On the Stock tab, `d` deletes an unused item that has none on the shelf |
 | `m` | Move some or all of a line: put the cursor on another assembly, and press Enter |
 | Space, `g` | Mark lines, and pull them out into a new subassembly |
 | `x` | Dissolve a subassembly into its parent |
@@ -145,7 +145,7 @@ For every command (src/edits.stet, src/commands.stet and src/app.stet):
   check. Only setting the order or a handover changes the order.
 - Only editing an item changes its name, pack or price. Its count changes only when you count or
   edit it, or record a delivery, a build, a handover or taking apart.
-- Deleting an item leaves every other assembly with the same contents.
+- Deleting an item never drops stock, and leaves every other assembly with the same contents.
 - Adding, moving or changing a quantity can mark stock to check. Which assemblies they mark is only
   tested. No other command marks anything. That's proved of all but `e`: no proof or test checks
   that editing one item doesn't mark another.

@@ -44,6 +44,7 @@ pub type Refusal =
   | contains_itself(Text)
   | listed_twice(item: Text, assembly: Text)
   | still_used(item: Text, assembly: Text)
+  | still_stocked(Item)
   | not_in_product(Text)
   | fraction(count: Int, item: Text, copies: Int, assembly: Text)
   | too_many(Text)
@@ -66,6 +67,10 @@ pub Refusal is Shown {
       :contains_itself(name) => "{name} would contain itself."
       :listed_twice(item, assembly) => "{item} is already in {assembly}."
       :still_used(item, assembly) => "{item} is still used in {assembly}."
+      :still_stocked(item) => {
+        or_else = if item.kind is :assembly { ", or take them apart with t" } else { "" }
+        "The shelf still has {item.stock} × {item.name}. First count 0 with s{or_else}."
+      }
       :not_in_product(name) => "{name} isn't used in the product."
       :fraction(count, item, copies, assembly) =>
         "That needs a fraction: {count} × {item} won't divide among {copies} × {assembly}."

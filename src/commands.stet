@@ -258,18 +258,6 @@ pub fn Command.run(self, job: Job, answers: Form) -> Outcome {
     regroup.is_regrouped(was, now)
   }
 
-  // Only a count, or a record of work, changes how much is on the shelf.
-  claim if succeeds
-      and self is not :count_stock(_)
-        | :edit_item(_)
-        | :receive(_)
-        | :receive_all
-        | :build(_)
-        | :take_apart(_)
-        | :hand_over {
-    now.items.sum(item => item.stock) == was.items.sum(item => item.stock)
-  }
-
   // Taking apart never leaves more to buy.
   claim if succeeds and self is :take_apart(_) { buys_no_more(job, result.job) }
 
@@ -292,7 +280,7 @@ pub fn Command.run(self, job: Job, answers: Form) -> Outcome {
           :assembly => :assembly
           :part(_) => :part(Pack { size: answers.quantity(:pack_size), price: answers.price() })
         }
-      :delete_item(id) => edits.is_deleted(was, now, id)
+      :delete_item(id) => was.items[id].stock == 0 and edits.is_deleted(was, now, id)
       :add(parent, kind) => {
         listed = was.find(answers.name())
         now.lines
@@ -407,6 +395,15 @@ pub fn Command.run(self, job: Job, answers: Form) -> Outcome {
       summary = "Handed over {count} × {name(job.parts, product)}. The order is now {after.order}."
       Outcome { job: after, summary }
     }
+  }
+}
+
+// Only a count, or a record of work, changes how much is on the shelf.
+pub proof fn keeps_the_stock(command: Command, job: Job, answers: Form) {
+  require command is not :count_stock(_) | :edit_item(_)
+  require command is not :receive(_) | :receive_all | :build(_) | :take_apart(_) | :hand_over
+  claim if command.run(job, answers) returns outcome {
+    outcome.job.parts.items.sum(item => item.stock) == job.parts.items.sum(item => item.stock)
   }
 }
 

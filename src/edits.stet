@@ -72,15 +72,18 @@ pub spec fn is_deleted(before: Breakdown, after: Breakdown, id: Id) -> Bool {
     }
 }
 
-// Forgets an item that no assembly uses. The items after it each move up one place.
+// Forgets an item that no assembly uses, and that has none on the shelf. The items after it each
+// move up one place.
 pub fn delete_item(parts: Breakdown, id: Id) -> Breakdown {
-  claim if succeeds { is_deleted(parts, result, id) }
+  claim if succeeds { parts.items[id].stock == 0 and is_deleted(parts, result, id) }
   claim if id == product or parts.lines.any(line => line.child == id) { fails }
 
   if id == product { fail Refusal.no_product }
   if parts.lines.first_where(line => line.child == id) is some(use) {
     fail Refusal.still_used(parts.items[id].name, parts.items[use.parent].name)
   }
+
+  if parts.items[id].stock > 0 { fail Refusal.still_stocked(parts.items[id]) }
 
   var items = parts.items, lines = parts.lines.filter(line => line.parent != id)
   _ = items.remove(id)

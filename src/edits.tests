@@ -20,7 +20,7 @@ test "a quantity is changed in one assembly only" {
   expect contents(parts, "Hub") == "1 Axle, 5 Bolt" and parts.per_product[bolt] == 16
 }
 
-test "what's removed from the tree keeps its stock until it's deleted" {
+test "what's removed from the tree keeps its stock, and is deleted only once there's none" {
   before = small_bike([(hub, 3)])
   expect delete_item(before, hub) fails :still_used("Hub", "Wheel")
   expect delete_item(before, bike) fails :no_product
@@ -28,8 +28,9 @@ test "what's removed from the tree keeps its stock until it's deleted" {
   removed = remove_line(before, line_at(before, wheel, hub))
   expect removed.items == before.items and removed.per_product == [1, 2, 0, 72, 6, 0, 1]
   expect delete_item(removed, axle) fails :still_used("Axle", "Hub")
+  expect delete_item(removed, hub) fails :still_stocked(_)
 
-  deleted = delete_item(removed, hub)
+  deleted = delete_item(replace_item(removed, hub, assembly("Hub")), hub)
   expect deleted.find("Hub") is none and deleted.per_product == [1, 2, 72, 6, 0, 1]
   expect contents(deleted, "Bike") == "6 Bolt, 1 Frame, 2 Wheel"
   expect contents(deleted, "Wheel") == "36 Spoke"
@@ -49,11 +50,13 @@ test "the assembly that's listed after a deleted item keeps its contents" {
   expect contents(deleted, "Rack") == "4 Bolt" and contents(deleted, "Wheel") == "1 Bolt"
 }
 
-test "any item that nothing uses can be deleted, and the rest are as they were" (sketch: Sketch) {
+test "an unused item is deleted once its count is 0, and the rest are kept" (sketch: Sketch) {
   before = sketch.breakdown()
   for id in 1..before.items.size {
     if before.lines.any(each => each.child == id) { continue }
-    after = delete_item(before, id)
+    stocked = before.items[id]
+    if stocked.stock > 0 { expect delete_item(before, id) fails :still_stocked(_) }
+    after = delete_item(replace_item(before, id, Item { ..stocked, stock: 0, to_check: false }), id)
     for other, item in before.items {
       if other == id { continue }
       kept = after.find(item.name) else panic("{item.name} is gone")
