@@ -1,3 +1,4 @@
+import unicode
 import ./breakdown { Money, Name }
 import ./form { Question }
 import ./samples {
@@ -452,4 +453,38 @@ test "however a name is spaced, it means the listed item and never makes a secon
       expect edit_it.answered(before, answers).job.parts.items[id].name == typed.written()
     }
   }
+}
+
+test "no character that Unicode calls default ignorable counts in a typed name" {
+  before = order_of(3)
+  add_part = Command.add(wheel, :part(Pack {}))
+  others: List<Command> = [:extract(bike, [wheel]), :edit_item(hub)]
+  for code in 0..=0x10ffff {
+    char = Char.of(u32(code)) else continue
+    if not unicode.is_default_ignorable(char) { continue }
+
+    // It never makes a second item.
+    disguises: List<Text> = ["{char}Bolt", "bo{char}lt", "Bolt {char}"]
+    for name in disguises {
+      added = add_part.answered(before, [(:item_name, name)]).job.parts
+      expect added.items.size == before.parts.items.size and added.lines.last()?.child == bolt
+      for command in others { expect not command.takes_name(before, name) }
+    }
+
+    // It isn't a name by itself.
+    for command in others + [add_part] { expect not command.takes_name(before, "{char} {char}") }
+
+    // A new name keeps it, unless it would garble the screen.
+    if char.is_unsafe_to_print() {
+      expect not add_part.takes_name(before, "N{char}ut")
+    } else {
+      added = add_part.answered(before, [(:item_name, "N{char}ut")]).job.parts
+      expect added.items.last()?.name == "N{char}ut"
+    }
+  }
+}
+
+fn Command.takes_name(self, job: Job, name: Str) -> Bool {
+  _ = @answered(job, [(:item_name, name)]) catch _ { return false }
+  true
 }
