@@ -36,6 +36,7 @@ The ticket for `t` doesn't mention stock that's marked to check. Are these what 
 13. Taking apart never makes or loses a part, counted as in rule 10.
 14. Taking apart never leaves me more to buy: no part has more packs, even one with no price.
 15. Deleting an item never drops stock. It's refused while there's any on the shelf, marked or not.
+16. No typed name makes a new item that differs from a listed one only by invisible characters.
 
 ## Other rules
 - A file has one finished product, and those on the shelf count toward the order.
@@ -53,10 +54,12 @@ The ticket for `t` doesn't mention stock that's marked to check. Are these what 
   refused.
 - An assembly is always built and a part is always bought. One can't be turned into the other.
 - A typed name is the same as a listed one if they differ only in case, in the number or kind of
-  spaces between words, or by zero-width spaces, which don't separate words. A new name is kept as
-  it's typed.
-- A file may list names that differ in their spaces, but not just in case. A typed name then means
-  the one that's spaced the same, or else the first. Renaming is refused if it means another item.
+  spaces between words, or by invisible characters (Unicode's default ignorable ones), which don't
+  separate words. A new name is kept as it's typed. It's refused if it has nothing but those and
+  spaces, or has a control character or a mark that changes the direction of text.
+- A file may list names that show as blank, or differ only in spaces or invisible characters, but not
+  just in case. A typed name then means the one that's spelled the same, apart from case, or else the
+  first. Renaming is refused if it means another item.
 - Lists are in order of name, except that each assembly to build comes after those that go into it.
 - A price is for a whole pack, with at most two decimals and no currency. A part with no price is
   still on the shopping list, and the total says how many such parts it leaves out.

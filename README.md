@@ -183,8 +183,9 @@ nor any item twice in one assembly. For names, the proof covers only those spell
 - That taking apart is refused only when it should be, and says so just when it adds to a marked
   count. That's compared with taking them apart one at a time. What it says went back is compared
   with the counts that changed.
-- The text of the lists and the tree, their order by name, and that case and stray spaces don't
-  count in a typed name.
+- The text of the lists and the tree, their order by name, and that case, stray spaces and invisible
+  characters don't count in a typed name. Each character that Unicode calls default ignorable is
+  tried.
 - The keys: that each starts the right command on the selected item, and that Esc cancels it.
 - That a change marks just the finished stock that then lacks a part. That's compared with a slow
   count after each kind of change. Another test follows what's really in each finished assembly

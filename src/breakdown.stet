@@ -39,6 +39,7 @@ pub spec fn are_kept(before: [Item], after: [Item]) -> Bool {
 // Why a breakdown, or a change to one, isn't allowed.
 pub type Refusal =
   | no_product
+  | blank_name
   | name_taken(Text)
   | not_an_assembly(Text)
   | contains_itself(Text)
@@ -62,6 +63,7 @@ pub Refusal is Shown {
   fn text(self) -> Text {
     match self {
       :no_product => "The first item has to be the finished product, which is an assembly."
+      :blank_name => "That name is blank. Type a name, on one line."
       :name_taken(name) => "There's already an item called {name}."
       :not_an_assembly(name) => "{name} is a bought part, so nothing can go into it."
       :contains_itself(name) => "{name} would contain itself."
@@ -148,8 +150,9 @@ pub fn Breakdown.new(take items: List<Item>, take lines: List<Line>) -> Breakdow
   Breakdown { items, lines, levels, per_product: for_one.short }
 }
 
-// Two spellings of one name would split that part's stock, so case doesn't count. Spaces do, since
-// a file has to open even if only they tell two names apart. `check_name` keeps out new ones.
+// Two spellings of one name would split that part's stock, so case doesn't count. Spaces and
+// invisible characters do, since a file has to open even if only they tell two names apart.
+// `check_name` keeps out new ones.
 fn repeated_name(items: [Item]) -> Text? {
   claim if result is none { have_distinct_names(items) }
 
@@ -186,7 +189,7 @@ fn is_name(text: Str) -> Bool {
 }
 
 // Returns the item that a typed name means. A file may list several that differ only in their
-// spaces, and then it's the one that's spaced as typed, or else the first.
+// spaces or invisible characters, and then it's the one that's spelled as typed, or else the first.
 pub fn Breakdown.find(self, typed: Str) -> Id? {
   key = typed_key(typed)
   var first: Id? = none
@@ -199,13 +202,25 @@ pub fn Breakdown.find(self, typed: Str) -> Id? {
   first
 }
 
-// This ignores case, the number and kind of spaces between words, and zero-width spaces.
+// This ignores case, the number and kind of spaces between words, and invisible characters.
 fn typed_key(name: Str) -> Text {
-  unicode.name_key(unicode.words(name.replace("\u{200b}", "")).join(" "))
+  unicode.name_key(unicode.words(visible_part(name)).join(" "))
 }
 
-// Refuses a name for the item `id`, which may be a new one, if it would mean another item.
+// Drops the characters that Unicode calls default ignorable, and then any space at either end.
+pub fn visible_part(name: Str) -> Text {
+  var visible = ""
+  for char in name.chars {
+    if not unicode.is_default_ignorable(char) { visible.push_char(char) }
+  }
+
+  unicode.trim(visible)
+}
+
+// Refuses a name for the item `id`, which may be a new one, if it's blank or would mean another
+// item. An item may keep a blank name that it has from a file.
 pub fn Breakdown.check_name(self, id: Id, name: Str) fails Refusal {
+  if visible_part(name).is_empty() and @items.get(id)?.name != name { fail Refusal.blank_name }
   if @find(name) is some(other) and other != id { fail Refusal.name_taken(@items[other].name) }
 }
 

@@ -1,6 +1,6 @@
 // The changes that the user can ask for: what each one asks, and what it does with the answers.
 import text_search
-import ./breakdown { Breakdown, Item, Kind, Pack, Refusal, are_kept, is_kept }
+import ./breakdown { Breakdown, Item, Kind, Pack, Refusal, are_kept, is_kept, visible_part }
 import ./builds
 import ./demand { Count, product }
 import ./edits
@@ -196,13 +196,15 @@ fn build_hint(parts: Breakdown, id: Id, answers: Form) -> Text {
 
 // A second spelling of a part would have stock of its own, so this shows the names that are close.
 fn name_hint(parts: Breakdown, typed: Str) -> Text {
-  if typed.is_empty() { return "Type a new name, or one that's already listed." }
-  if parts.find(typed) is some(id) {
+  if not typed.is_empty() and parts.find(typed) is some(id) {
     return "{parts.items[id].name} is already listed, and shares its stock."
   }
 
-  similar =
-    parts.items.filter(item => text_search.contains(item.name, typed)).map(item => item.name)
+  visible = visible_part(typed)
+  if visible.is_empty() { return "Type a new name, or one that's already listed." }
+  similar = parts.items
+    .filter(item => text_search.contains(visible_part(item.name), visible))
+    .map(item => item.name)
   if similar.is_empty() {
     "A new item."
   } else {
@@ -282,7 +284,7 @@ pub fn Command.run(self, job: Job, answers: Form) -> Outcome {
         }
       :delete_item(id) => was.items[id].stock == 0 and edits.is_deleted(was, now, id)
       :add(parent, kind) => {
-        listed = was.find(answers.name())
+        listed = was.find(answers.name_to_find())
         now.lines
             == was.lines + [
               Line {
@@ -508,8 +510,7 @@ fn edit_item(job: Job, id: Id, answers: Form) -> Outcome {
 
 // A name that's already listed means that item, whichever kind it is.
 fn add(job: Job, parent: Id, kind: Kind, answers: Form) -> Outcome {
-  item = Item { name: answers.name(), kind }
-  listed = job.parts.find(item.name)
+  listed = job.parts.find(answers.name_to_find())
   line = Line {
     parent,
     child: listed else job.parts.items.size,
@@ -517,7 +518,7 @@ fn add(job: Job, parent: Id, kind: Kind, answers: Form) -> Outcome {
   }
 
   edited = if listed is none {
-    edits.add_item(job.parts, parent, item, line.quantity)
+    edits.add_item(job.parts, parent, Item { name: answers.name(), kind }, line.quantity)
   } else {
     edits.add_line(job.parts, line)
   }

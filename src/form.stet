@@ -1,6 +1,6 @@
 // A few labeled fields for the user to fill in, and how what's typed in them is read.
 import unicode
-import ./breakdown { Money, Name, Price }
+import ./breakdown { Money, Name, Price, visible_part }
 import ./demand { Count }
 import ./levels { Quantity }
 
@@ -46,6 +46,12 @@ fn Form.field(self, question: Question) -> read Field {
 
 pub fn Form.name(self) -> Name {
   Name.of(@text(:item_name)) else fail Mistyped { message: "Type a name, on one line." }
+}
+
+// This may have invisible characters that a new name can't, such as a left-to-right mark.
+pub fn Form.name_to_find(self) -> Text {
+  typed = @text(:item_name)
+  if Name.of(visible_part(typed)) is none { @name() } else { typed }
 }
 
 pub fn Form.count(self, question: Question) -> Count { @number(question, 0) }
