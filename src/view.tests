@@ -1,8 +1,8 @@
 // A Session runs the view with no terminal.
-import ./breakdown { Item }
+import ./breakdown { Breakdown, Item }
 import ./demand { Count }
 import ./samples {
-  Sketch, Small, bike, bolt, contents, count_in, example, hub, marked, small_bike, wheel,
+  Sketch, Small, assembly, bike, bolt, contents, count_in, example, hub, marked, small_bike, wheel,
 }
 
 const up = "\x1b[A"
@@ -405,6 +405,26 @@ test "a change that's redone comes with its warning again" {
   expect editor.shows(
     "Redone: Added 1 × Rim to Wheel.\nTo check, and set aside until counted: 4 × Wheel."
   )
+}
+
+test "a warning about 51 assemblies names eight, and leaves the selected row showing" {
+  parts = Job.from_json(example).parts
+  brake_set = parts.find("Brake set") else panic("it's in the example")
+  var items = parts.items, lines = parts.lines
+  for number in 0..50 {
+    lines += [samples.line(bike, items.size, 1), samples.line(items.size, brake_set, 1)]
+    items.push(assembly("Bracket assembly {number}", 2))
+  }
+
+  var editor = Editor.open(Job(Breakdown(items, lines), 5).to_json())
+  editor.select("Brake set")
+  editor.press("aShim\r" + each("1", "4"))
+  expect editor.cursor.contains("Shim")
+  named = [0, 1, 10, 11, 12, 13, 14, 15].map(number => "2 × Bracket assembly {number}").join(", ")
+  expect editor.says("To check, and set aside until counted: {named}, and 43 more.")
+  expect editor.marked().size == 51
+  printed = sheets.printout(editor.app.job.value).cut_text("not used above\n").1
+  expect printed?.lines().size == 51
 }
 
 // Returns the item's row on the tab with this key.
