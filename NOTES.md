@@ -75,7 +75,9 @@ The ticket for `t` doesn't mention stock that's marked to check. Are these what 
   are refused at the key, with no form. Like the other keys that edit, they and `P` are off during a
   move. `t` on an assembly with none on the shelf still opens its form.
 - A build's form shows what would be built along the way even if parts are short. Enter names the
-  short parts. Both lists are in order of name, and give the first eight and then how many more.
+  short parts.
+- Any sentence on the screen that lists items gives the first eight in order of name, and then how
+  many more. That goes for where an item is used, similar names and what taking apart put back too.
 - A build warns, with the new total, if any part has more packs to buy, even one with no price.
 - A change, or a file, is refused if a count or a cost in cents wouldn't fit in 63 bits. That goes
   for the number of each item that a build takes too, so the most that its form shows stops there.

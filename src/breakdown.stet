@@ -4,6 +4,9 @@ import unicode
 import ./demand { Count, product, used, work_down }
 import ./levels { Id, Line, Quantity, find_levels, lead_down }
 
+// A list of names gives this many, and then says how many more there are.
+const most_names = 8
+
 pub type Money = Decimal(2)
 pub type Price = Money where it >= 0
 
@@ -255,4 +258,11 @@ pub fn Breakdown.by_name(self) -> List<Id> {
   var ids = List<Id>.filled_by(@items.size, id => id)
   ids.sort_by(id => unicode.name_key(@items[id].name))
   ids
+}
+
+// Lists items for a sentence, in order of name, with each one as `describe` gives it.
+pub fn Breakdown.listing(self, ids: [Id], describe: fn(Id) -> Text) -> Text {
+  sorted = ids.sorted_by(id => unicode.name_key(@items[id].name))
+  named = sorted.first_items(most_names).map(id => describe(id)).join(", ")
+  if ids.size > most_names { "{named}, and {ids.size - most_names} more" } else { named }
 }

@@ -10,9 +10,6 @@ import ./shelf { has_gained }
 
 part proofs/builds
 
-// A list of names gives this many, and then says how many more there are.
-const most_names = 8
-
 // An assembly that's short in the result is built along the way, and a part that's short is
 // missing.
 fn demand_of(parts: Breakdown, top: Id, count: Count) -> Demand fails Refusal {
@@ -269,6 +266,5 @@ pub fn added_to_marked(before: Breakdown, after: Breakdown) -> Text? {
 fn listing(parts: Breakdown, counts: [Count], is_chosen: fn(Id) -> Bool) -> Text? {
   ids = parts.by_name().filter(id => counts[id] > 0 and is_chosen(id))
   if ids.is_empty() { return none }
-  named = ids.first_items(most_names).map(id => "{counts[id]} × {parts.items[id].name}").join(", ")
-  if ids.size > most_names { "{named}, and {ids.size - most_names} more" } else { named }
+  parts.listing(ids, id => "{counts[id]} × {parts.items[id].name}")
 }

@@ -168,9 +168,12 @@ pub fn Command.hint(self, parts: Breakdown, answers: Form) -> Text {
     :add(_, _) => name_hint(parts, answers.text(:item_name))
     :move(at, target) => move_hint(parts, at, target, answers)
     :extract(parent, children) => {
-      lines =
-        children.filter_map(child => parts.find_line(parent, child)).map(at => parts.lines[at])
-      "These are shared out equally: {lines.map(line => counted(parts, line)).join(", ")}."
+      listing = parts.listing(children, child => {
+        at = parts.find_line(parent, child) else panic("each child is in the parent")
+        counted(parts, parts.lines[at])
+      })
+
+      "These are shared out equally: {listing}."
     }
     :receive(id) if parts.items[id].kind is :part(pack) =>
       "A pack holds {pack.size}. Both are added to the {parts.items[id].stock} on the shelf."
@@ -202,13 +205,15 @@ fn name_hint(parts: Breakdown, typed: Str) -> Text {
 
   visible = visible_part(typed)
   if visible.is_empty() { return "Type a new name, or one that's already listed." }
-  similar = parts.items
-    .filter(item => text_search.contains(visible_part(item.name), visible))
-    .map(item => item.name)
+  var similar = List<Id>()
+  for id, item in parts.items {
+    if text_search.contains(visible_part(item.name), visible) { similar.push(id) }
+  }
+
   if similar.is_empty() {
     "A new item."
   } else {
-    "A new item. Similar: {similar.first_items(4).join(", ")}"
+    "A new item. Similar: {parts.listing(similar, id => name(parts, id))}"
   }
 }
 
@@ -541,23 +546,23 @@ fn redesigned(before: Job, take after: Breakdown, line: Line, summary: Str) -> O
 
 // An assembly that an earlier change set aside doesn't count as complete, whatever this one did.
 fn shelf_warning(parts: Breakdown, outdated: [Id]) -> Text? {
-  var set_aside = List<Text>(), complete = List<Text>()
-  for id in outdated {
-    item = parts.items[id]
-    edit group = if item.to_check { set_aside } else { complete }
-    group.push("{item.stock} × {item.name}")
-  }
-
+  set_aside = outdated.filter(id => parts.items[id].to_check)
+  complete = outdated.filter(id => not parts.items[id].to_check)
   var lines = List<Text>()
   if not set_aside.is_empty() {
-    lines.push("To check, and set aside until counted: {set_aside.join(", ")}.")
+    lines.push("To check, and set aside until counted: {stock_listing(parts, set_aside)}.")
   }
 
   if not complete.is_empty() {
-    lines.push("Check the shelf: {complete.join(", ")} built the old way will count as complete.")
+    listing = stock_listing(parts, complete)
+    lines.push("Check the shelf: {listing} built the old way will count as complete.")
   }
 
   if lines.is_empty() { none } else { lines.join("\n") }
+}
+
+fn stock_listing(parts: Breakdown, ids: [Id]) -> Text {
+  parts.listing(ids, id => "{parts.items[id].stock} × {name(parts, id)}")
 }
 
 fn parts_to_buy(job: Job) -> Text {

@@ -103,8 +103,12 @@ pub fn uses_line(job: Job, id: Id) -> Text {
   uses = job.parts.lines.filter(line => line.child == id)
   if uses.is_empty() { return "{name} isn't in any assembly." }
 
-  places = uses.map(line => "{line.quantity} in each {job.parts.items[line.parent].name}")
-  "{name}: {places.join(", ")}."
+  places = job.parts.listing(uses.map(line => line.parent), parent => {
+    use = uses.first_where(line => line.parent == parent) else panic("each parent has a line")
+    "{use.quantity} in each {job.parts.items[parent].name}"
+  })
+
+  "{name}: {places}."
 }
 
 pub fn printout(job: Job) -> Text {

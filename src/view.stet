@@ -92,7 +92,7 @@ fn status_line(app: App) {
       ui.text(warning, style: caution)
     }
     some(:refused(text)) => ui.text(text, style: bad)
-    none => ui.label(
+    none => ui.text(
       if app.selected_item() is some(item) { sheets.uses_line(app.job.value, item) } else { "" }
     )
   }
