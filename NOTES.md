@@ -78,6 +78,8 @@ The ticket for `t` doesn't mention stock that's marked to check. Are these what 
   short parts.
 - Any sentence on the screen that lists items gives the first eight in order of name, and then how
   many more. That goes for where an item is used, similar names and what taking apart put back too.
+- At 80 by 24, messages leave room for three rows of the table, with the selected one among them. One
+  that doesn't fit loses its middle, shown as "…". A form or the help still opens over the table.
 - A build warns, with the new total, if any part has more packs to buy, even one with no price.
 - A change, or a file, is refused if a count or a cost in cents wouldn't fit in 63 bits. That goes
   for the number of each item that a build takes too, so the most that its form shows stops there.

@@ -192,6 +192,8 @@ nor any item twice in one assembly. For names, the proof covers only those spell
   through runs of edits, counts and reopenings, and checks that the lists never rely on one that
   lacks a part.
 - How marks are shown and printed.
+- That each sentence on the screen lists at most eight items, and that at 80 by 24 no message hides
+  the selected row, whatever is typed and however long the names.
 - The warnings about finished stock, which are compared with a slow count after each kind of change.
   No regrouping changes the shopping list without one, and redo repeats it.
 - That the preview of a move agrees with the move.

@@ -1,4 +1,5 @@
 // What the screen shows, and what each key does.
+import unicode
 import extra/term_ui as ui
 import extra/tui { Key, Run, Style }
 import ./app { App, Tab }
@@ -16,6 +17,10 @@ const caution = Style { color: :yellow }
 const bad = Style { color: :red, bold: true }
 const current_tab = Style { color: :cyan, bold: true, underline: true }
 
+// The rows that messages leave for the header, the separators, the keys, and a table of three
+// items.
+const reserved_rows = 11
+
 // This runs again after every key or timer, so change the state only inside a handler, such as
 // `if ui.is_pressed(…)`.
 pub fn show(edit app: App) {
@@ -25,13 +30,14 @@ pub fn show(edit app: App) {
     false
   })
 
-  ui.column(padding: (1, 0), () => {
+  ui.column(padding: (1, 0), () => ui.with_size((width, height) => {
     header(app)
     ui.separator()
     if app.tab.sheet is some(sheet) { sheet_table(edit app, sheet) } else { tree_table(edit app) }
     ui.separator()
+    show_messages(messages(app), width, height - reserved_rows)
     footer(app)
-  })
+  }))
 
   if app.picked is :to_move(at) { moving_keys(edit app, at) } else { editing_keys(edit app) }
   if ui.is_pressed(:char('q')) { ui.quit() }
@@ -60,14 +66,10 @@ fn editing_keys(edit app: App) {
 }
 
 fn footer(app: App) {
-  if app.save_problem is some(problem) { ui.text("NOT SAVED: {problem}", style: bad) }
-  if app.picked is :to_move(at) {
-    ui.text(moving_line(app, at), style: picked)
+  if app.picked is :to_move(_) {
     ui.text("Put the cursor on the assembly that it should go into.", style: faint)
     ui.text("Enter move here  Esc cancel", style: faint)
   } else {
-    status_line(app)
-    set_aside_notes(app)
     ui.text(tab_help(app.tab), style: faint)
     ui.text(
       "p receive part  P receive all  b record build  h hand over  t take apart",
@@ -84,28 +86,63 @@ table tab_help(tab: Tab) -> Str {
   :buy      => "Packs are the fewest that cover what's short."
 }
 
-fn status_line(app: App) {
-  match app.notice {
-    some(:done(text)) => ui.text(text, style: good)
-    some(:warned(text, warning)) => {
-      ui.text(text, style: good)
-      ui.text(warning, style: caution)
-    }
-    some(:refused(text)) => ui.text(text, style: bad)
-    none => ui.text(
-      if app.selected_item() is some(item) { sheets.uses_line(app.job.value, item) } else { "" }
-    )
+// Returns the paragraphs that go between the table and the footer.
+fn messages(app: App) -> List<Run> {
+  var all = List<Run>()
+  if app.save_problem is some(problem) {
+    all.push(Run { text: "NOT SAVED: {problem}", style: bad })
+  }
+
+  if app.picked is :to_move(at) {
+    all + [Run { text: moving_line(app, at), style: picked }]
+  } else {
+    all + status(app) + set_aside_notes(app)
   }
 }
 
-// These are apart from the status line, so that no notice can hide them.
-fn set_aside_notes(app: App) {
+fn status(app: App) -> List<Run> {
+  match app.notice {
+    some(:done(text)) => [Run { text, style: good }]
+    some(:warned(text, warning)) =>
+      [Run { text, style: good }] + warning.lines().map(line => Run { text: line, style: caution })
+    some(:refused(text)) => [Run { text, style: bad }]
+    none => {
+      uses = app.selected_item().map(item => sheets.uses_line(app.job.value, item))
+      [Run { text: uses else "", style: Style {} }]
+    }
+  }
+}
+
+// These are apart from the status, so that no notice can hide them.
+fn set_aside_notes(app: App) -> List<Run> {
+  var notes = List<Run>()
   if app.selected_item() is some(id) and sheets.mark_line(app.job.parts.items[id]) is some(text) {
-    ui.text(text, style: caution)
+    notes.push(Run { text, style: caution })
   }
 
   if app.tab is :assemble | :buy and sheets.set_aside_line(app.job.value) is some(text) {
-    ui.text(text, style: caution)
+    notes.push(Run { text, style: caution })
+  }
+
+  notes
+}
+
+// If the paragraphs need more than `room` rows, the longest lose their middles. A paragraph's end
+// is kept, since that says how many more items there are, or what to do.
+fn show_messages(paragraphs: [Run], width: Size, room: Int) {
+  wrapped = paragraphs.map(paragraph => tui.wrap([paragraph], width))
+  var most_rows = max(room, 1)
+  while most_rows > 1 and wrapped.sum(rows => min(rows.size, most_rows)) > room { most_rows -= 1 }
+
+  for at, paragraph in paragraphs {
+    if wrapped[at].size <= 1 or most_rows == 1 {
+      ui.label(paragraph.text, style: paragraph.style)
+    } else if wrapped[at].size <= most_rows {
+      ui.text(paragraph.text, style: paragraph.style)
+    } else {
+      for row in wrapped[at].first_items(most_rows - 1) { ui.styled_text(row) }
+      ui.label(unicode.truncate_start(paragraph.text, width), style: paragraph.style)
+    }
   }
 }
 

@@ -1229,3 +1229,11 @@ test "no message hides the selected row or the keys, however long the names" (
     expect editor.shows(if editor.app.picked is :to_move(_) { "Esc cancel" } else { "q quit" })
   }
 }
+
+test "a message that's too long for its room keeps its start and its end" {
+  var editor = Editor.with_kits(10, " long".repeat(60))
+  editor.press("t1\r")
+  expect editor.shows("\nTook apart 1 × Bike long") and editor.says("long, which leaves 8.")
+  expect editor.shows("\nPut back: 1 × Kit 00 long") and editor.shows("\n…")
+  expect editor.shows("long, and 2 more.\nCheck that against what really came off.\nUnmarked")
+}
