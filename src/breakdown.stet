@@ -212,6 +212,8 @@ fn typed_key(name: Str) -> Text {
 
 // Drops the characters that Unicode calls default ignorable, and then any space at either end.
 pub fn visible_part(name: Str) -> Text {
+  if name.is_ascii() { return unicode.trim(name) }  // This runs on every name as the user types.
+
   var visible = ""
   for char in name.chars {
     if not unicode.is_default_ignorable(char) { visible.push_char(char) }

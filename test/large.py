@@ -136,3 +136,16 @@ for shape in wide, deep:
         expected = {"a 0": 1, "a 1": 1, "a 3": 1, "bolt": 4}
     assert saved["order"] == 3 and left == expected, list(left.items())[:5]
     print(f"{shape.__name__}, taken apart: {time.monotonic() - started:.1f} s")
+
+# A part is removed, added again under a pasted name, and removed. It's deleted only once it's counted.
+items, _ = wide()
+with open("job.json", "w") as file:
+    json.dump({"order": 3, "items": items}, file)
+started = time.monotonic()
+last = max(item["name"] for item in items)
+for keys, left in (f"{END}da\ufeff{last}\rd2{END}dq", SIZE), (f"2{END}s0\rdq", SIZE - 1):
+    type_keys(keys)
+    with open("job.json") as file:
+        parts = json.load(file)["items"][3:]
+    assert [part["stock"] for part in parts] == [1] * left, len(parts)
+print(f"wide, deleted: {time.monotonic() - started:.1f} s")
