@@ -1,12 +1,7 @@
 # Notes
 
 ## Open questions about the spec
-The ticket for `t` doesn't mention stock that's marked to check. Are these what you want?
-- `t` on a marked assembly is refused until it's counted. It may lack a part, so today's breakdown
-  could put one on the shelf that was never there, against rules 3, 8 and 13.
-- A subassembly has one count and one mark, so any that come out and join a marked count are set
-  aside too. If that would leave more to buy (rule 14), it's refused until that stock is counted.
-  Otherwise it goes ahead, with a warning.
+None.
 
 ## Rules that must always hold
 1. Stock is counted once, however many branches use the part.
@@ -57,9 +52,9 @@ The ticket for `t` doesn't mention stock that's marked to check. Are these what 
   spaces between words, or by invisible characters (Unicode's default ignorable ones), which don't
   separate words. A new name is kept as it's typed. It's refused if it has nothing but those and
   spaces, or has a control character or a mark that changes the direction of text.
-- A file may list names that show as blank, or differ only in spaces or invisible characters, but not
-  just in case. A typed name then means the one that's spelled the same, apart from case, or else the
-  first. Renaming is refused if it means another item.
+- A file may list names that show as blank, or differ only in spaces or invisible characters, but
+  not just in case. A typed name then means the one that's spelled the same, apart from case, or
+  else the first. Renaming is refused if it means another item.
 - Lists are in order of name, except that each assembly to build comes after those that go into it.
 - A price is for a whole pack, with at most two decimals and no currency. A part with no price is
   still on the shopping list, and the total says how many such parts it leaves out.
@@ -74,6 +69,8 @@ The ticket for `t` doesn't mention stock that's marked to check. Are these what 
 - `p` on an assembly, `b` or `t` on a bought part or a marked assembly, and `h` on a marked product
   are refused at the key, with no form. Like the other keys that edit, they and `P` are off during a
   move. `t` on an assembly with none on the shelf still opens its form.
+- A subassembly has one count and one mark, so any that taking apart adds to a marked count are set
+  aside too. If that would leave more to buy (rule 14), it's refused until that stock is counted.
 - A build's form shows what would be built along the way even if parts are short. Enter names the
   short parts.
 - Any sentence on the screen that lists items gives the first eight in order of name, and then how

@@ -14,7 +14,7 @@ the finished product, an item with `contains` is an assembly, and any other is b
 
 If you've made a change, the editor looks at the file again as it ends. A missing file is saved
 again. One that holds something else, or can't be read, is left alone: your work is printed with the
-reason, and the exit code is 1.
+reason, and the exit code is 1, unless a signal ended the editor.
 
 ## Keys
 
