@@ -38,6 +38,25 @@ test "of two editors that save at once, one is refused and the other's work is k
   expect saved_order() == if results[0] { 2 } else { 3 }
 }
 
+test "whichever of two editors saves, it never replaces a job that it hasn't read or saved" {
+  io.save("bike.json", job_for(1).to_json())
+  var editors = List.filled(2, open("bike.json").0), last_seen = [1, 1]
+  for _ in 0..4 {
+    (who, order) = (each(0, 1), each(2, 3))
+    found = saved_order()
+    is_saved = {
+      editors[who].save("bike.json", job_for(order))
+      true
+    } catch _ {
+      false
+    }
+
+    expect is_saved == (found == last_seen[who] or found == order)
+    expect saved_order() == if is_saved { order } else { found }
+    if is_saved { last_seen[who] = order }
+  }
+}
+
 test "a failing disk and a power cut leave a whole job, no older than the last good save" {
   io.save("bike.json", job_for(1).to_json())
   var storage = open("bike.json").0, last_good = 1
