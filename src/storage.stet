@@ -6,6 +6,7 @@ pub data Failure { message: Text }
 
 // What the file may hold if nobody else has written to it. That's what was last read or saved, and
 // what any save since then tried to write, as one that reports a failure may still have happened.
+// A save that was refused because of someone else's change didn't try.
 pub type Storage { ours: List<Frozen<List<u8>>> = [] }
 
 // The job is none if there's no such file yet.
@@ -65,17 +66,23 @@ pub fn Storage.save(edit self, path: Path, job: Job) fails Failure {
   claim every known in @ours { (old @ours).has(known) or known.value == job.to_json().bytes }
 
   contents = Frozen.of(job.to_json().into_bytes())
-  @ours.push_unique(contents)
   io.update(path, wait: 2s, found => {
     claim if succeeds { result == contents.value }
-    claim if found is some(bytes) and every known in @ours { known.value != bytes } { fails }
+    claim if found is some(bytes)
+        and bytes != contents.value
+        and every known in @ours { known.value != bytes } {
+      fails
+    }
 
-    if found is some(bytes) and not @ours.any(known => known.value == bytes) {
+    if found is some(bytes)
+        and bytes != contents.value
+        and not @ours.any(known => known.value == bytes) {
       fail Failure { message: "something else has changed the file" }
     }
 
     contents.value
   }) catch io.Error(e) {
+    @ours.push_unique(contents)
     fail Failure { message: e.unquoted() }
   }
 
