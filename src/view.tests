@@ -1,51 +1,8 @@
-// A Session runs the view with no terminal.
 import ./breakdown { Breakdown, Item }
-import ./demand { Count }
 import ./samples {
   Sketch, Small, assembly, bike, bolt, contents, count_in, example, hub, marked, small_bike, wheel,
 }
-
-const up = "\x1b[A"
-const down = "\x1b[B"
-const right = "\x1b[C"
-const left = "\x1b[D"
-const home = "\x1b[H"
-const escape = "\x1b"
-const clear = "\x15"
-
-type Editor { app: App, session: ui.Session, screen: Text = "", cursor: Text = "" }
-
-// Opens the editor on an order for three bicycles.
-fn Editor.new(stock: [(Size, Count)] = []) -> Editor {
-  job = Job(small_bike(stock), 3) catch e { panic("{e}") }
-  Editor.open(job.to_json())
-}
-
-fn Editor.open(file: [u8]) -> Editor {
-  job = Job.from_json(file) catch e { panic("{e.reason}") }
-  var editor = Editor { app: App(job), session: ui.Session.new((80, 24)) }
-  editor.press("")
-  editor
-}
-
-// Types the keys. Runs of spaces on the screen become one, so that tests don't depend on widths.
-fn Editor.press(edit self, keys: Str) {
-  @session.send_keys(keys, uses_alt: false)
-  var app = @app
-  frame = @session.render((edit provider) => with ui.View = edit provider { show(edit app) })
-  @app = app
-  @screen = frame.text().lines().map(line => line.words().list().join(" ")).join("\n")
-  @cursor = ui.highlighted_text(frame).words().list().join(" ")
-}
-
-// Moves the cursor to the first row of this tab that has the item.
-fn Editor.select(edit self, name: Str) {
-  ids = if @app.tab is :tree { @app.rows.map(row => row.place.item) } else { @app.listed.value }
-  at = ids.find_where(id => @app.job.parts.items[id].name == name) else panic("no row has {name}")
-  @press(home + down.repeat(at))
-}
-
-fn Editor.shows(self, text: Str) -> Bool { @screen.contains(text) }
+import ./screen_tests/editor { Editor, clear, down, escape, home, left, pasted, right, up }
 
 test "the tabs show the stock, what to assemble and what to buy" {
   var editor = Editor([(wheel, 1), (hub, 2), (bolt, 3)])
@@ -61,35 +18,35 @@ test "the tabs show the stock, what to assemble and what to buy" {
 test "the selected item stays selected on another tab" {
   var editor = Editor()
   editor.press("4{down}{down}{up}2")
-  expect editor.cursor == "Bolt 10 0 10 2.00"
+  expect editor.selected_row == "Bolt 10 0 10 2.00"
 }
 
 test "the order and the stock counts change the lists at once" {
   var editor = Editor()
   editor.press("o10\r4{down}")
-  expect editor.shows("Order: 10 × Bike") and editor.cursor == "Bolt 100 0 100 10 10 20.00"
+  expect editor.shows("Order: 10 × Bike") and editor.selected_row == "Bolt 100 0 100 10 10 20.00"
   editor.press("s45\r")
-  expect editor.shows("Counted 45 × Bolt.") and editor.cursor == "Bolt 100 45 55 6 10 12.00"
+  expect editor.shows("Counted 45 × Bolt.") and editor.selected_row == "Bolt 100 45 55 6 10 12.00"
   editor.press("s100\r")
-  expect editor.cursor.starts_with("Frame")
+  expect editor.selected_row.starts_with("Frame")
 }
 
 test "an item's name, pack size and price are edited together" {
   var editor = Editor()
   editor.press("4{down}e{clear}Screw\t\t25\t4.2\r")
-  expect editor.cursor == "Screw 30 0 30 2 25 8.40"
+  expect editor.selected_row == "Screw 30 0 30 2 25 8.40"
   editor.press("e\t\t\t-\r")
-  expect editor.cursor == "Screw 30 0 30 2 25 no price" and editor.shows("+ 1 unpriced part")
+  expect editor.selected_row == "Screw 30 0 30 2 25 no price" and editor.shows("+ 1 unpriced part")
 }
 
 test "editing an item keeps whatever isn't retyped" {
   var editor = Editor([(bolt, 3)])
   editor.press("{down}2e{clear}Écrou 車\r")
-  expect editor.cursor == "Écrou 車 10 3 10 2.00"
+  expect editor.selected_row == "Écrou 車 10 3 10 2.00"
   editor.press("e\t8\r")
-  expect editor.cursor == "Écrou 車 10 8 10 2.00"
+  expect editor.selected_row == "Écrou 車 10 8 10 2.00"
   editor.press("s\ro\r")
-  expect editor.cursor == "Écrou 車 10 8 10 2.00" and editor.app.job.order == 3
+  expect editor.selected_row == "Écrou 車 10 8 10 2.00" and editor.app.job.order == 3
 }
 
 test "a refused answer stays to be corrected, and Esc changes nothing" {
@@ -171,7 +128,7 @@ test "the tree shows a large quantity in full" (more: u16) {
   editor.press("{down}{down}n{quantity}\r")
   each_one = quantity.with_commas()
   in_three = (3 * quantity).with_commas()
-  expect editor.cursor == "│ Frame {each_one} {each_one} 0 {in_three} {in_three}"
+  expect editor.selected_row == "│ Frame {each_one} {each_one} 0 {in_three} {in_three}"
 }
 
 test "a row is indented once for each level, and below the eighth it shows its depth" {
@@ -179,24 +136,24 @@ test "a row is indented once for each level, and below the eighth it shows its d
   for depth in 1..=11 {
     editor.press("AKit {depth}\r")
     indent = "│ ".repeat(min(depth, 8)) + if depth > 8 { "({depth}) " } else { "" }
-    expect editor.cursor.starts_with("{indent}▸ Kit {depth} ")
+    expect editor.selected_row.starts_with("{indent}▸ Kit {depth} ")
   }
 }
 
 test "the arrows fold the tree and step through it" {
   var editor = Editor()
   editor.press("{down}{down}{down}{right}{right}")
-  expect editor.cursor.contains("Axle")
+  expect editor.selected_row.contains("Axle")
   editor.press("{left}{left}")
-  expect editor.cursor.contains("▸ Hub") and not editor.shows("Axle")
+  expect editor.selected_row.contains("▸ Hub") and not editor.shows("Axle")
   editor.press(right)
-  expect editor.cursor.contains("▾ Hub") and editor.shows("Axle")
+  expect editor.selected_row.contains("▾ Hub") and editor.shows("Axle")
 }
 
 test "the left arrow steps out past the rows beside it" {
   var editor = Editor()
   editor.press("{down}{down}{left}")
-  expect editor.cursor.contains("Bike")
+  expect editor.selected_row.contains("Bike")
 }
 
 test "a key does only what its tab says, to what's selected there" {
@@ -206,7 +163,7 @@ test "a key does only what its tab says, to what's selected there" {
   editor.press("3x")
   expect editor.app.past.size == 1
     and editor.app.notice is none
-    and editor.cursor.starts_with("Hub")
+    and editor.selected_row.starts_with("Hub")
   editor.press("\r")
   expect editor.shows("Edit Hub")
 }
@@ -214,7 +171,8 @@ test "a key does only what its tab says, to what's selected there" {
 test "undo goes back a change at a time, to where it was made, and redo returns" {
   var editor = Editor()
   editor.press("{down}s7\r4o5\ruu")
-  expect editor.shows("Undone: Counted 7 × Bolt.") and editor.cursor.contains("Bolt * 6 10 0 30 30")
+  expect editor.shows("Undone: Counted 7 × Bolt.")
+    and editor.selected_row.contains("Bolt * 6 10 0 30 30")
   editor.press("u")
   expect editor.shows("nothing to undo")
   editor.press("rr")
@@ -226,7 +184,7 @@ test "undo and redo bring back the rows of the shopping list" {
   editor.press("4s6\r")
   expect not editor.shows("Axle 6")
   editor.press("u")
-  expect editor.cursor == "Axle 6 0 6 6 1 43.50"
+  expect editor.selected_row == "Axle 6 0 6 6 1 43.50"
   editor.press("r")
   expect not editor.shows("Axle 6")
 }
@@ -249,18 +207,16 @@ test "a form that changes nothing leaves undo and redo as they were" {
   expect editor.shows("Order: 8 × Cargo bicycle Total cost: 6,945.90")
 }
 
-fn Editor.contents(self, name: Str) -> Text { contents(@app.job.parts, name) }
-
 test "a subassembly is added, filled and changed" {
   var editor = Editor()
   editor.press("ALamp\t2\r")
-  expect editor.cursor.contains("Lamp (empty) 2 2 0 6 6")
+  expect editor.selected_row.contains("Lamp (empty) 2 2 0 6 6")
   editor.press("aLens\raBol")
   expect editor.shows("A new item. Similar: Bolt")
   editor.press("t\t3")
   expect editor.shows("Bolt is already listed")
   editor.press("\rn4\r")
-  expect editor.contents("Lamp") == "4 Bolt, 1 Lens" and editor.cursor.contains("Bolt * 4 18")
+  expect editor.contents("Lamp") == "4 Bolt, 1 Lens" and editor.selected_row.contains("Bolt * 4 18")
 }
 
 test "a new item goes into the assembly at the cursor, with no stock and no price" {
@@ -268,7 +224,7 @@ test "a new item goes into the assembly at the cursor, with no stock and no pric
   editor.press("{down}{down}{down}ATire\raValve\r2")
   expect editor.contents("Wheel") == "1 Hub, 36 Spoke, 1 Tire"
     and editor.contents("Tire") == "1 Valve"
-  expect editor.cursor == "Valve 2 0 1 no price" and editor.shows("+ 1 unpriced part")
+  expect editor.selected_row == "Valve 2 0 1 no price" and editor.shows("+ 1 unpriced part")
 }
 
 test "a stray space doesn't make a second part" {
@@ -276,11 +232,12 @@ test "a stray space doesn't make a second part" {
   items = editor.app.job.parts.items
   name = each("Bolt  M6", "Bolt\u{a0}M6", "Bolt M6\u{200b}")
   editor.select("Drivetrain")
-  editor.press("a" + each(name, "\x1b[200~{name}\x1b[201~"))
+  editor.press("a" + each(name, pasted(name)))
   expect editor.shows("Bolt M6 is already listed")
   editor.press("\t4\r")
-  expect editor.app.job.parts.items == items and editor.cursor.ends_with("Bolt M6 * 4 16 30 76 46")
-  expect editor.shows("Total cost: 3,369.70\n")
+  expect editor.app.job.parts.items == items
+    and editor.selected_row.ends_with("Bolt M6 * 4 16 30 76 46")
+  expect editor.costs("3,369.70")
 }
 
 test "a stray space doesn't free a name for renaming or pulling out" {
@@ -297,15 +254,13 @@ test "of two spellings in a file, the one spaced as typed is meant, or else the 
   var editor = Editor.open(two_spellings)
   (typed, listed, stock) = each(("bolt  m6", "Bolt  M6", 7), ("bolt   m6", "Bolt M6", 30))
   editor.press("a{typed}\r")
-  expect editor.contents("Bike") == "1 {listed}" and editor.cursor.ends_with(" {stock} 1 0")
+  expect editor.contents("Bike") == "1 {listed}" and editor.selected_row.ends_with(" {stock} 1 0")
 }
 
 test "both of two spellings in a file can be edited" {
   var editor = Editor.open(two_spellings)
   (id, name) = each((1, "Bolt M6"), (2, "Bolt  M6"))
-  editor.press("2")
-  editor.select(name)
-  editor.press("e\t\t\t7.40\r")
+  editor.press_on(name, "e\t\t\t7.40\r")
   item = editor.app.job.parts.items[id]
   expect item.name == name and item.kind == :part(Pack { price: 7.40 })
 }
@@ -313,13 +268,9 @@ test "both of two spellings in a file can be edited" {
 test "the edit form keeps the spaces in a name that can't be seen" {
   name = each("Bolt\u{a0}M6", "Bolt M6\u{200b}")
   var editor = Editor.open(two_spellings.replace("Bolt  M6", name))
-  editor.press("2")
-  editor.select(name)
-  editor.press("e\t9\r")
+  editor.press_on(name, "e\t9\r")
   expect editor.app.job.parts.items[2] == Item { name, kind: :part(Pack {}), stock: 9 }
 }
-
-fn pasted(text: Str) -> Text { "\x1b[200~{text}\x1b[201~" }
 
 const disguised_bolts: List<Text> = [
   "\u{feff}Bolt M6",
@@ -335,7 +286,8 @@ test "an invisible character doesn't make a second part" {
   name = each(disguised_bolts + ["\u{200e}Bolt M6"])
   editor.select("Drivetrain")
   editor.press("a{each(name, pasted(name))}\t4\r")
-  expect editor.app.job.parts.items == items and editor.cursor.ends_with("Bolt M6 * 4 16 30 76 46")
+  expect editor.app.job.parts.items == items
+    and editor.selected_row.ends_with("Bolt M6 * 4 16 30 76 46")
   expect editor.costs("3,369.70")
 }
 
@@ -384,7 +336,8 @@ test "of names that look the same, the one spelled as typed is meant, or else th
 test "adding to a closed assembly opens it" {
   var editor = Editor()
   editor.press("{down}{down}{down}{left}aRim\r")
-  expect editor.contents("Wheel") == "1 Hub, 1 Rim, 36 Spoke" and editor.cursor.contains("Rim")
+  expect editor.contents("Wheel") == "1 Hub, 1 Rim, 36 Spoke"
+    and editor.selected_row.contains("Rim")
 }
 
 test "a change to an assembly that's on the shelf comes with a warning" {
@@ -419,34 +372,12 @@ test "a warning about 51 assemblies names eight, and leaves the selected row sho
   var editor = Editor.open(Job(Breakdown(items, lines), 5).to_json())
   editor.select("Brake set")
   editor.press("aShim\r" + each("1", "4"))
-  expect editor.cursor.contains("Shim")
+  expect editor.selected_row.contains("Shim")
   named = [0, 1, 10, 11, 12, 13, 14, 15].map(number => "2 × Bracket assembly {number}").join(", ")
   expect editor.says("To check, and set aside until counted: {named}, and 43 more.")
   expect editor.marked().size == 51
   printed = sheets.printout(editor.app.job.value).cut_text("not used above\n").1
   expect printed?.lines().size == 51
-}
-
-// Returns the item's row on the tab with this key.
-fn Editor.row_on(edit self, tab: Str, name: Str) -> Text {
-  @press(tab)
-  @select(name)
-  @cursor
-}
-
-fn Editor.marked(self) -> List<Text> {
-  @app.job.parts.items.filter(item => item.to_check).map(item => item.name)
-}
-
-fn Editor.costs(self, total: Str) -> Bool { @shows("Total cost: {total}\n") }
-
-fn Editor.with_saddle_in_box() -> Editor {
-  var editor = Editor.open(example)
-  editor.select("Saddle")
-  editor.press("m")
-  editor.select("Cargo box")
-  editor.press("\r\r")
-  editor
 }
 
 test "a finished assembly that a move leaves lacking a part is set aside, even once reopened" {
@@ -488,7 +419,7 @@ test "a larger quantity sets an assembly aside until it's counted, whatever it's
   editor.press("e{clear}Brake kit\r")
   expect editor.marked() == ["Brake kit"]
   editor.press("s2\r")
-  expect editor.cursor == "Brake kit 10 2 8" and editor.marked().is_empty()
+  expect editor.selected_row == "Brake kit 10 2 8" and editor.marked().is_empty()
   expect editor.costs("3,369.70")
 }
 
@@ -526,11 +457,12 @@ test "a part is deleted only once it's been removed from the tree" {
   editor.press("{down}{down}2d")
   expect editor.shows("Frame is still used in Bike.")
   editor.press("1d2{up}{up}{up}{up}{up}{up}{down}{down}{down}")
-  expect editor.cursor == "Frame unused 0 1 300.00"
+  expect editor.selected_row == "Frame unused 0 1 300.00"
   editor.press("d")
   expect editor.app.job.parts.find("Frame") is none
   editor.press("uu")
-  expect editor.contents("Bike") == "6 Bolt, 1 Frame, 2 Wheel" and editor.cursor.contains("Frame")
+  expect editor.contents("Bike") == "6 Bolt, 1 Frame, 2 Wheel"
+    and editor.selected_row.contains("Frame")
 }
 
 test "an item isn't deleted until there's none of it on the shelf" {
@@ -545,7 +477,7 @@ test "an item isn't deleted until there's none of it on the shelf" {
   editor.press("t3\rd")
   expect editor.shows("Deleted Brake set.") and editor.costs("3,369.70")
 
-  _ = editor.row_on("1", "Frame")
+  editor.select_on("1", "Frame")
   editor.press("d")
   editor.press_on("Frame", "d")
   expect editor.shows("The shelf still has 2 × Frame. First count 0 with s.\n")
@@ -564,13 +496,13 @@ test "after a deletion, no fold passes to another assembly, and undo brings the 
 
   // Lamp is listed just before Rack, so Rack takes its number when it's deleted.
   editor.press("ALamp\r{left}ARack\raNut\r{up}{up}aLens\r{left}{left}")
-  expect editor.cursor.contains("▸ Lamp") and editor.shows("▾ Rack")
+  expect editor.selected_row.contains("▸ Lamp") and editor.shows("▾ Rack")
   editor.press("d2{home}{down}{down}{down}{down}{down}")
-  expect editor.cursor.starts_with("Lamp unused")
+  expect editor.selected_row.starts_with("Lamp unused")
   editor.press("d1")
   expect editor.app.job.parts.find("Lamp") is none and editor.shows("▾ Rack 1 1 0 3 3\n│ │ Nut")
   editor.press("uu")
-  expect editor.cursor.contains("▸ Lamp") and editor.shows("▾ Rack")
+  expect editor.selected_row.contains("▸ Lamp") and editor.shows("▾ Rack")
 }
 
 test "marked lines are pulled out into a subassembly, once their numbers divide" {
@@ -579,8 +511,9 @@ test "marked lines are pulled out into a subassembly, once their numbers divide"
   expect editor.shows("6 × Bolt, 2 × Wheel") and editor.shows("That needs a fraction")
   expect editor.contents("Bike") == "6 Bolt, 1 Frame, 2 Wheel"
   editor.press("{clear}2\r")
-  expect editor.contents("Corner") == "3 Bolt, 1 Wheel" and editor.cursor.contains("Corner 2 2")
-  expect editor.shows("Total cost: 1,012.00") and not editor.shows("✓")
+  expect editor.contents("Corner") == "3 Bolt, 1 Wheel"
+    and editor.selected_row.contains("Corner 2 2")
+  expect editor.costs("1,012.00") and not editor.shows("✓")
   editor.press("x")
   expect editor.contents("Bike") == "6 Bolt, 1 Frame, 2 Wheel"
 }
@@ -616,7 +549,7 @@ test "a move shows what it will do, and is refused if that's a fraction" {
   expect editor.shows("That needs a fraction") and editor.app.past.is_empty()
   editor.press("{clear}4\r")
   expect editor.contents("Wheel") == "2 Bolt, 1 Hub, 36 Spoke"
-  expect editor.cursor.contains("Bolt * 2 10") and editor.shows("until counted: 1 × Wheel")
+  expect editor.selected_row.contains("Bolt * 2 10") and editor.shows("until counted: 1 × Wheel")
 }
 
 test "a move of an assembly into itself isn't shown as one that will work" {
@@ -631,32 +564,9 @@ test "dissolving a subassembly that's on the shelf comes with a warning" {
   expect editor.shows("Check the shelf: 4 × Wheel won't be used now")
 }
 
-// Opens the example, selects an item on the Stock tab and types the keys.
-fn Editor.on_example(name: Str, keys: Str) -> Editor {
-  var editor = Editor.open(example)
-  editor.press_on(name, keys)
-  editor
-}
-
-fn Editor.press_on(edit self, name: Str, keys: Str) {
-  _ = @row_on("2", name)
-  @press(keys)
-}
-
-fn Editor.counts(self, names: [Str]) -> List<Int> {
-  parts = @app.job.parts
-  names.map(name => parts.items[parts.find(name) else panic("{name} isn't listed")].stock)
-}
-
-// Returns the rows of this tab's sheet, whether or not they fit on the screen.
-fn Editor.list(self) -> List<Text> {
-  sheet = @app.tab.sheet else panic("the tree isn't a sheet")
-  @app.listed.map(id => sheet.cells(@app.job.value, id).join(" "))
-}
-
 test "a delivery offers the packs to buy, and adds what came to the count" {
   var editor = Editor.open(example)
-  _ = editor.row_on(each("1", "2", "4"), "Spoke")
+  editor.select_on(each("1", "2", "4"), "Spoke")
   editor.press("p")
   expect editor.shows("Packs 2 ") and editor.shows("Loose pieces 0 ")
   editor.press("\r")
@@ -710,28 +620,15 @@ test "parts with no price are received with the rest" {
   expect editor.counts(["Bell"]) == [5] and editor.costs("0.00")
 }
 
-// Returns the text in the dialog, with its lines joined up again.
-fn Editor.dialog_text(self) -> Text {
-  lines = @screen.lines()
-  first = lines.find_where(line => line.contains("╭")) else panic("no dialog is open")
-  last = lines.find_where(line => line.contains("╰")) else panic("the dialog is cut off")
-  lines[first + 1..last]
-    .map(line => line.cut_last_text("│").0.cut_last_text("│").1 else "")
-    .join("")
-    .words()
-    .list()
-    .join(" ")
-}
-
 test "a build offers the number to assemble, and is refused whole if a part is short" {
   var editor = Editor.open(example)
-  _ = editor.row_on(each("1", "2", "3"), "Brake set")
+  editor.select_on(each("1", "2", "3"), "Brake set")
   editor.press("b")
   expect editor.shows("Built 7 ") and editor.shows("from the shelf: 2 ")
   editor.press("\r")
   expect editor.shows("Missing: 5 × Brake caliper.") and editor.app.past.is_empty()
   editor.press("2\r")
-  expect editor.shows("Built 2 × Brake set, which makes 5.") and editor.app.warning() is none
+  expect editor.shows("Built 2 × Brake set, which makes 5.") and editor.warning() is none
   expect editor.counts(["Brake set", "Brake caliper", "Brake rotor", "Bolt M5"]) == [5, 0, 8, 59]
   expect editor.row_on("3", "Brake set") == "Brake set 10 5 5" and editor.costs("3,369.70")
 }
@@ -743,12 +640,6 @@ test "a refused build names the first eight short parts, and counts the rest" {
       + "2 × Frame, 2 × Front hub, 5 × Gear hub, and 9 more."
   )
   expect editor.app.past.is_empty()
-}
-
-fn Editor.with_all_received() -> Editor {
-  var editor = Editor.open(example)
-  editor.press("P\r")
-  editor
 }
 
 fn Editor.has_empty_lists(edit self) -> Bool {
@@ -839,8 +730,6 @@ test "a bought part can't be built, and building none changes nothing" {
   expect editor.shows("Nothing changed.") and editor.app.past.is_empty()
 }
 
-fn Editor.count_and_order(self) -> (Int, Int) { (@app.job.parts.items[bike].stock, @app.job.order) }
-
 test "a handover takes from the count and the order, which stops at 0" {
   var editor = Editor.with_all_received()
   editor.press("b\r" + each("1", "2", "3", "4") + "{down}h")
@@ -861,11 +750,11 @@ test "a handover takes from the count and the order, which stops at 0" {
 
 test "the README's order goes from shopping list to handover" {
   var editor = Editor.open(example)
-  _ = editor.row_on("4", "Spoke")
+  editor.select_on("4", "Spoke")
   editor.press("p\rP")
   expect editor.dialog_text().contains("16 parts, in whole packs. Total cost: 3,313.70")
   editor.press("\r")
-  _ = editor.row_on("3", "Cargo bicycle")
+  editor.select_on("3", "Cargo bicycle")
   editor.press("b\rh2\r")
   expect editor.count_and_order() == (3, 3) and editor.has_empty_lists()
 }
@@ -888,7 +777,7 @@ const brake_items: [Str; 4] = ["Brake set", "Brake caliper", "Brake rotor", "Bol
 test "taking apart offers none, puts the contents on the shelf, and is one step of undo" {
   var editor = Editor.open(example)
   before = editor.app.job
-  _ = editor.row_on(each("1", "2", "3"), "Brake set")
+  editor.select_on(each("1", "2", "3"), "Brake set")
   editor.press("t")
   expect editor.shows("Taken apart 0 ") and editor.shows("On the shelf: 3.")
   editor.press("2\r")
@@ -906,13 +795,10 @@ test "taking apart offers none, puts the contents on the shelf, and is one step 
   expect editor.app.job == after
 }
 
-// Whether all of a text is on the screen, even if it's wrapped.
-fn Editor.says(self, text: Str) -> Bool { @screen.replace("\n", " ").contains(text) }
-
 test "taking apart says what went back, and that its assemblies count as complete" {
   var editor = Editor.on_example("Cargo bicycle", "s1\r")
-  editor.press_on("Cargo box", "s0\r1")
-  editor.select("Saddle")
+  editor.press_on("Cargo box", "s0\r")
+  editor.select_on("1", "Saddle")
   editor.press("m")
   editor.select("Cargo box")
   editor.press("\r\r{home}t1\r" + each("", "ur"))
@@ -978,7 +864,7 @@ test "stripping a spare wheel leaves less to buy" {
 
 test "a bought part can't be taken apart, on any tab" {
   var editor = Editor.open(example)
-  _ = editor.row_on(each("1", "2", "4"), "Spoke")
+  editor.select_on(each("1", "2", "4"), "Spoke")
   editor.press("t")
   expect editor.shows("Spoke is a bought part, so it can't be taken apart.")
   expect editor.app.dialog is none and editor.app.past.is_empty()
@@ -1095,9 +981,43 @@ const regrouping_keys: List<Text> = [
 ]
 
 const other_keys: List<Text> = [
-  "a", "A", "n", "d", "m", "g", "s", "e", "o", "u", "r", "?", "\t", "\r", "1", "2", "4", "0", "Hub",
-  "Ä 車", "9223372036854775807", "d2d", "aNut\r", "ALamp\t3\r", "n5\r", "\x1b[F",
-  "\x1b[200~a\nb\x1b[201~", "p", "P", "b", "h", "p3\t1\r", "P\r", "b1\r", "h1\r", "t", "t1\r",
+  "a",
+  "A",
+  "n",
+  "d",
+  "m",
+  "g",
+  "s",
+  "e",
+  "o",
+  "u",
+  "r",
+  "?",
+  "\t",
+  "\r",
+  "1",
+  "2",
+  "4",
+  "0",
+  "Hub",
+  "Ä 車",
+  "9223372036854775807",
+  "d2d",
+  "aNut\r",
+  "ALamp\t3\r",
+  "n5\r",
+  "\x1b[F",
+  pasted("a\nb"),
+  "p",
+  "P",
+  "b",
+  "h",
+  "p3\t1\r",
+  "P\r",
+  "b1\r",
+  "h1\r",
+  "t",
+  "t1\r",
 ]
 
 test "no regrouping changes the parts in a bicycle, or their stock" (choices: List<u8>) {
@@ -1113,11 +1033,6 @@ test "no regrouping changes the parts in a bicycle, or their stock" (choices: Li
   }
 }
 
-fn App.warning(self) -> Text? {
-  :warned(_, warning) = try @notice else return none
-  warning
-}
-
 test "each change that's redone has just the warning that it first had" (choices: List<u8>) {
   var editor = Editor.with_spare_hub(), warnings = List<Text?>()
   keys = regrouping_keys + ["d", "n5\r", "aNut\r", "s3\r"]
@@ -1125,15 +1040,15 @@ test "each change that's redone has just the warning that it first had" (choices
     // Esc dismisses a warning, so it's pressed only once that has been read.
     changes = editor.app.past.size
     editor.press(keys[choice % keys.size].trim_suffix(escape).trim_suffix(escape))
-    if editor.app.past.size > changes { warnings.push(editor.app.warning()) }
+    if editor.app.past.size > changes { warnings.push(editor.warning()) }
     if editor.app.dialog is not none { editor.press(escape.repeat(2)) }
   }
 
   editor.press(escape + "u".repeat(warnings.size))
-  expect editor.app.warning() is none
+  expect editor.warning() is none
   for warning in warnings {
     editor.press("r")
-    expect editor.app.warning() == warning
+    expect editor.warning() == warning
   }
 }
 
@@ -1225,7 +1140,7 @@ test "no message hides the selected row or the keys, however long the names" (
     editor.press(step)
     if editor.app.dialog is not none or editor.app.shows_help { continue }
     id = editor.app.selected_item() else continue
-    expect editor.cursor.contains(editor.app.job.parts.items[id].name.first_bytes(6).trim())
+    expect editor.selected_row.contains(editor.app.job.parts.items[id].name.first_bytes(6).trim())
     expect editor.shows(if editor.app.picked is :to_move(_) { "Esc cancel" } else { "q quit" })
   }
 }
