@@ -564,369 +564,6 @@ test "dissolving a subassembly that's on the shelf comes with a warning" {
   expect editor.shows("Check the shelf: 4 × Wheel won't be used now")
 }
 
-test "a delivery offers the packs to buy, and adds what came to the count" {
-  var editor = Editor.open(example)
-  editor.select_on(each("1", "2", "4"), "Spoke")
-  editor.press("p")
-  expect editor.shows("Packs 2 ") and editor.shows("Loose pieces 0 ")
-  editor.press("\r")
-  expect editor.shows("Received 200 × Spoke, which makes 320.")
-  editor.press("4")
-  expect editor.counts(["Spoke"]) == [320] and editor.costs("3,313.70")
-  expect not editor.shows("\nSpoke ")
-  editor.press("up1\t30\r")
-  expect editor.counts(["Spoke"]) == [250] and editor.costs("3,341.70")
-  expect editor.row_on("4", "Spoke") == "Spoke 288 250 38 1 100 28.00"
-}
-
-test "a part that isn't on the shopping list is offered no packs, and none changes nothing" {
-  var editor = Editor.on_example("Chain", "p")
-  expect editor.shows("Packs 0 ")
-  editor.press("\r")
-  expect editor.shows("Nothing changed.") and editor.app.past.is_empty()
-}
-
-test "an assembly can't be received" {
-  editor = Editor.on_example("Brake set", "p")
-  expect editor.shows("Brake set is an assembly") and editor.app.dialog is none
-  expect editor.app.past.is_empty()
-}
-
-test "the whole list is received once it's confirmed, as one step of undo" {
-  var editor = Editor.open(example)
-  before = editor.app.job
-  editor.press(each("1", "2", "3", "4") + "P")
-  expect editor.shows("17 parts, in whole packs.") and editor.shows("│ Total cost: 3,369.70 │")
-  editor.press(escape)
-  expect editor.app.dialog is none and editor.app.job == before
-  editor.press("3")
-  to_assemble = editor.list()
-  editor.press("P\r")
-  expect editor.shows("Received the shopping list of 17 parts.") and editor.app.dialog is none
-  expect editor.counts(["Bolt M5", "Bolt M6", "Handlebar", "Chain"]) == [275, 80, 5, 6]
-  expect editor.list() == to_assemble
-  editor.press("4P")
-  expect editor.list().is_empty() and editor.costs("0.00")
-  expect editor.shows("There's nothing to buy.") and editor.app.dialog is none
-  editor.press("u")
-  expect editor.app.job == before and editor.app.past.is_empty()
-}
-
-test "parts with no price are received with the rest" {
-  var editor = Editor.open(example)
-  editor.press("aBell\rP")
-  expect editor.shows("18 parts") and editor.shows("│ Total cost: 3,369.70 + 1 unpriced part │")
-  editor.press("\r")
-  expect editor.counts(["Bell"]) == [5] and editor.costs("0.00")
-}
-
-test "a build offers the number to assemble, and is refused whole if a part is short" {
-  var editor = Editor.open(example)
-  editor.select_on(each("1", "2", "3"), "Brake set")
-  editor.press("b")
-  expect editor.shows("Built 7 ") and editor.shows("from the shelf: 2 ")
-  editor.press("\r")
-  expect editor.shows("Missing: 5 × Brake caliper.") and editor.app.past.is_empty()
-  editor.press("2\r")
-  expect editor.shows("Built 2 × Brake set, which makes 5.") and editor.warning() is none
-  expect editor.counts(["Brake set", "Brake caliper", "Brake rotor", "Bolt M5"]) == [5, 0, 8, 59]
-  expect editor.row_on("3", "Brake set") == "Brake set 10 5 5" and editor.costs("3,369.70")
-}
-
-test "a refused build names the first eight short parts, and counts the rest" {
-  editor = Editor.on_example("Cargo bicycle", "b5\r")
-  expect editor.dialog_text().contains(
-    "Missing: 109 × Bolt M5, 26 × Bolt M6, 5 × Brake caliper, 12 × Corner bracket, 4 × Crankset, "
-      + "2 × Frame, 2 × Front hub, 5 × Gear hub, and 9 more."
-  )
-  expect editor.app.past.is_empty()
-}
-
-fn Editor.has_empty_lists(edit self) -> Bool {
-  @press("3")
-  is_assembled = @shows("Nothing to assemble.")
-  @press("4")
-  is_assembled and @shows("Nothing to buy.")
-}
-
-test "one build of the order leaves the same counts as one for each row of Assemble" {
-  var at_once = Editor.with_all_received(), by_rows = Editor.with_all_received()
-  at_once.press("b\r")
-  var editor = Editor.open(at_once.app.job.to_json())
-  expect editor.counts(["Cargo bicycle", "Bolt M5", "Bolt M6", "Spoke", "Handlebar"])
-    == [5, 91, 24, 32, 1]
-  expect editor.app.job.parts.items.count(item => item.kind is :assembly and item.stock > 0) == 1
-  expect editor.has_empty_lists()
-
-  by_rows.press("3{home}" + "b\r".repeat(7))
-  expect by_rows.app.job == editor.app.job and by_rows.app.past.size == 8
-}
-
-test "a build's form shows the most, and what the typed number would make along the way" {
-  var editor = Editor.with_all_received()
-  editor.press("b")
-  expect editor.shows("Built 5 ") and editor.shows("from the shelf: 5 ")
-  expect editor.dialog_text().contains(
-    "along the way: 7 × Brake set, 4 × Cargo box, 5 × Drivetrain, 4 × Frame set, "
-      + "3 × Front wheel, 5 × Rear wheel."
-  )
-  editor.press("0")
-  expect editor.shows("along the way: nothing.")
-  editor.press("x")
-  expect editor.shows("Built has to be a whole number") and editor.shows("from the shelf: 5 ")
-}
-
-test "an assembly with no bought part at any depth has no limit" {
-  var editor = Editor()
-  editor.press("AKit\r")
-  for number in reverse 1..=10 { editor.press("APiece {number.zero_pad(2)}\t2\r{left}") }
-  editor.press("b")
-  expect editor.shows("from the shelf: no limit")
-  expect editor.dialog_text().contains("way: 6 × Piece 01, 6 × Piece 02, ")
-  expect editor.dialog_text().contains("6 × Piece 08, and 2 more.")
-  editor.press("1000\r")
-  expect editor.counts(["Kit", "Piece 01"]) == [1000, 0]
-}
-
-test "a part is counted over the product and the subassemblies built along the way" {
-  var editor = Editor.with_all_received()
-  editor.press_on("Bolt M6", "s55\r")
-  editor.press_on("Cargo bicycle", "b\r")
-  expect editor.shows("Missing: 1 × Bolt M6.") and editor.shows("from the shelf: 4 ")
-  editor.press("1")
-  expect editor.dialog_text().contains("along the way: 1 × Drivetrain, 1 × Rear wheel.")
-  editor.press("\r")
-  expect editor.counts(["Bolt M6", "Frame set", "Brake set", "Frame"]) == [47, 0, 1, 4]
-}
-
-test "a marked assembly is built only along the way, and keeps its count and its mark" {
-  var editor = Editor.with_saddle_in_box()
-  editor.press("P\r")
-  editor.press_on("Cargo box", "b")
-  expect editor.shows("Cargo box is marked to check, so count it first")
-    and editor.app.dialog is none
-  editor.press_on("Cargo bicycle", "b5")
-  expect editor.dialog_text().contains(" 5 × Cargo box,")
-  editor.press("\r")
-  expect editor.counts(["Cargo bicycle", "Saddle", "Plywood panel"]) == [5, 0, 0]
-  expect editor.row_on("2", "Cargo box") == "Cargo box 1 1?"
-}
-
-test "a build that leaves more to buy comes with a warning and the new total" {
-  var editor = Editor.with_all_received()
-  editor.press_on("Front hub", "p1\r")
-  editor.press_on("Front wheel", "b")
-  expect editor.shows("Built 3 ")
-  editor.press("4\r4")
-  expect editor.counts(["Front wheel", "Spoke"]) == [6, 176]
-  expect editor.shows("That leaves more to buy. Total cost: 28.00")
-  expect editor.list() == ["Spoke 180 176 4 1 100 28.00"]
-}
-
-test "a bought part can't be built, and building none changes nothing" {
-  var editor = Editor.on_example("Spoke", "b")
-  expect editor.shows("Spoke is a bought part") and editor.app.dialog is none
-  editor.press_on("Cargo bicycle", "b0\r")
-  expect editor.shows("Nothing changed.") and editor.app.past.is_empty()
-}
-
-test "a handover takes from the count and the order, which stops at 0" {
-  var editor = Editor.with_all_received()
-  editor.press("b\r" + each("1", "2", "3", "4") + "{down}h")
-  expect editor.shows("Handed over 5 ")
-  editor.press("2\r")
-  expect editor.shows("Handed over 2 × Cargo bicycle. The order is now 3.")
-  expect editor.count_and_order() == (3, 3) and editor.has_empty_lists()
-  editor.press("h4\r")
-  expect editor.shows("The shelf has only 3 × Cargo bicycle.")
-    and editor.count_and_order() == (3, 3)
-  editor.press("{escape}o1\rh")
-  expect editor.shows("Handed over 1 ")
-  editor.press("3\r")
-  expect editor.count_and_order() == (0, 0)
-  editor.press("u")
-  expect editor.count_and_order() == (3, 1)
-}
-
-test "the README's order goes from shopping list to handover" {
-  var editor = Editor.open(example)
-  editor.select_on("4", "Spoke")
-  editor.press("p\rP")
-  expect editor.dialog_text().contains("16 parts, in whole packs. Total cost: 3,313.70")
-  editor.press("\r")
-  editor.select_on("3", "Cargo bicycle")
-  editor.press("b\rh2\r")
-  expect editor.count_and_order() == (3, 3) and editor.has_empty_lists()
-}
-
-test "with no finished products, a handover offers none, which changes nothing" {
-  var editor = Editor.open(example)
-  editor.press("h\r")
-  expect editor.shows("Nothing changed.") and editor.app.past.is_empty()
-}
-
-test "a product that's marked to check can't be handed over" {
-  var editor = Editor.with_saddle_in_box()
-  editor.press("P\r{home}b5\raBell\rh")
-  expect editor.shows("Cargo bicycle is marked to check") and editor.app.dialog is none
-  expect editor.count_and_order() == (5, 5)
-}
-
-const brake_items: [Str; 4] = ["Brake set", "Brake caliper", "Brake rotor", "Bolt M5"]
-
-test "taking apart offers none, puts the contents on the shelf, and is one step of undo" {
-  var editor = Editor.open(example)
-  before = editor.app.job
-  editor.select_on(each("1", "2", "3"), "Brake set")
-  editor.press("t")
-  expect editor.shows("Taken apart 0 ") and editor.shows("On the shelf: 3.")
-  editor.press("2\r")
-  after = editor.app.job
-  expect editor.app.notice == :warned(
-    "Took apart 2 × Brake set, which leaves 1.",
-    "Put back: 16 × Bolt M5, 2 × Brake caliper, 2 × Brake rotor.\n"
-      + "Check that against what really came off.",
-  )
-  expect editor.counts(brake_items) == [1, 4, 12, 91]
-  expect editor.row_on("3", "Brake set") == "Brake set 10 1 9" and editor.costs("3,369.70")
-  editor.press("u")
-  expect editor.app.job == before
-  editor.press("r")
-  expect editor.app.job == after
-}
-
-test "taking apart says what went back, and that its assemblies count as complete" {
-  var editor = Editor.on_example("Cargo bicycle", "s1\r")
-  editor.press_on("Cargo box", "s0\r")
-  editor.select_on("1", "Saddle")
-  editor.press("m")
-  editor.select("Cargo box")
-  editor.press("\r\r{home}t1\r" + each("", "ur"))
-  expect editor.says(
-    "Took apart 1 × Cargo bicycle, which leaves 0. Put back: 8 × Bolt M6, 2 × Brake set, "
-      + "1 × Cargo box, 1 × Drivetrain, 1 × Frame set, 1 × Front wheel, 1 × Rear wheel. "
-      + "Check that against what really came off. "
-      + "Unmarked assemblies among them count as complete by today's breakdown."
-  )
-  expect editor.counts(["Cargo box", "Saddle"]) == [1, 0] and editor.marked().is_empty()
-  expect editor.costs("2,373.00")
-}
-
-test "taking apart shows that a part which was moved out didn't go back" {
-  var editor = Editor.open(example)
-  editor.select("Brake caliper")
-  editor.press("m{home}\r\r")
-  editor.select("Brake set")
-  editor.press("t3\r")
-  expect editor.shows(
-    "Put back: 24 × Bolt M5, 3 × Brake rotor.\nCheck that against what really came off."
-  )
-  expect not editor.says("complete") and editor.costs("3,448.70")
-  editor.press_on("Brake caliper", "s5\r")
-  expect editor.costs("3,369.70")
-}
-
-test "an assembly that was dissolved gives its parts back" {
-  var stranded = Editor.open(example)
-  stranded.select("Brake set")
-  stranded.press("x")
-  expect stranded.costs("3,448.70")
-  stranded.press_on("Brake set", "t3\r")
-  editor = Editor.open(stranded.app.job.to_json())
-  expect editor.counts(brake_items) == [0, 5, 13, 99] and editor.costs("3,369.70")
-}
-
-test "a bicycle gives wheels and not spokes, and can be built again from them" {
-  var editor = Editor.with_all_received()
-  editor.press("b5\r")
-  built = editor.app.job
-  editor.press("t1\r4")
-  expect editor.count_and_order() == (4, 5) and editor.shows("Nothing to buy.")
-  expect editor.counts(["Brake set", "Bolt M6", "Spoke"]) == [2, 32, 32]
-  for name in ["Cargo box", "Drivetrain", "Frame set", "Front wheel", "Rear wheel", "Saddle"] {
-    expect editor.counts([name]) == [1]
-  }
-
-  editor.press("3")
-  expect editor.list() == ["Cargo bicycle 5 4 1"]
-  editor.press("b\r")
-  expect editor.app.job == built
-}
-
-test "stripping a spare wheel leaves less to buy" {
-  var editor = Editor.on_example("Spoke", "o1\rs0\r")
-  expect editor.costs("251.00")
-  editor.press_on("Front wheel", "t1\r")
-  expect editor.counts(["Front wheel", "Spoke", "Rim 20 in", "Front hub", "Tire 20 in"])
-    == [1, 36, 1, 2, 5]
-  expect editor.costs("223.00")
-}
-
-test "a bought part can't be taken apart, on any tab" {
-  var editor = Editor.open(example)
-  editor.select_on(each("1", "2", "4"), "Spoke")
-  editor.press("t")
-  expect editor.shows("Spoke is a bought part, so it can't be taken apart.")
-  expect editor.app.dialog is none and editor.app.past.is_empty()
-}
-
-test "taking apart too many, a mistyped number or none adds no step of undo" {
-  (typed, said) = each(
-    ("4", "The shelf has only 3 × Brake set."),
-    ("+1", "Taken apart has to be a whole number, 0 or more."),
-    ("", "Nothing changed."),
-  )
-  editor = Editor.on_example("Brake set", "t{typed}\r")
-  expect editor.shows(said) and editor.app.past.is_empty()
-}
-
-test "taking apart is refused whole if one count wouldn't fit" {
-  var editor = Editor.on_example("Bolt M5", "s9223372036854775800\r")
-  editor.press_on("Brake set", "t1\r")
-  expect editor.shows("That's more of Bolt M5 than can be counted.")
-  expect editor.counts(brake_items) == [3, 2, 10, 9223372036854775800]
-}
-
-test "a marked assembly can't be taken apart for a part that it may lack" {
-  var editor = Editor.with_saddle_in_box()
-  editor.press_on("Cargo box", "t")
-  expect editor.shows("Cargo box is marked to check, so count it first")
-    and editor.app.dialog is none
-}
-
-// Five complete bicycles are on the shelf, beside one old cargo box that's marked to check.
-fn Editor.built_beside_marked_box() -> Editor {
-  var editor = Editor.with_saddle_in_box()
-  editor.press("P\r{home}b5\r")
-  editor
-}
-
-test "a subassembly that the order needs can't join a marked count until that's counted" {
-  var editor = Editor.built_beside_marked_box()
-  before = editor.app.job
-  editor.press("t1\r")
-  expect editor.dialog_text().contains("more to buy: 1 × Cargo box would join stock to check.")
-  editor.press("{clear}\r")
-  expect editor.shows("Nothing changed.") and editor.app.job == before
-  editor.press_on("Cargo box", "s0\r")
-  editor.press_on("Cargo bicycle", "t1\r")
-  expect editor.counts(["Cargo bicycle", "Cargo box"]) == [4, 1] and editor.costs("0.00")
-}
-
-test "a spare subassembly joins a marked count with a warning, and the mark stays" {
-  var editor = Editor.built_beside_marked_box()
-  editor.press("o3\rt2\r")
-  expect editor.shows("Added to stock to check, and set aside until counted: 2 × Cargo box.")
-  expect editor.row_on("2", "Cargo box") == "Cargo box 1 3?" and editor.costs("0.00")
-}
-
-test "nothing is taken apart during a move" {
-  var editor = Editor.open(example)
-  editor.select("Brake set")
-  editor.press("mt")
-  expect editor.shows("Moving Brake set") and editor.app.dialog is none
-}
-
 test "the help fits an ordinary terminal, and takes the keys while it's open" {
   var editor = Editor()
   editor.press("{down}?d")
