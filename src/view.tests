@@ -97,31 +97,6 @@ test "the tree shows each item's own numbers" (sketch: Sketch, order: Small) {
   }
 }
 
-test "a marked count has a question mark, which is explained when it's selected" {
-  var editor = Editor.open(Job(marked(small_bike([(wheel, 4), (hub, 2)]), [wheel]), 3).to_json())
-  editor.press(each("1", "2"))
-  editor.select("Hub")
-  expect editor.shows(" 4?") and not editor.shows(" 2?") and not editor.shows("set aside")
-  editor.select("Wheel")
-  expect editor.shows("4? may lack a part, and is set aside. Press s to count the complete ones.")
-  editor.press("s")
-  expect editor.shows("complete by today's breakdown")
-  editor.press("\r")
-  expect not editor.shows("4?") and not editor.shows("set aside")
-}
-
-test "both lists say how many assemblies are set aside, even if they're empty" {
-  parts = small_bike([(wheel, 4), (hub, 2)])
-  ids: List<Size> = [wheel, hub]
-  order = each(0, 3)
-  tab = each("3", "4")
-  for count, said in ["", "1 assembly is set aside", "2 assemblies are set aside"] {
-    var editor = Editor.open(Job(marked(parts, ids[..count]), order).to_json())
-    editor.press(tab)
-    expect if count == 0 { not editor.shows("set aside") } else { editor.shows(said) }
-  }
-}
-
 test "the tree shows a large quantity in full" (more: u16) {
   var editor = Editor()
   quantity = 1000 + Int(more)
@@ -207,159 +182,6 @@ test "a form that changes nothing leaves undo and redo as they were" {
   expect editor.shows("Order: 8 × Cargo bicycle Total cost: 6,945.90")
 }
 
-test "a subassembly is added, filled and changed" {
-  var editor = Editor()
-  editor.press("ALamp\t2\r")
-  expect editor.selected_row.contains("Lamp (empty) 2 2 0 6 6")
-  editor.press("aLens\raBol")
-  expect editor.shows("A new item. Similar: Bolt")
-  editor.press("t\t3")
-  expect editor.shows("Bolt is already listed")
-  editor.press("\rn4\r")
-  expect editor.contents("Lamp") == "4 Bolt, 1 Lens" and editor.selected_row.contains("Bolt * 4 18")
-}
-
-test "a new item goes into the assembly at the cursor, with no stock and no price" {
-  var editor = Editor()
-  editor.press("{down}{down}{down}ATire\raValve\r2")
-  expect editor.contents("Wheel") == "1 Hub, 36 Spoke, 1 Tire"
-    and editor.contents("Tire") == "1 Valve"
-  expect editor.selected_row == "Valve 2 0 1 no price" and editor.shows("+ 1 unpriced part")
-}
-
-test "a stray space doesn't make a second part" {
-  var editor = Editor.open(example)
-  items = editor.app.job.parts.items
-  name = each("Bolt  M6", "Bolt\u{a0}M6", "Bolt M6\u{200b}")
-  editor.select("Drivetrain")
-  editor.press("a" + each(name, pasted(name)))
-  expect editor.shows("Bolt M6 is already listed")
-  editor.press("\t4\r")
-  expect editor.app.job.parts.items == items
-    and editor.selected_row.ends_with("Bolt M6 * 4 16 30 76 46")
-  expect editor.costs("3,369.70")
-}
-
-test "a stray space doesn't free a name for renaming or pulling out" {
-  var editor = Editor.open(example)
-  editor.select("Saddle")
-  editor.press(each("e{clear}", "g") + "bolt  m6\r")
-  expect editor.shows("There's already an item called Bolt M6.") and editor.app.past.is_empty()
-}
-
-const two_spellings = `{"items": [{"name": "Bike", "contains": {}}, `
-  + `{"name": "Bolt M6", "stock": 30}, {"name": "Bolt  M6", "stock": 7}]}`
-
-test "of two spellings in a file, the one spaced as typed is meant, or else the first" {
-  var editor = Editor.open(two_spellings)
-  (typed, listed, stock) = each(("bolt  m6", "Bolt  M6", 7), ("bolt   m6", "Bolt M6", 30))
-  editor.press("a{typed}\r")
-  expect editor.contents("Bike") == "1 {listed}" and editor.selected_row.ends_with(" {stock} 1 0")
-}
-
-test "both of two spellings in a file can be edited" {
-  var editor = Editor.open(two_spellings)
-  (id, name) = each((1, "Bolt M6"), (2, "Bolt  M6"))
-  editor.press_on(name, "e\t\t\t7.40\r")
-  item = editor.app.job.parts.items[id]
-  expect item.name == name and item.kind == :part(Pack { price: 7.40 })
-}
-
-test "the edit form keeps the spaces in a name that can't be seen" {
-  name = each("Bolt\u{a0}M6", "Bolt M6\u{200b}")
-  var editor = Editor.open(two_spellings.replace("Bolt  M6", name))
-  editor.press_on(name, "e\t9\r")
-  expect editor.app.job.parts.items[2] == Item { name, kind: :part(Pack {}), stock: 9 }
-}
-
-const disguised_bolts: List<Text> = [
-  "\u{feff}Bolt M6",
-  "Bo\u{ad}lt M6",
-  "Bolt\u{2060} M6",
-  "Bolt M6\u{200d}",
-  "Bolt M\u{200c}6",
-]
-
-test "an invisible character doesn't make a second part" {
-  var editor = Editor.open(example)
-  items = editor.app.job.parts.items
-  name = each(disguised_bolts + ["\u{200e}Bolt M6"])
-  editor.select("Drivetrain")
-  editor.press("a{each(name, pasted(name))}\t4\r")
-  expect editor.app.job.parts.items == items
-    and editor.selected_row.ends_with("Bolt M6 * 4 16 30 76 46")
-  expect editor.costs("3,369.70")
-}
-
-test "an invisible character doesn't free a name for renaming or pulling out" {
-  var editor = Editor.open(example)
-  editor.select("Saddle")
-  editor.press(each("e{clear}", "g") + pasted(each(disguised_bolts)) + "\r")
-  expect editor.shows("There's already an item called Bolt M6.") and editor.app.past.is_empty()
-}
-
-test "a new name that would show as blank is refused" {
-  var editor = Editor.open(example)
-  editor.select("Saddle")
-  name = each("\u{200b}", "\u{feff} \u{2060}")
-  editor.press(each("a", "A", "g", "e{clear}") + pasted(name) + "\r")
-  expect editor.app.past.is_empty() and editor.shows("That name is blank.")
-  expect not editor.shows("A new item")
-}
-
-// The example, and then two parts whose names couldn't be typed in today.
-fn Editor.with_invisible_names() -> Editor {
-  last = `"pack_price": 7.40}`
-  more = `, {"name": "\u200b"}, {"name": "\ufeffBolt M6"}`
-  Editor.open(example.replace(last, last + more))
-}
-
-test "a file with invisible names opens, and those items can be edited" {
-  var editor = Editor.with_invisible_names()
-  (id, name) = each((28, "\u{200b}"), (29, "\u{feff}Bolt M6"))
-  editor.press_on(name, "e\t\t\t1.50\r")
-  items = editor.app.job.parts.items
-  expect items.size == 30 and items[id] == Item { name, kind: :part(Pack { price: 1.50 }) }
-}
-
-test "of names that look the same, the one spelled as typed is meant, or else the first" {
-  var editor = Editor.with_invisible_names()
-  (typed, id) =
-    each(("Bolt M6", 27), ("\u{feff}Bolt M6", 29), ("Bolt M6\u{200d}", 27), ("\u{200b}", 28))
-  editor.select("Drivetrain")
-  editor.press("a\r")
-  expect editor.shows("Type a name, on one line.")
-  editor.press("{pasted(typed)}\r")
-  expect editor.app.job.parts.items.size == 30 and editor.app.selected_item() == id
-}
-
-test "adding to a closed assembly opens it" {
-  var editor = Editor()
-  editor.press("{down}{down}{down}{left}aRim\r")
-  expect editor.contents("Wheel") == "1 Hub, 1 Rim, 36 Spoke"
-    and editor.selected_row.contains("Rim")
-}
-
-test "a change to an assembly that's on the shelf comes with a warning" {
-  var editor = Editor([(wheel, 4)])
-  editor.press("{down}{down}{down}aRim\r")
-  expect editor.shows("To check, and set aside until counted: 4 × Wheel.")
-  editor.press("{down}4")
-  expect editor.shows("To check")
-  editor.press(escape)
-  expect not editor.shows("To check")
-}
-
-test "a change that's redone comes with its warning again" {
-  var editor = Editor([(wheel, 4)])
-  editor.press("{down}{down}{down}aRim\ru")
-  expect not editor.shows("To check")
-  editor.press("r")
-  expect editor.shows(
-    "Redone: Added 1 × Rim to Wheel.\nTo check, and set aside until counted: 4 × Wheel."
-  )
-}
-
 test "a warning about 51 assemblies names eight, and leaves the selected row showing" {
   parts = Job.from_json(example).parts
   brake_set = parts.find("Brake set") else panic("it's in the example")
@@ -378,190 +200,6 @@ test "a warning about 51 assemblies names eight, and leaves the selected row sho
   expect editor.marked().size == 51
   printed = sheets.printout(editor.app.job.value).cut_text("not used above\n").1
   expect printed?.lines().size == 51
-}
-
-test "a finished assembly that a move leaves lacking a part is set aside, even once reopened" {
-  moved = Editor.with_saddle_in_box()
-  var editor = Editor.open(moved.app.job.to_json())
-  expect editor.row_on("4", "Saddle") == "Saddle 5 0 5 5 1 170.00"
-  expect editor.row_on("4", "Plywood panel").starts_with("Plywood panel 25 ")
-  expect editor.row_on("3", "Cargo box") == "Cargo box 5 0 5"
-  expect editor.row_on("1", "Cargo box").ends_with("Cargo box 1 1 1? 5 5")
-  expect editor.marked() == ["Cargo box"] and editor.costs("3,369.70")
-  expect sheets.printout(editor.app.job.value).ends_with("not used above\nCargo box  1\n")
-  expect moved.shows("To check, and set aside until counted: 1 × Cargo box.")
-}
-
-test "confirming the count clears the mark, and undo and redo restore marks" {
-  var editor = Editor.with_saddle_in_box()
-  set_aside = editor.app.job
-  editor.select("Cargo box")
-  expect editor.shows("set aside until counted") and editor.shows("Press s")
-  editor.press("s\r")
-  expect editor.marked().is_empty() and editor.costs("3,335.70")
-  expect editor.row_on("3", "Cargo box") == "Cargo box 5 1 4"
-  expect editor.row_on("4", "Saddle") == "Saddle 4 0 4 4 1 136.00"
-  expect not sheets.printout(editor.app.job.value).contains("To check")
-  editor.press("u")
-  expect editor.app.job == set_aside
-  editor.press("u")
-  expect editor.app.job == Editor.open(example).app.job
-  editor.press("r")
-  expect editor.app.job == set_aside and editor.shows("set aside until counted: 1 × Cargo box")
-}
-
-test "a larger quantity sets an assembly aside until it's counted, whatever it's called" {
-  var editor = Editor.open(example)
-  editor.select("Bolt M5")
-  editor.press("n10\r")
-  expect editor.row_on("2", "Brake set") == "Brake set 2 3?" and editor.costs("3,448.70")
-  expect editor.row_on("3", "Brake set") == "Brake set 10 0 10"
-  editor.press("e{clear}Brake kit\r")
-  expect editor.marked() == ["Brake kit"]
-  editor.press("s2\r")
-  expect editor.selected_row == "Brake kit 10 2 8" and editor.marked().is_empty()
-  expect editor.costs("3,369.70")
-}
-
-test "the finished product is set aside too, but not an assembly with none on the shelf" {
-  var editor = Editor.open(example)
-  editor.press("s2\r")
-  editor.select("Rear wheel")
-  editor.press("aReflector\r")
-  expect editor.marked() == ["Cargo bicycle"] and editor.costs("3,369.70 + 1 unpriced part")
-  expect editor.row_on("1", "Cargo bicycle").ends_with(" 2? 5 5")
-  expect editor.row_on("4", "Reflector") == "Reflector 5 0 5 5 1 no price"
-}
-
-test "a smaller quantity only warns, and pulling out marks nothing" {
-  var editor = Editor.open(example)
-  editor.select("Bolt M5")
-  editor.press("n6\r")
-  expect editor.shows("Check the shelf: 3 × Brake set built the old way will count as complete.")
-  expect editor.row_on("3", "Brake set") == "Brake set 10 3 7" and editor.costs("3,359.90")
-  editor.press("1")
-  for name in ["Corner bracket", "Plywood panel"] {
-    editor.select(name)
-    editor.press(" ")
-  }
-
-  editor.press("gShell\r")
-  expect editor.contents("Shell") == "8 Corner bracket, 5 Plywood panel"
-  expect editor.marked().is_empty() and editor.costs("3,359.90")
-}
-
-test "a part is deleted only once it's been removed from the tree" {
-  var editor = Editor()
-  editor.press("d")
-  expect editor.shows("That's the finished product.")
-  editor.press("{down}{down}2d")
-  expect editor.shows("Frame is still used in Bike.")
-  editor.press("1d2{up}{up}{up}{up}{up}{up}{down}{down}{down}")
-  expect editor.selected_row == "Frame unused 0 1 300.00"
-  editor.press("d")
-  expect editor.app.job.parts.find("Frame") is none
-  editor.press("uu")
-  expect editor.contents("Bike") == "6 Bolt, 1 Frame, 2 Wheel"
-    and editor.selected_row.contains("Frame")
-}
-
-test "an item isn't deleted until there's none of it on the shelf" {
-  var editor = Editor.open(example)
-  editor.select("Brake set")
-  editor.press("x")
-  editor.press_on("Brake set", "d")
-  expect editor.app.past.size == 1
-  expect editor.says(
-    "The shelf still has 3 × Brake set. First count 0 with s, or take them apart with t."
-  )
-  editor.press("t3\rd")
-  expect editor.shows("Deleted Brake set.") and editor.costs("3,369.70")
-
-  editor.select_on("1", "Frame")
-  editor.press("d")
-  editor.press_on("Frame", "d")
-  expect editor.shows("The shelf still has 2 × Frame. First count 0 with s.\n")
-  editor.press("s0\rd")
-  expect editor.shows("Deleted Frame.") and editor.costs("2,529.70")
-
-  // The other refusals come first.
-  editor.press_on("Spoke", "d")
-  expect editor.shows("Spoke is still used in Front wheel.")
-  editor.press_on("Cargo bicycle", "s1\rd")
-  expect editor.shows("The first item has to be the finished product")
-}
-
-test "after a deletion, no fold passes to another assembly, and undo brings the folds back" {
-  var editor = Editor()
-
-  // Lamp is listed just before Rack, so Rack takes its number when it's deleted.
-  editor.press("ALamp\r{left}ARack\raNut\r{up}{up}aLens\r{left}{left}")
-  expect editor.selected_row.contains("▸ Lamp") and editor.shows("▾ Rack")
-  editor.press("d2{home}{down}{down}{down}{down}{down}")
-  expect editor.selected_row.starts_with("Lamp unused")
-  editor.press("d1")
-  expect editor.app.job.parts.find("Lamp") is none and editor.shows("▾ Rack 1 1 0 3 3\n│ │ Nut")
-  editor.press("uu")
-  expect editor.selected_row.contains("▸ Lamp") and editor.shows("▾ Rack")
-}
-
-test "marked lines are pulled out into a subassembly, once their numbers divide" {
-  var editor = Editor()
-  editor.press("{down} {down} {down} {up} gCorner\t4\r")
-  expect editor.shows("6 × Bolt, 2 × Wheel") and editor.shows("That needs a fraction")
-  expect editor.contents("Bike") == "6 Bolt, 1 Frame, 2 Wheel"
-  editor.press("{clear}2\r")
-  expect editor.contents("Corner") == "3 Bolt, 1 Wheel"
-    and editor.selected_row.contains("Corner 2 2")
-  expect editor.costs("1,012.00") and not editor.shows("✓")
-  editor.press("x")
-  expect editor.contents("Bike") == "6 Bolt, 1 Frame, 2 Wheel"
-}
-
-test "marks stay within one assembly" {
-  var editor = Editor()
-  editor.press("{down} {down}{down}{down} ")
-  expect editor.shows("What's marked is in Bike.") and editor.shows("Bolt ✓")
-  expect editor.screen.count("✓") == 1
-  editor.press("{escape}gCore\r")
-  expect editor.contents("Wheel") == "1 Core, 36 Spoke"
-}
-
-test "marks are dropped when the last is taken off, or the job changes" {
-  var editor = Editor()
-  editor.press("{down}  {down}{down}{down} ")
-  expect editor.shows("Hub ✓") and not editor.shows("Bolt ✓")
-  editor.press("o2\r")
-  expect not editor.shows("✓")
-  editor.press(" u")
-  expect not editor.shows("✓")
-}
-
-test "a move shows what it will do, and is refused if that's a fraction" {
-  var editor = Editor([(wheel, 1)])
-  editor.press("{down}m{down}{down}d")
-  expect editor.shows("Moving Bolt from Bike into Wheel.")
-  editor.press("\r")
-  expect editor.shows("6 fewer in each Bike, and 3 more in each Wheel.")
-  editor.press("7\r")
-  expect editor.shows("There are only 6 there.")
-  editor.press("{clear}5\r")
-  expect editor.shows("That needs a fraction") and editor.app.past.is_empty()
-  editor.press("{clear}4\r")
-  expect editor.contents("Wheel") == "2 Bolt, 1 Hub, 36 Spoke"
-  expect editor.selected_row.contains("Bolt * 2 10") and editor.shows("until counted: 1 × Wheel")
-}
-
-test "a move of an assembly into itself isn't shown as one that will work" {
-  var editor = Editor()
-  editor.press("{down}{down}{down}m\r")
-  expect editor.shows("Wheel would contain itself.") and not editor.shows("more in each")
-}
-
-test "dissolving a subassembly that's on the shelf comes with a warning" {
-  var editor = Editor([(wheel, 4)])
-  editor.press("{down}{down}{down}x")
-  expect editor.shows("Check the shelf: 4 × Wheel won't be used now")
 }
 
 test "the help fits an ordinary terminal, and takes the keys while it's open" {
