@@ -1,0 +1,27 @@
+// Runs commands with typed answers, for the tests in this folder.
+import /src/breakdown { Refusal }
+import /src/commands { Command, Outcome }
+import /src/form { Question }
+import /src/job { Job }
+import /src/samples { bolt, small_bike, wheel }
+
+pub fn order_of(count: Size) -> Job {
+  Job(small_bike([(wheel, 1), (bolt, 3)]), count) catch e { panic("{e}") }
+}
+
+// Runs the command on its own form, with these answers typed and the other fields left alone.
+pub fn outcome_of(command: Command, job: Job, typed: [(Question, Text)]) -> Outcome {
+  var answers = command.form(job)
+  for edit field in answers.fields {
+    for (question, text) in typed {
+      if field.question == question { field.typed = text }
+    }
+  }
+
+  command.run(job, answers)
+}
+
+pub fn refusal_of(command: Command, job: Job, typed: [(Question, Text)]) -> Refusal? {
+  _ = outcome_of(command, job, typed) catch Refusal(refusal) { return refusal }
+  none
+}
