@@ -4,6 +4,7 @@ import system { FakeDisk, FakeEnv, FakeLog, FakeStdin, FakeStdout }
 import tasks
 import unix { FakeTerminal }
 import ./samples { bike, bolt, contents, example, frame, small_bike, spoke, wheel }
+import ./screen_tests/editor { down }
 
 with Env = FakeEnv { vars: Map(), arguments: ["bike.json"] },
   Fs, Disk, FileInfo, FileControl = FakeDisk.new(),
@@ -14,6 +15,62 @@ with Env = FakeEnv { vars: Map(), arguments: ["bike.json"] },
   Terminal = FakeTerminal.new()
 
 fn saved_order() -> Int? { storage.open("bike.json").1?.order }
+
+// What may become of the file while the editor is open.
+type Fate = untouched | deleted | deleted_on_full_disk | old_copy | other_job | emptied | unreadable
+
+fn Fate.befall(self) {
+  match self {
+    :untouched => {}
+    :deleted => Fs.files.clear()
+    :deleted_on_full_disk => {
+      Fs.files.clear()
+      Fs.free_bytes = 0
+    }
+    :old_copy => Fs.write_file("bike.json", example)
+    :other_job => Fs.write_file("bike.json", Job.blank().to_json())
+    :emptied => Fs.write_file("bike.json", "")
+    :unreadable => Fs.denied = ["bike.json"]
+  }
+}
+
+// The ways to end the editor, each with what main returns if the work is safe.
+table Exit | usual_code: u8 {
+  q        | 0
+  ctrl_c   | 130
+  sigterm  | 130
+}
+
+fn Exit.happen_after(self, delay: Duration) {
+  match self {
+    :q => Stdin.after(delay, "q")
+    :ctrl_c => Stdin.after(delay, "\x03")
+    :sigterm => Signals.after(delay, :term)
+  }
+}
+
+// `left` is what the file held once it had met its fate. `writes` counts the disk's changes since.
+data Ended { code: u8, left: List<u8>?, writes: Int }
+
+// Opens the example and types `keys`. Once they're saved the file meets its fate, and a second
+// later the editor is ended by `exit`.
+fn run_on_example(keys: Str, fate: Fate, exit: Exit) -> Ended {
+  run_as_written()
+  Fs.files["bike.json"] = copy example
+  Stdin.after(1s, keys)
+  exit.happen_after(3s)
+  (code, (left, writes_before)) = tasks.all(
+    () => main(),
+    () => {
+      _ = tasks.sleep(2s)
+      fate.befall()
+      contents: List<u8>? = Fs.files.get("bike.json")
+      (contents, Fs.changes_tried)
+    },
+  )
+
+  Ended { code, left, writes: Fs.changes_tried - writes_before }
+}
 
 test "q quits, and the terminal is put back" {
   // If the q were lost, the program would rightly keep running.
@@ -131,70 +188,28 @@ test "a file that something else changes is kept, and the editor's work is print
   expect Stdout.out.contains("NOT SAVED: something else has changed the file")
 }
 
-// What may become of the file while the editor is open.
-type Fate = untouched | deleted | deleted_on_full_disk | old_copy | other_job | emptied | unreadable
-
-fn Fate.befall(self) {
-  match self {
-    :untouched => {}
-    :deleted => Fs.files.clear()
-    :deleted_on_full_disk => {
-      Fs.files.clear()
-      Fs.free_bytes = 0
-    }
-    :old_copy => Fs.write_file("bike.json", example)
-    :other_job => Fs.write_file("bike.json", Job.blank().to_json())
-    :emptied => Fs.write_file("bike.json", "")
-    :unreadable => Fs.denied = ["bike.json"]
-  }
-}
-
-// `left` is what the file held once it had met its fate. `writes` counts the disk's changes since.
-data Ended { code: u8, left: List<u8>?, writes: Int }
-
-// Opens the example and types `keys`. Once they're saved the file meets its fate, and a second
-// later `last_keys` are typed.
-fn run_on_example(keys: Str, fate: Fate, last_keys: Str) -> Ended {
-  run_as_written()
-  Fs.files["bike.json"] = copy example
-  Stdin.after(1s, keys)
-  Stdin.after(3s, last_keys)
-  (code, (left, writes_before)) = tasks.all(
-    () => main(),
-    () => {
-      _ = tasks.sleep(2s)
-      fate.befall()
-      contents: List<u8>? = Fs.files.get("bike.json")
-      (contents, Fs.changes_tried)
-    },
-  )
-
-  Ended { code, left, writes: Fs.changes_tried - writes_before }
-}
-
 test "a file that's deleted after the last change is saved again at the end" {
-  (key, code) = each(("q", 0), ("\x03", 130))
-  expect run_on_example("o7\r", :deleted, key).code == code
+  exit = each(Exit.q, :ctrl_c)
+  expect run_on_example("o7\r", :deleted, exit).code == exit.usual_code
   saved = storage.open("bike.json").1
   expect saved?.order == 7 and saved?.plan.total == 5838.70
 }
 
 test "a file that's replaced after the last change is kept, and the work is printed" {
-  expect run_on_example("o7\r", :old_copy, "q").code == 1
+  expect run_on_example("o7\r", :old_copy, :q).code == 1
   expect Fs.files["bike.json"] == example and Stdout.out.contains(`"order": 7`)
   expect Log.lines.any(line => line.contains("something else has changed the file"))
 }
 
 test "however it ends after a change, the work is in the file or printed, and no other is lost" {
   (keys, order) = each(("o7\r", 7), ("o7\ru", 5))
-  (last_keys, usual_code) = each(("q", 0), ("\x03", 130), ("?", 130))
-  if last_keys == "?" { Signals.after(4s, :term) }
+  exit = each(Exit.all)
   fate = each(Fate.all)
-  ended = run_on_example(keys, fate, last_keys)
+  ended = run_on_example(keys, fate, exit)
 
   work = Job(Job.from_json(example).parts, order).to_json()
   if fate is :untouched | :deleted {
-    expect ended.code == usual_code and Fs.files.get("bike.json") == work.bytes
+    expect ended.code == exit.usual_code and Fs.files.get("bike.json") == work.bytes
     expect not Stdout.out.contains(work) and Log.lines.is_empty()
   } else {
     expect ended.code == 1 and Fs.files.get("bike.json") == ended.left
@@ -203,13 +218,13 @@ test "however it ends after a change, the work is in the file or printed, and no
 }
 
 test "with no change made, it ends quietly and writes nothing, whatever became of the file" {
-  ended = run_on_example(each("4", "o5\r", "du"), each(Fate.all), "q")
+  ended = run_on_example(each("4", "o5\r", "du"), each(Fate.all), :q)
   expect ended.code == 0 and ended.writes == 0
   expect not Stdout.out.contains(`"order"`) and Log.lines.is_empty()
 }
 
 test "a file that still holds the work is only read at the end" {
-  ended = run_on_example("o7\r", :untouched, "q")
+  ended = run_on_example("o7\r", :untouched, :q)
   expect ended.code == 0 and ended.writes == 0
 }
 
@@ -240,7 +255,6 @@ test "a regrouping is saved with the same order, stock and shopping list" {
   run_as_written()
   before = Job(small_bike([(bolt, 3)]), each(0, 3))
   Fs.files["bike.json"] = before.to_json().into_bytes()
-  down = "\x1b[B"
   Stdin.after(1s, "{down}gKit\t2\r{down}{down}xq")
   expect main() == 0
 
@@ -253,7 +267,7 @@ test "a regrouping is saved with the same order, stock and shopping list" {
 test "what a change sets aside is still set aside after quitting" {
   run_as_written()
   Fs.files["bike.json"] = Job(small_bike([(wheel, 4)]), 3).to_json().into_bytes()
-  Stdin.after(1s, "\x1b[B".repeat(3) + "aRim\rq")
+  Stdin.after(1s, down.repeat(3) + "aRim\rq")
   expect main() == 0
 
   Env.arguments = ["bike.json", "--print"]
@@ -266,7 +280,7 @@ test "what a change sets aside is still set aside after quitting" {
 test "a delivery, a build and a handover are all saved" {
   run_as_written()
   Fs.files["bike.json"] = Job(small_bike(), 3).to_json().into_bytes()
-  Stdin.after(1s, "P\rb\rh1\r\x1b[Bp1\t4\rq")
+  Stdin.after(1s, "P\rb\rh1\r{down}p1\t4\rq")
   expect main() == 0
   expect Fs.files["bike.json"] == Job(small_bike([(bike, 2), (spoke, 34), (bolt, 14)]), 2).to_json()
 }
