@@ -31,9 +31,30 @@ def deep():
     return chain + [{"name": "bolt", "pack_size": 3, "pack_price": 1}], SIZE
 
 
-def check_printout(items, cost):
+def write_job(items):
+    with open("job.json", "w") as file:
+        json.dump({"order": 3, "items": items}, file)
+
+
+def read_job():
+    with open("job.json") as file:
+        return json.load(file)
+
+
+def printout():
     printed = subprocess.run([PROGRAM, "job.json", "--print"], capture_output=True, check=True)
-    _, to_assemble, to_buy, total = printed.stdout.decode().split("\n\n")
+    return printed.stdout.decode()
+
+
+def check_saved(order, expected):
+    """The file has this order, and `expected` is all that's on the shelf."""
+    saved = read_job()
+    left = {item["name"]: item["stock"] for item in saved["items"] if item["stock"]}
+    assert saved["order"] == order and left == expected, list(left.items())[:5]
+
+
+def check_printout(items, cost):
+    _, to_assemble, to_buy, total = printout().split("\n\n")
     assert total == f"Total cost: {cost:,}.00\n", total
 
     # Every item that the product uses is short, so each has a row below a title and the headings.
@@ -66,86 +87,85 @@ def type_keys(keys):
         os.close(ours)
 
 
-for shape in wide, deep:
+def edit_and_regroup(shape):
+    """Each edit is undone, so only the regrouping is left, which can't change the cost."""
     items, cost = shape()
-    with open("job.json", "w") as file:
-        json.dump({"order": 3, "items": items}, file)
-    started = time.monotonic()
+    write_job(items)
     check_printout(items, cost)
 
-    # Each edit of the design is undone, so only the regrouping is left, which can't change the cost.
     edits = "aNut\rn2\rd" + "uuu" + "s9\ru" + "e!\ru" + "o9\ru" + "2341"
     regrouping = f"{DOWN * 2}x{LEFT}{RIGHT}{END}gBag\r{DOWN}m{LEFT * 3}m\r"
     type_keys(edits + regrouping + "urq")
-    with open("job.json") as file:
-        saved = json.load(file)["items"]
+    saved = read_job()["items"]
     assert saved[-1] == {"name": "Bag", "stock": 0, "contains": {}}, saved[-1]
     check_printout(saved, cost)
-    print(f"{shape.__name__}: {time.monotonic() - started:.1f} s")
 
-# Every assembly is on the shelf, and all are set aside when the deepest one gains a part.
-for shape in wide, deep:
+
+def leave_all_to_check(shape):
+    """Every assembly is on the shelf, and all are to check once the deepest one gains a part."""
     items, _ = shape()
     assemblies = [item for item in items if "contains" in item]
     for item in assemblies:
         item["stock"] = 1
         item["contains"].pop("bolt", None)  # This leaves the deepest one at the end of the tree.
-    with open("job.json", "w") as file:
-        json.dump({"order": 3, "items": items}, file)
-    started = time.monotonic()
-    type_keys(f"{END}aNut\rur2341q")
-    printed = subprocess.run([PROGRAM, "job.json", "--print"], capture_output=True, check=True)
-    _, set_aside = printed.stdout.decode().split("To check, and not used above\n")
-    rows = [row.rsplit(None, 1) for row in set_aside.splitlines()]
-    assert rows == sorted([item["name"], "1"] for item in assemblies), len(rows)
-    print(f"{shape.__name__}, set aside: {time.monotonic() - started:.1f} s")
+    write_job(items)
 
-# An order goes from shopping list to handover, and one more part is delivered at the end.
-for shape in wide, deep:
+    type_keys(f"{END}aNut\rur2341q")
+    _, to_check = printout().split("To check, and not used above\n")
+    rows = [row.rsplit(None, 1) for row in to_check.splitlines()]
+    assert rows == sorted([item["name"], "1"] for item in assemblies), len(rows)
+
+
+def fill_the_order(shape):
+    """An order goes from shopping list to handover, and one more part is delivered at the end."""
     items, _ = shape()
-    with open("job.json", "w") as file:
-        json.dump({"order": 3, "items": items}, file)
-    started = time.monotonic()
+    write_job(items)
+
     # A build of 5 is refused, and is corrected to 3.
     type_keys("P\r" + "b5\r\x7f3\r" + "h2\r" + f"{END}p1\t2\r" + "ur2341q")
-    with open("job.json") as file:
-        saved = json.load(file)
-    left = {item["name"]: item["stock"] for item in saved["items"] if item["stock"]}
     if shape is wide:  # Each part had 1, gained 8 and lost 6.
         expected = {"bike": 1, **{part["name"]: 3 for part in items[3:]}}
         expected[max(part["name"] for part in items[3:])] += 6
     else:
         expected = {"a 0": 1, "bolt": 5}
-    assert saved["order"] == 1 and left == expected, list(left.items())[:5]
-    print(f"{shape.__name__}, recorded: {time.monotonic() - started:.1f} s")
+    check_saved(1, expected)
 
-# Finished assemblies are taken apart, one level at a time. The wide kit gives back SIZE parts.
-for shape in wide, deep:
+
+def take_apart(shape):
+    """Finished assemblies come apart, one level at a time. The wide kit gives back SIZE parts."""
     items, _ = shape()
     items[0]["stock"] = 3
-    with open("job.json", "w") as file:
-        json.dump({"order": 3, "items": items}, file)
-    started = time.monotonic()
+    write_job(items)
+
     type_keys(f"t2\r{DOWN}t1\r{DOWN}t1\r" + "ur2341q")
-    with open("job.json") as file:
-        saved = json.load(file)
-    left = {item["name"]: item["stock"] for item in saved["items"] if item["stock"]}
     if shape is wide:
         expected = {"bike": 1, "box": 3, **{part["name"]: 2 for part in items[3:]}}
     else:
         expected = {"a 0": 1, "a 1": 1, "a 3": 1, "bolt": 4}
-    assert saved["order"] == 3 and left == expected, list(left.items())[:5]
-    print(f"{shape.__name__}, taken apart: {time.monotonic() - started:.1f} s")
+    check_saved(3, expected)
 
-# A part is removed, added again under a pasted name, and removed. It's deleted only once it's counted.
-items, _ = wide()
-with open("job.json", "w") as file:
-    json.dump({"order": 3, "items": items}, file)
-started = time.monotonic()
-last = max(item["name"] for item in items)
-for keys, left in (f"{END}da\ufeff{last}\rd2{END}dq", SIZE), (f"2{END}s0\rdq", SIZE - 1):
-    type_keys(keys)
-    with open("job.json") as file:
-        parts = json.load(file)["items"][3:]
-    assert [part["stock"] for part in parts] == [1] * left, len(parts)
-print(f"wide, deleted: {time.monotonic() - started:.1f} s")
+
+def delete_a_part(shape):
+    """A part is removed, added under a pasted name and removed. It's deleted only once counted."""
+    items, _ = shape()
+    write_job(items)
+
+    last = max(item["name"] for item in items)
+    for keys, left in (f"{END}da\ufeff{last}\rd2{END}dq", SIZE), (f"2{END}s0\rdq", SIZE - 1):
+        type_keys(keys)
+        parts = read_job()["items"][3:]
+        assert [part["stock"] for part in parts] == [1] * left, len(parts)
+
+
+def run_timed(scenario, *shapes):
+    for shape in shapes:
+        started = time.monotonic()
+        scenario(shape)
+        print(f"{scenario.__name__}, {shape.__name__}: {time.monotonic() - started:.1f} s")
+
+
+run_timed(edit_and_regroup, wide, deep)
+run_timed(leave_all_to_check, wide, deep)
+run_timed(fill_the_order, wide, deep)
+run_timed(take_apart, wide, deep)
+run_timed(delete_a_part, wide)
