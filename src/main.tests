@@ -3,6 +3,7 @@ import sockets { FakeSignals }
 import system { FakeDisk, FakeEnv, FakeLog, FakeStdin, FakeStdout }
 import tasks
 import unix { FakeTerminal }
+import extra/tui
 import ./samples { bike, bolt, contents, example, frame, small_bike, spoke, wheel }
 import ./screen_tests/editor { down }
 
@@ -16,8 +17,23 @@ with Env = FakeEnv { vars: Map(), arguments: ["bike.json"] },
 
 fn saved_order() -> Int? { storage.open("bike.json").1?.order }
 
+// Returns what the terminal shows now, with each run of spaces as one.
+fn screen() -> Text {
+  var terminal = tui.Pane.new(80, 24, 0)
+  _ = terminal.push(Stdout.out)
+  terminal.frame(0).text().lines().map(line => line.words().list().join(" ")).join("\n")
+}
+
 // What may become of the file while the editor is open.
-type Fate = untouched | deleted | deleted_on_full_disk | old_copy | other_job | emptied | unreadable
+type Fate =
+  | untouched
+  | deleted
+  | deleted_on_full_disk
+  | old_copy
+  | same_size
+  | other_job
+  | emptied
+  | unreadable
 
 fn Fate.befall(self) {
   match self {
@@ -28,6 +44,10 @@ fn Fate.befall(self) {
       Fs.free_bytes = 0
     }
     :old_copy => Fs.write_file("bike.json", example)
+    :same_size => {
+      saved = Fs.files["bike.json"].replace(`"order": 7`, `"order": 8`)
+      Fs.write_file("bike.json", saved.replace(`"order": 5`, `"order": 8`))
+    }
     :other_job => Fs.write_file("bike.json", Job.blank().to_json())
     :emptied => Fs.write_file("bike.json", "")
     :unreadable => Fs.denied = ["bike.json"]
@@ -78,6 +98,37 @@ test "q quits, and the terminal is put back" {
   Stdin.after(2s, "q")
   expect main() == 0 and Terminal.mode is :normal
   expect Stdout.out.contains("Cargo bicycle") and not Fs.files.has("bike.json")
+}
+
+test "a file that doesn't exist starts with an empty product, and is saved at the first change" {
+  run_as_written()
+  Stdin.after(2s, "aFrame\rq")
+  _ = tasks.all(
+    () => { expect main() == 0 },
+    () => {
+      _ = tasks.sleep(1s)
+      expect screen().starts_with("Order: 1 × Cargo bicycle ")
+      expect screen().contains("Needed Short\n▸ Cargo bicycle (empty) 1 1 0 1 1\n\n")
+      expect screen().contains("\nThis is a new file. It's saved at your first change.\n")
+    },
+  )
+
+  expected = """
+    Order: 1 × Cargo bicycle
+
+    To assemble, in this order
+    Assembly       Needed  From shelf  To build
+    Cargo bicycle       1           0         1
+
+    To buy
+    Part   Needed  From shelf  Short  Packs  Of      Cost
+    Frame       1           0      1      1   1  no price
+
+    Total cost: 0.00 + 1 unpriced part
+
+    """
+  Env.arguments = ["bike.json", "--print"]
+  expect main() == 0 and Stdout.out.ends_with(expected)
 }
 
 test "Ctrl-C isn't a success, but the last change is saved" {
@@ -153,6 +204,41 @@ test "a change is saved without quitting, and a failed save is tried again" {
   )
 }
 
+test "NOT SAVED goes away with no key pressed, once someone else's change is taken back" {
+  run_as_written()
+  Fs.files["bike.json"] = copy example
+  Stdin.after(2s, "o7\r")
+  Stdin.after(8s, "q")
+  _ = tasks.all(
+    () => { expect main() == 0 },
+    () => {
+      _ = tasks.sleep(1s)
+      Fs.write_file("bike.json", concat([example, "\n"]))
+      _ = tasks.sleep(2s)
+      expect screen().contains("NOT SAVED: something else has changed the file")
+      Fs.write_file("bike.json", example)
+      _ = tasks.sleep(4s)
+      expect screen().starts_with("Order: 7 ") and not screen().contains("NOT SAVED")
+      expect saved_order() == 7
+    },
+  )
+}
+
+test "NOT SAVED stays through another change, until a save succeeds" {
+  run_as_written()
+  Fs.free_bytes = 0
+  Stdin.after(1s, "o2\r")
+  Stdin.after(2s, "o3\r")
+  Stdin.after(3s, "q")
+  _ = tasks.all(
+    () => { expect main() == 1 },
+    () => {
+      _ = tasks.sleep(2050ms)
+      expect screen().starts_with("Order: 3 ") and screen().contains("NOT SAVED")
+    },
+  )
+}
+
 test "work that can't be saved is printed at the end" {
   run_as_written()
   Fs.free_bytes = 0
@@ -199,6 +285,11 @@ test "a file that's replaced after the last change is kept, and the work is prin
   expect run_on_example("o7\r", :old_copy, :q).code == 1
   expect Fs.files["bike.json"] == example and Stdout.out.contains(`"order": 7`)
   expect Log.lines.any(line => line.contains("something else has changed the file"))
+}
+
+test "a change to the file that keeps its size is noticed at the end" {
+  expect run_on_example("o7\r", :same_size, :q).code == 1
+  expect saved_order() == 8 and Stdout.out.contains(`"order": 7`)
 }
 
 test "however it ends after a change, the work is in the file or printed, and no other is lost" {

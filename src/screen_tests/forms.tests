@@ -1,5 +1,5 @@
 // Filling in a form, correcting it and canceling it.
-import /src/samples { bolt }
+import /src/samples { bolt, bought }
 import ./editor { Editor, clear, down, escape }
 
 test "an item's name, pack size and price are edited together" {
@@ -38,4 +38,27 @@ test "Esc drops answers that would have been accepted" {
   expect editor.app.dialog is not none
   editor.press(escape)
   expect editor.app.dialog is none and editor.app.past.is_empty()
+}
+
+test "editing one item leaves the others alone, and none of them to check" {
+  var editor = Editor.on_example("Cargo bicycle", "s2\r")
+  before = editor.app.job.parts
+  saddle = before.find("Saddle") else panic("it's in the example")
+  editor.press_on("Saddle", "e{clear}Seat\t\t\t40\r")
+  var items = copy before.items
+  items[saddle] = bought("Seat", 1, 40.00)
+  expect editor.app.job.parts.items == items and editor.app.job.parts.lines == before.lines
+  expect editor.marked().is_empty() and editor.costs("1,255.60")
+  expect editor.row_on("3", "Cargo bicycle") == "Cargo bicycle 5 2 3"
+  expect editor.row_on("4", "Seat") == "Seat 3 0 3 3 1 120.00"
+}
+
+test "a form says what its answers will do" {
+  (key, note) = each(
+    ("p", "A pack holds 100. Both are added to the 120 on the shelf."),
+    ("h", "On the shelf: 0. On order: 5. Both go down."),
+    ("o", "Finished ones on the shelf count toward it."),
+    ("e", "The price is for a whole pack. Type - for none."),
+  )
+  expect Editor.on_example("Spoke", key).dialog_text().contains(" {note} Enter confirm")
 }

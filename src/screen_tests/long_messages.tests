@@ -21,16 +21,22 @@ fn Editor.with_kits(count: Size, tail: Str = "") -> Editor {
   Editor.open(Job(Breakdown(items, lines), 20).to_json())
 }
 
-test "a warning about 51 assemblies names eight, and leaves the selected row showing" {
+// The example, where the bicycle also has one each of these assemblies. Each has a brake set
+// inside, and two on the shelf.
+fn Editor.with_brake_sets_in(names: [Text]) -> Editor {
   parts = Job.from_json(example).parts
   brake_set = parts.find("Brake set") else panic("it's in the example")
   var items = parts.items, lines = parts.lines
-  for number in 0..50 {
+  for name in names {
     lines += [line(bike, items.size, 1), line(items.size, brake_set, 1)]
-    items.push(assembly("Bracket assembly {number}", 2))
+    items.push(assembly(name, 2))
   }
 
-  var editor = Editor.open(Job(Breakdown(items, lines), 5).to_json())
+  Editor.open(Job(Breakdown(items, lines), 5).to_json())
+}
+
+test "a warning about 51 assemblies names eight, and leaves the selected row showing" {
+  var editor = Editor.with_brake_sets_in(List.filled_by(50, number => "Bracket assembly {number}"))
   editor.select("Brake set")
   editor.press("aShim\r" + each("1", "4"))
   expect editor.selected_row.contains("Shim")
@@ -39,6 +45,18 @@ test "a warning about 51 assemblies names eight, and leaves the selected row sho
   expect editor.marked().size == 51
   printed = sheets.printout(editor.app.job.value).cut_text("not used above\n").1
   expect printed?.lines().size == 51
+}
+
+test "the longest warning leaves three rows of the table, with the new part among them" {
+  names = List.filled_by(10, number => "Kit {number}" + " long".repeat(60))
+  var editor = Editor.with_brake_sets_in(names)
+  editor.select("Brake set")
+  editor.press("aShim\r" + each("1", "4"))
+  expect editor.shows("and 3 more.\n") and editor.selected_row.contains("Shim")
+
+  // The table is between two separators, and starts with its headings.
+  table = editor.screen.lines().split_where(row => row.starts_with("──")).list()[1]
+  expect table.size == 1 + 3 and table.has(editor.selected_row)
 }
 
 test "each sentence that lists items gives the first eight by name, and then how many more" {

@@ -1,6 +1,6 @@
 // The tabs, their keys and the help.
 import /src/samples { bolt, example, hub, wheel }
-import ./editor { Editor, down, up }
+import ./editor { Editor, down, escape, up }
 
 test "the tabs show the stock, what to assemble and what to buy" {
   var editor = Editor([(wheel, 1), (hub, 2), (bolt, 3)])
@@ -64,4 +64,22 @@ test "the keys that record work are in the help, and in the footer of every tab"
       + "b Record a build h Hand over finished products "
       + "t Take finished assemblies apart, one level down"
   )
+}
+
+test "Assemble lists the deepest level first, and each level in order of name" {
+  var editor = Editor.open(example)
+  editor.select("Rear wheel")
+  editor.press(down.repeat(3) + "gHub kit\r3")
+  expect editor.contents("Hub kit") == "36 Spoke" and editor.costs("3,369.70")
+  expect editor.app.listed.map(id => editor.app.job.parts.items[id].name).join(", ")
+    == "Hub kit, Brake set, Cargo box, Drivetrain, Frame set, Front wheel, Rear wheel, Cargo bicycle"
+}
+
+test "the line under the table says so if the item is the product, or isn't used" {
+  var editor = Editor.open(example)
+  expect editor.shows("\nCargo bicycle is the finished product.\n")
+  editor.select("Brake set")
+  editor.press("x{escape}")
+  editor.select_on("2", "Brake set")
+  expect editor.shows("\nBrake set isn't in any assembly.\n")
 }
