@@ -1,16 +1,17 @@
 // Which parts go into which assemblies. An item is listed once, with one stock count, however many
 // assemblies use it.
+import text_search
 import unicode
 import ./demand { Count, product, used, work_down }
 import ./levels { Id, Line, Quantity, find_levels, lead_down }
+
+part names
 
 // A list of names gives this many, and then says how many more there are.
 const most_names = 8
 
 pub type Money = Decimal(2)
 pub type Price = Money where it >= 0
-
-pub type Name = Text where is_name(it), "must be one line of text, with no space at either end"
 
 // How a part is sold. The price is for a whole pack, and is none until the owner enters it.
 pub data Pack { size: Quantity = 1, price: Price? = none }
@@ -153,24 +154,6 @@ pub fn Breakdown.new(take items: List<Item>, take lines: List<Line>) -> Breakdow
   Breakdown { items, lines, levels, per_product: for_one.short }
 }
 
-// Two spellings of one name would split that part's stock, so case doesn't count. Spaces and
-// invisible characters do, since a file has to open even if only they tell two names apart.
-// `check_name` keeps out new ones.
-fn repeated_name(items: [Item]) -> Text? {
-  claim if result is none { have_distinct_names(items) }
-
-  var seen = Map<Text, Id>()
-  for id, item in items {
-    invariant every done in 0..id { seen.has(unicode.name_key(items[done].name)) }
-
-    key = unicode.name_key(item.name)
-    if seen.get(key) is some(first) { return items[first].name }
-    seen[key] = id
-  }
-
-  none
-}
-
 fn repeated_line(lines: [Line]) -> Line? {
   claim if result is none { are_distinct(lines) }
 
@@ -180,53 +163,6 @@ fn repeated_line(lines: [Line]) -> Line? {
   }
 
   none
-}
-
-fn is_name(text: Str) -> Bool {
-  if text.is_empty() or unicode.trim(text) != text { return false }
-  for char in text.chars {
-    if char.is_unsafe_to_print() or char is '\n' | '\r' | '\t' { return false }
-  }
-
-  true
-}
-
-// Returns the item that a typed name means. A file may list several that differ only in their
-// spaces or invisible characters, and then it's the one that's spelled as typed, or else the first.
-pub fn Breakdown.find(self, typed: Str) -> Id? {
-  key = typed_key(typed)
-  var first: Id? = none
-  for id, item in @items {
-    if typed_key(item.name) != key { continue }
-    if unicode.name_key(item.name) == unicode.name_key(typed) { return id }
-    if first is none { first = id }
-  }
-
-  first
-}
-
-// This ignores case, the number and kind of spaces between words, and invisible characters.
-fn typed_key(name: Str) -> Text {
-  unicode.name_key(unicode.words(visible_part(name)).join(" "))
-}
-
-// Drops the characters that Unicode calls default ignorable, and then any space at either end.
-pub fn visible_part(name: Str) -> Text {
-  if name.is_ascii() { return unicode.trim(name) }  // This runs on every name as the user types.
-
-  var visible = ""
-  for char in name.chars {
-    if not unicode.is_default_ignorable(char) { visible.push_char(char) }
-  }
-
-  unicode.trim(visible)
-}
-
-// Refuses a name for the item `id`, which may be a new one, if it's blank or would mean another
-// item. An item may keep a blank name that it has from a file.
-pub fn Breakdown.check_name(self, id: Id, name: Str) fails Refusal {
-  if visible_part(name).is_empty() and @items.get(id)?.name != name { fail Refusal.blank_name }
-  if @find(name) is some(other) and other != id { fail Refusal.name_taken(@items[other].name) }
 }
 
 // Marks an assembly that has finished ones on the shelf.

@@ -16,21 +16,11 @@ test "only an assembly has contents, and the product is one" {
   expect Breakdown([], []) fails :no_product
 }
 
-test "names that differ only in case are the same name" {
-  expect Breakdown([assembly("Bike"), bought("Bolt"), bought("BOLT")], []) fails :name_taken("Bolt")
-  expect small_bike().find("bolt") == bolt and small_bike().find("bol") is none
-}
-
 test "an item is on one line of an assembly, and may be in others too" {
   items: List<Item> = [assembly("Bike"), assembly("Wheel"), bought("Bolt")]
   lines: List<Line> = [line(0, 2, 1), line(0, 1, 2), line(1, 2, 3)]
   expect Breakdown(items, lines).per_product[2] == 7
   expect Breakdown(items, lines + [line(0, 2, 5)]) fails :listed_twice("Bolt", "Bike")
-}
-
-test "a name is one visible line" {
-  expect Name.of(each("", " ", "Bolt ", "a\nb", "a\tb", "\x1b[2J")) is none
-  expect Name.of("Écrou M5 × 20") is not none
 }
 
 test "the number per product multiplies down each branch and adds across them" {

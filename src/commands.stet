@@ -1,6 +1,5 @@
 // The changes that the user can ask for: what each one asks, and what it does with the answers.
-import text_search
-import ./breakdown { Breakdown, Item, Kind, Pack, Refusal, are_kept, is_kept, visible_part }
+import ./breakdown { Breakdown, Item, Kind, Pack, Refusal, are_kept, is_kept, shows_as_blank }
 import ./builds
 import ./demand { Count, product }
 import ./edits
@@ -203,13 +202,8 @@ fn name_hint(parts: Breakdown, typed: Str) -> Text {
     return "{parts.items[id].name} is already listed, and shares its stock."
   }
 
-  visible = visible_part(typed)
-  if visible.is_empty() { return "Type a new name, or one that's already listed." }
-  var similar = List<Id>()
-  for id, item in parts.items {
-    if text_search.contains(visible_part(item.name), visible) { similar.push(id) }
-  }
-
+  if shows_as_blank(typed) { return "Type a new name, or one that's already listed." }
+  similar = parts.find_similar(typed)
   if similar.is_empty() {
     "A new item."
   } else {

@@ -1,6 +1,6 @@
 // A few labeled fields for the user to fill in, and how what's typed in them is read.
 import unicode
-import ./breakdown { Money, Name, Price, visible_part }
+import ./breakdown { Money, Name, Price, is_name_to_find }
 import ./demand { Count }
 import ./levels { Quantity }
 
@@ -27,6 +27,7 @@ pub data Form { title: Text, fields: List<Field>, note: Text? = none }
 pub data Mistyped { message: Text }
 
 pub const no_price = "-"
+const not_a_name = "Type a name, on one line."
 
 // Whether there's nothing for the user to fill in, or to read and confirm.
 pub fn Form.is_empty(self) -> Bool { @fields.is_empty() and @note is none }
@@ -45,13 +46,14 @@ fn Form.field(self, question: Question) -> read Field {
 }
 
 pub fn Form.name(self) -> Name {
-  Name.of(@text(:item_name)) else fail Mistyped { message: "Type a name, on one line." }
+  Name.of(@text(:item_name)) else fail Mistyped { message: not_a_name }
 }
 
-// This may have invisible characters that a new name can't, such as a left-to-right mark.
+// Reads a name that may only be looked up, and so needn't be fit for a new item.
 pub fn Form.name_to_find(self) -> Text {
   typed = @text(:item_name)
-  if Name.of(visible_part(typed)) is none { @name() } else { typed }
+  if not is_name_to_find(typed) { fail Mistyped { message: not_a_name } }
+  typed
 }
 
 pub fn Form.count(self, question: Question) -> Count { @number(question, 0) }
