@@ -21,7 +21,8 @@ pub data Dialog { command: Command, form: Form, problem: Text = "" }
 // What the last key did, or why it did nothing.
 pub type Notice = done(Text) | warned(done: Text, warning: Text) | refused(Text)
 
-// A regrouping that the user has begun in the tree. It's dropped when the job changes.
+// A regrouping that the user has begun in the tree. It's dropped when the job changes. The screen
+// calls the lines that are picked to group "marked".
 pub type Picked = nothing | to_group(parent: Id, children: List<Id>) | to_move(at: Size)
 
 // The job and the view of it on one side of a change, and what the user was told of that change.
@@ -60,8 +61,8 @@ pub type App {
   pub readonly is_unsaved: Bool = false,
   pub readonly save_problem: Text? = none,
 }
-  // Only a save can mark a change as saved.
-  claim every method except [mark_saved] {
+  // Only a save can make a change count as saved.
+  claim every method except [save_succeeded] {
     @is_unsaved or (not old @is_unsaved and identical(@job, old @job))
   }
 
@@ -173,11 +174,11 @@ pub fn App.is_picked(self, place: Place) -> Bool {
   }
 }
 
-// Marks the line at the cursor for a new subassembly, or unmarks it.
-pub fn App.toggle_mark(edit self) {
+// Picks the line at the cursor for a new subassembly, or drops it if it's picked already.
+pub fn App.toggle_pick(edit self) {
   at = @line_at_cursor() else return
   line = @job.parts.lines[at]
-  var marked = List<Id>()
+  var picks = List<Id>()
   if @picked is :to_group(parent, children) {
     if parent != line.parent {
       return @refuse(
@@ -185,19 +186,19 @@ pub fn App.toggle_mark(edit self) {
       )
     }
 
-    marked = children
+    picks = children
   }
 
-  if marked.has(line.child) {
-    marked.retain(child => child != line.child)
+  if picks.has(line.child) {
+    picks.retain(child => child != line.child)
   } else {
-    marked.push(line.child)
+    picks.push(line.child)
   }
 
-  @picked = if marked.is_empty() { :nothing } else { :to_group(line.parent, marked) }
+  @picked = if picks.is_empty() { :nothing } else { :to_group(line.parent, picks) }
 }
 
-// Starts a new subassembly from what's marked, or else from the line at the cursor.
+// Starts a new subassembly from what's picked, or else from the line at the cursor.
 pub fn App.group(edit self) {
   if @picked is :to_group(parent, children) { return @start(:extract(parent, children)) }
   at = @line_at_cursor() else return
@@ -259,7 +260,7 @@ fn App.attempt(edit self, command: Command, answers: Form) -> Text? {
     is_regrouped((old @job).parts, @job.parts) and @job.order == (old @job).order
   }
 
-  // No fold or mark is left to point at an item or a line that has taken another's number.
+  // No fold or pick is left to point at an item or a line that has taken another's number.
   claim if @job.value != (old @job).value { @picked is :nothing }
   claim if result is none and command is :delete_item(_) { @outline.value == Outline() }
 
@@ -337,9 +338,9 @@ pub fn App.redo(edit self) {
   @announce("Redone: {target.summary}", target.warning)
 }
 
-pub fn App.mark_saved(edit self) { (@is_unsaved, @save_problem) = (false, none) }
+pub fn App.save_succeeded(edit self) { (@is_unsaved, @save_problem) = (false, none) }
 pub fn App.forget_last_save(edit self) { @is_unsaved = true }
-pub fn App.mark_not_saved(edit self, problem: Str) { @save_problem = problem }
+pub fn App.save_failed(edit self, problem: Str) { @save_problem = problem }
 
 fn App.version(self, summary: Str, take warning: Text?) -> Version {
   Version {

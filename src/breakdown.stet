@@ -19,7 +19,8 @@ pub data Pack { size: Quantity = 1, price: Price? = none }
 pub type Kind = assembly | part(Pack)
 
 // `to_check` means that the finished ones on the shelf may lack a part, since the design has
-// changed. They're set aside until they're counted again.
+// changed. They aren't used until they're counted again. The screen also calls them "marked" and
+// "set aside".
 pub data Item { name: Name, kind: Kind, stock: Count = 0, to_check: Bool = false }
   where not to_check or (kind is :assembly and stock > 0)
 
@@ -28,7 +29,7 @@ pub fn Item.usable_stock(self) -> Count {
   if @to_check { 0 } else { @stock }
 }
 
-// It's the same item with the same count. It may have gained a mark, but hasn't lost one.
+// It's the same item with the same count. It may have become stock to check, but not the reverse.
 pub spec fn is_kept(before: Item, after: Item) -> Bool {
   after.name == before.name
     and after.kind == before.kind
@@ -61,7 +62,7 @@ pub type Refusal =
   | count_first(Text)
   | missing_parts(listing: Text)
   | too_few(stock: Count, item: Text)
-  | would_be_set_aside(listing: Text)
+  | would_join_to_check(listing: Text)
 
 pub Refusal is Shown {
   fn text(self) -> Text {
@@ -89,7 +90,7 @@ pub Refusal is Shown {
       :count_first(name) => "{name} is marked to check, so count it first: select it, and press s."
       :missing_parts(listing) => "Parts are short. Missing: {listing}."
       :too_few(stock, item) => "The shelf has only {stock} × {item}."
-      :would_be_set_aside(listing) => "That would leave more to buy: {listing} would join stock to check. Count that first, with s."
+      :would_join_to_check(listing) => "That would leave more to buy: {listing} would join stock to check. Count that first, with s."
     }
   }
 }
@@ -165,8 +166,8 @@ fn repeated_line(lines: [Line]) -> Line? {
   none
 }
 
-// Marks an assembly that has finished ones on the shelf.
-pub fn Breakdown.set_aside(edit self, id: Id) { @items[id].to_check = true }
+// This is only for an assembly that has finished ones on the shelf.
+pub fn Breakdown.set_to_check(edit self, id: Id) { @items[id].to_check = true }
 
 pub fn Breakdown.set_stock(edit self, id: Id, stock: Count) { @items[id].stock = stock }
 

@@ -224,11 +224,11 @@ pub fn take_apart(parts: Breakdown, top: Id, count: Count) -> Breakdown fails Re
   after
 }
 
-// Taking apart leaves no more packs of any part to buy, unless something joins a marked count.
+// Taking apart leaves no more packs of any part to buy, unless something joins stock to check.
 pub proof fn leaves_no_more_to_buy(before: Job, after: Job, top: Id, count: Count) {
   require top < before.parts.items.size and before.parts.is_assembly(top)
   require is_taken_apart(before.parts, after.parts, top, count) and after.order == before.order
-  require keeps_marked_counts(before.parts, after.parts)
+  require keeps_counts_to_check(before.parts, after.parts)
   claim every id, supply in before.plan.supplies { after.plan.supplies[id].packs <= supply.packs }
 
   prove every id, supply in before.plan.supplies {
@@ -238,7 +238,7 @@ pub proof fn leaves_no_more_to_buy(before: Job, after: Job, top: Id, count: Coun
   }
 }
 
-spec fn keeps_marked_counts(before: Breakdown, after: Breakdown) -> Bool {
+spec fn keeps_counts_to_check(before: Breakdown, after: Breakdown) -> Bool {
   every id, item in before.items { not item.to_check or after.items[id].stock == item.stock }
 }
 
@@ -251,9 +251,9 @@ pub fn put_back(before: Breakdown, after: Breakdown, top: Id) -> Text? {
   listing(after, gains, _ => true)
 }
 
-// Names what taking apart has added to counts that are marked to check, if there's anything.
-pub fn added_to_marked(before: Breakdown, after: Breakdown) -> Text? {
-  claim if result is none { keeps_marked_counts(before, after) }
+// Names what taking apart has added to stock to check, if there's anything.
+pub fn added_to_check(before: Breakdown, after: Breakdown) -> Text? {
+  claim if result is none { keeps_counts_to_check(before, after) }
 
   gains = List<Count>.filled_by(before.items.size, id => {
     if before.items[id].to_check { after.items[id].stock - before.items[id].stock } else { 0 }

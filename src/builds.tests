@@ -1,7 +1,7 @@
 import ./breakdown { Item }
 import ./samples {
-  Sketch, Small, assembly, axle, bike, bolt, bought, count_in, frame, hub, line, marked, small_bike,
-  spoke, unmarked, wheel,
+  Sketch, Small, assembly, axle, bike, bolt, bought, count_in, frame, hub, line, with_to_check,
+  small_bike, spoke, none_to_check, wheel,
 }
 
 fn counts(parts: Breakdown) -> List<Int> { parts.items.map(item => item.stock) }
@@ -11,9 +11,9 @@ test "finished subassemblies are used first, and the rest go straight in" {
   expect record(before, wheel, 3) == small_bike([(wheel, 8), (spoke, 2), (bolt, 5)])
 }
 
-test "stock that's set aside keeps its count and its mark" {
-  before = marked(small_bike([(hub, 4), (spoke, 36), (axle, 1), (bolt, 2)]), [hub])
-  expect record(before, wheel, 1) == marked(small_bike([(wheel, 1), (hub, 4)]), [hub])
+test "stock to check keeps its count, and stays to check" {
+  before = with_to_check(small_bike([(hub, 4), (spoke, 36), (axle, 1), (bolt, 2)]), [hub])
+  expect record(before, wheel, 1) == with_to_check(small_bike([(wheel, 1), (hub, 4)]), [hub])
 }
 
 test "parts that would cover either branch don't cover both" {
@@ -198,8 +198,9 @@ test "what's on the shelf comes apart with every part kept, and can be built aga
         expect slow_total(after, id) == slow_total(before, id)
       }
 
-      // A build wouldn't use what has joined a marked count.
-      expect record(Breakdown(unmarked(after), after.lines), top, count).items == unmarked(before)
+      // A build wouldn't use what has joined stock to check.
+      expect record(Breakdown(none_to_check(after), after.lines), top, count).items
+        == none_to_check(before)
     }
   }
 }

@@ -239,8 +239,8 @@ pub fn Command.run(self, job: Job, answers: Form) -> Outcome {
     }
   }
 
-  // No name, stock count, pack or price changes, and no mark is cleared, but for the item that's
-  // counted or edited. The commands that record work have their own claims below.
+  // No name, stock count, pack or price changes, and no `to_check` is cleared, but for the item
+  // that's counted or edited. The commands that record work have their own claims below.
   claim if succeeds
       and self is not :delete_item(_)
         | :receive(_)
@@ -347,7 +347,7 @@ pub fn Command.run(self, job: Job, answers: Form) -> Outcome {
     :set_quantity(at) => {
       line = Line { ..job.parts.lines[at], quantity: answers.quantity(:quantity) }
       edited = edits.set_quantity(job.parts, at, line.quantity)
-      after = edits.mark_lacking(job.parts, edited, line.child)
+      after = edits.with_lacking_to_check(job.parts, edited, line.child)
       redesigned(
         job,
         after,
@@ -368,7 +368,7 @@ pub fn Command.run(self, job: Job, answers: Form) -> Outcome {
     :move(at, target) => {
       line = job.parts.lines[at]
       moved = regroup.move(job.parts, at, answers.amount(line.quantity), target)
-      after = edits.mark_lacking(job.parts, moved, line.child)
+      after = edits.with_lacking_to_check(job.parts, moved, line.child)
       summary = "Moved {name(after, line.child)} into {name(after, target)}."
       redesigned(job, after, Line { ..line, parent: target }, summary)
     }
@@ -432,9 +432,9 @@ fn take_apart(job: Job, id: Id, count: Count) -> Outcome {
   var outcome = changed(job, after, "Took apart {count} × {item.name}, which leaves {item.stock}.")
   var warning = put_back_warning(job.parts, after, id)
 
-  // The lists can't use what joins a marked count, so they may have to buy its parts again.
-  if builds.added_to_marked(job.parts, after) is some(listing) {
-    if has_more_to_buy(job, outcome.job) { fail Refusal.would_be_set_aside(listing) }
+  // The lists can't use what joins stock to check, so they may have to buy its parts again.
+  if builds.added_to_check(job.parts, after) is some(listing) {
+    if has_more_to_buy(job, outcome.job) { fail Refusal.would_join_to_check(listing) }
     warning += "\nAdded to stock to check, and set aside until counted: {listing}."
   } else {
     proof builds.leaves_no_more_to_buy(job, outcome.job, id, count)
@@ -522,7 +522,7 @@ fn add(job: Job, parent: Id, kind: Kind, answers: Form) -> Outcome {
     edits.add_line(job.parts, line)
   }
 
-  after = edits.mark_lacking(job.parts, edited, line.child)
+  after = edits.with_lacking_to_check(job.parts, edited, line.child)
   redesigned(job, after, line, "Added {counted(after, line)} to {name(after, parent)}.")
 }
 
@@ -538,13 +538,14 @@ fn redesigned(before: Job, take after: Breakdown, line: Line, summary: Str) -> O
   Outcome { ..outcome, warning, place: Place { parent: line.parent, item: line.child } }
 }
 
-// An assembly that an earlier change set aside doesn't count as complete, whatever this one did.
+// An assembly that an earlier change left to check doesn't count as complete, whatever this one
+// did.
 fn shelf_warning(parts: Breakdown, outdated: [Id]) -> Text? {
-  set_aside = outdated.filter(id => parts.items[id].to_check)
+  to_check = outdated.filter(id => parts.items[id].to_check)
   complete = outdated.filter(id => not parts.items[id].to_check)
   var lines = List<Text>()
-  if not set_aside.is_empty() {
-    lines.push("To check, and set aside until counted: {stock_listing(parts, set_aside)}.")
+  if not to_check.is_empty() {
+    lines.push("To check, and set aside until counted: {stock_listing(parts, to_check)}.")
   }
 
   if not complete.is_empty() {

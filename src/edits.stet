@@ -95,10 +95,10 @@ pub fn delete_item(parts: Breakdown, id: Id) -> Breakdown {
   Breakdown(items, lines)
 }
 
-// Marks the finished stock that needs more of some bought part after a change than before it. The
+// Sets `to_check` on the finished stock that needs more of some bought part after a change. The
 // change may only be to lines that have `item` as their child. What's in `item` is then as it was,
 // so an assembly lacks a part just when it holds more of `item`, and that has a part in it.
-pub fn mark_lacking(before: Breakdown, take after: Breakdown, item: Id) -> Breakdown {
+pub fn with_lacking_to_check(before: Breakdown, take after: Breakdown, item: Id) -> Breakdown {
   claim are_kept(after.items, result.items)
   claim result.lines == after.lines and result.per_product == after.per_product
 
@@ -106,12 +106,12 @@ pub fn mark_lacking(before: Breakdown, take after: Breakdown, item: Id) -> Break
 
   held = holdings(before, item)
   holds = holdings(after, item)
-  var marked = after
+  var updated = after
   for id, was in before.items {
-    if was.stock > 0 and holds[id].compare(held[id]) > 0 { marked.set_aside(id) }
+    if was.stock > 0 and holds[id].compare(held[id]) > 0 { updated.set_to_check(id) }
   }
 
-  marked
+  updated
 }
 
 // Returns the assemblies with finished ones on the shelf that hold a different number of `item`

@@ -91,17 +91,18 @@ test "an unused assembly that holds too many to count doesn't stop a change" {
   expect outdated_stock(two_bolts, add_line(two_bolts, line(0, 3, 1)), 3).is_empty()
 }
 
-test "an unused assembly that holds too many to count is marked just when it needs more" {
+test "an unused assembly that holds too many to count is to check just when it needs more" {
   items: List<Item> = [assembly("Bike"), assembly("Hub"), assembly("Crate", 1), bought("Bolt")]
   before = Breakdown(items, [line(0, 1, 1), line(1, 3, 3), line(2, 1, Int.max_value())])
   bolts = each(2, 3, 4)
-  expect mark_lacking(before, set_quantity(before, 1, bolts), 3).items[2].to_check == (bolts > 3)
+  expect with_lacking_to_check(before, set_quantity(before, 1, bolts), 3).items[2].to_check
+    == (bolts > 3)
 }
 
-test "an assembly that's added marks nothing until there's a bought part in it" {
+test "an assembly that's added leaves nothing to check until there's a bought part in it" {
   before = small_bike([(wheel, 1)])
   with_tire = add_item(before, wheel, assembly("Tire"), 1)
-  expect mark_lacking(before, with_tire, 7) == with_tire
+  expect with_lacking_to_check(before, with_tire, 7) == with_tire
   with_valve = add_item(with_tire, 7, bought("Valve"), 1)
-  expect mark_lacking(with_tire, with_valve, 8).items[wheel].to_check
+  expect with_lacking_to_check(with_tire, with_valve, 8).items[wheel].to_check
 }

@@ -145,9 +145,9 @@ fn SavedJob.to_job(self) -> Job fails Invalid {
 }
 
 fn SavedItem.to_item(self) -> Item fails Invalid {
-  is_marked = @to_check == true
+  is_to_check = @to_check == true
   if @contains is none {
-    if is_marked {
+    if is_to_check {
       fail Invalid { reason: "{@name} is a bought part, so it can't be marked to check." }
     }
 
@@ -159,5 +159,5 @@ fn SavedItem.to_item(self) -> Item fails Invalid {
     fail Invalid { reason: "{@name} is an assembly, so it can't be bought in packs." }
   }
 
-  Item { name: @name, stock: @stock, kind: :assembly, to_check: is_marked and @stock > 0 }
+  Item { name: @name, stock: @stock, kind: :assembly, to_check: is_to_check and @stock > 0 }
 }

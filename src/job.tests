@@ -27,25 +27,25 @@ test "a job reads back as it was saved" (sketch: Sketch, order: u32) {
   }
 }
 
-test "only an assembly that's marked has to_check in the file" (sketch: Sketch) {
+test "only an assembly that's to check has to_check in the file" (sketch: Sketch) {
   parts = sketch.breakdown()
   saved = Job(parts, 1).to_json()
-  marks = parts.items.count(item => item.to_check)
-  expect saved.count("to_check") == marks and saved.count(`"to_check": true`) == marks
+  count = parts.items.count(item => item.to_check)
+  expect saved.count("to_check") == count and saved.count(`"to_check": true`) == count
 }
 
-test "a mark counts only if it's true, and there's stock to check" {
-  (fields, is_marked) = each(
+test "to_check counts only if it's true, and there's stock" {
+  (fields, is_to_check) = each(
     (`"stock":2,"to_check":true`, true),
     (`"stock":2,"to_check":false`, false),
     (`"stock":2`, false),
     (`"stock":0,"to_check":true`, false),
   )
   read = with_items(`{"name":"Bike","contains":{},` + fields + "}")
-  expect read.parts.items[0].to_check == is_marked
+  expect read.parts.items[0].to_check == is_to_check
 }
 
-test "a file with a mark on a bought part is refused" {
+test "a file with to_check on a bought part is refused" {
   expect problem(one_bolt + `{"name":"Bolt","to_check":true,"stock":` + each("0", "3") + "}")
     == "Bolt is a bought part, so it can't be marked to check."
 }

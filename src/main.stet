@@ -35,7 +35,7 @@ type State { app: App, storage: Storage }
 // Nothing else touches a file, or says that the job is saved.
 claim never uses files except [storage.open, storage.holds, Storage.save]
 claim never uses Storage.save except [save_changes]
-claim never uses App.mark_saved except [save_changes]
+claim never uses App.save_succeeded except [save_changes]
 
 fn save_changes(path: Path, edit state: State) {
   // What's saved is the editor's job, and it's either saved now or the editor knows why not.
@@ -54,11 +54,11 @@ fn save_changes(path: Path, edit state: State) {
 
   if not state.app.is_unsaved { return }
   state.storage.save(path, state.app.job.value) catch e {
-    state.app.mark_not_saved(e.message)
+    state.app.save_failed(e.message)
     return
   }
 
-  state.app.mark_saved()
+  state.app.save_succeeded()
 }
 
 fn autosave(path: Path, edit state: State) {

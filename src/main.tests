@@ -355,7 +355,7 @@ test "a regrouping is saved with the same order, stock and shopping list" {
   expect after.plan.supplies[spoke..=frame] == before.plan.supplies[spoke..=frame]
 }
 
-test "what a change sets aside is still set aside after quitting" {
+test "what a change leaves to check is still to check after quitting" {
   run_as_written()
   Fs.files["bike.json"] = Job(small_bike([(wheel, 4)]), 3).to_json().into_bytes()
   Stdin.after(1s, down.repeat(3) + "aRim\rq")

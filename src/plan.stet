@@ -70,7 +70,7 @@ pub fn Plan.new(parts: Breakdown, order: Count) -> Plan fails Refusal {
     }
   }
 
-  // All that's needed of an assembly that's set aside is built, and any other stock is used first.
+  // All that's needed of an assembly that's to check is built, and any other stock is used first.
   claim if succeeds {
     every id, item in parts.items {
       supply = result.supplies[id]

@@ -1,6 +1,6 @@
 import ./samples {
-  Sketch, Small, assembly, axle, bike, bolt, bought, frame, hub, line, marked, small_bike, spoke,
-  wheel,
+  Sketch, Small, assembly, axle, bike, bolt, bought, frame, hub, line, with_to_check, small_bike,
+  spoke, wheel,
 }
 
 fn Plan.shortages(self) -> List<Int> { @supplies.map(supply => supply.short) }
@@ -24,8 +24,8 @@ test "finished subassemblies are used before their parts" {
   expect plan.to_assemble(parts) == [wheel, bike] and plan.to_buy(parts) == [bolt, frame, spoke]
 }
 
-test "finished subassemblies that are set aside aren't used, but those that go into them are" {
-  plan = Plan(marked(small_bike([(wheel, 4), (hub, 5)]), [wheel]), 3)
+test "finished subassemblies that are to check aren't used, but those that go into them are" {
+  plan = Plan(with_to_check(small_bike([(wheel, 4), (hub, 5)]), [wheel]), 3)
   expect plan.supplies[wheel] == Supply { needed: 6, from_shelf: 0, short: 6 }
   expect plan.supplies[hub] == Supply { needed: 6, from_shelf: 5, short: 1 }
 }
@@ -82,7 +82,7 @@ test "both lists are in order of name, whatever the case, as far as the levels a
 }
 
 // The model: a worker fetches one item at a time. If the shelf is bare, they build one from its
-// contents, or buy one pack and shelve the rest. What's set aside isn't on their shelf.
+// contents, or buy one pack and shelve the rest. Stock to check isn't on their shelf.
 type Workshop { shelf: List<Int>, built: List<Int>, packs: List<Int>, cents: Int = 0 }
 
 fn Workshop.fetch(edit self, parts: Breakdown, id: Id) {

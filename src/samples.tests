@@ -47,14 +47,14 @@ pub fn small_bike(stock: [(Id, Count)] = []) -> Breakdown {
   Breakdown(items, lines) catch e { panic("{e}") }
 }
 
-// The same breakdown, with these assemblies marked to check.
-pub fn marked(parts: Breakdown, ids: [Id]) -> Breakdown {
+// The same breakdown, with these assemblies to check.
+pub fn with_to_check(parts: Breakdown, ids: [Id]) -> Breakdown {
   var items = parts.items
   for id in ids { items[id].to_check = true }
   Breakdown(items, parts.lines) catch e { panic("{e}") }
 }
 
-pub fn unmarked(parts: Breakdown) -> List<Item> {
+pub fn none_to_check(parts: Breakdown) -> List<Item> {
   parts.items.map(item => Item { ..item, to_check: false })
 }
 

@@ -71,14 +71,14 @@ pub fn shelf_count(item: Item) -> Text {
   item.stock.with_commas() + if item.to_check { "?" } else { "" }
 }
 
-// Says what the mark on an item's count means, if it has one.
-pub fn mark_line(item: Item) -> Text? {
+// Says what the question mark after an item's count means, if it has one.
+pub fn to_check_line(item: Item) -> Text? {
   if not item.to_check { return none }
   "{shelf_count(item)} may lack a part, and is set aside. Press s to count the complete ones."
 }
 
 // Says how many assemblies the two lists leave on the shelf, if there are any.
-pub fn set_aside_line(job: Job) -> Text? {
+pub fn to_check_summary(job: Job) -> Text? {
   count = job.parts.items.count(item => item.to_check)
   if count == 0 { return none }
   subject = count.with_noun("assembly is", "assemblies are")
@@ -114,10 +114,10 @@ pub fn uses_line(job: Job, id: Id) -> Text {
 pub fn printout(job: Job) -> Text {
   to_assemble = "To assemble, in this order\n" + Sheet.assemble.printed(job)
   to_buy = "To buy\n" + Sheet.buy.printed(job)
-  "{order_line(job)}\n\n{to_assemble}\n\n{to_buy}\n\n{total_line(job)}\n{set_aside_section(job)}"
+  "{order_line(job)}\n\n{to_assemble}\n\n{to_buy}\n\n{total_line(job)}\n{to_check_section(job)}"
 }
 
-fn set_aside_section(job: Job) -> Text {
+fn to_check_section(job: Job) -> Text {
   if not job.parts.items.any(item => item.to_check) { return "" }
 
   items = job.parts.items

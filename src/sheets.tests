@@ -1,6 +1,6 @@
 import ./edits
 import ./samples {
-  Sketch, Small, bike, bolt, bought, count_in, example, hub, marked, small_bike, wheel,
+  Sketch, Small, bike, bolt, bought, count_in, example, hub, with_to_check, small_bike, wheel,
 }
 
 test "the printout has both lists and the cost" {
@@ -26,7 +26,7 @@ test "the printout has both lists and the cost" {
   expect printout(Job(small_bike([(wheel, 1), (hub, 2), (bolt, 3)]), 3)) == expected
 }
 
-test "the printout ends with what's set aside, in order of name" {
+test "the printout ends with the stock to check, in order of name" {
   expected = """
     Total cost: 1,012.00
 
@@ -35,7 +35,7 @@ test "the printout ends with what's set aside, in order of name" {
     Wheel      1
 
     """
-  parts = marked(small_bike([(wheel, 1), (hub, 1200)]), [wheel, hub])
+  parts = with_to_check(small_bike([(wheel, 1), (hub, 1200)]), [wheel, hub])
   expect printout(Job(parts, 3)).ends_with(expected)
 }
 
@@ -68,7 +68,7 @@ fn printed_rows(text: Str, name: Str) -> List<Text> {
   text.lines().filter_map(row => row.strip_prefix(name)).map(rest => rest.words().list().join(" "))
 }
 
-test "each item that's short or set aside is printed once, with its own numbers" (
+test "each item that's short or to check is printed once, with its own numbers" (
   sketch: Sketch,
   order: Small,
 ) {
@@ -77,8 +77,8 @@ test "each item that's short or set aside is printed once, with its own numbers"
   (lists, to_check) = printed.cut_text("To check, and not used above\n")
   expect (to_check is not none) == job.parts.items.any(item => item.to_check)
   for id, item in job.parts.items {
-    set_aside: List<Text> = if item.to_check { ["{item.stock}"] } else { [] }
-    expect printed_rows(to_check else "", item.name) == set_aside
+    expected: List<Text> = if item.to_check { ["{item.stock}"] } else { [] }
+    expect printed_rows(to_check else "", item.name) == expected
 
     needed = job.plan.supplies[id].needed
     usable = if item.to_check { 0 } else { item.stock }

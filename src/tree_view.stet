@@ -91,7 +91,7 @@ fn fold_keys(edit app: App) {
 
 fn tree_keys(edit app: App) {
   fold_keys(edit app)
-  if ui.is_pressed(:char(' ')) { app.toggle_mark() }
+  if ui.is_pressed(:char(' ')) { app.toggle_pick() }
   if ui.is_pressed(:escape) { app.picked = :nothing }
   if ui.is_pressed(:char('g')) { app.group() }
   if ui.is_pressed(:char('m')) and app.line_at_cursor() is some(at) { app.picked = :to_move(at) }

@@ -96,7 +96,7 @@ fn messages(app: App) -> List<Run> {
   if app.picked is :to_move(at) {
     all + [Run { text: moving_line(app, at), style: picked }]
   } else {
-    all + status(app) + set_aside_notes(app)
+    all + status(app) + to_check_notes(app)
   }
 }
 
@@ -114,13 +114,14 @@ fn status(app: App) -> List<Run> {
 }
 
 // These are apart from the status, so that no notice can hide them.
-fn set_aside_notes(app: App) -> List<Run> {
+fn to_check_notes(app: App) -> List<Run> {
   var notes = List<Run>()
-  if app.selected_item() is some(id) and sheets.mark_line(app.job.parts.items[id]) is some(text) {
+  if app.selected_item() is some(id)
+      and sheets.to_check_line(app.job.parts.items[id]) is some(text) {
     notes.push(Run { text, style: caution })
   }
 
-  if app.tab is :assemble | :buy and sheets.set_aside_line(app.job.value) is some(text) {
+  if app.tab is :assemble | :buy and sheets.to_check_summary(app.job.value) is some(text) {
     notes.push(Run { text, style: caution })
   }
 

@@ -6,7 +6,7 @@ import /src/form { Question }
 import /src/job { Job }
 import /src/levels { Id, Line }
 import /src/samples {
-  Sketch, Small, assembly, bike, bolt, count_in, hub, line_at, small_bike, unmarked, wheel,
+  Sketch, Small, assembly, bike, bolt, count_in, hub, line_at, small_bike, none_to_check, wheel,
 }
 import ./answers { order_of, outcome_of }
 
@@ -80,7 +80,7 @@ test "an assembly on the shelf is named when it goes out of date, even while it 
   expect more_bolts.job.parts.items[wheel].to_check
 }
 
-test "a move sets aside what gains the part, and only warns of what loses it" {
+test "a move leaves to check what gains the part, and only warns of what loses it" {
   before = Job(small_bike([(bike, 1), (wheel, 3), (hub, 2)]), 3)
   with_rack = outcome_of(:add(bike, :assembly), before, [(:item_name, "Rack")]).job
   rack = before.parts.items.size
@@ -133,19 +133,21 @@ test "no change leaves finished stock with the wrong parts without saying so" (s
   }
 }
 
-test "a change marks just the finished stock that then lacks a part, and says so" (sketch: Sketch) {
+test "a change leaves to check just the stock that then lacks a part, and says so" (
+  sketch: Sketch,
+) {
   before = Job(sketch.breakdown(), 2)
   for (command, typed) in design_changes(before.parts) {
     outcome = outcome_of(command, before, typed) catch _ { continue }
     after = outcome.job.parts
     warning = outcome.warning else ""
-    set_aside = warning.lines().first_where(line => line.contains("set aside until")) else ""
+    to_check = warning.lines().first_where(line => line.contains("set aside until")) else ""
     complete = warning.lines().first_where(line => line.contains("count as complete")) else ""
     for id, item in before.parts.items {
       lacks = item.stock > 0 and lacks_a_part(parts_in(before.parts, id), parts_in(after, id))
       expect after.items[id] == Item { ..item, to_check: item.to_check or lacks }
-      if lacks { expect set_aside.contains("{item.stock} × {item.name}") }
-      expect not (if after.items[id].to_check { complete } else { set_aside }).contains(item.name)
+      if lacks { expect to_check.contains("{item.stock} × {item.name}") }
+      expect not (if after.items[id].to_check { complete } else { to_check }).contains(item.name)
     }
   }
 }
@@ -220,7 +222,7 @@ test "an addition is refused only if it's there already, or would contain itself
         continue
       }
 
-      expect is_allowed and unmarked(after) == unmarked(parts)
+      expect is_allowed and none_to_check(after) == none_to_check(parts)
       expect count_in(after, parent, child) == count_in(parts, parent, child) + 3
     }
   }

@@ -2,7 +2,7 @@
 import /src/breakdown { Item }
 import /src/commands { Command }
 import /src/job { Job }
-import /src/samples { Sketch, assembly, bolt, hub, marked, small_bike, wheel }
+import /src/samples { Sketch, assembly, bolt, hub, with_to_check, small_bike, wheel }
 import ./answers { order_of, outcome_of }
 
 test "the stock count that's typed into the edit form is kept" {
@@ -12,8 +12,8 @@ test "the stock count that's typed into the edit form is kept" {
   expect after.parts.items[id] == Item { ..before.parts.items[id], stock: 17 }
 }
 
-test "counting clears a mark, and the edit form does only if a count is typed" {
-  before = Job(marked(small_bike([(wheel, 1), (hub, 2)]), [wheel, hub]), 3)
+test "counting clears to_check, and the edit form does only if a count is typed" {
+  before = Job(with_to_check(small_bike([(wheel, 1), (hub, 2)]), [wheel, hub]), 3)
   (command, typed, stock, stays) = each(
     (Command.count_stock(wheel), "", 1, false),
     (Command.count_stock(wheel), "0", 0, false),

@@ -19,7 +19,7 @@ fn stripped(parts: Breakdown, top: Id, count: Int) -> List<Item> {
   items
 }
 
-test "taking apart is refused just when it would leave more to buy, and warns of what's set aside" (
+test "taking apart is refused just when it would leave more to buy, and warns of stock to check" (
   sketch: Sketch,
   order: Small,
 ) {
@@ -32,7 +32,7 @@ test "taking apart is refused just when it would leave more to buy, and warns of
       items = stripped(before.parts, top, count)
       after = Job(Breakdown(items, before.parts.lines), order)
       if ids.any(id => after.plan.supplies[id].packs > before.plan.supplies[id].packs) {
-        expect refusal_of(:take_apart(top), before, typed) is some(:would_be_set_aside(_))
+        expect refusal_of(:take_apart(top), before, typed) is some(:would_join_to_check(_))
       } else {
         outcome = outcome_of(:take_apart(top), before, typed)
         expect outcome.job == after

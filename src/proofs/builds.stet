@@ -129,7 +129,7 @@ proof fn loses_what_is_taken_apart(
 proof fn rebuilding_will_do(before: Job, after: Job, top: Id, count: Count, id: Id) {
   require top < before.parts.items.size and id < before.parts.items.size
   require is_taken_apart(before.parts, after.parts, top, count) and after.order == before.order
-  require keeps_marked_counts(before.parts, after.parts)
+  require keeps_counts_to_check(before.parts, after.parts)
   claim id == top or after.plan.supplies[id].short <= before.plan.supplies[id].short
 
   spec lines = before.parts.lines

@@ -2,7 +2,7 @@
 // that, and so the two agree.
 part of job
 
-// The file has each item in its place, with its stock, its mark and how it's sold.
+// The file has each item in its place, with its stock, its `to_check` and how it's sold.
 spec fn has_items_of(saved: [SavedItem], items: [Item]) -> Bool {
   saved.size == items.size and every id, item in items {
     saved[id].name == item.name and saved[id].stock == item.stock and match item.kind {

@@ -81,7 +81,7 @@ test "a part is counted over the product and the subassemblies built along the w
   expect editor.counts(["Bolt M6", "Frame set", "Brake set", "Frame"]) == [47, 0, 1, 4]
 }
 
-test "a marked assembly is built only along the way, and keeps its count and its mark" {
+test "an assembly to check is built only along the way, and its own stock stays as it was" {
   var editor = Editor.with_saddle_in_box()
   editor.press("P\r")
   editor.press_on("Cargo box", "b")
@@ -147,7 +147,7 @@ test "with no finished products, a handover offers none, which changes nothing" 
   expect editor.shows("Nothing changed.") and editor.app.past.is_empty()
 }
 
-test "a product that's marked to check can't be handed over" {
+test "a product that's to check can't be handed over" {
   var editor = Editor.with_saddle_in_box()
   editor.press("P\r{home}b5\raBell\rh")
   expect editor.shows("Cargo bicycle is marked to check") and editor.app.dialog is none

@@ -138,7 +138,7 @@ pub fn Editor.count_and_order(self) -> (Int, Int) {
   (@app.job.parts.items[bike].stock, @app.job.order)
 }
 
-pub fn Editor.marked(self) -> List<Text> {
+pub fn Editor.names_to_check(self) -> List<Text> {
   @app.job.parts.items.filter(item => item.to_check).map(item => item.name)
 }
 

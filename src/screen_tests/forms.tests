@@ -48,7 +48,7 @@ test "editing one item leaves the others alone, and none of them to check" {
   var items = copy before.items
   items[saddle] = bought("Seat", 1, 40.00)
   expect editor.app.job.parts.items == items and editor.app.job.parts.lines == before.lines
-  expect editor.marked().is_empty() and editor.costs("1,255.60")
+  expect editor.names_to_check().is_empty() and editor.costs("1,255.60")
   expect editor.row_on("3", "Cargo bicycle") == "Cargo bicycle 5 2 3"
   expect editor.row_on("4", "Seat") == "Seat 3 0 3 3 1 120.00"
 }

@@ -42,7 +42,7 @@ test "a warning about 51 assemblies names eight, and leaves the selected row sho
   expect editor.selected_row.contains("Shim")
   named = [0, 1, 10, 11, 12, 13, 14, 15].map(number => "2 × Bracket assembly {number}").join(", ")
   expect editor.says("To check, and set aside until counted: {named}, and 43 more.")
-  expect editor.marked().size == 51
+  expect editor.names_to_check().size == 51
   printed = sheets.printout(editor.app.job.value).cut_text("not used above\n").1
   expect printed?.lines().size == 51
 }
@@ -61,14 +61,14 @@ test "the longest warning leaves three rows of the table, with the new part amon
 
 test "each sentence that lists items gives the first eight by name, and then how many more" {
   count = each(1, 8, 9, 40)
-  mark_all = " {left}{down}".repeat(count)
+  pick_all = " {left}{down}".repeat(count)
   (name, keys, start, each_one, end) = each(
     ("Hub", "", "Hub: ", "3 in each ", "."),
     ("Bike", "s0\r{down.repeat(3)}n3\r", "set aside until counted: ", "2 × ", "."),
     ("Bike", "s0\r{down.repeat(3)}n1\r", "Check the shelf: ", "2 × ", " built the old way"),
     ("Bike", "t4\r", "Put back: ", "4 × ", "."),
     ("Bike", "akit", "Similar: ", "", " Enter"),
-    ("Kit 00", "{mark_all}g", "shared out equally: ", "1 × ", "."),
+    ("Kit 00", "{pick_all}g", "shared out equally: ", "1 × ", "."),
   )
   var editor = Editor.with_kits(count)
   editor.select(name)
@@ -92,7 +92,7 @@ test "no message hides the selected row or the keys, however long the names" (
   tail = each(" long", "車").repeat(length)
   var editor = Editor.with_kits(10, tail)
   if is_save_failing {
-    editor.app.mark_not_saved("folder{tail}/bike.json: the disk is full")
+    editor.app.save_failed("folder{tail}/bike.json: the disk is full")
   }
 
   // This starts with a warning that names every kit.

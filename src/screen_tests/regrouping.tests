@@ -2,7 +2,7 @@
 import /src/samples { wheel }
 import ./editor { Editor, clear, down, escape, up }
 
-test "marked lines are pulled out into a subassembly, once their numbers divide" {
+test "picked lines are pulled out into a subassembly, once their numbers divide" {
   var editor = Editor()
   editor.press("{down} {down} {down} {up} gCorner\t4\r")
   expect editor.shows("6 × Bolt, 2 × Wheel") and editor.shows("That needs a fraction")
@@ -15,7 +15,7 @@ test "marked lines are pulled out into a subassembly, once their numbers divide"
   expect editor.contents("Bike") == "6 Bolt, 1 Frame, 2 Wheel"
 }
 
-test "marks stay within one assembly" {
+test "picks stay within one assembly" {
   var editor = Editor()
   editor.press("{down} {down}{down}{down} ")
   expect editor.shows("What's marked is in Bike.") and editor.shows("Bolt ✓")
@@ -24,7 +24,7 @@ test "marks stay within one assembly" {
   expect editor.contents("Wheel") == "1 Core, 36 Spoke"
 }
 
-test "marks are dropped when the last is taken off, or the job changes" {
+test "picks are dropped when the last is taken off, or the job changes" {
   var editor = Editor()
   editor.press("{down}  {down}{down}{down} ")
   expect editor.shows("Hub ✓") and not editor.shows("Bolt ✓")

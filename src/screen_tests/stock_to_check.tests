@@ -1,11 +1,12 @@
 // Finished stock that a change leaves lacking a part.
 import /src/job { Job }
-import /src/samples { example, hub, marked, small_bike, wheel }
+import /src/samples { example, hub, with_to_check, small_bike, wheel }
 import /src/sheets
 import ./editor { Editor, clear, down, escape }
 
-test "a marked count has a question mark, which is explained when it's selected" {
-  var editor = Editor.open(Job(marked(small_bike([(wheel, 4), (hub, 2)]), [wheel]), 3).to_json())
+test "a count to check has a question mark, which is explained when it's selected" {
+  var editor =
+    Editor.open(Job(with_to_check(small_bike([(wheel, 4), (hub, 2)]), [wheel]), 3).to_json())
   editor.press(each("1", "2"))
   editor.select("Hub")
   expect editor.shows(" 4?") and not editor.shows(" 2?") and not editor.shows("set aside")
@@ -17,13 +18,13 @@ test "a marked count has a question mark, which is explained when it's selected"
   expect not editor.shows("4?") and not editor.shows("set aside")
 }
 
-test "both lists say how many assemblies are set aside, even if they're empty" {
+test "both lists say how many assemblies are to check, even if they're empty" {
   parts = small_bike([(wheel, 4), (hub, 2)])
   ids: List<Size> = [wheel, hub]
   order = each(0, 3)
   tab = each("3", "4")
   for count, said in ["", "1 assembly is set aside", "2 assemblies are set aside"] {
-    var editor = Editor.open(Job(marked(parts, ids[..count]), order).to_json())
+    var editor = Editor.open(Job(with_to_check(parts, ids[..count]), order).to_json())
     editor.press(tab)
     expect if count == 0 { not editor.shows("set aside") } else { editor.shows(said) }
   }
@@ -49,60 +50,60 @@ test "a change that's redone comes with its warning again" {
   )
 }
 
-test "a finished assembly that a move leaves lacking a part is set aside, even once reopened" {
+test "a finished assembly that a move leaves lacking a part is to check, even once reopened" {
   moved = Editor.with_saddle_in_box()
   var editor = Editor.open(moved.app.job.to_json())
   expect editor.row_on("4", "Saddle") == "Saddle 5 0 5 5 1 170.00"
   expect editor.row_on("4", "Plywood panel").starts_with("Plywood panel 25 ")
   expect editor.row_on("3", "Cargo box") == "Cargo box 5 0 5"
   expect editor.row_on("1", "Cargo box").ends_with("Cargo box 1 1 1? 5 5")
-  expect editor.marked() == ["Cargo box"] and editor.costs("3,369.70")
+  expect editor.names_to_check() == ["Cargo box"] and editor.costs("3,369.70")
   expect sheets.printout(editor.app.job.value).ends_with("not used above\nCargo box  1\n")
   expect moved.shows("To check, and set aside until counted: 1 × Cargo box.")
 }
 
-test "confirming the count clears the mark, and undo and redo restore marks" {
+test "confirming the count clears to_check, and undo and redo restore it" {
   var editor = Editor.with_saddle_in_box()
-  set_aside = editor.app.job
+  moved = editor.app.job
   editor.select("Cargo box")
   expect editor.shows("set aside until counted") and editor.shows("Press s")
   editor.press("s\r")
-  expect editor.marked().is_empty() and editor.costs("3,335.70")
+  expect editor.names_to_check().is_empty() and editor.costs("3,335.70")
   expect editor.row_on("3", "Cargo box") == "Cargo box 5 1 4"
   expect editor.row_on("4", "Saddle") == "Saddle 4 0 4 4 1 136.00"
   expect not sheets.printout(editor.app.job.value).contains("To check")
   editor.press("u")
-  expect editor.app.job == set_aside
+  expect editor.app.job == moved
   editor.press("u")
   expect editor.app.job == Editor.open(example).app.job
   editor.press("r")
-  expect editor.app.job == set_aside and editor.shows("set aside until counted: 1 × Cargo box")
+  expect editor.app.job == moved and editor.shows("set aside until counted: 1 × Cargo box")
 }
 
-test "a larger quantity sets an assembly aside until it's counted, whatever it's called" {
+test "a larger quantity leaves an assembly to check until it's counted, whatever it's called" {
   var editor = Editor.open(example)
   editor.select("Bolt M5")
   editor.press("n10\r")
   expect editor.row_on("2", "Brake set") == "Brake set 2 3?" and editor.costs("3,448.70")
   expect editor.row_on("3", "Brake set") == "Brake set 10 0 10"
   editor.press("e{clear}Brake kit\r")
-  expect editor.marked() == ["Brake kit"]
+  expect editor.names_to_check() == ["Brake kit"]
   editor.press("s2\r")
-  expect editor.selected_row == "Brake kit 10 2 8" and editor.marked().is_empty()
+  expect editor.selected_row == "Brake kit 10 2 8" and editor.names_to_check().is_empty()
   expect editor.costs("3,369.70")
 }
 
-test "the finished product is set aside too, but not an assembly with none on the shelf" {
+test "the finished product is to check too, but not an assembly with none on the shelf" {
   var editor = Editor.open(example)
   editor.press("s2\r")
   editor.select("Rear wheel")
   editor.press("aReflector\r")
-  expect editor.marked() == ["Cargo bicycle"] and editor.costs("3,369.70 + 1 unpriced part")
+  expect editor.names_to_check() == ["Cargo bicycle"] and editor.costs("3,369.70 + 1 unpriced part")
   expect editor.row_on("1", "Cargo bicycle").ends_with(" 2? 5 5")
   expect editor.row_on("4", "Reflector") == "Reflector 5 0 5 5 1 no price"
 }
 
-test "a smaller quantity only warns, and pulling out marks nothing" {
+test "a smaller quantity only warns, and pulling out leaves nothing to check" {
   var editor = Editor.open(example)
   editor.select("Bolt M5")
   editor.press("n6\r")
@@ -116,5 +117,5 @@ test "a smaller quantity only warns, and pulling out marks nothing" {
 
   editor.press("gShell\r")
   expect editor.contents("Shell") == "8 Corner bracket, 5 Plywood panel"
-  expect editor.marked().is_empty() and editor.costs("3,359.90")
+  expect editor.names_to_check().is_empty() and editor.costs("3,359.90")
 }

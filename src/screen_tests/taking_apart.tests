@@ -4,8 +4,8 @@ import ./editor { Editor, clear, home }
 
 const brake_items: [Str; 4] = ["Brake set", "Brake caliper", "Brake rotor", "Bolt M5"]
 
-// Five complete bicycles are on the shelf, beside one old cargo box that's marked to check.
-fn Editor.built_beside_marked_box() -> Editor {
+// Five complete bicycles are on the shelf, beside one old cargo box that's to check.
+fn Editor.built_beside_box_to_check() -> Editor {
   var editor = Editor.with_saddle_in_box()
   editor.press("P\r{home}b5\r")
   editor
@@ -45,7 +45,7 @@ test "taking apart says what went back, and that its assemblies count as complet
       + "Check that against what really came off. "
       + "Unmarked assemblies among them count as complete by today's breakdown."
   )
-  expect editor.counts(["Cargo box", "Saddle"]) == [1, 0] and editor.marked().is_empty()
+  expect editor.counts(["Cargo box", "Saddle"]) == [1, 0] and editor.names_to_check().is_empty()
   expect editor.costs("2,373.00")
 }
 
@@ -124,15 +124,15 @@ test "taking apart is refused whole if one count wouldn't fit" {
   expect editor.counts(brake_items) == [3, 2, 10, 9223372036854775800]
 }
 
-test "a marked assembly can't be taken apart for a part that it may lack" {
+test "an assembly to check can't be taken apart for a part that it may lack" {
   var editor = Editor.with_saddle_in_box()
   editor.press_on("Cargo box", "t")
   expect editor.shows("Cargo box is marked to check, so count it first")
     and editor.app.dialog is none
 }
 
-test "a subassembly that the order needs can't join a marked count until that's counted" {
-  var editor = Editor.built_beside_marked_box()
+test "a subassembly that the order needs can't join stock to check until that's counted" {
+  var editor = Editor.built_beside_box_to_check()
   before = editor.app.job
   editor.press("t1\r")
   expect editor.dialog_text().contains("more to buy: 1 × Cargo box would join stock to check.")
@@ -143,8 +143,8 @@ test "a subassembly that the order needs can't join a marked count until that's 
   expect editor.counts(["Cargo bicycle", "Cargo box"]) == [4, 1] and editor.costs("0.00")
 }
 
-test "a spare subassembly joins a marked count with a warning, and the mark stays" {
-  var editor = Editor.built_beside_marked_box()
+test "a spare subassembly joins stock to check with a warning, and is to check too" {
+  var editor = Editor.built_beside_box_to_check()
   editor.press("o3\rt2\r")
   expect editor.shows("Added to stock to check, and set aside until counted: 2 × Cargo box.")
   expect editor.row_on("2", "Cargo box") == "Cargo box 1 3?" and editor.costs("0.00")
