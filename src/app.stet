@@ -25,6 +25,12 @@ pub type Notice = done(Text) | warned(done: Text, warning: Text) | refused(Text)
 // calls the lines that are picked to group "marked".
 pub type Picked = nothing | to_group(parent: Id, children: List<Id>) | to_move(at: Size)
 
+// How the job stands with its file. Once there has been a change, even one that's undone, it's
+// never `unchanged` again. It stays `failed`, with the reason, until a save succeeds.
+pub type SaveState = unchanged | waiting | failed(Text) | saved
+
+pub fn SaveState.is_unsaved(self) -> Bool { self is :waiting | :failed(_) }
+
 // The job and the view of it on one side of a change, and what the user was told of that change.
 pub type Version {
   job: Frozen<Job>,
@@ -55,20 +61,16 @@ pub type App {
   // What undo and redo go back to, with the next one last.
   pub readonly past: Frozen<List<Version>> = Frozen.of([]),
   pub readonly future: Frozen<List<Version>> = Frozen.of([]),
-  // Whether the user has made any change since the file was opened.
-  pub readonly has_changed: Bool = false,
-  // Whether the job has changed since it was saved, and why the last try at saving it failed.
-  pub readonly is_unsaved: Bool = false,
-  pub readonly save_problem: Text? = none,
+  pub readonly save_state: SaveState = :unchanged,
 }
   // Only a save can make a change count as saved.
   claim every method except [save_succeeded] {
-    @is_unsaved or (not old @is_unsaved and identical(@job, old @job))
+    @save_state.is_unsaved() or (not (old @save_state).is_unsaved() and identical(@job, old @job))
   }
 
   // That there has been a change is never forgotten, even if it's saved or undone.
   claim every method {
-    @has_changed or (not old @has_changed and identical(@job, old @job))
+    @save_state is not :unchanged or (old @save_state is :unchanged and identical(@job, old @job))
   }
 
   // Only a command, an undo or a redo changes the job or its history.
@@ -103,7 +105,7 @@ spec fn has_accepted(before: App, after: App, job: Job) -> Bool {
 }
 
 pub fn App.new(take job: Job) -> App {
-  claim identical(result.job.value, job) and not result.is_unsaved
+  claim identical(result.job.value, job) and result.save_state is :unchanged
 
   var app = App { job: Frozen.of(job) }
   app.lay_out_tree(none)
@@ -338,9 +340,8 @@ pub fn App.redo(edit self) {
   @announce("Redone: {target.summary}", target.warning)
 }
 
-pub fn App.save_succeeded(edit self) { (@is_unsaved, @save_problem) = (false, none) }
-pub fn App.forget_last_save(edit self) { @is_unsaved = true }
-pub fn App.save_failed(edit self, problem: Str) { @save_problem = problem }
+pub fn App.save_succeeded(edit self) { @save_state = :saved }
+pub fn App.save_failed(edit self, problem: Str) { @save_state = :failed(problem) }
 
 fn App.version(self, summary: Str, take warning: Text?) -> Version {
   Version {
@@ -362,7 +363,8 @@ fn App.restore(edit self, version: Version) {
 }
 
 fn App.replace_job(edit self, take job: Frozen<Job>) {
-  (@job, @has_changed, @is_unsaved, @picked) = (job, true, true, :nothing)
+  (@job, @picked) = (job, :nothing)
+  if @save_state is not :failed(_) { @save_state = :waiting }
 }
 
 fn App.announce(edit self, summary: Str, warning: Text?) {

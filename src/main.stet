@@ -37,33 +37,38 @@ claim never uses files except [storage.open, storage.holds, Storage.save]
 claim never uses Storage.save except [save_changes]
 claim never uses App.save_succeeded except [save_changes]
 
-fn save_changes(path: Path, edit state: State) {
+// Returns the reason if the save fails.
+fn save_changes(path: Path, edit state: State) -> Text? {
   // What's saved is the editor's job, and it's either saved now or the editor knows why not.
   claim before Storage.save(_, file, job) {
     file == path and identical(job, (old state).app.job.value)
   }
 
   claim identical(state.app.job, (old state).app.job)
-  claim if (old state).app.is_unsaved {
-    if Storage.save returned _ {
-      not state.app.is_unsaved
-    } else {
-      state.app.is_unsaved and state.app.save_problem is not none
-    }
+  claim if Storage.save returned _ {
+    result is none and state.app.save_state is :saved
+  } else {
+    result is some(problem) and state.app.save_state == :failed(problem)
   }
 
-  if not state.app.is_unsaved { return }
   state.storage.save(path, state.app.job.value) catch e {
     state.app.save_failed(e.message)
-    return
+    return e.message
   }
 
   state.app.save_succeeded()
+  none
 }
 
 fn autosave(path: Path, edit state: State) {
-  delay = if state.app.save_problem is none { save_delay } else { retry_delay }
-  if state.app.is_unsaved and ui.every("save", delay) { save_changes(path, edit state) }
+  delay = match state.app.save_state {
+    :unchanged | :saved => return
+    :waiting => save_delay
+    :failed(_) => retry_delay
+  }
+
+  // The screen shows a failure, from the save state.
+  if ui.every("save", delay) { _ = save_changes(path, edit state) }
 }
 
 // Takes over the terminal, runs the view until it ends, and then puts the terminal back.
@@ -137,18 +142,28 @@ table exit_code(ending: ui.Ending) -> u8 {
   :interrupted => 130  // as a shell reports Ctrl-C
 }
 
+fn needs_last_save(path: Path, app: App) -> Bool {
+  match app.save_state {
+    :unchanged => false
+    :waiting | :failed(_) => true
+    // The file may have been deleted or replaced since. Another save then brings it back, or says
+    // why it can't.
+    :saved => not storage.holds(path, app.job.value)
+  }
+}
+
 // Returns whether the job is saved. If it isn't, it has been printed.
 fn save_or_print(path: Path, edit state: State) -> Bool {
   claim before Storage.save(_, file, job) {
     file == path and identical(job, (old state).app.job.value)
   }
 
-  claim if (old state).app.is_unsaved and not Storage.save returned _ {
+  claim if (old state).app.save_state.is_unsaved() and not Storage.save returned _ {
     not result and any Console.print(text) returned _ { text == (old state).app.job.to_json() }
   }
 
   // After a change, an earlier save isn't enough to end quietly: the file has to hold the job now.
-  claim if (old state).app.has_changed and result {
+  claim if (old state).app.save_state is not :unchanged and result {
     Storage.save returned _ or any io.read(file, _) returned found {
       file == path and found == (old state).app.job.to_json().bytes
     }
@@ -158,13 +173,8 @@ fn save_or_print(path: Path, edit state: State) -> Bool {
     any Console.print(text) returned _ { text == (old state).app.job.to_json() }
   }
 
-  // The file may have been deleted or replaced since the last save. Another save then brings it
-  // back, or says why it can't.
-  was_saved = state.app.has_changed and not state.app.is_unsaved
-  if was_saved and not storage.holds(path, state.app.job.value) { state.app.forget_last_save() }
-
-  save_changes(path, edit state)
-  problem = state.app.save_problem else return true
+  if not needs_last_save(path, state.app) { return true }
+  problem = save_changes(path, edit state) else return true
   Console.print(state.app.job.to_json())
   _ = complain("your work is printed above, since it couldn't be saved: {problem}")
   false

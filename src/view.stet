@@ -89,7 +89,7 @@ table tab_help(tab: Tab) -> Str {
 // Returns the paragraphs that go between the table and the footer.
 fn messages(app: App) -> List<Run> {
   var all = List<Run>()
-  if app.save_problem is some(problem) {
+  if app.save_state is :failed(problem) {
     all.push(Run { text: "NOT SAVED: {problem}", style: bad })
   }
 
