@@ -1,11 +1,13 @@
 // What goes into some number of one assembly. It comes off the shelf once they're built, and goes
 // back when they're taken apart.
 import ./breakdown { Breakdown, Refusal }
-import ./demand { Count, Demand, is_shortage, nothing_less_will_do, product, used_by, work_down }
+import ./demand {
+  Count, Demand, is_shortage, nothing_less_will_do, product, use_follows_what_is_made, used_by,
+  work_down,
+}
 import ./job { Job }
-import ./levels { Id, Line }
+import ./levels { Id, Line, quantity_in }
 import ./plan { Plan }
-import ./regroup { fewer_use_less, quantity_in }
 import ./shelf { has_gained }
 
 part proofs/builds

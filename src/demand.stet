@@ -1,5 +1,5 @@
 // Works an order down the levels of a breakdown.
-import ./levels { Id, Line, lead_down }
+import ./levels { Id, Line, lead_down, quantity_in }
 
 // The finished product is the first item.
 pub const product: Id = 0
@@ -64,6 +64,20 @@ pub fn work_down(lines: [Line], levels: [Size], top: Id, order: Count, stock: [C
   }
 
   Demand { needed, short }
+}
+
+// Building `extra` more of one assembly uses that many more sets of its contents. `extra` is below
+// 0 if fewer are built.
+pub proof fn use_follows_what_is_made(lines: [Line], made: [Int], assembly: Id, extra: Int) {
+  require assembly < made.size
+  claim every item in 0..made.size {
+    used(lines, product, 1, made.with_item_at(assembly, made[assembly] + extra), item)
+      == used(lines, product, 1, made, item) + extra * quantity_in(lines, assembly, item)
+  }
+
+  if lines.size > 0 {
+    use_follows_what_is_made(lines[..lines.size - 1], made, assembly, extra)
+  }
 }
 
 // No way of filling the order gets by with making or buying fewer of any item than is short.

@@ -3,9 +3,8 @@
 import json { Json }
 import ./breakdown { Breakdown, Item, Name, Pack, Price, Refusal }
 import ./demand { Count }
-import ./levels { Id, Line, Quantity }
+import ./levels { Id, Line, Quantity, quantity_in }
 import ./plan { Plan, fills_order }
-import ./regroup { quantity_in }
 
 part proofs/job
 

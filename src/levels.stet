@@ -11,6 +11,11 @@ pub data Line { parent: Id, child: Id, quantity: Quantity }
 
 pub data ContainsItself { item: Id }
 
+// How many of `child` go directly into one `parent`.
+pub spec fn quantity_in(lines: [Line], parent: Int, child: Int) -> Int {
+  lines.sum(line => if line.parent == parent and line.child == child { line.quantity } else { 0 })
+}
+
 // Every item is on a deeper level than each assembly that uses it. So no chain of lines can come
 // back to where it began.
 pub spec fn lead_down(lines: [Line], levels: [Size]) -> Bool {

@@ -1,14 +1,9 @@
 // Changes to how the parts are grouped, which leave the number of each per product as it was.
 import ./breakdown { Breakdown, Item, Name, Refusal, are_distinct, are_per_product, is_kept }
-import ./demand { nothing_less_will_do, product, used, used_by }
-import ./levels { Id, Line, Quantity }
+import ./demand { nothing_less_will_do, product, use_follows_what_is_made, used, used_by }
+import ./levels { Id, Line, Quantity, quantity_in }
 
 part proofs/regroup
-
-// How many of `child` go directly into one `parent`.
-pub spec fn quantity_in(lines: [Line], parent: Int, child: Int) -> Int {
-  lines.sum(line => if line.parent == parent and line.child == child { line.quantity } else { 0 })
-}
 
 // This is `amount` for one pair of a parent and a child, and 0 for any other.
 pub spec fn only_at(parent: Int, child: Int, at_parent: Int, at_child: Int, amount: Int) -> Int {
@@ -181,7 +176,8 @@ pub fn dissolve(parts: Breakdown, at: Size) -> Breakdown fails Refusal {
   }
 
   prove are_per_product(lines, counts) by {
-    fewer_use_less(parts.lines, parts.per_product, group, gone)
+    // The product has `gone` fewer of the subassembly.
+    use_follows_what_is_made(parts.lines, parts.per_product, group, -gone)
   }
 
   regrouped = Breakdown(copy parts.items, lines)

@@ -1,5 +1,6 @@
-// Why a build keeps every part, and why one that's on the list leaves the same to buy. Each proof
-// works down the levels, and follows how many of each assembly the build put together.
+// Why a build and taking apart each keep every part, why a build that's on the list leaves the same
+// to buy, and why taking apart leaves no more. Each proof works down the levels, and follows how
+// many of each assembly were put together or taken apart.
 part of builds
 
 // Nothing else on the level of `top`, or above it, is built along the way.
@@ -137,6 +138,6 @@ proof fn rebuilding_will_do(before: Job, after: Job, top: Id, count: Count, id: 
   spec short = after.plan.supplies.map(each => each.short)
   spec usable = after.parts.items.map(item => item.usable_stock())
   spec rebuilt = was_short.with_item_at(top, was_short[top] + count)
-  fewer_use_less(lines, was_short, top, -count)
+  use_follows_what_is_made(lines, was_short, top, count)
   nothing_less_will_do(lines, before.parts.levels, before.order, usable, short, rebuilt, id)
 }

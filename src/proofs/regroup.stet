@@ -45,17 +45,6 @@ proof fn an_empty_assembly_changes_nothing(
   counts_are_unique(before, kept)
 }
 
-// Building `gone` fewer of one assembly uses that many fewer sets of its contents.
-pub proof fn fewer_use_less(lines: [Line], made: [Int], group: Id, gone: Int) {
-  require group < made.size
-  claim every item in 0..made.size {
-    used(lines, product, 1, made.with_item_at(group, made[group] - gone), item)
-      == used(lines, product, 1, made, item) - gone * quantity_in(lines, group, item)
-  }
-
-  if lines.size > 0 { fewer_use_less(lines[..lines.size - 1], made, group, gone) }
-}
-
 proof fn one_line_has_them_all(lines: [Line], at: Size) {
   require at < lines.size and are_distinct(lines)
   claim quantity_in(lines, lines[at].parent, lines[at].child) == lines[at].quantity
