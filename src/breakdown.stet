@@ -4,11 +4,9 @@ import text_search
 import unicode
 import ./demand { Count, product, used, work_down }
 import ./levels { Id, Line, Quantity, find_levels, lead_down }
+import ./listing { Amount }
 
 part names
-
-// A list of names gives this many, and then says how many more there are.
-const most_names = 8
 
 pub type Money = Decimal(2)
 pub type Price = Money where it >= 0
@@ -60,9 +58,9 @@ pub type Refusal =
   | not_built(Text)
   | not_taken_apart(Text)
   | count_first(Text)
-  | missing_parts(listing: Text)
+  | missing_parts(List<Amount>)
   | too_few(stock: Count, item: Text)
-  | would_join_to_check(listing: Text)
+  | would_join_to_check(List<Amount>)
 
 pub Refusal is Shown {
   fn text(self) -> Text {
@@ -88,9 +86,11 @@ pub Refusal is Shown {
       :not_built(name) => "{name} is a bought part, so it isn't built. Press p to receive it."
       :not_taken_apart(name) => "{name} is a bought part, so it can't be taken apart."
       :count_first(name) => "{name} is marked to check, so count it first: select it, and press s."
-      :missing_parts(listing) => "Parts are short. Missing: {listing}."
+      :missing_parts(parts) => "Parts are short. Missing: {listing.of_amounts(parts)}."
       :too_few(stock, item) => "The shelf has only {stock} × {item}."
-      :would_join_to_check(listing) => "That would leave more to buy: {listing} would join stock to check. Count that first, with s."
+      :would_join_to_check(joining) =>
+        "That would leave more to buy: {listing.of_amounts(joining)} "
+          + "would join stock to check. Count that first, with s."
     }
   }
 }
@@ -189,19 +189,19 @@ pub fn Breakdown.has_parts(self, id: Id) -> Bool {
   has_parts[id]
 }
 
+pub fn Breakdown.ids(self) -> List<Id> { List<Id>.filled_by(@items.size, id => id) }
+
 // Returns every item, in alphabetical order.
 pub fn Breakdown.by_name(self) -> List<Id> {
   claim every id in result { id < @items.size }
   claim every id in 0..@items.size { result.count_of(id) == 1 }
 
-  var ids = List<Id>.filled_by(@items.size, id => id)
+  var ids = @ids()
   ids.sort_by(id => unicode.name_key(@items[id].name))
   ids
 }
 
-// Lists items for a sentence, in order of name, with each one as `describe` gives it.
-pub fn Breakdown.listing(self, ids: [Id], describe: fn(Id) -> Text) -> Text {
-  sorted = ids.sorted_by(id => unicode.name_key(@items[id].name))
-  named = sorted.first_items(most_names).map(id => describe(id)).join(", ")
-  if ids.size > most_names { "{named}, and {ids.size - most_names} more" } else { named }
+// Returns each of these items with the number that `count_of` gives for it.
+pub fn Breakdown.amounts(self, ids: [Id], count_of: fn(Id) -> Count) -> List<Amount> {
+  ids.map(id => Amount { count: count_of(id), name: @items[id].name })
 }

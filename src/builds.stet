@@ -7,6 +7,7 @@ import ./demand {
 }
 import ./job { Job }
 import ./levels { Id, Line, quantity_in }
+import ./listing { Amount }
 import ./plan { Plan }
 import ./shelf { has_gained }
 
@@ -21,6 +22,12 @@ fn demand_of(parts: Breakdown, top: Id, count: Count) -> Demand fails Refusal {
   work_down(parts.lines, parts.levels, top, count, usable) catch e {
     fail Refusal.too_many(parts.items[e.item].name)
   }
+}
+
+// Returns the chosen items that are short, each with how many.
+fn shortages(parts: Breakdown, demand: Demand, is_chosen: fn(Id) -> Bool) -> List<Amount> {
+  ids = parts.ids().filter(id => demand.short[id] > 0 and is_chosen(id))
+  parts.amounts(ids, id => demand.short[id])
 }
 
 // How many of an item go directly into the assemblies that are `made`, over all branches.
@@ -84,9 +91,8 @@ pub fn record(parts: Breakdown, top: Id, count: Count) -> Breakdown fails Refusa
   }
 
   demand = demand_of(parts, top, count)
-  if listing(parts, demand.short, id => not parts.is_assembly(id)) is some(missing) {
-    fail Refusal.missing_parts(missing)
-  }
+  missing = shortages(parts, demand, id => not parts.is_assembly(id))
+  if not missing.is_empty() { fail Refusal.missing_parts(missing) }
 
   var after = parts
   for id, item in parts.items {
@@ -147,9 +153,9 @@ pub proof fn leaves_the_same_to_buy(parts: Breakdown, order: Count, top: Id, cou
   }
 }
 
-// Names the subassemblies that a build would make along the way, if there are any.
-pub fn along_the_way(parts: Breakdown, top: Id, count: Count) -> Text? fails Refusal {
-  listing(parts, demand_of(parts, top, count).short, id => id != top and parts.is_assembly(id))
+// Returns the subassemblies that a build would make along the way.
+pub fn along_the_way(parts: Breakdown, top: Id, count: Count) -> List<Amount> fails Refusal {
+  shortages(parts, demand_of(parts, top, count), id => id != top and parts.is_assembly(id))
 }
 
 // Returns the most of `top` that the shelf has the parts for, or none if it takes no parts.
@@ -160,13 +166,14 @@ pub fn most(parts: Breakdown, top: Id) -> Count? {
   var low: Count = 0, high: Count = Int.max_value()
   while low < high {
     middle = high - (high - low) / 2
-    if has_parts_for(parts, top, middle) { low = middle } else { high = middle - 1 }
+    if shelf_covers(parts, top, middle) { low = middle } else { high = middle - 1 }
   }
 
   low
 }
 
-fn has_parts_for(parts: Breakdown, top: Id, count: Count) -> Bool {
+// Whether there are enough bought parts on the shelf for a build of `count`.
+fn shelf_covers(parts: Breakdown, top: Id, count: Count) -> Bool {
   // A build that takes more than can be counted is refused too.
   demand = demand_of(parts, top, count) catch _ { return false }
   for id, short in demand.short {
@@ -244,29 +251,11 @@ spec fn keeps_counts_to_check(before: Breakdown, after: Breakdown) -> Bool {
   every id, item in before.items { not item.to_check or after.items[id].stock == item.stock }
 }
 
-// Names what taking apart has put on the shelf, if there's anything.
-pub fn put_back(before: Breakdown, after: Breakdown, top: Id) -> Text? {
-  gains = List<Count>.filled_by(before.items.size, id => {
-    if id == top { 0 } else { after.items[id].stock - before.items[id].stock }
-  })
+// Returns the items that taking `top` apart has put on the shelf.
+pub fn put_back(before: Breakdown, after: Breakdown, top: Id) -> List<Id> {
+  claim every id, item in before.items {
+    result.has(id) == (id != top and after.items[id].stock != item.stock)
+  }
 
-  listing(after, gains, _ => true)
-}
-
-// Names what taking apart has added to stock to check, if there's anything.
-pub fn added_to_check(before: Breakdown, after: Breakdown) -> Text? {
-  claim if result is none { keeps_counts_to_check(before, after) }
-
-  gains = List<Count>.filled_by(before.items.size, id => {
-    if before.items[id].to_check { after.items[id].stock - before.items[id].stock } else { 0 }
-  })
-
-  listing(after, gains, _ => true)
-}
-
-// Names the chosen items whose count isn't 0, with those counts. Returns none if there aren't any.
-fn listing(parts: Breakdown, counts: [Count], is_chosen: fn(Id) -> Bool) -> Text? {
-  ids = parts.by_name().filter(id => counts[id] > 0 and is_chosen(id))
-  if ids.is_empty() { return none }
-  parts.listing(ids, id => "{counts[id]} × {parts.items[id].name}")
+  before.ids().filter(id => id != top and after.items[id].stock != before.items[id].stock)
 }

@@ -6,6 +6,12 @@ import ./samples {
 
 fn counts(parts: Breakdown) -> List<Int> { parts.items.map(item => item.stock) }
 
+// Returns the missing parts, as the refusal of a build lists them.
+fn missing_from(parts: Breakdown, top: Id, count: Count) -> Text? {
+  _ = record(parts, top, count) catch :missing_parts(missing) { return listing.of_amounts(missing) }
+  none
+}
+
 test "finished subassemblies are used first, and the rest go straight in" {
   before = small_bike([(wheel, 5), (hub, 1), (spoke, 110), (axle, 2), (bolt, 9)])
   expect record(before, wheel, 3) == small_bike([(wheel, 8), (spoke, 2), (bolt, 5)])
@@ -17,9 +23,8 @@ test "stock to check keeps its count, and stays to check" {
 }
 
 test "parts that would cover either branch don't cover both" {
-  expect record(small_bike([(spoke, 72), (axle, 2), (bolt, 9)]), bike, 1) fails :missing_parts(
-    "1 × Bolt, 1 × Frame"
-  )
+  parts = small_bike([(spoke, 72), (axle, 2), (bolt, 9)])
+  expect missing_from(parts, bike, 1) == "1 × Bolt, 1 × Frame"
 }
 
 test "a refusal names eight parts in order, whatever their case, and counts the rest" {
@@ -29,7 +34,7 @@ test "a refusal names eight parts in order, whatever their case, and counts the 
   lines = List<Line>.filled_by(size, at => line(bike, at + 1, 1))
   parts = Breakdown(items + names.map(name => bought(name)), lines)
   expected = "2 × A, 2 × b, 2 × C, 2 × d, 2 × E, 2 × f, 2 × G, 2 × h{ending}"
-  expect record(parts, bike, 2) fails :missing_parts(expected)
+  expect missing_from(parts, bike, 2) == expected
 }
 
 test "a build is refused if a count wouldn't fit" {
@@ -104,7 +109,7 @@ test "a build takes what a worker would, and is refused for just what they'd mis
     if missing.is_empty() {
       expect counts(record(parts, top, count)) == workshop.shelf
     } else {
-      expect record(parts, top, count) fails :missing_parts(missing)
+      expect missing_from(parts, top, count) == missing
     }
   }
 }
@@ -115,8 +120,9 @@ test "what's built along the way is what a worker wouldn't find on the shelf" (
 ) {
   parts = sketch.breakdown()
   for top in buildable(parts) {
-    expect (along_the_way(parts, top, count) else "")
-      == Workshop.after(parts, top, count).lacking(parts, true)
+    lacking = Workshop.after(parts, top, count).lacking(parts, true)
+    expect listing.of_amounts(along_the_way(parts, top, count))
+      == if lacking.is_empty() { "nothing" } else { lacking }
   }
 }
 

@@ -6,6 +6,7 @@ import ./edits
 import ./form { Field, Form, no_price }
 import ./job { Job, fewer_packs_cost_no_more }
 import ./levels { Id, Line }
+import ./listing { Amount }
 import ./outline { Place }
 import ./regroup
 import ./sheets
@@ -167,12 +168,16 @@ pub fn Command.hint(self, parts: Breakdown, answers: Form) -> Text {
     :add(_, _) => name_hint(parts, answers.text(:item_name))
     :move(at, target) => move_hint(parts, at, target, answers)
     :extract(parent, children) => {
-      listing = parts.listing(children, child => {
-        at = parts.find_line(parent, child) else panic("each child is in the parent")
-        counted(parts, parts.lines[at])
-      })
+      shared = listing.of(
+        children,
+        child => name(parts, child),
+        child => {
+          at = parts.find_line(parent, child) else panic("each child is in the parent")
+          counted(parts, parts.lines[at])
+        },
+      )
 
-      "These are shared out equally: {listing}."
+      "These are shared out equally: {shared}."
     }
     :receive(id) if parts.items[id].kind is :part(pack) =>
       "A pack holds {pack.size}. Both are added to the {parts.items[id].stock} on the shelf."
@@ -192,8 +197,8 @@ fn move_hint(parts: Breakdown, at: Size, target: Id, answers: Form) -> Text {
 
 fn build_hint(parts: Breakdown, id: Id, answers: Form) -> Text {
   count = answers.count(:built) catch e { return e.message }
-  listing = builds.along_the_way(parts, id, count) catch e { return "{e}" }
-  "Built along the way: {listing else "nothing"}."
+  made = builds.along_the_way(parts, id, count) catch e { return "{e}" }
+  "Built along the way: {listing.of_amounts(made)}."
 }
 
 // A second spelling of a part would have stock of its own, so this shows the names that are close.
@@ -207,7 +212,7 @@ fn name_hint(parts: Breakdown, typed: Str) -> Text {
   if similar.is_empty() {
     "A new item."
   } else {
-    "A new item. Similar: {parts.listing(similar, id => name(parts, id))}"
+    "A new item. Similar: {listing.of(similar, id => name(parts, id), id => name(parts, id))}"
   }
 }
 
@@ -430,12 +435,14 @@ fn take_apart(job: Job, id: Id, count: Count) -> Outcome {
   after = builds.take_apart(job.parts, id, count)
   item = after.items[id]
   var outcome = changed(job, after, "Took apart {count} × {item.name}, which leaves {item.stock}.")
-  var warning = put_back_warning(job.parts, after, id)
+  put_back = builds.put_back(job.parts, after, id)
+  var warning = put_back_warning(job.parts, after, put_back)
 
   // The lists can't use what joins stock to check, so they may have to buy its parts again.
-  if builds.added_to_check(job.parts, after) is some(listing) {
-    if has_more_to_buy(job, outcome.job) { fail Refusal.would_join_to_check(listing) }
-    warning += "\nAdded to stock to check, and set aside until counted: {listing}."
+  joining = gains(job.parts, after, put_back.filter(each => after.items[each].to_check))
+  if not joining.is_empty() {
+    if has_more_to_buy(job, outcome.job) { fail Refusal.would_join_to_check(joining) }
+    warning += "\nAdded to stock to check, and set aside until counted: {listing.of_amounts(joining)}."
   } else {
     proof builds.leaves_no_more_to_buy(job, outcome.job, id, count)
   }
@@ -445,16 +452,19 @@ fn take_apart(job: Job, id: Id, count: Count) -> Outcome {
   outcome
 }
 
-// The editor can't know how an older `top` was built, so the user has to compare.
-fn put_back_warning(before: Breakdown, after: Breakdown, top: Id) -> Text {
-  listing = builds.put_back(before, after, top) else "nothing"
-  var warning = "Put back: {listing}.\nCheck that against what really came off."
-  contents = after.lines.filter(line => line.parent == top)
-  if contents.any(line => after.is_assembly(line.child) and not after.items[line.child].to_check) {
+// The editor can't know how an older assembly was built, so the user has to compare.
+fn put_back_warning(before: Breakdown, after: Breakdown, put_back: [Id]) -> Text {
+  gained = listing.of_amounts(gains(before, after, put_back))
+  var warning = "Put back: {gained}.\nCheck that against what really came off."
+  if put_back.any(id => after.is_assembly(id) and not after.items[id].to_check) {
     warning += "\nUnmarked assemblies among them count as complete by today's breakdown."
   }
 
   warning
+}
+
+fn gains(before: Breakdown, after: Breakdown, ids: [Id]) -> List<Amount> {
+  after.amounts(ids, id => after.items[id].stock - before.items[id].stock)
 }
 
 // The total alone wouldn't show more of a part that has no price.
@@ -545,19 +555,16 @@ fn shelf_warning(parts: Breakdown, outdated: [Id]) -> Text? {
   complete = outdated.filter(id => not parts.items[id].to_check)
   var lines = List<Text>()
   if not to_check.is_empty() {
-    lines.push("To check, and set aside until counted: {stock_listing(parts, to_check)}.")
+    stock = listing.of_amounts(parts.amounts(to_check, id => parts.items[id].stock))
+    lines.push("To check, and set aside until counted: {stock}.")
   }
 
   if not complete.is_empty() {
-    listing = stock_listing(parts, complete)
-    lines.push("Check the shelf: {listing} built the old way will count as complete.")
+    stock = listing.of_amounts(parts.amounts(complete, id => parts.items[id].stock))
+    lines.push("Check the shelf: {stock} built the old way will count as complete.")
   }
 
   if lines.is_empty() { none } else { lines.join("\n") }
-}
-
-fn stock_listing(parts: Breakdown, ids: [Id]) -> Text {
-  parts.listing(ids, id => "{parts.items[id].stock} × {name(parts, id)}")
 }
 
 fn parts_to_buy(job: Job) -> Text {

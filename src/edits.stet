@@ -120,7 +120,7 @@ pub fn with_lacking_to_check(before: Breakdown, take after: Breakdown, item: Id)
 pub fn outdated_stock(before: Breakdown, after: Breakdown, item: Id) -> List<Id> {
   held = holdings(before, item)
   holds = holdings(after, item)
-  before.by_name().filter(id => before.items[id].stock > 0 and held[id] != holds[id])
+  before.ids().filter(id => before.items[id].stock > 0 and held[id] != holds[id])
 }
 
 // Returns how many of `item` are in one of each item, at any depth. In an assembly that the product

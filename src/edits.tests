@@ -75,7 +75,7 @@ test "an item is renamed and restocked everywhere at once" {
 test "a change of design names the finished assemblies that it leaves out of date" {
   before = small_bike([(wheel, 1), (hub, 2), (bolt, 9)])
   more_bolts = set_quantity(before, line_at(before, hub, bolt), 3)
-  expect outdated_stock(before, more_bolts, bolt) == [hub, wheel]
+  expect outdated_stock(before, more_bolts, bolt) == [wheel, hub]
   expect outdated_stock(before, add_item(before, wheel, bought("Rim"), 1), 7) == [wheel]
   expect outdated_stock(before, remove_line(before, line_at(before, bike, bolt)), bolt).is_empty()
 
@@ -87,7 +87,7 @@ test "an unused assembly that holds too many to count doesn't stop a change" {
   items: List<Item> = [assembly("Bike"), assembly("Hub", 1), assembly("Crate", 1), bought("Bolt")]
   before = Breakdown(items, [line(0, 1, 1), line(1, 3, 1), line(2, 1, Int.max_value())])
   two_bolts = set_quantity(before, 1, 2)
-  expect outdated_stock(before, two_bolts, 3) == [2, 1]
+  expect outdated_stock(before, two_bolts, 3) == [1, 2]
   expect outdated_stock(two_bolts, add_line(two_bolts, line(0, 3, 1)), 3).is_empty()
 }
 

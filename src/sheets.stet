@@ -4,6 +4,7 @@ import ./breakdown { Item, Money }
 import ./demand { product }
 import ./job { Job }
 import ./levels { Id }
+import ./listing
 
 pub type Sheet = stock | assemble | buy
 
@@ -103,11 +104,11 @@ pub fn uses_line(job: Job, id: Id) -> Text {
   uses = job.parts.lines.filter(line => line.child == id)
   if uses.is_empty() { return "{name} isn't in any assembly." }
 
-  places = job.parts.listing(uses.map(line => line.parent), parent => {
-    use = uses.first_where(line => line.parent == parent) else panic("each parent has a line")
-    "{use.quantity} in each {job.parts.items[parent].name}"
-  })
-
+  places = listing.of(
+    uses,
+    use => job.parts.items[use.parent].name,
+    use => "{use.quantity} in each {job.parts.items[use.parent].name}",
+  )
   "{name}: {places}."
 }
 
