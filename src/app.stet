@@ -5,6 +5,7 @@ import ./form { Form, Mistyped }
 import ./job { Job }
 import ./levels { Id }
 import ./outline { Outline, Place, Row }
+import ./prompts { form_for }
 import ./regroup { is_regrouped }
 import ./sheets { Sheet }
 
@@ -211,18 +212,19 @@ pub fn App.group(edit self) {
 // Opens the command's dialog, or runs it if it has nothing to ask.
 pub fn App.start(edit self, command: Command) {
   spec was = (old @job).value
-  claim if command.form(was).is_empty() and command.run(was, command.form(was)) returns outcome {
+  claim if form_for(command, was).is_empty()
+      and command.run(was, form_for(command, was)) returns outcome {
     has_accepted(old self, self, outcome.job)
   } else {
     has_same_work(old self, self)
   }
 
   // What's asked is this command's form for the job as it is now, so no field has a stale value.
-  claim if not command.form(was).is_empty() {
-    @dialog == Dialog { command, form: command.form(was) }
+  claim if not form_for(command, was).is_empty() {
+    @dialog == Dialog { command, form: form_for(command, was) }
   }
 
-  form = command.form(@job.value)
+  form = form_for(command, @job.value)
   if not form.is_empty() {
     @dialog = Dialog { command, form }
   } else if @attempt(command, form) is some(problem) {

@@ -176,6 +176,7 @@ pub fn Breakdown.find_line(self, parent: Id, child: Id) -> Size? {
   @lines.find_where(line => line.parent == parent and line.child == child)
 }
 
+pub fn Breakdown.name_of(self, id: Id) -> Str { @items[id].name }
 pub fn Breakdown.is_assembly(self, id: Id) -> Bool { @items[id].kind is :assembly }
 
 // Whether the item is a bought part, or has one in it at any depth.

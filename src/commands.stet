@@ -1,9 +1,9 @@
-// The changes that the user can ask for: what each one asks, and what it does with the answers.
-import ./breakdown { Breakdown, Item, Kind, Pack, Refusal, are_kept, is_kept, shows_as_blank }
+// The changes that the user can ask for: what each does with the answers to its form.
+import ./breakdown { Breakdown, Item, Kind, Pack, Refusal, are_kept, is_kept }
 import ./builds
 import ./demand { Count, product }
 import ./edits
-import ./form { Field, Form, no_price }
+import ./form { Form }
 import ./job { Job, fewer_packs_cost_no_more }
 import ./levels { Id, Line }
 import ./listing { Amount }
@@ -34,7 +34,7 @@ pub type Command =
 pub data Outcome { job: Job, summary: Text, warning: Text? = none, place: Place? = none }
 
 // Returns why the command will be refused whatever the answers, if that's known before asking.
-fn Command.obstacle(self, job: Job) -> Refusal? {
+pub fn Command.obstacle(self, job: Job) -> Refusal? {
   items = job.parts.items
   match self {
     :receive(id) if items[id].kind is :assembly => :not_bought(items[id].name)
@@ -45,189 +45,6 @@ fn Command.obstacle(self, job: Job) -> Refusal? {
     :hand_over if items[product].to_check => :count_first(items[product].name)
     else => none
   }
-}
-
-// A command whose form is empty runs, or is refused, without asking.
-pub fn Command.form(self, job: Job) -> Form {
-  // A field that's left alone gives the value that the job has now, so nothing has to be retyped.
-  claim match self {
-    :set_order => result.count(:order) == job.order
-    :count_stock(id) => result.count(:stock) == job.parts.items[id].stock
-    :edit_item(id) => {
-      item = job.parts.items[id]
-      result.name() == item.name
-        and not result.is_typed(:stock)
-        and result.count(:stock) == item.stock
-        and if item.kind is :part(pack) {
-          result.quantity(:pack_size) == pack.size and result.price() == pack.price
-        }
-    }
-    :set_quantity(at) | :move(at, _) => result.quantity(:quantity) == job.parts.lines[at].quantity
-    :add(_, _) | :extract(_, _) => result.quantity(:quantity) == 1
-    :delete_item(_) | :remove(_) | :dissolve(_) => result.is_empty()
-    // These offer what the lists say.
-    :receive(id) => if job.parts.is_assembly(id) {
-      result.is_empty()
-    } else {
-      result.count(:packs) == job.plan.supplies[id].packs and result.count(:loose) == 0
-    }
-    :receive_all => result.is_empty() == job.plan.supplies.all(supply => supply.packs == 0)
-    :build(id) => if not job.parts.is_assembly(id) or job.parts.items[id].to_check {
-      result.is_empty()
-    } else {
-      result.count(:built) == job.plan.supplies[id].short
-    }
-    :hand_over => if job.parts.items[product].to_check {
-      result.is_empty()
-    } else {
-      result.count(:handed_over) == min(job.order, job.parts.items[product].stock)
-    }
-    :take_apart(id) => if not job.parts.is_assembly(id) or job.parts.items[id].to_check {
-      result.is_empty()
-    } else {
-      result.count(:taken_apart) == 0
-    }
-  }
-
-  if @obstacle(job) is not none { return Form { title: "", fields: [] } }
-
-  items = job.parts.items
-  match self {
-    :set_order => Form {
-      title: "Order for {items[product].name}",
-      fields: [Field { question: :order, usual: "{job.order}" }],
-    }
-    :count_stock(id) => Form { title: "Count {items[id].name}", fields: [stock_field(items[id])] }
-    :edit_item(id) => item_form(items[id])
-    :add(parent, kind) => Form {
-      title: "Add {if kind is :assembly { "an assembly" } else { "a part" }} to {items[parent].name}",
-      fields: [Field { question: :item_name }, Field { question: :quantity, usual: "1" }],
-    }
-    :set_quantity(at) => {
-      line = job.parts.lines[at]
-      Form {
-        title: "{items[line.child].name} in each {items[line.parent].name}",
-        fields: [Field { question: :quantity, usual: "{line.quantity}" }],
-      }
-    }
-    :move(at, target) => {
-      line = job.parts.lines[at]
-      Form {
-        title: "Move {items[line.child].name} into {items[target].name}",
-        fields: [Field { question: :quantity, usual: "{line.quantity}" }],
-      }
-    }
-    :extract(parent, _) => Form {
-      title: "New subassembly of {items[parent].name}",
-      fields: [Field { question: :item_name }, Field { question: :quantity, usual: "1" }],
-    }
-    :delete_item(_) | :remove(_) | :dissolve(_) => Form { title: "", fields: [] }
-    :receive(id) => Form {
-      title: "Receive {items[id].name}",
-      fields: [
-        Field { question: :packs, usual: "{job.plan.supplies[id].packs}" },
-        Field { question: :loose, usual: "0" },
-      ],
-    }
-    :receive_all => Form {
-      title: "Receive the whole shopping list",
-      fields: [],
-      note: "{parts_to_buy(job)}, in whole packs.\n{sheets.total_line(job)}",
-    }
-    :build(id) => Form {
-      title: "Record a build of {items[id].name}",
-      fields: [Field { question: :built, usual: "{job.plan.supplies[id].short}" }],
-      note: if builds.most(job.parts, id) is some(most) {
-        "The most that you could build from the shelf: {most}"
-      } else {
-        "The most that you could build from the shelf: no limit"
-      },
-    }
-    :take_apart(id) => Form {
-      title: "Take apart {items[id].name}",
-      fields: [Field { question: :taken_apart, usual: "0" }],
-      note: "On the shelf: {items[id].stock}.\nTheir contents, one level down, go back on the shelf.",
-    }
-    :hand_over => Form {
-      title: "Hand over {items[product].name}",
-      fields: [Field { question: :handed_over, usual: "{min(job.order, items[product].stock)}" }],
-      note: "On the shelf: {items[product].stock}. On order: {job.order}. Both go down.",
-    }
-  }
-}
-
-// Returns what to show below the fields, as they're being filled in.
-pub fn Command.hint(self, parts: Breakdown, answers: Form) -> Text {
-  match self {
-    :set_order => "Finished ones on the shelf count toward it."
-    :count_stock(id) if parts.items[id].to_check =>
-      "Count those that are complete by today's breakdown. The lists will then use them."
-    :edit_item(id) if parts.items[id].to_check => "They stay set aside unless you type a count."
-    :edit_item(id) if not parts.is_assembly(id) =>
-      "The price is for a whole pack. Type {no_price} for none."
-    :add(_, _) => name_hint(parts, answers.text(:item_name))
-    :move(at, target) => move_hint(parts, at, target, answers)
-    :extract(parent, children) => {
-      shared = listing.of(
-        children,
-        child => name(parts, child),
-        child => {
-          at = parts.find_line(parent, child) else panic("each child is in the parent")
-          counted(parts, parts.lines[at])
-        },
-      )
-
-      "These are shared out equally: {shared}."
-    }
-    :receive(id) if parts.items[id].kind is :part(pack) =>
-      "A pack holds {pack.size}. Both are added to the {parts.items[id].stock} on the shelf."
-    :build(id) => build_hint(parts, id, answers)
-    else => ""
-  }
-}
-
-// This tries the move, so that it can't promise one that the breakdown doesn't allow.
-fn move_hint(parts: Breakdown, at: Size, target: Id, answers: Form) -> Text {
-  line = parts.lines[at]
-  amount = answers.amount(line.quantity) catch e { return e.message }
-  _ = regroup.move(parts, at, amount, target) catch e { return "{e}" }
-  share = regroup.share_of(parts, line, amount, target) catch e { panic("{e}") }
-  "{amount} fewer in each {name(parts, line.parent)}, and {share} more in each {name(parts, target)}."
-}
-
-fn build_hint(parts: Breakdown, id: Id, answers: Form) -> Text {
-  count = answers.count(:built) catch e { return e.message }
-  made = builds.along_the_way(parts, id, count) catch e { return "{e}" }
-  "Built along the way: {listing.of_amounts(made)}."
-}
-
-// A second spelling of a part would have stock of its own, so this shows the names that are close.
-fn name_hint(parts: Breakdown, typed: Str) -> Text {
-  if not typed.is_empty() and parts.find(typed) is some(id) {
-    return "{parts.items[id].name} is already listed, and shares its stock."
-  }
-
-  if shows_as_blank(typed) { return "Type a new name, or one that's already listed." }
-  similar = parts.find_similar(typed)
-  if similar.is_empty() {
-    "A new item."
-  } else {
-    "A new item. Similar: {listing.of(similar, id => name(parts, id), id => name(parts, id))}"
-  }
-}
-
-fn stock_field(item: Item) -> Field { Field { question: :stock, usual: "{item.stock}" } }
-
-fn item_form(item: Item) -> Form {
-  name = Field { question: :item_name, usual: item.name, typed: item.name }
-  var form = Form { title: "Edit {item.name}", fields: [name, stock_field(item)] }
-  if item.kind is :part(pack) {
-    price: Text = if pack.price is some(amount) { amount.text() } else { no_price }
-    form.fields.push(Field { question: :pack_size, usual: "{pack.size}" })
-    form.fields.push(Field { question: :pack_price, usual: price })
-  }
-
-  form
 }
 
 // Fails with a Refusal, or with Mistyped.
@@ -357,7 +174,7 @@ pub fn Command.run(self, job: Job, answers: Form) -> Outcome {
         job,
         after,
         line,
-        "Each {name(after, line.parent)} now has {counted(after, line)}.",
+        "Each {after.name_of(line.parent)} now has {counted(after, line)}.",
       )
     }
     :remove(at) => {
@@ -367,21 +184,21 @@ pub fn Command.run(self, job: Job, answers: Form) -> Outcome {
         job,
         after,
         line,
-        "Removed {counted(after, line)} from {name(after, line.parent)}.",
+        "Removed {counted(after, line)} from {after.name_of(line.parent)}.",
       )
     }
     :move(at, target) => {
       line = job.parts.lines[at]
       moved = regroup.move(job.parts, at, answers.amount(line.quantity), target)
       after = edits.with_lacking_to_check(job.parts, moved, line.child)
-      summary = "Moved {name(after, line.child)} into {name(after, target)}."
+      summary = "Moved {after.name_of(line.child)} into {after.name_of(target)}."
       redesigned(job, after, Line { ..line, parent: target }, summary)
     }
     :extract(parent, children) => {
       after =
         regroup.extract(job.parts, parent, children, answers.name(), answers.quantity(:quantity))
       group = job.parts.items.size
-      outcome = changed(job, after, "Pulled out {name(after, group)}.")
+      outcome = changed(job, after, "Pulled out {after.name_of(group)}.")
       Outcome { ..outcome, place: Place { parent, item: group } }
     }
     :dissolve(at) => dissolve(job, at)
@@ -391,14 +208,18 @@ pub fn Command.run(self, job: Job, answers: Form) -> Outcome {
       pieces = item.stock - job.parts.items[id].stock
       changed(job, after, "Received {pieces} × {item.name}, which makes {item.stock}.")
     }
-    :receive_all =>
-      changed(job, shelf.receive_all(job), "Received the shopping list of {parts_to_buy(job)}.")
+    :receive_all => changed(
+      job,
+      shelf.receive_all(job),
+      "Received the shopping list of {sheets.parts_to_buy(job)}.",
+    )
     :build(id) => build(job, id, answers.count(:built))
     :take_apart(id) => take_apart(job, id, answers.count(:taken_apart))
     :hand_over => {
       count = answers.count(:handed_over)
       after = shelf.hand_over(job, count)
-      summary = "Handed over {count} × {name(job.parts, product)}. The order is now {after.order}."
+      summary =
+        "Handed over {count} × {job.parts.name_of(product)}. The order is now {after.order}."
       Outcome { job: after, summary }
     }
   }
@@ -484,7 +305,7 @@ fn dissolve(job: Job, at: Size) -> Outcome {
   line = job.parts.lines[at]
   group = job.parts.items[line.child]
   after = regroup.dissolve(job.parts, at)
-  var outcome = changed(job, after, "Dissolved {group.name} into {name(after, line.parent)}.")
+  var outcome = changed(job, after, "Dissolved {group.name} into {after.name_of(line.parent)}.")
 
   // If it's still used elsewhere, that may take fewer from the shelf than the order did before.
   stranded = if outcome.job.parts.per_product[line.child] == 0 {
@@ -533,7 +354,7 @@ fn add(job: Job, parent: Id, kind: Kind, answers: Form) -> Outcome {
   }
 
   after = edits.with_lacking_to_check(job.parts, edited, line.child)
-  redesigned(job, after, line, "Added {counted(after, line)} to {name(after, parent)}.")
+  redesigned(job, after, line, "Added {counted(after, line)} to {after.name_of(parent)}.")
 }
 
 fn changed(before: Job, take after: Breakdown, summary: Str) -> Outcome fails Refusal {
@@ -567,9 +388,4 @@ fn shelf_warning(parts: Breakdown, outdated: [Id]) -> Text? {
   if lines.is_empty() { none } else { lines.join("\n") }
 }
 
-fn parts_to_buy(job: Job) -> Text {
-  job.plan.supplies.count(supply => supply.packs > 0).with_noun("part")
-}
-
-fn name(parts: Breakdown, id: Id) -> Str { parts.items[id].name }
-fn counted(parts: Breakdown, line: Line) -> Text { "{line.quantity} × {name(parts, line.child)}" }
+fn counted(parts: Breakdown, line: Line) -> Text { "{line.quantity} × {parts.name_of(line.child)}" }

@@ -90,6 +90,10 @@ pub fn order_line(job: Job) -> Text {
   "Order: {job.order.with_commas()} × {job.parts.items[product].name}"
 }
 
+pub fn parts_to_buy(job: Job) -> Text {
+  job.plan.supplies.count(supply => supply.packs > 0).with_noun("part")
+}
+
 // A total that leaves something out always says so.
 pub fn total_line(job: Job) -> Text {
   total = "Total cost: {money(job.plan.total)}"

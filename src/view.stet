@@ -6,6 +6,7 @@ import ./app { App, Tab }
 import ./breakdown { Pack }
 import ./job { Job }
 import ./outline { Row, Shape }
+import ./prompts
 import ./sheets { Sheet }
 
 part tree_view
@@ -181,7 +182,7 @@ fn help_dialog(edit app: App) {
 
 fn form_dialog(edit app: App) {
   edit dialog = app.dialog else return
-  hint = dialog.command.hint(app.job.parts, dialog.form)
+  hint = prompts.hint_for(dialog.command, app.job.parts, dialog.form)
   var is_submitted = false, is_canceled = false
   ui.dialog(
     "form",

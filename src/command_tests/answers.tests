@@ -3,6 +3,7 @@ import /src/breakdown { Refusal }
 import /src/commands { Command, Outcome }
 import /src/form { Question }
 import /src/job { Job }
+import /src/prompts { form_for }
 import /src/samples { bolt, small_bike, wheel }
 
 pub fn order_of(count: Size) -> Job {
@@ -11,7 +12,7 @@ pub fn order_of(count: Size) -> Job {
 
 // Runs the command on its own form, with these answers typed and the other fields left alone.
 pub fn outcome_of(command: Command, job: Job, typed: [(Question, Text)]) -> Outcome {
-  var answers = command.form(job)
+  var answers = form_for(command, job)
   for edit field in answers.fields {
     for (question, text) in typed {
       if field.question == question { field.typed = text }

@@ -5,6 +5,7 @@ import /src/edits
 import /src/form { Question }
 import /src/job { Job }
 import /src/levels { Id, Line }
+import /src/prompts { form_for, hint_for }
 import /src/samples {
   Sketch, Small, assembly, bike, bolt, count_in, hub, line_at, small_bike, none_to_check, wheel,
 }
@@ -196,7 +197,7 @@ test "a move's preview is its refusal, or else says what the target gains" (sket
   before = Job(sketch.breakdown(), 2)
   for (command, _) in design_changes(before.parts) {
     :move(at, target) = command else continue
-    hint = command.hint(before.parts, command.form(before))
+    hint = hint_for(command, before.parts, form_for(command, before))
     after = outcome_of(command, before, []).job.parts catch Refusal(refusal) {
       expect hint == "{refusal}"
       continue
