@@ -1,11 +1,11 @@
 // The state of the editor, and what the user can do to it. It knows nothing about keys or widgets.
 import ./breakdown { Refusal }
 import ./commands { Command }
-import ./form { Form, Mistyped }
+import ./form { Form, Mistyped, no_answers }
 import ./job { Job }
 import ./levels { Id }
 import ./outline { Outline, Place, Row }
-import ./prompts { form_for }
+import ./prompts { prompt_for }
 import ./regroup { is_regrouped }
 import ./sheets { Sheet }
 
@@ -209,26 +209,23 @@ pub fn App.group(edit self) {
   @start(:extract(line.parent, [line.child]))
 }
 
-// Opens the command's dialog, or runs it if it has nothing to ask.
+// Opens the command's dialog, runs it if it has nothing to ask, or says why it's refused.
 pub fn App.start(edit self, command: Command) {
   spec was = (old @job).value
-  claim if form_for(command, was).is_empty()
-      and command.run(was, form_for(command, was)) returns outcome {
+  claim if prompt_for(command, was) is :runs_at_once
+      and command.run(was, no_answers) returns outcome {
     has_accepted(old self, self, outcome.job)
   } else {
     has_same_work(old self, self)
   }
 
   // What's asked is this command's form for the job as it is now, so no field has a stale value.
-  claim if not form_for(command, was).is_empty() {
-    @dialog == Dialog { command, form: form_for(command, was) }
-  }
+  claim if prompt_for(command, was) is :asks(form) { @dialog == Dialog { command, form } }
 
-  form = form_for(command, @job.value)
-  if not form.is_empty() {
-    @dialog = Dialog { command, form }
-  } else if @attempt(command, form) is some(problem) {
-    @refuse(problem)
+  match prompt_for(command, @job.value) {
+    :asks(form) => @dialog = Dialog { command, form }
+    :runs_at_once => if @attempt(command, no_answers) is some(problem) { @refuse(problem) }
+    :refused(refusal) => @refuse("{refusal}")
   }
 }
 

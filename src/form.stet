@@ -24,13 +24,13 @@ pub data Field { question: Question, usual: Text = "", typed: Text = "" }
 // The `note` is shown with the fields, and doesn't depend on what's typed in them.
 pub data Form { title: Text, fields: List<Field>, note: Text? = none }
 
+// What a command that asks nothing is run with.
+pub const no_answers = Form { title: "", fields: [] }
+
 pub data Mistyped { message: Text }
 
 pub const no_price = "-"
 const not_a_name = "Type a name, on one line."
-
-// Whether there's nothing for the user to fill in, or to read and confirm.
-pub fn Form.is_empty(self) -> Bool { @fields.is_empty() and @note is none }
 
 pub fn Form.text(self, question: Question) -> Text {
   field = @field(question)

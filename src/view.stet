@@ -205,7 +205,7 @@ fn form_dialog(edit app: App) {
 
       ui.label("")
       if dialog.form.note is some(note) { ui.text(note) }
-      if not hint.is_empty() and hint != dialog.problem { ui.text(hint) }
+      if hint is some(text) and text != dialog.problem { ui.text(text) }
       if not dialog.problem.is_empty() { ui.text(dialog.problem, style: bad) }
       if dialog.form.fields.is_empty() {
         ui.label("Enter confirm  Esc cancel", style: faint)

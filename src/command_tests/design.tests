@@ -5,11 +5,11 @@ import /src/edits
 import /src/form { Question }
 import /src/job { Job }
 import /src/levels { Id, Line }
-import /src/prompts { form_for, hint_for }
+import /src/prompts { hint_for }
 import /src/samples {
   Sketch, Small, assembly, bike, bolt, count_in, hub, line_at, small_bike, none_to_check, wheel,
 }
-import ./answers { order_of, outcome_of }
+import ./answers { form_for, order_of, outcome_of }
 
 // Every command that could change an assembly that's in the product, with its answers.
 fn design_changes(parts: Breakdown) -> List<(Command, List<(Question, Text)>)> {
@@ -197,7 +197,7 @@ test "a move's preview is its refusal, or else says what the target gains" (sket
   before = Job(sketch.breakdown(), 2)
   for (command, _) in design_changes(before.parts) {
     :move(at, target) = command else continue
-    hint = hint_for(command, before.parts, form_for(command, before))
+    hint = hint_for(command, before.parts, form_for(command, before)) else panic("a move has one")
     after = outcome_of(command, before, []).job.parts catch Refusal(refusal) {
       expect hint == "{refusal}"
       continue
