@@ -259,3 +259,8 @@ pub fn put_back(before: Breakdown, after: Breakdown, top: Id) -> List<Id> {
 
   before.ids().filter(id => id != top and after.items[id].stock != before.items[id].stock)
 }
+
+// Returns how many each of these items has gained.
+pub fn gains(before: Breakdown, after: Breakdown, ids: [Id]) -> List<Amount> {
+  after.amounts(ids, id => after.items[id].stock - before.items[id].stock)
+}

@@ -6,11 +6,11 @@ import ./edits
 import ./form { Form }
 import ./job { Job, fewer_packs_cost_no_more }
 import ./levels { Id, Line }
-import ./listing { Amount }
 import ./outline { Place }
 import ./regroup
 import ./sheets
 import ./shelf
+import ./warnings
 
 // An `at` is a position in the breakdown's lines.
 pub type Command =
@@ -238,10 +238,7 @@ fn build(job: Job, id: Id, count: Count) -> Outcome {
   after = builds.record(job.parts, id, count)
   item = after.items[id]
   var outcome = changed(job, after, "Built {count} × {item.name}, which makes {item.stock}.")
-  if has_more_to_buy(job, outcome.job) {
-    outcome.warning = "That leaves more to buy. {sheets.total_line(outcome.job)}"
-  }
-
+  if has_more_to_buy(job, outcome.job) { outcome.warning = warnings.more_to_buy(outcome.job) }
   outcome
 }
 
@@ -257,35 +254,18 @@ fn take_apart(job: Job, id: Id, count: Count) -> Outcome {
   item = after.items[id]
   var outcome = changed(job, after, "Took apart {count} × {item.name}, which leaves {item.stock}.")
   put_back = builds.put_back(job.parts, after, id)
-  var warning = put_back_warning(job.parts, after, put_back)
 
   // The lists can't use what joins stock to check, so they may have to buy its parts again.
-  joining = gains(job.parts, after, put_back.filter(each => after.items[each].to_check))
+  joining = builds.gains(job.parts, after, put_back.filter(each => after.items[each].to_check))
   if not joining.is_empty() {
     if has_more_to_buy(job, outcome.job) { fail Refusal.would_join_to_check(joining) }
-    warning += "\nAdded to stock to check, and set aside until counted: {listing.of_amounts(joining)}."
   } else {
     proof builds.leaves_no_more_to_buy(job, outcome.job, id, count)
   }
 
   proof fewer_packs_cost_no_more(job, outcome.job)
-  outcome.warning = warning
+  outcome.warning = warnings.taken_apart(job.parts, after, put_back, joining)
   outcome
-}
-
-// The editor can't know how an older assembly was built, so the user has to compare.
-fn put_back_warning(before: Breakdown, after: Breakdown, put_back: [Id]) -> Text {
-  gained = listing.of_amounts(gains(before, after, put_back))
-  var warning = "Put back: {gained}.\nCheck that against what really came off."
-  if put_back.any(id => after.is_assembly(id) and not after.items[id].to_check) {
-    warning += "\nUnmarked assemblies among them count as complete by today's breakdown."
-  }
-
-  warning
-}
-
-fn gains(before: Breakdown, after: Breakdown, ids: [Id]) -> List<Amount> {
-  after.amounts(ids, id => after.items[id].stock - before.items[id].stock)
 }
 
 // The total alone wouldn't show more of a part that has no price.
@@ -303,23 +283,10 @@ fn has_more_to_buy(before: Job, after: Job) -> Bool {
 
 fn dissolve(job: Job, at: Size) -> Outcome {
   line = job.parts.lines[at]
-  group = job.parts.items[line.child]
   after = regroup.dissolve(job.parts, at)
-  var outcome = changed(job, after, "Dissolved {group.name} into {after.name_of(line.parent)}.")
-
-  // If it's still used elsewhere, that may take fewer from the shelf than the order did before.
-  stranded = if outcome.job.parts.per_product[line.child] == 0 {
-    group.stock
-  } else {
-    job.plan.supplies[line.child].from_shelf - outcome.job.plan.supplies[line.child].from_shelf
-  }
-
-  if stranded > 0 {
-    outcome.warning =
-      "Check the shelf: {stranded} × {group.name} won't be used now, nor the parts inside."
-  }
-
-  outcome
+  summary = "Dissolved {after.name_of(line.child)} into {after.name_of(line.parent)}."
+  outcome = changed(job, after, summary)
+  Outcome { ..outcome, warning: warnings.stranded_stock(job, outcome.job, line.child) }
 }
 
 fn edit_item(job: Job, id: Id, answers: Form) -> Outcome {
@@ -364,28 +331,9 @@ fn changed(before: Job, take after: Breakdown, summary: Str) -> Outcome fails Re
 // The outcome of a change to where the item on `line` is used, or how many of it.
 fn redesigned(before: Job, take after: Breakdown, line: Line, summary: Str) -> Outcome
     fails Refusal {
-  warning = shelf_warning(after, edits.outdated_stock(before.parts, after, line.child))
+  warning = warnings.outdated_stock(before.parts, after, line.child)
   outcome = changed(before, after, summary)
   Outcome { ..outcome, warning, place: Place { parent: line.parent, item: line.child } }
-}
-
-// An assembly that an earlier change left to check doesn't count as complete, whatever this one
-// did.
-fn shelf_warning(parts: Breakdown, outdated: [Id]) -> Text? {
-  to_check = outdated.filter(id => parts.items[id].to_check)
-  complete = outdated.filter(id => not parts.items[id].to_check)
-  var lines = List<Text>()
-  if not to_check.is_empty() {
-    stock = listing.of_amounts(parts.amounts(to_check, id => parts.items[id].stock))
-    lines.push("To check, and set aside until counted: {stock}.")
-  }
-
-  if not complete.is_empty() {
-    stock = listing.of_amounts(parts.amounts(complete, id => parts.items[id].stock))
-    lines.push("Check the shelf: {stock} built the old way will count as complete.")
-  }
-
-  if lines.is_empty() { none } else { lines.join("\n") }
 }
 
 fn counted(parts: Breakdown, line: Line) -> Text { "{line.quantity} × {parts.name_of(line.child)}" }
