@@ -5,7 +5,7 @@ import ./demand { Count, product }
 import ./edits
 import ./form { Form }
 import ./job { Job, fewer_packs_cost_no_more }
-import ./levels { Id, Line }
+import ./levels { Id, Line, Quantity }
 import ./outline { Place }
 import ./regroup
 import ./sheets
@@ -154,74 +154,21 @@ pub fn Command.run(self, job: Job, answers: Form) -> Outcome {
   if @obstacle(job) is some(refusal) { fail refusal }
 
   match self {
-    :set_order => {
-      order = answers.count(:order)
-      Outcome { job: Job(job.parts, order), summary: "Set the order to {order}." }
-    }
-    :count_stock(id) => {
-      item = Item { ..job.parts.items[id], stock: answers.count(:stock), to_check: false }
-      changed(job, edits.replace_item(job.parts, id, item), "Counted {item.stock} × {item.name}.")
-    }
+    :set_order => set_order(job, answers.count(:order))
+    :count_stock(id) => count_stock(job, id, answers.count(:stock))
     :edit_item(id) => edit_item(job, id, answers)
-    :delete_item(id) =>
-      changed(job, edits.delete_item(job.parts, id), "Deleted {job.parts.items[id].name}.")
+    :delete_item(id) => delete_item(job, id)
     :add(parent, kind) => add(job, parent, kind, answers)
-    :set_quantity(at) => {
-      line = Line { ..job.parts.lines[at], quantity: answers.quantity(:quantity) }
-      edited = edits.set_quantity(job.parts, at, line.quantity)
-      after = edits.with_lacking_to_check(job.parts, edited, line.child)
-      redesigned(
-        job,
-        after,
-        line,
-        "Each {after.name_of(line.parent)} now has {counted(after, line)}.",
-      )
-    }
-    :remove(at) => {
-      line = job.parts.lines[at]
-      after = edits.remove_line(job.parts, at)
-      redesigned(
-        job,
-        after,
-        line,
-        "Removed {counted(after, line)} from {after.name_of(line.parent)}.",
-      )
-    }
-    :move(at, target) => {
-      line = job.parts.lines[at]
-      moved = regroup.move(job.parts, at, answers.amount(line.quantity), target)
-      after = edits.with_lacking_to_check(job.parts, moved, line.child)
-      summary = "Moved {after.name_of(line.child)} into {after.name_of(target)}."
-      redesigned(job, after, Line { ..line, parent: target }, summary)
-    }
-    :extract(parent, children) => {
-      after =
-        regroup.extract(job.parts, parent, children, answers.name(), answers.quantity(:quantity))
-      group = job.parts.items.size
-      outcome = changed(job, after, "Pulled out {after.name_of(group)}.")
-      Outcome { ..outcome, place: Place { parent, item: group } }
-    }
+    :set_quantity(at) => set_quantity(job, at, answers.quantity(:quantity))
+    :remove(at) => remove(job, at)
+    :move(at, target) => move(job, at, answers.amount(job.parts.lines[at].quantity), target)
+    :extract(parent, children) => extract(job, parent, children, answers)
     :dissolve(at) => dissolve(job, at)
-    :receive(id) => {
-      after = shelf.receive(job.parts, id, answers.count(:packs), answers.count(:loose))
-      item = after.items[id]
-      pieces = item.stock - job.parts.items[id].stock
-      changed(job, after, "Received {pieces} × {item.name}, which makes {item.stock}.")
-    }
-    :receive_all => changed(
-      job,
-      shelf.receive_all(job),
-      "Received the shopping list of {sheets.parts_to_buy(job)}.",
-    )
+    :receive(id) => receive(job, id, answers.count(:packs), answers.count(:loose))
+    :receive_all => receive_all(job)
     :build(id) => build(job, id, answers.count(:built))
     :take_apart(id) => take_apart(job, id, answers.count(:taken_apart))
-    :hand_over => {
-      count = answers.count(:handed_over)
-      after = shelf.hand_over(job, count)
-      summary =
-        "Handed over {count} × {job.parts.name_of(product)}. The order is now {after.order}."
-      Outcome { job: after, summary }
-    }
+    :hand_over => hand_over(job, answers.count(:handed_over))
   }
 }
 
@@ -232,6 +179,127 @@ pub proof fn keeps_the_stock(command: Command, job: Job, answers: Form) {
   claim if command.run(job, answers) returns outcome {
     outcome.job.parts.items.sum(item => item.stock) == job.parts.items.sum(item => item.stock)
   }
+}
+
+fn changed(before: Job, take after: Breakdown, summary: Str) -> Outcome fails Refusal {
+  Outcome { job: Job(after, before.order), summary }
+}
+
+// The order and the items
+
+fn set_order(job: Job, order: Count) -> Outcome {
+  Outcome { job: Job(job.parts, order), summary: "Set the order to {order}." }
+}
+
+fn count_stock(job: Job, id: Id, stock: Count) -> Outcome {
+  item = Item { ..job.parts.items[id], stock, to_check: false }
+  changed(job, edits.replace_item(job.parts, id, item), "Counted {item.stock} × {item.name}.")
+}
+
+fn edit_item(job: Job, id: Id, answers: Form) -> Outcome {
+  was = job.parts.items[id]
+  var item = Item {
+    ..was,
+    name: answers.name(),
+    stock: answers.count(:stock),
+    to_check: was.to_check and not answers.is_typed(:stock),
+  }
+
+  if item.kind is :part(_) {
+    item.kind = :part(Pack { size: answers.quantity(:pack_size), price: answers.price() })
+  }
+
+  changed(job, edits.replace_item(job.parts, id, item), "Edited {item.name}.")
+}
+
+fn delete_item(job: Job, id: Id) -> Outcome {
+  changed(job, edits.delete_item(job.parts, id), "Deleted {job.parts.name_of(id)}.")
+}
+
+// The design
+
+// The outcome of a change to where the item on `line` is used, or how many of it. Finished stock
+// that then lacks a part becomes stock to check.
+fn redesigned(before: Job, take edited: Breakdown, line: Line, summary: Str) -> Outcome
+    fails Refusal {
+  // Removing a line leaves nothing lacking, so there's no need to look.
+  is_removed = edited.find_line(line.parent, line.child) is none
+  after = if is_removed {
+    edited
+  } else {
+    edits.with_lacking_to_check(before.parts, edited, line.child)
+  }
+
+  warning = warnings.outdated_stock(before.parts, after, line.child)
+  outcome = changed(before, after, summary)
+  Outcome { ..outcome, warning, place: Place { parent: line.parent, item: line.child } }
+}
+
+fn counted(parts: Breakdown, line: Line) -> Text { "{line.quantity} × {parts.name_of(line.child)}" }
+
+// A name that's already listed means that item, whichever kind it is.
+fn add(job: Job, parent: Id, kind: Kind, answers: Form) -> Outcome {
+  listed = job.parts.find(answers.name_to_find())
+  line = Line {
+    parent,
+    child: listed else job.parts.items.size,
+    quantity: answers.quantity(:quantity),
+  }
+
+  edited = if listed is none {
+    edits.add_item(job.parts, parent, Item { name: answers.name(), kind }, line.quantity)
+  } else {
+    edits.add_line(job.parts, line)
+  }
+
+  summary = "Added {counted(edited, line)} to {edited.name_of(parent)}."
+  redesigned(job, edited, line, summary)
+}
+
+fn set_quantity(job: Job, at: Size, quantity: Quantity) -> Outcome {
+  line = Line { ..job.parts.lines[at], quantity }
+  summary = "Each {job.parts.name_of(line.parent)} now has {counted(job.parts, line)}."
+  redesigned(job, edits.set_quantity(job.parts, at, quantity), line, summary)
+}
+
+fn remove(job: Job, at: Size) -> Outcome {
+  line = job.parts.lines[at]
+  summary = "Removed {counted(job.parts, line)} from {job.parts.name_of(line.parent)}."
+  redesigned(job, edits.remove_line(job.parts, at), line, summary)
+}
+
+fn move(job: Job, at: Size, amount: Quantity, target: Id) -> Outcome {
+  line = Line { ..job.parts.lines[at], parent: target }
+  summary = "Moved {job.parts.name_of(line.child)} into {job.parts.name_of(target)}."
+  redesigned(job, regroup.move(job.parts, at, amount, target), line, summary)
+}
+
+fn extract(job: Job, parent: Id, children: [Id], answers: Form) -> Outcome {
+  name = answers.name()
+  after = regroup.extract(job.parts, parent, children, name, answers.quantity(:quantity))
+  outcome = changed(job, after, "Pulled out {name}.")
+  Outcome { ..outcome, place: Place { parent, item: job.parts.items.size } }
+}
+
+fn dissolve(job: Job, at: Size) -> Outcome {
+  line = job.parts.lines[at]
+  after = regroup.dissolve(job.parts, at)
+  summary = "Dissolved {after.name_of(line.child)} into {after.name_of(line.parent)}."
+  outcome = changed(job, after, summary)
+  Outcome { ..outcome, warning: warnings.stranded_stock(job, outcome.job, line.child) }
+}
+
+// Records of work
+
+fn receive(job: Job, id: Id, packs: Count, loose: Count) -> Outcome {
+  after = shelf.receive(job.parts, id, packs, loose)
+  item = after.items[id]
+  pieces = item.stock - job.parts.items[id].stock
+  changed(job, after, "Received {pieces} × {item.name}, which makes {item.stock}.")
+}
+
+fn receive_all(job: Job) -> Outcome {
+  changed(job, shelf.receive_all(job), "Received the shopping list of {sheets.parts_to_buy(job)}.")
 }
 
 fn build(job: Job, id: Id, count: Count) -> Outcome {
@@ -281,59 +349,8 @@ fn has_more_to_buy(before: Job, after: Job) -> Bool {
   false
 }
 
-fn dissolve(job: Job, at: Size) -> Outcome {
-  line = job.parts.lines[at]
-  after = regroup.dissolve(job.parts, at)
-  summary = "Dissolved {after.name_of(line.child)} into {after.name_of(line.parent)}."
-  outcome = changed(job, after, summary)
-  Outcome { ..outcome, warning: warnings.stranded_stock(job, outcome.job, line.child) }
+fn hand_over(job: Job, count: Count) -> Outcome {
+  after = shelf.hand_over(job, count)
+  summary = "Handed over {count} × {job.parts.name_of(product)}. The order is now {after.order}."
+  Outcome { job: after, summary }
 }
-
-fn edit_item(job: Job, id: Id, answers: Form) -> Outcome {
-  was = job.parts.items[id]
-  var item = Item {
-    ..was,
-    name: answers.name(),
-    stock: answers.count(:stock),
-    to_check: was.to_check and not answers.is_typed(:stock),
-  }
-
-  if item.kind is :part(_) {
-    item.kind = :part(Pack { size: answers.quantity(:pack_size), price: answers.price() })
-  }
-
-  changed(job, edits.replace_item(job.parts, id, item), "Edited {item.name}.")
-}
-
-// A name that's already listed means that item, whichever kind it is.
-fn add(job: Job, parent: Id, kind: Kind, answers: Form) -> Outcome {
-  listed = job.parts.find(answers.name_to_find())
-  line = Line {
-    parent,
-    child: listed else job.parts.items.size,
-    quantity: answers.quantity(:quantity),
-  }
-
-  edited = if listed is none {
-    edits.add_item(job.parts, parent, Item { name: answers.name(), kind }, line.quantity)
-  } else {
-    edits.add_line(job.parts, line)
-  }
-
-  after = edits.with_lacking_to_check(job.parts, edited, line.child)
-  redesigned(job, after, line, "Added {counted(after, line)} to {after.name_of(parent)}.")
-}
-
-fn changed(before: Job, take after: Breakdown, summary: Str) -> Outcome fails Refusal {
-  Outcome { job: Job(after, before.order), summary }
-}
-
-// The outcome of a change to where the item on `line` is used, or how many of it.
-fn redesigned(before: Job, take after: Breakdown, line: Line, summary: Str) -> Outcome
-    fails Refusal {
-  warning = warnings.outdated_stock(before.parts, after, line.child)
-  outcome = changed(before, after, summary)
-  Outcome { ..outcome, warning, place: Place { parent: line.parent, item: line.child } }
-}
-
-fn counted(parts: Breakdown, line: Line) -> Text { "{line.quantity} × {parts.name_of(line.child)}" }
