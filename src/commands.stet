@@ -12,6 +12,8 @@ import ./sheets
 import ./shelf
 import ./warnings
 
+part proofs/commands
+
 // An `at` is a position in the breakdown's lines.
 pub type Command =
   | set_order
@@ -47,11 +49,8 @@ pub fn Command.obstacle(self, job: Job) -> Refusal? {
   }
 }
 
-// Fails with a Refusal, or with Mistyped.
+// Fails with a Refusal, or with Mistyped. proofs/commands says exactly what each command changes.
 pub fn Command.run(self, job: Job, answers: Form) -> Outcome {
-  spec was = job.parts
-  spec now = result.job.parts
-
   // Only setting the order, or a handover, changes it.
   claim if succeeds {
     result.job.order == match self {
@@ -61,95 +60,12 @@ pub fn Command.run(self, job: Job, answers: Form) -> Outcome {
     }
   }
 
-  // No name, stock count, pack or price changes, and no `to_check` is cleared, but for the item
-  // that's counted or edited. The commands that record work have their own claims below.
-  claim if succeeds
-      and self is not :delete_item(_)
-        | :receive(_)
-        | :receive_all
-        | :build(_)
-        | :take_apart(_)
-        | :hand_over {
-    every id, item in was.items {
-      self == :count_stock(id)
-        or self == :edit_item(id)
-        or (id < now.items.size and is_kept(item, now.items[id]))
-    }
-  }
-
   claim if succeeds and self is :move(_, _) | :extract(_, _) | :dissolve(_) {
-    regroup.is_regrouped(was, now)
+    regroup.is_regrouped(job.parts, result.job.parts)
   }
 
   // Taking apart never leaves more to buy.
   claim if succeeds and self is :take_apart(_) { buys_no_more(job, result.job) }
-
-  // Each does what its form was told, to the item or the line that it names.
-  claim if succeeds {
-    match self {
-      :set_order => identical(now, was)
-      :count_stock(id) => now.lines == was.lines
-        and now.items == was.items.with_item_at(id, Item {
-          ..was.items[id],
-          stock: answers.count(:stock),
-          to_check: false,
-        })
-      :edit_item(id) => now.lines == was.lines
-        and now.items.size == was.items.size
-        and now.items[id].name == answers.name()
-        and now.items[id].stock == answers.count(:stock)
-        and now.items[id].to_check == (was.items[id].to_check and not answers.is_typed(:stock))
-        and now.items[id].kind == match was.items[id].kind {
-          :assembly => :assembly
-          :part(_) => :part(Pack { size: answers.quantity(:pack_size), price: answers.price() })
-        }
-      :delete_item(id) => was.items[id].stock == 0 and edits.is_deleted(was, now, id)
-      :add(parent, kind) => {
-        listed = was.find(answers.name_to_find())
-        now.lines
-            == was.lines + [
-              Line {
-                parent,
-                child: listed else was.items.size,
-                quantity: answers.quantity(:quantity),
-              },
-            ]
-          and if listed is none {
-            are_kept(was.items + [Item { name: answers.name(), kind }], now.items)
-          } else {
-            are_kept(was.items, now.items)
-          }
-      }
-      :set_quantity(at) => are_kept(was.items, now.items)
-        and now.lines == was.lines.with_item_at(at, Line {
-          ..was.lines[at],
-          quantity: answers.quantity(:quantity),
-        })
-      :remove(at) => now.items == was.items and now.lines == was.lines.without(at)
-      :move(at, target) => are_kept(was.items, now.items)
-        and now.per_product == was.per_product
-        and now.lines == regroup.move(was, at, answers.quantity(:quantity), target).lines
-      :extract(parent, children) =>
-        now == regroup.extract(was, parent, children, answers.name(), answers.quantity(:quantity))
-      :dissolve(at) => now == regroup.dissolve(was, at)
-      :receive(id) => not was.is_assembly(id)
-        and shelf.only_gains(
-          was,
-          now,
-          id,
-          shelf.pieces_in(was.items[id], answers.count(:packs)) + answers.count(:loose),
-        )
-      :receive_all => shelf.gains_the_list(job, now)
-      :build(id) => was.is_assembly(id)
-        and not was.items[id].to_check
-        and now == builds.record(was, id, answers.count(:built))
-      :take_apart(id) => was.is_assembly(id)
-        and not was.items[id].to_check
-        and now == builds.take_apart(was, id, answers.count(:taken_apart))
-      :hand_over => not was.items[product].to_check
-        and shelf.only_gains(was, now, product, -answers.count(:handed_over))
-    }
-  }
 
   if @obstacle(job) is some(refusal) { fail refusal }
 
@@ -169,15 +85,6 @@ pub fn Command.run(self, job: Job, answers: Form) -> Outcome {
     :build(id) => build(job, id, answers.count(:built))
     :take_apart(id) => take_apart(job, id, answers.count(:taken_apart))
     :hand_over => hand_over(job, answers.count(:handed_over))
-  }
-}
-
-// Only a count, or a record of work, changes how much is on the shelf.
-pub proof fn keeps_the_stock(command: Command, job: Job, answers: Form) {
-  require command is not :count_stock(_) | :edit_item(_)
-  require command is not :receive(_) | :receive_all | :build(_) | :take_apart(_) | :hand_over
-  claim if command.run(job, answers) returns outcome {
-    outcome.job.parts.items.sum(item => item.stock) == job.parts.items.sum(item => item.stock)
   }
 }
 
@@ -222,6 +129,14 @@ fn delete_item(job: Job, id: Id) -> Outcome {
 // that then lacks a part becomes stock to check.
 fn redesigned(before: Job, take edited: Breakdown, line: Line, summary: Str) -> Outcome
     fails Refusal {
+  claim if succeeds {
+    after = result.job.parts
+    are_kept(edited.items, after.items)
+      and after.items.sum(item => item.stock) == edited.items.sum(item => item.stock)
+      and after.lines == edited.lines
+      and after.per_product == edited.per_product
+  }
+
   // Removing a line leaves nothing lacking, so there's no need to look.
   is_removed = edited.find_line(line.parent, line.child) is none
   after = if is_removed {
