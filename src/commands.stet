@@ -240,10 +240,10 @@ fn take_apart(job: Job, id: Id, count: Count) -> Outcome {
 
   // The lists can't use what joins stock to check, so they may have to buy its parts again.
   joining = builds.gains(job.parts, after, put_back.filter(each => after.items[each].to_check))
-  if not joining.is_empty() {
-    if has_more_to_buy(job, outcome.job) { fail Refusal.would_join_to_check(joining) }
-  } else {
+  if joining.is_empty() {
     proof builds.leaves_no_more_to_buy(job, outcome.job, id, count)
+  } else if has_more_to_buy(job, outcome.job) {
+    fail Refusal.would_join_to_check(joining)
   }
 
   proof fewer_packs_cost_no_more(job, outcome.job)
