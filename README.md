@@ -1,20 +1,86 @@
 # Parts Breakdown Editor
 
-A full-screen terminal program that keeps a tree of assemblies and parts, and turns an order for
-some bicycles into lists of what to assemble and what to buy, with the cost. Finished subassemblies
-on the shelf are used before their parts.
+This program is for a workshop that builds a product, such as a cargo bicycle, from parts and
+subassemblies. You tell it what goes into what, what's on the shelf and how many you want to build.
+It tells you what to assemble, what to buy and what that will cost, and it uses the finished
+subassemblies on the shelf before their parts. It fills the terminal, and reads single keys.
+
+## Try the example
+
+Build the program, copy the example, and print its two lists:
 
     stet release -o out/breakdown
     cp examples/cargo-bicycle.json bike.json
-    out/breakdown bike.json            # edit it; a file that doesn't exist starts empty
-    out/breakdown bike.json --print    # print the two lists
+    out/breakdown bike.json --print
 
-Each change is saved as you make it. The file is JSON, laid out as in the example: the first item is
-the finished product, an item with `contains` is an assembly, and any other is bought.
+The last command prints this:
 
-If you've made a change, the editor looks at the file again as it ends. A missing file is saved
-again. One that holds something else, or can't be read, is left alone: your work is printed with the
-reason, and the exit code is 1, unless a signal ended the editor.
+    Order: 5 × Cargo bicycle
+
+    To assemble, in this order
+    Assembly       Needed  From shelf  To build
+    Brake set          10           3         7
+    Cargo box           5           1         4
+    Drivetrain          5           0         5
+    Frame set           5           1         4
+    Front wheel         5           2         3
+    Rear wheel          5           0         5
+    Cargo bicycle       5           0         5
+
+    To buy
+    Part            Needed  From shelf  Short  Packs   Of    Cost
+    Bolt M5            184          75    109      2  100   19.60
+    Bolt M6             56          30     26      1   50    7.40
+    Brake caliper        7           2      5      3    2  237.00
+    Corner bracket      32          20     12      1   25   32.50
+    Crankset             5           1      4      4    1  232.00
+    Frame                4           2      2      2    1  840.00
+    Front hub            3           1      2      2    1   63.00
+    Gear hub             5           0      5      5    1  945.00
+    Handlebar            4           0      4      1    5   85.00
+    Pedal               10           4      6      3    2   58.50
+    Plywood panel       20           7     13      3    6  288.00
+    Rim 20 in            3           0      3      2    2   92.00
+    Rim 26 in            5           3      2      1    2   52.00
+    Saddle               5           0      5      5    1  170.00
+    Spoke              288         120    168      2  100   56.00
+    Steering rod         4           1      3      2    2  108.00
+    Tire 26 in           5           2      3      3    1   83.70
+
+    Total cost: 3,369.70
+
+Five bicycles need 10 brake sets. The shelf has 3, so only 7 call for calipers. You're 5 calipers
+short, and they come in packs of 2, so you buy 3 packs.
+
+To edit the breakdown, run `out/breakdown bike.json`. Press `o` to change the order, `3` and `4` to
+see the two lists, `?` for help and `q` to quit.
+
+## Begin a breakdown of your own
+
+Run `out/breakdown trailer.json`, or name any other file that doesn't exist yet. It starts with an
+empty product called Cargo bicycle. In a form, Tab goes to the next field, and Enter confirms.
+
+1. Press `e`, clear the name with Ctrl-U, type `Trailer` and press Enter.
+2. Press `A` to add an assembly. Type `Wheel`, a quantity of `2`, and Enter.
+3. Press `a` to add a part to the wheel. Type `Spoke`, a quantity of `32`, and Enter.
+4. Press `e` to edit the spoke. Leave its name, and type `40` on the shelf, a pack size of `100` and
+   a price of `28`, which is for the whole pack. Press Enter.
+5. Press `o`, type `3` and Enter to order three trailers, and press `q`.
+
+`out/breakdown trailer.json --print` then prints this:
+
+    Order: 3 × Trailer
+
+    To assemble, in this order
+    Assembly  Needed  From shelf  To build
+    Wheel          6           0         6
+    Trailer        3           0         3
+
+    To buy
+    Part   Needed  From shelf  Short  Packs   Of   Cost
+    Spoke     192          40    152      2  100  56.00
+
+    Total cost: 56.00
 
 ## Keys
 
@@ -91,113 +157,69 @@ There are two limits:
 - A count is taken on trust. The editor can't see whether the ones that you count are complete.
 - Changes that you make to the file by hand mark nothing.
 
+## Saving
+
+Each change is saved as you make it. The file is JSON, laid out as in the example: the first item is
+the finished product, an item with `contains` is an assembly, and any other is bought.
+
+If you've made a change, the editor looks at the file again as it ends. A missing file is saved
+again. One that holds something else, or can't be read, is left alone. Whenever your work can't be
+saved at the end, it's printed as JSON with the reason, and goes to no second file. The exit code is
+then 1, unless a signal ended the editor.
+
 ## What's proved
 
-All of these rules share three limits:
+The compiler proves these rules for every breakdown, and `stet prove --list-claims` gives their exact
+words. They share three limits:
 - They take each finished assembly that isn't marked to hold just what today's breakdown says. If
   one was built to an older design, taking it apart can leave counts that differ from your shelf.
 - They start from a form's answers, and end at the numbers. The keys, reading what you type, finding
   an item by its name, the screen and the printout's text are only tested.
 - They don't rule out a crash, or a refusal of something that should be allowed.
 
-A *job* below is what one file holds: the breakdown, the stock counts and the order.
+**The lists are enough, and ask for no more than you need.** Stock is counted once, and is used
+first unless it's marked. Each purchase is the fewest whole packs that cover the shortage. The total
+is what they cost, and the parts with no price are counted beside it. No assembly is listed before
+one that goes into it.
 
-For every plan that the editor works out (src/demand.stet and src/plan.stet):
-- An item's need is added up over all of its branches, and its stock is taken from that once.
-  None is taken of an assembly that's marked to check, and all other stock is used first.
-- Only the assemblies that the shelf can't supply call for their parts, and no other way of filling
-  the order could assemble fewer of anything, or have a smaller shortage of any part.
-- What's on the shelf, built and bought covers all that's used. Each purchase is the fewest whole
-  packs that cover the shortage, and the total is the cost of all the packs that have a price.
-- The plan is the one for the current breakdown and order.
-- The lists have one row for each assembly to build and each part to buy, and no assembly comes
-  before one that goes into it. Every part to buy that has no price is counted beside the total.
+**Regrouping keeps the number of each part per product,** the stock counts and the order, and it's
+refused if it needs a fraction. The shopping list can still change, if there's finished stock.
 
-For every regrouping (src/regroup.stet, and on through src/commands.stet and src/app.stet):
-- Moving, pulling out and dissolving keep the number of each bought part per product, the stock
-  counts and the order. The shopping list can still change, if there's finished stock.
-- A regrouping that needs a fraction is refused.
-- The parts go where you asked, and every other line is left alone.
+**Recording work changes just the counts that it should,** and none goes below 0. Neither a build
+nor taking apart makes or loses a part. A build of no more than Assemble lists leaves the same to
+buy. Taking apart never leaves more to buy, though where it adds to a marked count, that's checked on
+every call. The numbers that these forms offer are proved, but all else that forms and warnings show
+is only tested.
 
-For every delivery, build and handover (src/shelf.stet, src/builds.stet and src/commands.stet):
-- A delivery adds just its packs and loose pieces to that part's count, and `P` adds just the packs
-  on the shopping list. A handover takes its number from the product's count and from the order,
-  which stops at 0. None of these, nor a build, changes a line, a name, a pack, a price or a mark.
-- A build adds its number to that assembly's count. It uses finished subassemblies first, makes just
-  the rest along the way, and takes what went into them all off the shelf. No count goes below 0.
-- A build never makes or loses a part: the loose ones plus those inside finished assemblies, by
-  today's breakdown, come to the same before and after.
-- A build of no more than Assemble lists leaves each part's shortage, packs and cost as they were.
-- Stock that's marked to check keeps its count through a build, and is never handed over.
-- `p` offers the packs that Buy lists, `b` the number that Assemble lists, and `h` the order or the
-  product's count, whichever is less. All else that the forms and warnings show is only tested.
+**A command does what you asked, and nothing else,** apart from marking stock to check. Only adding,
+moving or changing a quantity marks any, and which assemblies they mark is only tested. So is that
+editing one item doesn't mark another. A field that you leave alone keeps its value, and deleting an
+item never drops stock. Every change can be undone and redone, and a command that's refused or
+changes nothing leaves undo and redo as they were.
 
-For taking apart (src/builds.stet and src/commands.stet):
-- It takes its number off that assembly's count, and adds just their direct contents to the shelf.
-  No other count changes, nor a line, a name, a pack, a price, a mark or the order.
-- It never makes or loses a part, counted by today's breakdown as for a build.
-- It never leaves more packs of any part to buy, or a higher total. Where it adds to a marked count,
-  that's checked on every call, and it's refused if the check fails. Elsewhere it needs no check.
-- A bought part, a marked assembly and more than the shelf has are refused. The form offers 0.
+**Your work is saved, or else it's printed.** After a change, the editor ends quietly only if it
+saves your work, or finds that the file holds it. That each save is given the work that's on the
+screen is only tested. A saved file never opens as something different, but that it opens at all is
+only tested. The editor doesn't overwrite a file that it can't read, or that something else has
+changed. It trusts the standard library's `io.update` to replace the file, and that can miss another
+program's write in the instant before it.
 
-For every command (src/edits.stet, src/commands.stet and src/app.stet):
-- It makes the change that its form's answers ask for, and no other, apart from marking stock to
-  check. Only setting the order or a handover changes the order.
-- Only editing an item changes its name, pack or price. Its count changes only when you count or
-  edit it, or record a delivery, a build, a handover or taking apart.
-- Deleting an item never drops stock, and leaves every other assembly with the same contents.
-- Adding, moving or changing a quantity can mark stock to check. Which assemblies they mark is only
-  tested. No other command marks anything. That's proved of all but `e`: no proof or test checks
-  that editing one item doesn't mark another.
-- Counting an item clears its mark, and so does typing a count into its edit form. No other command
-  does, though undo and redo restore marks as they were.
-- When you edit or count an item, or change a quantity or the order, a field that you leave alone
-  keeps its value.
-- A command that's refused, or that changes nothing, leaves the job, undo and redo as they were. Any
-  other takes effect. Undo then brings back the job before it, and redo the one after.
-
-For the file (src/job.stet, src/storage.stet and src/main.stet):
-- A saved file never opens with a different order, items, marks or quantities. That it opens at all
-  is only tested.
-- The editor starts with the job in the file, and `--print` prints that job's lists. A file that
-  can't be read, or isn't a job, is refused before anything is saved.
-- A change counts as unsaved until a save of the editor's job succeeds. When the screen ends, a last
-  step saves an unsaved job to the file that was opened, or else prints it and the program fails.
-  After any change, that step succeeds only if it saves the job, or finds that the file holds it.
-  That this step and the saves along the way are given the job that's on the screen is only tested.
-- A save is refused unless the file is missing, or holds what the editor read at the start or has
-  tried to write. The editor writes files in no other way. The standard library's `io.update` is
-  trusted to do the replacing, and can miss another program's write in the instant before it.
-
-These are checked at every change and whenever a file is read, and it's proved that nothing skips
-the check: no assembly contains itself, only assemblies have contents, and no name is listed twice,
-nor any item twice in one assembly. For names, the proof covers only those spelled exactly alike.
+**Every breakdown is checked,** at each change and whenever a file is read, and it's proved that
+nothing skips the check. No assembly contains itself, only assemblies have contents, and no name is
+listed twice, nor any item twice in one assembly. For names, the proof covers only those spelled
+exactly alike.
 
 ## What's only tested
 
-- That plans, edits and regroupings are refused only when they should be. Plans, additions,
-  regroupings and the two lists are compared with slow models, on generated breakdowns.
-- That deliveries, builds and handovers are refused only when they should be. The missing parts,
-  what's shown as built along the way and the most that can be built are compared with a worker who
-  builds one at a time. A build warns just when some part has more packs to buy.
-- That taking apart is refused only when it should be, and says so just when it adds to a marked
-  count. That's compared with taking them apart one at a time. What it says went back is compared
-  with the counts that changed.
-- The text of the lists and the tree, their order by name, and that case, stray spaces and invisible
-  characters don't count in a typed name. Each character that Unicode calls default ignorable is
-  tried.
-- The keys: that each starts the right command on the selected item, and that Esc cancels it.
-- That a change marks just the finished stock that then lacks a part. That's compared with a slow
-  count after each kind of change. Another test follows what's really in each finished assembly
-  through runs of edits, counts and reopenings, and checks that the lists never rely on one that
-  lacks a part.
-- How marks are shown and printed.
-- That each sentence on the screen lists at most eight items, and that at 80 by 24 no message hides
-  the selected row, whatever is typed and however long the names.
-- The warnings about finished stock, which are compared with a slow count after each kind of change.
-  No regrouping changes the shopping list without one, and redo repeats it.
-- That the preview of a move agrees with the move.
-- When saves happen, the NOT SAVED message, and what a failing disk, a power cut, a signal or two
-  editors on one file leave behind.
-- Size: test/large.py runs each command on a breakdown 20,000 items wide, and on one as deep,
-  and sets aside 20,000 assemblies at once.
+Run the tests with `stet test --scripts`. Besides what's named above, these rest on tests alone:
+- A plan or a command is refused only when it should be. That, a build's missing parts, the most
+  that can be built and what taking apart puts back are compared with slow, simple models.
+- A change marks just the finished stock that then lacks a part, so the lists never rely on such an
+  assembly. No regrouping changes the shopping list without a warning, and redo repeats it.
+- A move's preview agrees with the move, and a build warns just when it leaves more to buy.
+- Case, stray spaces and invisible characters don't count in a typed name.
+- The lists and the tree are in the right order, and marks are shown and printed. A sentence lists
+  at most eight items, and at 80 by 24 no message hides the selected row.
+- Saves happen on time, and the screen says NOT SAVED if one fails. The tests also look at what a
+  failing disk, a power cut, a signal or two editors on one file leave behind.
+- Each command works on a breakdown that's 20,000 items wide, and on one that's as deep.

@@ -5,7 +5,7 @@ import tasks
 import unix { FakeTerminal }
 import extra/tui
 import ./samples { bike, bolt, contents, example, frame, small_bike, spoke, wheel }
-import ./screen_tests/editor { down }
+import ./screen_tests/editor { clear, down }
 
 with Env = FakeEnv { vars: Map(), arguments: ["bike.json"] },
   Fs, Disk, FileInfo, FileControl = FakeDisk.new(),
@@ -125,6 +125,30 @@ test "a file that doesn't exist starts with an empty product, and is saved at th
     Frame       1           0      1      1   1  no price
 
     Total cost: 0.00 + 1 unpriced part
+
+    """
+  Env.arguments = ["bike.json", "--print"]
+  expect main() == 0 and Stdout.out.ends_with(expected)
+}
+
+test "the README's trailer is typed into a new file, and printed" {
+  run_as_written()
+  Stdin.after(1s, "e{clear}Trailer\rAWheel\t2\raSpoke\t32\re\t40\t100\t28\ro3\rq")
+  expect main() == 0
+
+  expected = """
+    Order: 3 × Trailer
+
+    To assemble, in this order
+    Assembly  Needed  From shelf  To build
+    Wheel          6           0         6
+    Trailer        3           0         3
+
+    To buy
+    Part   Needed  From shelf  Short  Packs   Of   Cost
+    Spoke     192          40    152      2  100  56.00
+
+    Total cost: 56.00
 
     """
   Env.arguments = ["bike.json", "--print"]
