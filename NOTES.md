@@ -37,7 +37,7 @@ None.
 - A file has one finished product, and those on the shelf count toward the order.
 - Assemble lists the deepest level first, and each level in order of name. An assembly's level is
   the length of the longest chain of assemblies above it. Every other list is in order of name.
-- A part with no price is still on the shopping list, and the total says how many it leaves out.
+- A part with no price is still on the shopping list.
 - An assembly can't be turned into a bought part, nor a part into an assembly.
 - An assembly is the same wherever it's used, so a change inside it applies to every use. A move
   divides by the number of the target in the whole product. Dissolving affects only the one use.
@@ -59,7 +59,9 @@ None.
 
 ### Recording work
 - `p` on an assembly, `b` or `t` on a bought part or a marked assembly, `h` on a marked product and
-  `P` with nothing to buy are refused at the key, with no form.
+  `P` with nothing to buy are refused at the key, with no form. `t` opens its form even if the shelf
+  has none. It offers 0, and `h` offers the order or the product's count, whichever is less.
+- `p` offers the packs that Buy lists, and `b` the number that Assemble lists.
 - A build's form shows what would be built along the way even if parts are short.
 - A build's warning of more to buy gives the new total, and comes even if the part has no price.
 
@@ -82,7 +84,7 @@ None.
 - Any sentence on the screen that lists items gives the first eight in order of name, and then how
   many more.
 - At 80 by 24, messages leave room for three rows of the table, with the selected one among them. One
-  that doesn't fit loses its middle, shown as "…".
+  that doesn't fit loses its middle, shown as "…". A form or the help opens over the table.
 - The keys that edit or record work are off during a move.
 - Undo goes back as far as when the file was opened. A change that's redone repeats its warning.
   A form that changes nothing, even if the same values are retyped, says so.

@@ -169,8 +169,8 @@ then 1, unless a signal ended the editor.
 
 ## What's proved
 
-The compiler proves these rules for every breakdown, and `stet prove --list-claims` gives their exact
-words. They share three limits:
+The compiler proves these rules for every breakdown, and `stet prove --list-claims` gives their
+exact words. They share three limits:
 - They take each finished assembly that isn't marked to hold just what today's breakdown says. If
   one was built to an older design, taking it apart can leave counts that differ from your shelf.
 - They start from a form's answers, and end at the numbers. The keys, reading what you type, finding
@@ -187,22 +187,22 @@ refused if it needs a fraction. The shopping list can still change, if there's f
 
 **Recording work changes just the counts that it should,** and none goes below 0. Neither a build
 nor taking apart makes or loses a part. A build of no more than Assemble lists leaves the same to
-buy. Taking apart never leaves more to buy, though where it adds to a marked count, that's checked on
-every call. The numbers that these forms offer are proved, but all else that forms and warnings show
-is only tested.
+buy. Taking apart never leaves more to buy, though where it adds to a marked count, that's checked
+on every call. The numbers that these forms offer are proved, but all else that forms and warnings
+show is only tested.
 
 **A command does what you asked, and nothing else,** apart from marking stock to check. Only adding,
-moving or changing a quantity marks any, and which assemblies they mark is only tested. So is that
-editing one item doesn't mark another. A field that you leave alone keeps its value, and deleting an
-item never drops stock. Every change can be undone and redone, and a command that's refused or
-changes nothing leaves undo and redo as they were.
+moving or changing a quantity marks any. That's proved of every command but `e`, for which it's only
+tested. Which assemblies are marked is only tested too. A field that you leave alone keeps its
+value, and deleting an item never drops stock. Every change can be undone and redone, and a command
+that's refused or changes nothing leaves undo and redo as they were.
 
 **Your work is saved, or else it's printed.** After a change, the editor ends quietly only if it
 saves your work, or finds that the file holds it. That each save is given the work that's on the
-screen is only tested. A saved file never opens as something different, but that it opens at all is
-only tested. The editor doesn't overwrite a file that it can't read, or that something else has
-changed. It trusts the standard library's `io.update` to replace the file, and that can miss another
-program's write in the instant before it.
+screen is only tested. A saved file never opens with a different order, items, marks or quantities,
+but that it opens at all is only tested. The editor doesn't overwrite a file that it can't read, or
+that something else has changed. It trusts the standard library's `io.update` to replace the file,
+and that can miss another program's write in the instant before it.
 
 **Every breakdown is checked,** at each change and whenever a file is read, and it's proved that
 nothing skips the check. No assembly contains itself, only assemblies have contents, and no name is
